@@ -58,14 +58,21 @@ pub fn Block.wipe(edit self) {
   @wet.fill(false)
 }
 
-// Gives up its ink to a sheet, and returns which of the sheet's spots took some.
-pub fn Block.press(edit self) -> List<Bool> {
+// What a spot of paper meets when it's pressed on the block.
+pub type Contact = ink | dry_lino | groove
+
+pub fn Block.contact(self, spot: Spot) -> Contact {
+  if @is_carved(spot) { :groove } else if @is_wet(spot) { :ink } else { :dry_lino }
+}
+
+// Gives up its ink to a sheet, and returns what each of the sheet's spots met.
+pub fn Block.press(edit self) -> List<Contact> {
   claim @cuts == old @cuts
   claim result.size == spot_count
-  claim every spot: Spot { result[spot] == (old self).is_wet(mirror(spot)) }
+  claim every spot: Spot { result[spot] == (old self).contact(mirror(spot)) }
   claim every spot: Spot { not @is_wet(spot) }
 
-  covered = List.filled_by(spot_count, spot => @wet[mirror(spot)])
+  contacts = List.filled_by(spot_count, spot => @contact(mirror(spot)))
   @wipe()
-  covered
+  contacts
 }

@@ -4,8 +4,9 @@ test "a carved spot takes no ink, and the rest prints in mirror image" {
   var block = Block()
   block.carve([spot_at(11, 5)], 1)
   block.roll([spot_at(10, 5), spot_at(11, 5)])
-  covered = block.press()
-  expect covered[spot_at(589, 5)] and covered.count(it => it) == 1
+  contacts = block.press()
+  expect contacts[spot_at(587, 5)..spot_at(590, 5)] == [:dry_lino, :groove, :ink]
+  expect contacts.count(it => it == :ink) == 1
   expect not block.has_ink()
 }
 

@@ -1,0 +1,55 @@
+// The studio's inks, and how they mix on paper.
+
+pub type Level = Int where 0 <= it <= 255
+pub data Color { red: Level, green: Level, blue: Level }
+
+pub const paper = Color { red: 250, green: 243, blue: 226 }
+
+// How much of what's underneath an ink hides, in percent. None hides all of it.
+pub type Opacity = Int where 0 < it < 100
+
+pub table Ink | label: Str  | pigment: Color                          | opacity: Opacity {
+  yellow      | "yellow"    | Color { red: 255, green: 196, blue: 0 } | 72
+  marigold    | "marigold"  | Color { red: 250, green: 140, blue: 0 } | 76
+  pink        | "pink"      | Color { red: 226, green: 0, blue: 110 } | 76
+  cochineal   | "cochineal" | Color { red: 190, green: 16, blue: 36 } | 78
+  turquoise   | "turquoise" | Color { red: 0, green: 150, blue: 160 } | 80
+  violet      | "violet"    | Color { red: 66, green: 24, blue: 140 } | 78
+  indigo      | "indigo"    | Color { red: 4, green: 20, blue: 70 }   | 88
+  black       | "black"     | Color { red: 12, green: 10, blue: 14 }  | 90
+}
+
+fn mix(under: Level, over: Level, opacity: Opacity) -> Level {
+  claim min(under, over) <= result <= max(under, over)
+  claim (result * 100 - (over * opacity + under * (100 - opacity))).abs() <= 50
+
+  (over * opacity + under * (100 - opacity) + 50) / 100
+}
+
+// The color that's left when this ink is printed on `under`.
+pub fn Ink.over(self, under: Color) -> Color {
+  Color {
+    red: mix(under.red, @pigment.red, @opacity),
+    green: mix(under.green, @pigment.green, @opacity),
+    blue: mix(under.blue, @pigment.blue, @opacity),
+  }
+}
+
+// The color of paper that has taken these inks, from the first to the last.
+pub fn layered(inks: [Ink]) -> Color {
+  top = inks.last() else return paper
+  top.over(layered(inks[..inks.size - 1]))
+}
+
+pub proof fn no_ink_hides_another(under: Ink, top: Ink) {
+  claim top.over(under.over(paper)) != top.over(paper)
+}
+
+pub proof fn order_matters(a: Ink, b: Ink) {
+  claim a == b or a.over(b.over(paper)) != b.over(a.over(paper))
+}
+
+expect layered([]) == paper
+expect layered([:yellow]) == Color { red: 254, green: 209, blue: 63 }
+expect layered([:yellow, :turquoise]) == Color { red: 51, green: 162, blue: 141 }
+expect layered([:turquoise, :yellow]) == Color { red: 198, green: 188, blue: 48 }
