@@ -1,0 +1,105 @@
+// One block, one roller and a stack of sheets. Everything that a person does comes down to moves,
+// and `Edition.apply` is the only way to make one.
+import ./block { Block, StrokeNumber }
+import ./design { Design }
+import ./grid { Spot, mirror }
+import ./ink { Ink }
+import ./sheet { Sheet }
+
+pub const sheet_count = 3
+pub type SheetIndex = Int where 0 <= it < sheet_count
+
+// A move's spots are on the block.
+pub type Move =
+  | carve(spots: List<Spot>, stroke: StrokeNumber)
+  | load(Ink)
+  | roll(spots: List<Spot>)
+  | pull(SheetIndex)
+
+pub type Edition {
+  pub readonly block: Block,
+  pub readonly sheets: List<Sheet>,
+  pub readonly ink: Ink,
+}
+  claim @sheets.size == sheet_count
+  // A groove that a sheet once met is still there.
+  claim every sheet in @sheets {
+    every impression in sheet.impressions {
+      every spot: Spot {
+        if impression.contacts[spot] == :groove { @block.is_carved(mirror(spot)) }
+      }
+    }
+  }
+
+pub fn Edition.new(ink: Ink) -> Edition {
+  Edition { block: Block(), sheets: List.filled(sheet_count, Sheet()), ink }
+}
+
+pub fn Edition.inking_count(self) -> Int { @sheets.sum(sheet => sheet.impressions.size) }
+
+// A sheet goes through the press once for each ink.
+pub fn Edition.can_pull(self, sheet: SheetIndex) -> Bool {
+  not @sheets[sheet].has_printed(@ink) and @block.has_ink()
+}
+
+pub fn Edition.apply(edit self, move: Move) {
+  // A carved spot stays carved, and never puts ink on any sheet again.
+  claim every spot: Spot {
+    if (old @block).is_carved(spot) { @block.carved_by(spot) == (old @block).carved_by(spot) }
+  }
+
+  claim every sheet: SheetIndex {
+    every spot: Spot {
+      if (old @block).is_carved(mirror(spot)) {
+        @sheets[sheet].inks_at(spot) == (old @sheets)[sheet].inks_at(spot)
+      }
+    }
+  }
+
+  // A pull adds the exact mirror image of the inked block to one sheet, and nothing else marks
+  // paper.
+  claim every sheet: SheetIndex {
+    every spot: Spot {
+      before = (old @sheets)[sheet].inks_at(spot)
+      is_pulled = move == :pull(sheet) and not (old @sheets)[sheet].has_printed(old @ink)
+      if is_pulled and (old @block).is_wet(mirror(spot)) {
+        @sheets[sheet].inks_at(spot) == before + [old @ink]
+      } else {
+        @sheets[sheet].inks_at(spot) == before
+      }
+    }
+  }
+
+  match move {
+    :carve(spots, stroke) => @block.carve(spots, stroke)
+    :load(ink) => if ink != @ink {
+      @block.wipe()
+      @ink = ink
+    }
+    :roll(spots) => @block.roll(spots)
+    :pull(sheet) => if @can_pull(sheet) {
+      inking = @inking_count() + 1
+      @sheets[sheet].print(edit @block, @ink, inking)
+    }
+  }
+}
+
+// From here on, a spot is on the sheet.
+pub fn Edition.can_receive(self, sheet: SheetIndex, spot: Spot, ink: Ink) -> Bool {
+  not @block.is_carved(mirror(spot)) and not @sheets[sheet].has_printed(ink)
+}
+
+pub fn Edition.has_lost(self, sheet: SheetIndex, spot: Spot, ink: Ink) -> Bool {
+  not @can_receive(sheet, spot, ink) and not @sheets[sheet].has_received(spot, ink)
+}
+
+// The first ink that this spot needs and will never get, if there is one.
+pub fn Edition.lost_ink(self, design: Design, sheet: SheetIndex, spot: Spot) -> Ink? {
+  claim if result is some(lost) {
+    design.needs(spot, lost) and @has_lost(sheet, spot, lost)
+  } else {
+    every needed in design.inks_at(spot) { not @has_lost(sheet, spot, needed) }
+  }
+
+  design.inks_at(spot).first_where(needed => @has_lost(sheet, spot, needed))
+}
