@@ -1,0 +1,88 @@
+// Works out why each wrong spot of a finished sheet is wrong.
+import ./block { StrokeNumber }
+import ./design { Design }
+import ./edition { Edition, SheetIndex }
+import ./grid { Spot, mirror, spot_count }
+import ./ink { Ink }
+import ./sheet { Impression, Sheet }
+
+pub type Cause = cut_early(StrokeNumber) | left_standing | missed_by_roller | out_of_order
+
+// `inking` is the one that should have brought `ink` and didn't, or that brought it wrongly.
+pub data Fault { cause: Cause, ink: Ink, inking: Int }
+
+// All the spots of a sheet that one fault spoiled.
+pub data Patch { fault: Fault, spots: List<Spot> }
+
+// What has to have happened for a cause to be a fair thing to say of this impression.
+spec fn is_fair(
+  cause: Cause,
+  impression: Impression,
+  edition: Edition,
+  design: Design,
+  spot: Spot,
+) -> Bool {
+  is_needed = design.needs(spot, impression.ink)
+  contact = impression.contacts[spot]
+  match cause {
+    :cut_early(stroke) =>
+      is_needed and contact == :groove and edition.block.carved_by(mirror(spot)) == stroke
+    :missed_by_roller => is_needed and contact == :dry_lino
+    :left_standing => not is_needed and contact == :ink
+    :out_of_order => is_needed and contact == :ink
+  }
+}
+
+// Where several things went wrong, this gives the one that showed first. The sheet has to have
+// been printed with every ink.
+pub fn fault_at(edition: Edition, design: Design, index: SheetIndex, spot: Spot) -> Fault? {
+  claim (result is none) == (edition.sheets[index].inks_at(spot) == design.inks_at(spot))
+  claim if result is some(fault) {
+    any it in edition.sheets[index].impressions {
+      it.inking == fault.inking
+        and it.ink == fault.ink
+        and is_fair(fault.cause, it, edition, design, spot)
+    }
+  }
+
+  sheet = edition.sheets[index]
+  if sheet.inks_at(spot) == design.inks_at(spot) { return none }
+
+  culprit = sheet.impressions.first_where(it => it.covers(spot) != design.needs(spot, it.ink))
+    else return first_out_of_order(sheet, design, spot)
+
+  cause: Cause = match culprit.contacts[spot] {
+    :ink => :left_standing
+    :dry_lino => :missed_by_roller
+    :groove => :cut_early(edition.block.carved_by(mirror(spot)) else panic("a groove was cut"))
+  }
+
+  Fault { cause, ink: culprit.ink, inking: culprit.inking }
+}
+
+// For a spot that has the right inks, this blames the first that jumped the queue.
+fn first_out_of_order(sheet: Sheet, design: Design, spot: Spot) -> Fault {
+  printed = sheet.inks_at(spot)
+  ink = printed[printed.common_prefix(design.inks_at(spot)).size]
+  culprit = sheet.impressions.first_where(it => it.ink == ink and it.covers(spot))
+    else panic("each ink came from an impression")
+  Fault { cause: :out_of_order, ink, inking: culprit.inking }
+}
+
+// The largest comes first.
+pub fn patches(edition: Edition, design: Design, index: SheetIndex) -> List<Patch> {
+  var spoiled = Map<Fault, List<Spot>>()
+  for spot in 0..spot_count {
+    if fault_at(edition, design, index, spot) is some(fault) {
+      spoiled.get_or_insert(fault, []).push(spot)
+    }
+  }
+
+  spoiled.map((fault, spots) => Patch { fault, spots }).sorted_by(patch => -patch.spots.size)
+}
+
+// The share of a sheet that's right, in tenths of a percent. It's rounded down, so that only a
+// perfect sheet gets 1000.
+pub fn match_per_mille(found: [Patch]) -> Int {
+  (spot_count - found.sum(patch => patch.spots.size)) * 1000 / spot_count
+}
