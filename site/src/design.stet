@@ -10,3 +10,8 @@ pub data Design { inks: List<Ink>, tones: List<u8> }
 pub fn Design.inks_at(self, spot: Spot) -> [Ink] { @inks.first_items(@tones[spot]) }
 pub fn Design.needs(self, spot: Spot, ink: Ink) -> Bool { @inks_at(spot).has(ink) }
 pub fn Design.color_at(self, spot: Spot) -> Color { layered(@inks_at(spot)) }
+
+// How the picture should look when only its first few inks have been printed.
+pub fn Design.after(self, ink_count: Int) -> Design {
+  Design { inks: @inks, tones: @tones.map(tone => min(tone, u8(ink_count))) }
+}

@@ -12,9 +12,7 @@ pub table Ink | label: Str  | pigment: Color                          | opacity:
   yellow      | "yellow"    | Color { red: 255, green: 196, blue: 0 } | 72
   marigold    | "marigold"  | Color { red: 250, green: 140, blue: 0 } | 76
   pink        | "pink"      | Color { red: 226, green: 0, blue: 110 } | 76
-  cochineal   | "cochineal" | Color { red: 190, green: 16, blue: 36 } | 78
   turquoise   | "turquoise" | Color { red: 0, green: 150, blue: 160 } | 80
-  violet      | "violet"    | Color { red: 66, green: 24, blue: 140 } | 78
   indigo      | "indigo"    | Color { red: 4, green: 20, blue: 70 }   | 88
   black       | "black"     | Color { red: 12, green: 10, blue: 14 }  | 90
 }

@@ -1,0 +1,19 @@
+// The pictures that a newcomer can choose from.
+import ./design { Design }
+import ./pictures/calavera
+import ./pictures/hummingbird
+import ./pictures/maguey
+
+pub table Picture | title: Str | lesson: Str {
+  maguey          | "Maguey"   | "Start here. Two rounds of cutting, and a word to carve backward."
+  hummingbird     | "Colibrí"  | "There's no green ink. Turquoise has to land on yellow."
+  calavera        | "Calavera" | "Four rounds, with small areas that are easy to cut too soon."
+}
+
+pub fn Picture.design(self) -> Design {
+  match self {
+    :maguey => maguey.design()
+    :hummingbird => hummingbird.design()
+    :calavera => calavera.design()
+  }
+}

@@ -1,0 +1,20 @@
+.welcome { max-width: 72rem; margin: 0 auto; padding: 1.75rem 1.5rem 3rem; }
+header { display: grid; grid-template-columns: 1.25fr 1fr; gap: 3rem; align-items: center; }
+h1 { font-size: clamp(2rem, 4.4vw, 3.2rem); line-height: 1.02; margin: 0.3rem 0 0.8rem; }
+hgroup p:last-child { font-size: 1.05rem; }
+em { color: var(--primary-text); font-style: normal; font-weight: 600; }
+h2 { margin: 1.75rem 0 1rem; font-size: 1.3rem; }
+
+.stages { display: grid; grid-template-columns: repeat(3, 1fr); gap: 1rem; margin: 0; padding: 0; list-style: none; }
+.stages li { display: grid; gap: 0.6rem; align-content: start; font-size: 0.8rem; text-align: center; color: var(--muted-foreground); rotate: -2deg; }
+.stages li:nth-child(2) { rotate: 1.5deg; }
+
+.choices { display: grid; grid-template-columns: repeat(3, 1fr); gap: 2.5rem; }
+.choice { display: grid; gap: 0.4rem; align-content: start; padding: 0; text-align: start; white-space: normal; background: none; transition: translate 0.2s; }
+.choice:hover { translate: 0 -5px; }
+.name { display: flex; align-items: center; gap: 0.3rem; margin-top: 0.5rem; }
+.name strong { margin-inline-end: auto; font: 700 1.35rem var(--font-heading); }
+
+@media (max-width: 760px) {
+  header, .choices { grid-template-columns: 1fr; gap: 1.75rem; }
+}
