@@ -1,5 +1,5 @@
 // The picture to aim for, as it should look on paper.
-import ./grid { Spot, spot_count }
+import ./grid { Spot, mirror, spot_count }
 import ./ink { Color, Ink, layered }
 
 // `inks` is the plan, from the first ink to the last. A spot's tone is how many of them it needs,
@@ -14,4 +14,12 @@ pub fn Design.color_at(self, spot: Spot) -> Color { layered(@inks_at(spot)) }
 // How the picture should look when only its first few inks have been printed.
 pub fn Design.after(self, ink_count: Int) -> Design {
   Design { inks: @inks, tones: @tones.map(tone => min(tone, u8(ink_count))) }
+}
+
+// The tones as they're transferred to the block.
+pub fn Design.traced(self) -> List<u8> {
+  claim result.size == spot_count
+  claim every spot: Spot { result[mirror(spot)] == @tones[spot] }
+
+  List.filled_by(spot_count, spot => @tones[mirror(spot)])
 }

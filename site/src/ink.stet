@@ -1,4 +1,5 @@
 // The studio's inks, and how they mix on paper.
+import json { Json }
 
 pub type Level = Int where 0 <= it <= 255
 pub data Color { red: Level, green: Level, blue: Level }
@@ -16,6 +17,8 @@ pub table Ink | label: Str  | pigment: Color                          | opacity:
   indigo      | "indigo"    | Color { red: 4, green: 20, blue: 70 }   | 88
   black       | "black"     | Color { red: 12, green: 10, blue: 14 }  | 90
 }
+
+pub Ink is Json
 
 fn mix(under: Level, over: Level, opacity: Opacity) -> Level {
   claim min(under, over) <= result <= max(under, over)

@@ -1,0 +1,19 @@
+// Places on the maguey's block, for tests. On paper the sun is at the right, so here it's at the
+// left.
+import ./grid { Spot, spot_at }
+import ./rehearsal { Act, Place, Rehearsal }
+
+// The sun's disc is bare paper, and has a radius of 48 spots. The sky is marigold, and the ground
+// takes both inks.
+pub const sun = Place { x: 161, y: 156 }
+pub const sky = Place { x: 520, y: 180 }
+pub const ground = Place { x: 560, y: 530 }
+
+pub const whole_stack: List<Act> = [:roll_all, :pull, :roll_all, :pull, :roll_all, :pull]
+
+pub fn on_block(place: Place) -> Spot { spot_at(place.x, place.y) }
+pub fn moved(place: Place, x: Int, y: Int) -> Place { Place { x: place.x + x, y: place.y + y } }
+
+pub fn rehearsed(acts: List<Act>) -> Rehearsal {
+  Rehearsal(:maguey, journal: [Act.transfer] + acts)
+}

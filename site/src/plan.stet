@@ -1,0 +1,44 @@
+// What a teacher would have you do next.
+import ./design { Design }
+import ./edition { Edition, SheetIndex }
+import ./grid { Spot, mirror, spot_count }
+import ./ink { Ink }
+
+// The first sheet that's still waiting for an ink.
+pub fn next_sheet(edition: Edition, ink: Ink) -> SheetIndex? {
+  SheetIndex.of(try edition.sheets.find_where(sheet => not sheet.has_printed(ink)))
+}
+
+// A round is the cutting and then the printing for one ink, counted from 0. This is the first that
+// isn't over, or the number of inks once they all are.
+pub fn round(edition: Edition, design: Design) -> Int {
+  design.inks.find_where(ink => next_sheet(edition, ink) is not none) else design.inks.size
+}
+
+// Whether a spot of the block should be cut away before this round's ink.
+pub fn is_due(edition: Edition, design: Design, current_round: Int, spot: Spot) -> Bool {
+  design.tones[mirror(spot)] <= current_round and not edition.block.is_carved(spot)
+}
+
+pub fn due_spots(edition: Edition, design: Design) -> List<Spot> {
+  current = round(edition, design)
+  var spots = List<Spot>()
+  for spot in 0..spot_count {
+    if is_due(edition, design, current, spot) { spots.push(spot) }
+  }
+
+  spots
+}
+
+// Whatever has gone wrong so far, cutting what's due never costs a sheet an ink that it needs.
+pub proof fn advice_is_safe(
+  edition: Edition,
+  design: Design,
+  sheet: SheetIndex,
+  spot: Spot,
+  ink: Ink,
+) {
+  require is_due(edition, design, round(edition, design), spot)
+  require design.needs(mirror(spot), ink)
+  claim not edition.can_receive(sheet, mirror(spot), ink)
+}

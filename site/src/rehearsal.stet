@@ -1,0 +1,148 @@
+// One attempt at a picture. It turns what a hand does into the edition's moves, and keeps a journal
+// from which the whole attempt can be played again.
+import json { Json }
+import ./areas { number_areas }
+import ./design { Design }
+import ./edition { Edition }
+import ./grid { Spot, mirror, side, spot_count }
+import ./ink { Ink }
+import ./picture { Picture }
+import ./plan
+import ./shapes { Point, at, distance_to_line, middle_of, swept }
+import ./tools { Gouge, roller_track }
+
+// A tool can go this far past the block's edge, which takes even the roller clear of it.
+const overhang = 120
+
+// A guided stroke that starts this close to an area that's due is taken to be meant for it.
+const guide_reach = 9.0
+
+type Position = Int where -overhang <= it <= side + overhang
+
+// Where a hand is, in whole spots, so that a journal is short and plays back exactly.
+pub data Place is Json { x: Position, y: Position }
+
+pub fn Place.near(point: Point) -> Place {
+  Place {
+    x: point.x.floor().to_int_clamped(-overhang, side + overhang),
+    y: point.y.floor().to_int_clamped(-overhang, side + overhang),
+  }
+}
+
+pub fn Place.point(self) -> Point { at(F64(@x) + 0.5, F64(@y) + 0.5) }
+
+// `drag` goes on with the cut or the roll that came just before it.
+pub type Act =
+  | transfer
+  | cut(gouge: Gouge, is_guided: Bool, place: Place)
+  | roll(Place)
+  | drag(Place)
+  | roll_all
+  | load(Ink)
+  | pull
+
+pub Act is Json
+
+// A guided stroke has an `area`, and cuts nothing outside it.
+pub data Stroke { gouge: Gouge, area: u32?, points: List<Point> }
+
+type Hand = idle | cutting(Point) | rolling(Point)
+
+// `areas` is the tracing as it lies on the block, and `depths` has the shape of its grooves.
+// `strokes_before` has the number of strokes that came before each inking.
+pub type Rehearsal {
+  pub readonly picture: Picture,
+  pub readonly design: Design,
+  pub readonly areas: List<u32>,
+  pub readonly edition: Edition,
+  pub readonly depths: List<u8>,
+  pub readonly strokes: List<Stroke> = [],
+  pub readonly strokes_before: List<Int> = [],
+  pub readonly journal: List<Act> = [],
+  hand: Hand = :idle,
+}
+
+pub fn Rehearsal.new(picture: Picture, journal: [Act] = []) -> Rehearsal {
+  design = picture.design()
+  var rehearsal = Rehearsal {
+    picture,
+    areas: number_areas(design.traced()),
+    edition: Edition(design.inks[0]),
+    depths: List.filled(spot_count, u8(0)),
+    design,
+  }
+
+  for act in journal { rehearsal.perform(act) }
+  rehearsal
+}
+
+pub fn Rehearsal.is_transferred(self) -> Bool { not @journal.is_empty() }
+pub fn Rehearsal.round(self) -> Int { plan.round(@edition, @design) }
+pub fn Rehearsal.is_finished(self) -> Bool { @round() == @design.inks.size }
+
+// The transfer comes first and only once, and nothing comes after the last pull.
+fn Rehearsal.allows(self, act: Act) -> Bool {
+  if @is_transferred() { act != :transfer and not @is_finished() } else { act == :transfer }
+}
+
+pub fn Rehearsal.perform(edit self, act: Act) {
+  if not @allows(act) { return }
+  @journal.push(act)
+  hand = replace(edit @hand, :idle)
+  match act {
+    :transfer => {}
+    :cut(gouge, is_guided, place) => @start_stroke(gouge, is_guided, place.point())
+    :roll(place) => @roll(place.point(), place.point())
+    :drag(place) => match hand {
+      :cutting(from) => @cut(from, place.point())
+      :rolling(from) => @roll(from, place.point())
+      :idle => {}
+    }
+    :roll_all => @edition.apply(:roll(List.filled_by(spot_count, spot => Spot(spot))))
+    :load(ink) => if @design.inks.has(ink) { @edition.apply(:load(ink)) }
+    :pull => @pull()
+  }
+}
+
+// The spot whose area a guided stroke from here would keep to.
+pub fn Rehearsal.aim(self, point: Point) -> Spot {
+  round = @round()
+  nearby = swept(point, point, 2.0 * guide_reach)
+  due = nearby.filter(spot => plan.is_due(@edition, @design, round, spot))
+  due.min_by(spot => (middle_of(spot) - point).length()) else point.nearest_spot()
+}
+
+fn Rehearsal.start_stroke(edit self, gouge: Gouge, is_guided: Bool, point: Point) {
+  area: u32? = if is_guided and gouge.can_be_guided { @areas[@aim(point)] } else { none }
+  @strokes.push(Stroke { gouge, area, points: [] })
+  @cut(point, point)
+}
+
+fn Rehearsal.cut(edit self, from: Point, to: Point) {
+  number = @strokes.size
+  (gouge, area) = (@strokes[number - 1].gouge, @strokes[number - 1].area)
+  spots = swept(from, to, gouge.width()).filter(spot => area is none or area == @areas[spot])
+  for spot in spots {
+    @depths[spot] = max(@depths[spot], gouge.depth_at(distance_to_line(middle_of(spot), from, to)))
+  }
+
+  @edition.apply(:carve(spots, u32(number)))
+  @strokes[number - 1].points.push(to)
+  @hand = :cutting(to)
+}
+
+fn Rehearsal.roll(edit self, from: Point, to: Point) {
+  @edition.apply(:roll(roller_track(from, to)))
+  @hand = :rolling(to)
+}
+
+// Once the whole stack has had an ink, the roller gets the one that's due next.
+fn Rehearsal.pull(edit self) {
+  sheet = plan.next_sheet(@edition, @edition.ink) else return
+  if not @edition.can_pull(sheet) { return }
+  @edition.apply(:pull(sheet))
+  @strokes_before.push(@strokes.size)
+  if plan.next_sheet(@edition, @edition.ink) is none and not @is_finished() {
+    @edition.apply(:load(@design.inks[@round()]))
+  }
+}

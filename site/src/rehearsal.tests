@@ -1,0 +1,57 @@
+import ./maguey_places { ground, moved, on_block, rehearsed, sky, sun, whole_stack }
+
+fn carved_count(rehearsal: Rehearsal) -> Int {
+  List.filled_by(spot_count, spot => rehearsal.edition.block.is_carved(spot)).count(it => it)
+}
+
+fn carved(acts: List<Act>, places: [Place]) -> List<Bool> {
+  block = rehearsed(acts).edition.block
+  places.map(place => block.is_carved(on_block(place)))
+}
+
+test "a guided stroke keeps to its area, and a free one doesn't" {
+  expect carved([:cut(:wide, true, sun), :drag(sky)], [sun, sky]) == [true, false]
+  expect carved([:cut(:wide, true, sky), :drag(sun)], [sun, sky]) == [false, true]
+  expect carved([:cut(:wide, false, sun), :drag(sky)], [sun, sky]) == [true, true]
+}
+
+test "the sweep jumps the lines even when it's guided" {
+  expect carved([:cut(:sweep, true, sun), :drag(sky)], [sun, sky]) == [true, true]
+}
+
+test "a guided stroke that just misses an area that's due cuts that area" {
+  (inside, outside) = (moved(sun, 45, 0), moved(sun, 51, 0))
+  expect carved([:cut(:wide, true, outside)], [inside, outside]) == [true, false]
+}
+
+test "a gouge cuts as wide as its label says" {
+  gouge = each(Gouge.all)
+  reach = gouge.mm * 3 / 2
+  acts: List<Act> = [:cut(gouge, false, sun), :drag(moved(sun, 100, 0))]
+  expect carved(acts, [moved(sun, 50, reach), moved(sun, 50, reach + 1)]) == [true, false]
+}
+
+test "nothing happens before the transfer or after the last pull" {
+  expect carved_count(Rehearsal(:maguey, journal: [:cut(:wide, false, sun)])) == 0
+  finished = rehearsed(whole_stack + whole_stack + [:cut(:wide, false, sun)])
+  expect finished.is_finished() and carved_count(finished) == 0
+}
+
+test "a pull ends the stroke that it interrupts" {
+  expect carved([:roll_all, :cut(:wide, false, sun), :pull, :drag(ground)], [ground]) == [false]
+}
+
+test "the roller moves on to the first ink that's still due, once the stack has had this one" {
+  expect rehearsed([:roll_all, :pull]).edition.ink == :marigold
+  expect rehearsed(whole_stack).edition.ink == :indigo
+  backward = rehearsed([Act.load(:indigo)] + whole_stack)
+  expect backward.edition.ink == :marigold and backward.round() == 0
+}
+
+test "a journal plays back to the same block and sheets" (acts: List<Act>) {
+  set_time_limit(180s)
+  first = rehearsed(acts)
+  saved = json.decode<List<Act>>(json.encode(first.journal))
+  expect Rehearsal(:maguey, journal: saved) == first
+  expect first.strokes_before.size == first.edition.inking_count()
+}
