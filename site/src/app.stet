@@ -1,8 +1,16 @@
+// A rehearsal of reduction linocut, in which one block is cut further before each new color.
+import ./studio
+import ./views/top_bar { TopBar }
+import ./views/transfer { Transfer }
 import ./views/welcome { Welcome }
 
 view Page() {
   <div class="studio dark">
-    <div class="bunting"></div>
-    <Welcome on.choose={}/>
+    if studio.screen == :welcome { <div class="bunting"></div> } else { <TopBar/> }
+    match studio.screen {
+      :welcome => <Welcome on.choose={studio.begin(value)}/>
+      :transfer => <Transfer/>
+      :bench => <main>"The block is ready."</main>
+    }
   </div>
 }

@@ -11,3 +11,16 @@ test "the first screen offers three pictures" {
   expect tab.color_at(css("canvas[aria-label=Maguey]"), 2, 2)
     == TestColor { r: 34, g: 37, b: 68, a: 255 }
 }
+
+test "the tracing only transfers when it's face down" {
+  tab = open_tab("/")
+  tab.click("Print Maguey")
+  tab.click("Flip the tracing")
+  tab.click("Flip the tracing")
+  tab.click("Rub it down")
+  expect tab.has_text(role(:status), "Nothing came off")
+  expect tab.texts(css("[aria-current=step]")) == ["Transfer"]
+  tab.click("Flip the tracing")
+  tab.click("Rub it down")
+  expect tab.texts(css("[aria-current=step]")) == ["marigold"]
+}

@@ -42,3 +42,9 @@ pub fn remove_specks(edit tones: [u8], smallest: Int) {
     if counts[areas[spot]] < smallest { tones[spot] = tones[spot - 1] }
   }
 }
+
+// Whether a traced line runs through this spot.
+pub fn is_on_line(areas: [u32], spot: Spot) -> Bool {
+  if not grid.is_inland(spot) { return false }
+  areas[spot - 1] != areas[spot + 1] or areas[spot - side] != areas[spot + side]
+}

@@ -11,6 +11,11 @@ pub fn spot_at(x: Coordinate, y: Coordinate) -> Spot { y * side + x }
 pub fn column_of(spot: Spot) -> Coordinate { spot % side }
 pub fn row_of(spot: Spot) -> Coordinate { spot / side }
 
+// Whether a spot has neighbors on every side.
+pub fn is_inland(spot: Spot) -> Bool {
+  0 < column_of(spot) < side - 1 and side <= spot < spot_count - side
+}
+
 // The spot that touches this one when a sheet lies face down on the block.
 pub fn mirror(spot: Spot) -> Spot {
   claim row_of(result) == row_of(spot)

@@ -27,14 +27,16 @@ fn mix(under: Level, over: Level, opacity: Opacity) -> Level {
   (over * opacity + under * (100 - opacity) + 50) / 100
 }
 
-// The color that's left when this ink is printed on `under`.
-pub fn Ink.over(self, under: Color) -> Color {
+pub fn Color.covered_by(self, top: Color, opacity: Opacity) -> Color {
   Color {
-    red: mix(under.red, @pigment.red, @opacity),
-    green: mix(under.green, @pigment.green, @opacity),
-    blue: mix(under.blue, @pigment.blue, @opacity),
+    red: mix(@red, top.red, opacity),
+    green: mix(@green, top.green, opacity),
+    blue: mix(@blue, top.blue, opacity),
   }
 }
+
+// The color that's left when this ink is printed on `under`.
+pub fn Ink.over(self, under: Color) -> Color { under.covered_by(@pigment, @opacity) }
 
 // The color of paper that has taken these inks, from the first to the last.
 pub fn layered(inks: [Ink]) -> Color {

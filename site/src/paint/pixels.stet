@@ -1,8 +1,11 @@
 // Turns designs and sheets into a canvas's bytes, with one pixel for each spot.
+import ../areas { is_on_line, number_areas }
 import ../design { Design }
 import ../grid { Coordinate, Spot, side, spot_at }
-import ../ink { Color, layered }
+import ../ink { Color, layered, paper }
 import ../sheet { Sheet }
+
+pub const graphite = Color { red: 44, green: 42, blue: 46 }
 
 // A rectangle of spots, which includes all four of its edges.
 pub data Region { left: Coordinate, top: Coordinate, right: Coordinate, bottom: Coordinate }
@@ -36,3 +39,11 @@ pub fn of_design(design: Design) -> Pixels {
 }
 
 pub fn of_sheet(sheet: Sheet) -> Pixels { paint(everywhere, spot => sheet.color_at(spot)) }
+
+// The design in pencil, with a faint wash of its colors.
+pub fn of_tracing(design: Design) -> Pixels {
+  areas = number_areas(design.tones)
+  paint(everywhere, spot => {
+    if is_on_line(areas, spot) { graphite } else { paper.covered_by(design.color_at(spot), 22) }
+  })
+}

@@ -1,0 +1,30 @@
+// The picture's name, and where the rehearsal has got to.
+import icons { Icon }
+import ../ink { layered }
+import ../studio
+import ./canvas { Swatch }
+
+pub view TopBar() {
+  live inks = studio.current.design.inks
+  live step = if studio.current.is_transferred() { studio.current.round() + 1 } else { 0 }
+
+  <header>
+    <button class="ghost" on.click={studio.show_pictures()}>
+      <Icon name={icons.arrow_left}/>"Pictures"
+    </button>
+    <h1>{studio.current.picture.title}</h1>
+    <ol aria-label="Steps">
+      <Step number={0} reached={@step}>"Transfer"</Step>
+      for index, ink in @inks key index {
+        <Step number={index + 1} reached={@step}><Swatch color={layered([ink])}/>{ink.label}</Step>
+      }
+      <Step number={@inks.size + 1} reached={@step}>"Debrief"</Step>
+    </ol>
+  </header>
+}
+
+view Step(number: Int, reached: Int, children: view()) {
+  <li class.done={number < reached} aria-current={if number == reached { "step" } else { "false" }}>
+    children()
+  </li>
+}

@@ -1,0 +1,52 @@
+// Getting the picture onto the block, which only works in mirror image.
+import icons { Icon }
+import ../paint/pixels
+import ../studio
+import ./canvas { Image }
+
+pub view Transfer() {
+  var is_flipped = false
+  var was_rubbed_face_up = false
+
+  fn flip() {
+    @is_flipped = not @is_flipped
+    @was_rubbed_face_up = false
+  }
+
+  fn rub() {
+    if @is_flipped { studio.transfer() } else { @was_rubbed_face_up = true }
+  }
+
+  <main class="transfer">
+    <div class="lino">
+      <div class="tracing" class.flipped={@is_flipped}>
+        <Image pixels={pixels.of_tracing(studio.current.design)} label="The tracing"/>
+      </div>
+    </div>
+    <section class="stack">
+      <h2>"Transfer the picture"</h2>
+      <p>
+        "Paper meets the block face down, so every print comes out as the block's mirror image. For the word to read forward on paper, it has to be carved backward."
+      </p>
+      <div class="row">
+        <button class.primary={not @is_flipped} autofocus on.click={flip()}>
+          <Icon name={icons.flip_horizontal_2}/>"Flip the tracing"
+        </button>
+        <button class.primary={@is_flipped} on.click={rub()}>"Rub it down"</button>
+      </div>
+      <p role="status" class.warning={@was_rubbed_face_up}>
+        if @was_rubbed_face_up {
+          "Nothing came off, because the pencil is on top. Flip the tracing first."
+        } else if @is_flipped {
+          "The pencil side is down, and the word reads backward. That's just right."
+        } else {
+          "Your tracing is on the block, with its pencil side up."
+        }
+      </p>
+      <figure>
+        <figcaption class="eyebrow">"Target"</figcaption>
+        <Image pixels={pixels.of_design(studio.current.design)} label="The target"/>
+      </figure>
+    </section>
+  </main>
+}
