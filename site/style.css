@@ -21,3 +21,12 @@
 .image { position: relative; display: block; padding: 5%; background: var(--paper); box-shadow: var(--lift); }
 .image canvas { display: block; width: 100%; height: auto; }
 .image::after { content: ""; position: absolute; inset: 0; background: url(./grain.svg) 0 0 / 100%; pointer-events: none; }
+
+/* A column of tools or inks, of which one is in the hand. */
+.options { display: grid; gap: 0.3rem; }
+.option { display: flex; align-items: center; justify-content: start; gap: 0.7rem; padding: 0.35rem 0.7rem; border: 1px solid transparent; border-radius: var(--radius); background: var(--panel); text-align: start; line-height: 1.3; }
+.option:hover { border-color: var(--muted-foreground); }
+.option[aria-pressed="true"] { border-color: var(--primary); background: rgb(245 160 49 / 0.16); }
+.option small { display: block; color: var(--muted-foreground); }
+.option .swatch { font-size: 1.6rem; }
+.tally { margin: 0; font-variant-numeric: tabular-nums; }

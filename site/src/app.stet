@@ -1,5 +1,6 @@
 // A rehearsal of reduction linocut, in which one block is cut further before each new color.
 import ./studio
+import ./views/bench { Bench }
 import ./views/top_bar { TopBar }
 import ./views/transfer { Transfer }
 import ./views/welcome { Welcome }
@@ -10,7 +11,7 @@ view Page() {
     match studio.screen {
       :welcome => <Welcome on.choose={studio.begin(value)}/>
       :transfer => <Transfer/>
-      :bench => <main>"The block is ready."</main>
+      :bench => <Bench/>
     }
   </div>
 }

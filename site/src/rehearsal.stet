@@ -43,6 +43,13 @@ pub type Act =
 
 pub Act is Json
 
+pub fn Act.place(self) -> Place? {
+  match self {
+    :cut(_, _, place) | :roll(place) | :drag(place) => place
+    else => none
+  }
+}
+
 // A guided stroke has an `area`, and cuts nothing outside it.
 pub data Stroke { gouge: Gouge, area: u32?, points: List<Point> }
 

@@ -1,4 +1,4 @@
-// The page's state: the rehearsal that's under way, and what's in the hand.
+// The rehearsal that's under way, and which screen shows it.
 import ./picture { Picture }
 import ./rehearsal { Act, Rehearsal }
 
@@ -22,6 +22,4 @@ pub fn begin(picture: Picture) {
 
 pub fn show_pictures() { @is_choosing = true }
 
-fn perform(act: Act) { @current.perform(act) }
-
-pub fn transfer() { perform(:transfer) }
+pub fn perform(act: Act) { @current.perform(act) }

@@ -14,7 +14,7 @@ pub view Transfer() {
   }
 
   fn rub() {
-    if @is_flipped { studio.transfer() } else { @was_rubbed_face_up = true }
+    if @is_flipped { studio.perform(:transfer) } else { @was_rubbed_face_up = true }
   }
 
   <main class="transfer">

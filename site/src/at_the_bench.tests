@@ -1,0 +1,43 @@
+// Steps and questions that the page's tests share.
+import test_tabs { BrowserTab, css, open_tab }
+import ./rehearsal { Place }
+
+pub fn open_bench(picture: Str = "Maguey") -> BrowserTab {
+  tab = open_tab("/")
+  tab.click("Print {picture}")
+  tab.click("Flip the tracing")
+  tab.click("Rub it down")
+  tab
+}
+
+// Where a place is in a canvas, as it's drawn on the screen.
+pub fn on_screen(tab: BrowserTab, canvas: Str, place: Place) -> (F64, F64) {
+  point = place.point() * (tab.bounding_box(css(canvas)).width / 600.0)
+  (point.x, point.y)
+}
+
+pub fn point_at(tab: BrowserTab, place: Place) {
+  (x, y) = on_screen(tab, "#block", place)
+  tab.point_at(css("#block"), x, y)
+}
+
+pub fn drag_through(tab: BrowserTab, places: [Place]) {
+  point_at(tab, places[0])
+  tab.pointer_down()
+  for place in places[1..] { point_at(tab, place) }
+  tab.pointer_up()
+}
+
+pub fn color_in(tab: BrowserTab, canvas: Str, place: Place) -> (Int, Int, Int) {
+  (x, y) = on_screen(tab, canvas, place)
+  color = tab.color_at(css(canvas), x, y)
+  (color.r, color.g, color.b)
+}
+
+pub const bare_lino = (128, 124, 116)
+
+// A groove is pale brown, where lino is gray and chalk is blue.
+pub fn looks_carved(tab: BrowserTab, place: Place, canvas: Str = "#block") -> Bool {
+  (red, green, blue) = color_in(tab, canvas, place)
+  red > 140 and blue > 100 and red - blue > 20 and red - green < 30
+}

@@ -1,0 +1,16 @@
+.bench { display: grid; grid-template: "tools work paper" / 16.5rem minmax(0, max(24rem, 100dvh - 11.5rem)) 17.5rem; gap: 1.25rem 1.75rem; justify-content: center; align-items: start; padding: 1.1rem 1.25rem 0.5rem; }
+section { display: grid; gap: 0.8rem; min-width: 0; }
+.tools { grid-area: tools; }
+.work { grid-area: work; gap: 1.2rem; }
+.paper { grid-area: paper; }
+.aids { display: grid; gap: 0.5rem; align-content: start; }
+
+@media (max-width: 1050px) {
+  .bench { grid-template: "work tools" auto "paper tools" 1fr / minmax(0, 36rem) 16.5rem; }
+  .paper { grid-template-columns: 1fr 1fr; }
+}
+
+@media (max-width: 680px) {
+  .bench { grid-template: "work" "tools" "paper" / minmax(0, 1fr); padding: 1rem; }
+  .paper { grid-template-columns: 1fr; }
+}

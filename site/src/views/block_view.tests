@@ -1,0 +1,61 @@
+import test_tabs { css }
+import ../at_the_bench {
+  bare_lino, color_in, drag_through, looks_carved, on_screen, open_bench, point_at,
+}
+import ../maguey_places { ground, moved, sky, sun }
+
+with test_tabs
+
+test "a stroke stops at the lines until that's switched off" {
+  tab = open_bench()
+  expect not looks_carved(tab, sun)
+  drag_through(tab, [sun, sky])
+  expect looks_carved(tab, sun) and color_in(tab, "#block", sky) == bare_lino
+  tab.click("Stop at the lines")
+  drag_through(tab, [sun, sky])
+  expect looks_carved(tab, sky)
+}
+
+test "hovering and right-clicking cut nothing, and the target shows the mirror spot" {
+  tab = open_bench()
+  point_at(tab, sun)
+  expect tab.texts(css(".recipe")) == ["Bare paper. Cut it before any ink."]
+  ring_x = (tab.attribute(css(".ring"), "cx") else "").to_float() else 0.0
+  expect ring_x.is_near(438.5, 1.0)
+  point_at(tab, sky)
+  expect tab.texts(css(".recipe")) == ["Needs marigold. Cut it after the marigold."]
+  point_at(tab, ground)
+  expect tab.texts(css(".recipe")) == ["Needs every ink. Never cut it."]
+  tab.right_click(css("#block"))
+  expect color_in(tab, "#block", ground) == bare_lino and color_in(tab, "#block", sky) == bare_lino
+}
+
+test "the chosen gouge sets the width of the cut" {
+  tab = open_bench()
+  tab.click("Small U")
+  drag_through(tab, [sun])
+  expect looks_carved(tab, sun) and not looks_carved(tab, moved(sun, 12, 0))
+  tab.click("Wide U")
+  drag_through(tab, [sun])
+  expect looks_carved(tab, moved(sun, 12, 0))
+}
+
+test "the chalk marks only what's due, and can be rubbed off" {
+  tab = open_bench()
+  expect color_in(tab, "#block", sun) != bare_lino and color_in(tab, "#block", sky) == bare_lino
+  tab.click("Chalk what to cut")
+  expect color_in(tab, "#block", sun) == bare_lino
+}
+
+test "a second finger cuts nothing, and an interrupted stroke doesn't go on" {
+  tab = open_bench()
+  tab.click("Stop at the lines")
+  (x, y) = on_screen(tab, "#block", sun)
+  (other_x, other_y) = on_screen(tab, "#block", ground)
+  tab.finger_down(css("#block"), x, y)
+  tab.finger_down(css("#block"), other_x, other_y, finger: 2)
+  tab.finger_move(css("#block"), other_x, other_y + 5.0, finger: 2)
+  tab.cancel_touch()
+  point_at(tab, ground)
+  expect looks_carved(tab, sun) and color_in(tab, "#block", ground) == bare_lino
+}
