@@ -1,4 +1,4 @@
-import test_tabs { TestColor, css, open_tab, role }
+import test_tabs { TestColor, css, open_tab, role, wait }
 
 with test_tabs
 
@@ -18,9 +18,11 @@ test "the tracing only transfers when it's face down" {
   tab.click("Flip the tracing")
   tab.click("Flip the tracing")
   tab.click("Rub it down")
+  wait(1s)
   expect tab.has_text(role(:status), "Nothing came off")
   expect tab.texts(css("[aria-current=step]")) == ["Transfer"]
   tab.click("Flip the tracing")
   tab.click("Rub it down")
+  wait(1s)
   expect tab.texts(css("[aria-current=step]")) == ["marigold"]
 }

@@ -1,5 +1,5 @@
 // Steps and questions that the page's tests share.
-import test_tabs { BrowserTab, css, open_tab }
+import test_tabs { BrowserTab, css, open_tab, wait }
 import ./rehearsal { Place }
 
 pub fn open_bench(picture: Str = "Maguey") -> BrowserTab {
@@ -7,6 +7,7 @@ pub fn open_bench(picture: Str = "Maguey") -> BrowserTab {
   tab.click("Print {picture}")
   tab.click("Flip the tracing")
   tab.click("Rub it down")
+  wait(1s)
   tab
 }
 
@@ -40,4 +41,25 @@ pub const bare_lino = (128, 124, 116)
 pub fn looks_carved(tab: BrowserTab, place: Place, canvas: Str = "#block") -> Bool {
   (red, green, blue) = color_in(tab, canvas, place)
   red > 140 and blue > 100 and red - blue > 20 and red - green < 30
+}
+
+// These are worked out by hand from the paper's color and the inks' table.
+pub const paper = (250, 243, 226)
+pub const marigold = (250, 165, 54)
+pub const indigo_over_marigold = (34, 37, 68)
+
+// The color that a place on the block has printed on a sheet.
+pub fn printed(tab: BrowserTab, label: Str, place: Place) -> (Int, Int, Int) {
+  color_in(tab, "canvas[aria-label='{label}']", Place { x: 599 - place.x, y: place.y })
+}
+
+pub fn hang_up(tab: BrowserTab) {
+  tab.click(css(".fresh button"))
+  wait(1s)
+}
+
+pub fn print_stack(tab: BrowserTab) {
+  tab.click("Ready to print")
+  tab.click("Roll and pull the whole stack")
+  hang_up(tab)
 }

@@ -1,8 +1,15 @@
 // What the person is holding, and where.
+import ./edition { sheet_count }
 import ./rehearsal { Place }
 import ./studio
 import ./tools { Gouge }
 
+pub table Work | label: Str {
+  carving      | "Carve"
+  printing     | "Print"
+}
+
+pub var work = Work.carving
 pub var gouge = Gouge.wide
 pub var is_guided = true
 
@@ -12,12 +19,18 @@ pub var is_down = false
 
 // The spot of the block where a stroke from here would begin.
 pub live aim = @place.map(it => {
-  is_helped = @is_guided and @gouge.can_be_guided and not @is_down
+  is_helped = @work == :carving and @is_guided and @gouge.can_be_guided and not @is_down
   if is_helped { studio.current.aim(it.point()) } else { it.point().nearest_spot() }
 })
 
-pub fn take_gouge(chosen: Gouge) {
+pub fn turn_to(chosen: Work) {
   lift()
+  @work = chosen
+  if studio.fresh_sheet is not none { studio.hang_up() }
+}
+
+pub fn take_gouge(chosen: Gouge) {
+  turn_to(:carving)
   @gouge = chosen
 }
 
@@ -29,7 +42,7 @@ pub fn set_guided(is_on: Bool) {
 pub fn press(start: Place) {
   @place = start
   @is_down = true
-  studio.perform(:cut(@gouge, @is_guided, start))
+  studio.perform(if @work == :carving { :cut(@gouge, @is_guided, start) } else { :roll(start) })
 }
 
 pub fn move_to(next: Place) {
@@ -42,4 +55,19 @@ pub fn lift() { @is_down = false }
 pub fn withdraw() {
   lift()
   @place = none
+}
+
+// After the last sheet of the stack, it's time to carve again.
+pub fn pull() {
+  withdraw()
+  studio.pull()
+  if studio.fresh_sheet == sheet_count - 1 { @work = :carving }
+}
+
+pub fn print_the_rest() {
+  first = studio.next_sheet else return
+  for _ in first..sheet_count {
+    studio.perform(:roll_all)
+    pull()
+  }
 }

@@ -1,11 +1,18 @@
 // The rehearsal that's under way, and which screen shows it.
+import ./edition { SheetIndex }
 import ./picture { Picture }
+import ./plan
 import ./rehearsal { Act, Rehearsal }
 
 pub type Screen = welcome | transfer | bench
 
 pub var current = Rehearsal(:maguey)
 var is_choosing = true
+
+// The sheet that has just been pulled, which lies over the block until it's hung up.
+pub var fresh_sheet: SheetIndex? = none
+
+pub live next_sheet = plan.next_sheet(@current.edition, @current.edition.ink)
 
 pub live screen: Screen = if @is_choosing {
   :welcome
@@ -18,8 +25,28 @@ pub live screen: Screen = if @is_choosing {
 pub fn begin(picture: Picture) {
   @current = Rehearsal(picture)
   @is_choosing = false
+  @fresh_sheet = none
 }
 
 pub fn show_pictures() { @is_choosing = true }
 
-pub fn perform(act: Act) { @current.perform(act) }
+pub fn perform(act: Act) {
+  hang_up.stop()
+  @fresh_sheet = none
+  @current.perform(act)
+}
+
+pub fn pull() {
+  sheet = @next_sheet else return
+  if not @current.edition.can_pull(sheet) { return }
+  perform(:pull)
+  @fresh_sheet = sheet
+}
+
+// The sheet shields the block as it goes, so that a double click on it doesn't become a cut.
+pub action hang_up() {
+  skip if running
+
+  await sleep(500ms)
+  @fresh_sheet = none
+}

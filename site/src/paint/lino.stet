@@ -22,6 +22,7 @@ pub fn of_block(rehearsal: Rehearsal, marks: Marks, region: Region) -> Pixels {
   paint(region, spot => {
     if rehearsal.edition.block.is_carved(spot) { return groove(rehearsal.depths, spot) }
     color = traced_surface(rehearsal, spot)
+    if rehearsal.edition.block.is_wet(spot) { return rehearsal.edition.ink.over(color) }
     if marks.due and plan.is_due(rehearsal.edition, rehearsal.design, round, spot) {
       return hatched(color, chalk, spot)
     }

@@ -2,6 +2,8 @@
 section { display: grid; gap: 0.8rem; min-width: 0; }
 .tools { grid-area: tools; }
 .work { grid-area: work; gap: 1.2rem; }
+.bed { position: relative; }
+.tools :global([role="tab"]) { flex: 1; justify-content: center; font: 700 1.1rem var(--font-heading); }
 .paper { grid-area: paper; }
 .aids { display: grid; gap: 0.5rem; align-content: start; }
 

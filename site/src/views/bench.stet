@@ -1,7 +1,12 @@
 // The main screen, with the tools on one side of the block and the paper on the other.
+import widgets/tabs
+import ../hand { Work }
 import ../paint/lino { Marks }
+import ../studio
 import ./block_view { BlockView }
 import ./carving { CarvingTools }
+import ./printing { FreshPrint, PrintingTools }
+import ./stack { Stack }
 import ./target { Target }
 
 var marks = Marks { due: true }
@@ -9,11 +14,33 @@ var marks = Marks { due: true }
 pub view Bench() {
   <main class="bench">
     <section class="tools" aria-label="Tools">
-      <CarvingTools/>
+      <tabs.Tabs
+        id="work"
+        aria-label="Work"
+        items={Work.all}
+        selected={hand.work}
+        on.select={hand.turn_to(value)}
+      >
+        view label(work) { {work.label} }
+      </tabs.Tabs>
+      <tabs.Panel id="work" class="stack">
+        match hand.work {
+          :carving => <CarvingTools/>
+          :printing => <PrintingTools/>
+        }
+      </tabs.Panel>
     </section>
-    <section class="work" aria-label="Block"><BlockView marks={@marks}/></section>
+    <section class="work" aria-label="Block">
+      <div class="bed">
+        <BlockView marks={@marks}/>
+        if studio.fresh_sheet is some(sheet) {
+          <FreshPrint key={studio.current.edition.inking_count()} sheet={sheet}/>
+        }
+      </div>
+    </section>
     <section class="paper" aria-label="Paper">
       <Target/>
+      <Stack/>
       <div class="aids">
         <p class="eyebrow">"Help from the maestra"</p>
         <label>

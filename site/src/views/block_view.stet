@@ -5,9 +5,10 @@ import ../hand
 import ../paint/lino { Marks }
 import ../paint/pixels { everywhere }
 import ../rehearsal { Place }
-import ../shapes { Point, at }
+import ../shapes { at }
 import ../studio
 import ./canvas
+import ./held_tool { HeldTool }
 
 fn place_of(event: PointerEvent) -> Place {
   Place.near(at(event.x, event.y) * (F64(side) / event.width))
@@ -35,7 +36,7 @@ pub view BlockView(marks: Marks) {
   >
     <Lino marks={marks}/>
     <svg viewBox="0 0 {side} {side}" aria-hidden="true">
-      if hand.place is some(place) { <Tool point={place.point()}/> }
+      if hand.place is some(place) { <HeldTool point={place.point()}/> }
     </svg>
   </div>
 }
@@ -61,23 +62,4 @@ view Lino(marks: Marks) {
   }
 
   <canvas id="block" width={side} height={side} role="img" aria-label="The block"></canvas>
-}
-
-view Tool(point: Point) {
-  <g transform="translate({point.x} {point.y})">
-    radius = hand.gouge.width() / 2.0
-    <g transform="rotate(-35) translate(0 {radius + 2.0})">
-      <path
-        class="steel"
-        d="M {-radius * 0.6 - 1.0} 0 Q 0 10 {radius * 0.6 + 1.0} 0 L 4 62 H -4 Z"
-      />
-      <path
-        class="wood"
-        d="M -7 68 Q -9 100 -19 124 Q -22 150 0 150 Q 22 150 19 124 Q 9 100 7 68 Z"
-      />
-      <rect class="brass" x="-8" y="58" width="16" height="12" rx="2"/>
-    </g>
-    <circle class="reach" r={radius}/>
-    <circle class="reach" r="0.8"/>
-  </g>
 }

@@ -37,6 +37,7 @@ pub view CarvingTools() {
       "Left to cut: " <strong>{words.area(@due)}</strong>
     }
   </p>
+  <button class.primary={@due == 0} on.click={hand.turn_to(:printing)}>"Ready to print"</button>
 }
 
 // The cutting edge, seen from the front.

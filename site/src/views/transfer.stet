@@ -5,6 +5,8 @@ import ../studio
 import ./canvas { Image }
 
 pub view Transfer() {
+  live tracing = pixels.of_tracing(studio.current.design)
+  live target = pixels.of_design(studio.current.design)
   var is_flipped = false
   var was_rubbed_face_up = false
 
@@ -13,14 +15,18 @@ pub view Transfer() {
     @was_rubbed_face_up = false
   }
 
-  fn rub() {
+  // Rubbing takes a moment, which also keeps a double click from landing on the block as a cut.
+  action rub() {
+    skip if running
+
+    await sleep(700ms)
     if @is_flipped { studio.perform(:transfer) } else { @was_rubbed_face_up = true }
   }
 
   <main class="transfer">
     <div class="lino">
-      <div class="tracing" class.flipped={@is_flipped}>
-        <Image pixels={pixels.of_tracing(studio.current.design)} label="The tracing"/>
+      <div class="tracing" class.flipped={@is_flipped} class.rubbed={rub.running}>
+        <Image pixels={@tracing} label="The tracing"/>
       </div>
     </div>
     <section class="stack">
@@ -30,7 +36,7 @@ pub view Transfer() {
       </p>
       <div class="row">
         <button class.primary={not @is_flipped} autofocus on.click={flip()}>
-          <Icon name={icons.flip_horizontal_2}/>"Flip the tracing"
+          <Icon name={icons.arrow_left_right}/>"Flip the tracing"
         </button>
         <button class.primary={@is_flipped} on.click={rub()}>"Rub it down"</button>
       </div>
@@ -45,7 +51,7 @@ pub view Transfer() {
       </p>
       <figure>
         <figcaption class="eyebrow">"Target"</figcaption>
-        <Image pixels={pixels.of_design(studio.current.design)} label="The target"/>
+        <Image pixels={@target} label="The target"/>
       </figure>
     </section>
   </main>

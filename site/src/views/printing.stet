@@ -1,0 +1,51 @@
+// The inks, the press, and the sheet that has just come off it.
+import ../edition { SheetIndex, sheet_count }
+import ../hand
+import ../ink { Ink, layered }
+import ../paint/pixels
+import ../studio
+import ./canvas { Image, Swatch }
+
+pub view PrintingTools() {
+  <div class="options" role="group" aria-label="Inks">
+    for ink in studio.current.design.inks { <InkTin ink={ink}/> }
+  </div>
+  if studio.next_sheet is some(sheet) {
+    is_inked = studio.current.edition.can_pull(sheet)
+    <button on.click={studio.perform(:roll_all)}>"Roll the whole block"</button>
+    <button class="primary" disabled={not is_inked} on.click={hand.pull()}>
+      "Pull sheet {sheet + 1}"
+    </button>
+    <button class="ghost" on.click={hand.print_the_rest()}>
+      if sheet == 0 { "Roll and pull the whole stack" } else { "Roll and pull the rest" }
+    </button>
+  }
+}
+
+view InkTin(ink: Ink) {
+  live printed = studio.current.edition.sheets.count(sheet => sheet.has_printed(ink))
+
+  <button
+    class="plain option"
+    aria-label="{ink.label} ink"
+    aria-pressed={studio.current.edition.ink == ink}
+    disabled={@printed == sheet_count}
+    on.click={studio.perform(:load(ink))}
+  >
+    <Swatch color={layered([ink])}/>
+    <span>
+      <span class="ink-name">{ink.label}</span>
+      <small>"On {@printed} of {sheet_count} sheets"</small>
+    </span>
+  </button>
+}
+
+// It starts face down, and turns over like a page.
+pub view FreshPrint(sheet: SheetIndex) {
+  var print = pixels.of_sheet(studio.current.edition.sheets[sheet])
+
+  <div class="fresh" class.leaving={studio.hang_up.running} on.click={studio.hang_up()}>
+    <div class="turning"><Image pixels={@print} label="The fresh print"/></div>
+    <button class="primary" autofocus on.click={studio.hang_up()}>"Hang it up"</button>
+  </div>
+}
