@@ -1,12 +1,13 @@
 // Paints the block, lit from the top left.
 import ../areas { is_on_line }
-import ../grid { Spot, column_of, is_inland, row_of, side }
+import ../grid { Spot, is_inland, mirror, side }
 import ../ink { Color }
+import ../losses { is_lost_on_a_sheet }
 import ../plan
 import ../rehearsal { Act, Rehearsal }
 import ../shapes { coordinate }
 import ../tools { Gouge, roller_width }
-import ./pixels { Pixels, Region, everywhere, graphite, paint }
+import ./pixels { Pixels, Region, everywhere, graphite, hatched, paint, red_pencil }
 
 const surface = Color { red: 128, green: 124, blue: 116 }
 const fresh_cut = Color { red: 214, green: 194, blue: 160 }
@@ -15,12 +16,18 @@ const light = Color { red: 255, green: 250, blue: 236 }
 const chalk = Color { red: 130, green: 226, blue: 240 }
 
 // Which of the teacher's marks are on the block.
-pub data Marks { due: Bool = false }
+pub data Marks { due: Bool = false, lost: Bool = false }
 
 pub fn of_block(rehearsal: Rehearsal, marks: Marks, region: Region) -> Pixels {
   round = rehearsal.round()
   paint(region, spot => {
-    if rehearsal.edition.block.is_carved(spot) { return groove(rehearsal.depths, spot) }
+    if rehearsal.edition.block.is_carved(spot) {
+      cut = groove(rehearsal.depths, spot)
+      is_marked =
+        marks.lost and is_lost_on_a_sheet(rehearsal.edition, rehearsal.design, mirror(spot))
+      return if is_marked { hatched(cut, red_pencil, spot) } else { cut }
+    }
+
     color = traced_surface(rehearsal, spot)
     if rehearsal.edition.block.is_wet(spot) { return rehearsal.edition.ink.over(color) }
     if marks.due and plan.is_due(rehearsal.edition, rehearsal.design, round, spot) {
@@ -39,10 +46,6 @@ fn groove(depths: [u8], spot: Spot) -> Color {
   if not is_inland(spot) { return fresh_cut }
   slope = Int(depths[spot + side + 1]) - depths[spot - side - 1]
   fresh_cut.covered_by(if slope > 0 { shadow } else { light }, (slope.abs() * 2).clamp(1, 70))
-}
-
-fn hatched(under: Color, mark: Color, spot: Spot) -> Color {
-  under.covered_by(mark, if (column_of(spot) + row_of(spot)) % 8 < 3 { 75 } else { 25 })
 }
 
 // A region that holds all that was changed by the acts from `first` on.

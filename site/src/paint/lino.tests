@@ -1,3 +1,4 @@
+import ../grid { column_of, row_of }
 import ../maguey_places { rehearsed }
 import ../rehearsal { Place }
 

@@ -1,11 +1,12 @@
 // Turns designs and sheets into a canvas's bytes, with one pixel for each spot.
 import ../areas { is_on_line, number_areas }
 import ../design { Design }
-import ../grid { Coordinate, Spot, side, spot_at }
+import ../grid { Coordinate, Spot, column_of, row_of, side, spot_at, spot_count }
 import ../ink { Color, layered, paper }
 import ../sheet { Sheet }
 
 pub const graphite = Color { red: 44, green: 42, blue: 46 }
+pub const red_pencil = Color { red: 214, green: 24, blue: 56 }
 
 // A rectangle of spots, which includes all four of its edges.
 pub data Region { left: Coordinate, top: Coordinate, right: Coordinate, bottom: Coordinate }
@@ -33,12 +34,29 @@ pub fn paint(region: Region, color_at: fn(Spot) -> Color) -> Pixels {
   Pixels { region, bytes }
 }
 
+pub fn hatched(under: Color, mark: Color, spot: Spot) -> Color {
+  under.covered_by(mark, if (column_of(spot) + row_of(spot)) % 8 < 3 { 75 } else { 25 })
+}
+
 pub fn of_design(design: Design) -> Pixels {
   colors = List.filled_by(design.inks.size + 1, tone => layered(design.inks[..tone]))
   paint(everywhere, spot => colors[design.tones[spot]])
 }
 
 pub fn of_sheet(sheet: Sheet) -> Pixels { paint(everywhere, spot => sheet.color_at(spot)) }
+
+pub fn mask_of(spots: [Spot]) -> List<Bool> {
+  var mask = List.filled(spot_count, false)
+  for spot in spots { mask[spot] = true }
+  mask
+}
+
+pub fn of_marked_sheet(sheet: Sheet, marked: [Spot]) -> Pixels {
+  mask = mask_of(marked)
+  paint(everywhere, spot => {
+    if mask[spot] { hatched(sheet.color_at(spot), red_pencil, spot) } else { sheet.color_at(spot) }
+  })
+}
 
 // The design in pencil, with a faint wash of its colors.
 pub fn of_tracing(design: Design) -> Pixels {

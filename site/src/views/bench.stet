@@ -5,11 +5,12 @@ import ../paint/lino { Marks }
 import ../studio
 import ./block_view { BlockView }
 import ./carving { CarvingTools }
+import ./coach { Coach }
 import ./printing { FreshPrint, PrintingTools }
 import ./stack { Stack }
 import ./target { Target }
 
-var marks = Marks { due: true }
+var marks = Marks { due: true, lost: true }
 
 pub view Bench() {
   <main class="bench">
@@ -37,15 +38,17 @@ pub view Bench() {
           <FreshPrint key={studio.current.edition.inking_count()} sheet={sheet}/>
         }
       </div>
+      <Coach gives_hints={@marks.lost}/>
     </section>
     <section class="paper" aria-label="Paper">
       <Target/>
-      <Stack/>
+      <Stack shows_losses={@marks.lost}/>
       <div class="aids">
         <p class="eyebrow">"Help from the maestra"</p>
         <label>
           <input type="checkbox" role="switch" checked={edit @marks.due}/>"Chalk what to cut"
         </label>
+        <label><input type="checkbox" role="switch" checked={edit @marks.lost}/>"Hints"</label>
       </div>
     </section>
   </main>

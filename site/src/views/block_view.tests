@@ -8,6 +8,7 @@ with test_tabs
 
 test "a stroke stops at the lines until that's switched off" {
   tab = open_bench()
+  tab.click("Hints")
   expect not looks_carved(tab, sun)
   drag_through(tab, [sun, sky])
   expect looks_carved(tab, sun) and color_in(tab, "#block", sky) == bare_lino

@@ -1,7 +1,5 @@
 import test_tabs { css, role, wait }
-import ../at_the_bench {
-  drag_through, hang_up, looks_carved, marigold, open_bench, paper, print_stack, printed,
-}
+import ../at_the_bench { drag_through, hang_up, marigold, open_bench, paper, print_stack, printed }
 import ../maguey_places { ground, moved, sky, sun }
 import ../rehearsal { Place }
 
@@ -41,9 +39,11 @@ test "after the stack it's time to carve, but a double click on the fresh print 
   tab.click("Stop at the lines")
   tab.click("Ready to print")
   tab.click("Roll and pull the whole stack")
+  left_to_cut = tab.texts(css(".tally"))
   tab.double_click(css(".fresh"))
   wait(1s)
-  expect tab.count(css(".fresh")) == 0 and not looks_carved(tab, Place { x: 300, y: 300 })
+  expect tab.count(css(".fresh")) == 0 and tab.texts(css(".tally")) == left_to_cut
+  expect not tab.has_text(css(".coach"), "Stroke 1")
   expect tab.is_visible("Wide U") and tab.texts(css("[aria-current=step]")) == ["indigo"]
 }
 

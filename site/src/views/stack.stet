@@ -2,22 +2,41 @@
 import extra/zoomable { Zoomable }
 import widgets/dialog
 import ../edition { SheetIndex, sheet_count }
+import ../grid { Spot }
+import ../hand
+import ../losses { lost_spots }
 import ../paint/pixels
 import ../studio
+import ../words
 import ./canvas { Image }
 
-pub view Stack() {
+pub view Stack(shows_losses: Bool) {
   <div class="drying">
     <p class="eyebrow">"Your sheets"</p>
     <div class="line">
-      for sheet in 0..sheet_count { <HungSheet sheet={sheet}/> }
+      for sheet in 0..sheet_count { <HungSheet sheet={sheet} shows_losses={shows_losses}/> }
     </div>
   </div>
 }
 
-view HungSheet(sheet: SheetIndex) {
+view HungSheet(sheet: SheetIndex, shows_losses: Bool) {
   var is_taken_down = false
   live ink_count = studio.current.edition.sheets[sheet].impressions.size
+  live act_count = studio.current.journal.size
+  var lost = List<Spot>()
+
+  // This goes over the whole sheet, so it waits for the hand to rest.
+  task find_losses {
+    run while not hand.is_down
+    restart on @act_count, shows_losses
+
+    await sleep(300ms)
+    @lost = if shows_losses {
+      lost_spots(studio.current.edition, studio.current.design, sheet)
+    } else {
+      []
+    }
+  }
 
   <button
     class="plain hung"
@@ -25,27 +44,33 @@ view HungSheet(sheet: SheetIndex) {
     on.click={@is_taken_down = true}
   >
     <Print key={@ink_count} sheet={sheet}/>
+    <small class="lost">
+      if not @lost.is_empty() { "{words.area(@lost.size)} lost" }
+    </small>
   </button>
   if @is_taken_down {
-    <CloseUp sheet={sheet} on.close={@is_taken_down = false}/>
+    <CloseUp sheet={sheet} lost={@lost} on.close={@is_taken_down = false}/>
   }
 }
 
 // Its pixels are in a var, so that they aren't worked out again at every move of the gouge.
-view Print(sheet: SheetIndex) {
-  var print = pixels.of_sheet(studio.current.edition.sheets[sheet])
+view Print(sheet: SheetIndex, marked: [Spot] = []) {
+  var print = pixels.of_marked_sheet(studio.current.edition.sheets[sheet], marked)
 
   <Image pixels={@print} label="Sheet {sheet + 1}"/>
 }
 
-view CloseUp(sheet: SheetIndex, on.close) {
+view CloseUp(sheet: SheetIndex, lost: [Spot], on.close) {
   <dialog.Dialog class="close-up" aria-label="Sheet {sheet + 1}" on.close={on.close()}>
     <div class="stack">
       <div class="row">
         <h2>"Sheet {sheet + 1}"</h2>
         <button class="end" on.click={on.close()}>"Close"</button>
       </div>
-      <Zoomable label="Close-up"><Print sheet={sheet}/></Zoomable>
+      <Zoomable label="Close-up"><Print key={lost.size} sheet={sheet} marked={lost}/></Zoomable>
+      if not lost.is_empty() {
+        <small>"What's hatched needs an ink that it can no longer get."</small>
+      }
     </div>
   </dialog.Dialog>
 }

@@ -1,0 +1,74 @@
+// What the maestra says about the last thing that was done.
+import ./edition { SheetIndex, sheet_count }
+import ./grid { spot_count }
+import ./losses
+import ./plan
+import ./rehearsal { Rehearsal }
+import ./sheet { Impression }
+import ./words
+
+pub fn on_last_act(rehearsal: Rehearsal) -> Text? {
+  match try rehearsal.journal.last_where(act => act is not :drag(_)) {
+    :cut(_, _, _) => on_stroke(rehearsal)
+    :pull => on_pull(rehearsal)
+    else => none
+  }
+}
+
+fn on_stroke(rehearsal: Rehearsal) -> Text? {
+  stroke = rehearsal.strokes.size
+  loss = losses.of_stroke(rehearsal.edition, rehearsal.design, u32(stroke))
+  if loss.size == 0 { return none }
+  inks = rehearsal.design.inks.filter(ink => loss.inks.has(ink)).map(ink => "{ink.label}")
+  "Stroke {stroke} lost {words.area(loss.size)} on {sheets_named(loss.sheets)}. "
+    + "That area still needed {inks.join(" or ")}, and carved lino takes no ink."
+}
+
+fn sheets_named(sheets: [SheetIndex]) -> Text {
+  if sheets.size == sheet_count { return "every sheet" }
+  numbers = words.listed(sheets.sorted().map(sheet => "{sheet + 1}"))
+  if sheets.size == 1 { "sheet {numbers}" } else { "sheets {numbers}" }
+}
+
+fn on_pull(rehearsal: Rehearsal) -> Text? {
+  for index, sheet in rehearsal.edition.sheets {
+    newest = sheet.impressions.last() else continue
+    if newest.inking == rehearsal.edition.inking_count() {
+      return on_impression(rehearsal, newest, index + 1)
+    }
+  }
+
+  none
+}
+
+fn on_impression(rehearsal: Rehearsal, impression: Impression, sheet_number: Int) -> Text? {
+  var missed = 0, stray = 0
+  for spot in 0..spot_count {
+    is_needed = rehearsal.design.needs(spot, impression.ink)
+    if is_needed and impression.contacts[spot] == :dry_lino { missed += 1 }
+    if not is_needed and impression.covers(spot) { stray += 1 }
+  }
+
+  ink = impression.ink.label
+  if missed > 0 {
+    return "The roller missed {words.area(missed)} that needed {ink}. "
+      + "A sheet takes each ink once, so that area is lost on sheet {sheet_number}."
+  }
+
+  if stray == 0 { return none }
+  "{words.area(stray)} of sheet {sheet_number} took {ink} that it shouldn't have, "
+    + "because that lino was still standing."
+}
+
+// A warning for someone who has picked up the roller.
+pub fn before_printing(rehearsal: Rehearsal) -> Text? {
+  (planned, loaded) = (try rehearsal.design.inks.get(rehearsal.round()), rehearsal.edition.ink)
+  if loaded != planned {
+    return "The plan has {planned.label} before {loaded.label}. "
+      + "Inks only partly cover each other, so a light one can't hide a dark one."
+  }
+
+  due = plan.due_spots(rehearsal.edition, rehearsal.design).size
+  if due == 0 { return none }
+  "{words.area(due)} is still waiting to be cut. If you ink it now, it will print {loaded.label}."
+}

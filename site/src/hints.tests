@@ -1,0 +1,39 @@
+import ./maguey_places { ground, rehearsed, sky, sun, whole_stack }
+import ./rehearsal { Act, Place }
+
+// One touch of the V-gouge takes three spots by three, which is 1 mm².
+fn nick(place: Place) -> Act { :cut(:veiner, false, place) }
+fn hint(acts: List<Act>) -> Text { on_last_act(rehearsed(acts)) else "" }
+
+test "a cut at the right time gets no hint" {
+  expect hint([nick(sun)]) == "" and hint(whole_stack + [nick(sky)]) == ""
+}
+
+test "an early cut gets its size, its sheets and its ink" {
+  expect hint([nick(sun), nick(sky)])
+    == "Stroke 2 lost 1 mm² on every sheet. That area still needed marigold, and carved lino takes no ink."
+  expect hint([:roll_all, :pull, nick(sky)]).contains("on sheets 2 and 3.")
+  expect hint([:roll_all, :pull, :roll_all, :pull, nick(sky)]).contains("on sheet 3.")
+  expect hint(whole_stack + [nick(ground)]).contains("needed indigo,")
+}
+
+test "a stroke isn't blamed for what was lost already" {
+  expect hint([nick(sky), nick(sky)]) == ""
+  expect hint([:roll(sun), :pull, :roll_all, :pull, :roll_all, :pull, nick(sky)]) == ""
+}
+
+test "the roller's miss is lost on that sheet alone" {
+  // This dab is 220 spots by 48, and all of them need marigold.
+  acts: List<Act> = [:roll(Place { x: 300, y: 400 }), :pull]
+  rehearsal = rehearsed(acts)
+  missed = rehearsal.design.tones.count(tone => tone > 0) - 220 * 48
+  expect hint(acts).starts_with("The roller missed {words.area(missed)} that needed marigold.")
+  expect losses.lost_spots(rehearsal.edition, rehearsal.design, 0).size == missed
+  expect losses.lost_spots(rehearsal.edition, rehearsal.design, 1) == []
+}
+
+test "stray ink is pointed out, but isn't called lost" {
+  bare = rehearsed([]).design.tones.count(tone => tone == 0)
+  expect hint(whole_stack).starts_with("{words.area(bare)} of sheet 3 took marigold")
+  expect not hint(whole_stack).contains("lost")
+}

@@ -1,0 +1,63 @@
+// Finds the areas that hints speak of. Whatever is called lost here is lost by `Edition.has_lost`.
+import ./design { Design }
+import ./edition { Edition, SheetIndex, sheet_count }
+import ./grid { Spot, mirror, spot_count }
+import ./ink { Ink }
+
+pub fn lost_spots(edition: Edition, design: Design, sheet: SheetIndex) -> List<Spot> {
+  claim every spot: Spot {
+    result.has(spot) == (edition.lost_ink(design, sheet, spot) is not none)
+  }
+
+  var spots = List<Spot>()
+  for spot in 0..spot_count {
+    invariant every other: Spot {
+      spots.has(other) == (other < spot and edition.lost_ink(design, sheet, other) is not none)
+    }
+
+    if edition.lost_ink(design, sheet, spot) is not none { spots.push(spot) }
+  }
+
+  spots
+}
+
+pub fn is_lost_on_a_sheet(edition: Edition, design: Design, spot: Spot) -> Bool {
+  claim result == any sheet: SheetIndex { edition.lost_ink(design, sheet, spot) is not none }
+
+  for sheet in 0..sheet_count {
+    if edition.lost_ink(design, sheet, spot) is not none { return true }
+  }
+
+  false
+}
+
+// The first ink that a spot needs, that's still to be printed, and that a cut has put out of reach.
+fn cut_off_ink(edition: Edition, design: Design, sheet: SheetIndex, spot: Spot) -> Ink? {
+  claim if result is some(ink) {
+    design.needs(spot, ink) and edition.has_lost(sheet, spot, ink)
+  }
+
+  if not edition.block.is_carved(mirror(spot)) { return none }
+  design.inks_at(spot).first_where(ink => not edition.sheets[sheet].has_printed(ink))
+}
+
+// `size` counts the spots that are lost on at least one of the sheets.
+pub data Loss { size: Int = 0, inks: List<Ink> = [], sheets: List<SheetIndex> = [] }
+
+// What a stroke has cost, provided that nothing has been pulled since.
+pub fn of_stroke(edition: Edition, design: Design, stroke: u32) -> Loss {
+  var loss = Loss {}
+  for spot in 0..spot_count {
+    if edition.block.carved_by(mirror(spot)) != stroke { continue }
+    var is_lost = false
+    for sheet in 0..sheet_count {
+      loss.inks.push_unique(cut_off_ink(edition, design, sheet, spot) else continue)
+      loss.sheets.push_unique(sheet)
+      is_lost = true
+    }
+
+    if is_lost { loss.size += 1 }
+  }
+
+  loss
+}

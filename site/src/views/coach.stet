@@ -1,0 +1,42 @@
+// The words under the block: a hint if there's one to give, and otherwise what to do next.
+import icons { Icon }
+import ../hand
+import ../hints
+import ../ink { layered }
+import ../plan
+import ../studio
+import ./canvas { Swatch }
+
+fn current_hint() -> Text? {
+  if hints.on_last_act(studio.current) is some(hint) { return hint }
+  if hand.work == :printing { hints.before_printing(studio.current) } else { none }
+}
+
+pub view Coach(gives_hints: Bool) {
+  live hint = if gives_hints and not hand.is_down { current_hint() } else { none }
+
+  <div class="coach" role="status">
+    <p class="instruction"><Instruction/></p>
+    if @hint is some(hint) {
+      <p class="hint"><Icon name={icons.triangle_alert}/>{hint}</p>
+    }
+  </div>
+}
+
+view Instruction() {
+  (inks, round) = (studio.current.design.inks, studio.current.round())
+
+  if round == inks.size {
+    "That was the last pull. Hang it up, and see how the edition came out."
+  } else if hand.work == :printing {
+    "Drag the roller over the block, then pull a sheet. Each sheet needs fresh ink."
+  } else if plan.next_sheet(studio.current.edition, inks[round]) != 0 {
+    "Tidy up if you need to, but finish the {inks[round].label} before you cut any further."
+  } else if round == 0 {
+    "Drag to cut away all that stays bare paper. The rest will print {inks[0].label}."
+  } else {
+    "Cut away all that stays this color: "
+    <Swatch color={layered(inks[..round])}/>
+    " What's left standing will print {inks[round].label}."
+  }
+}
