@@ -1,5 +1,5 @@
 // Steps and questions that the page's tests share.
-import test_tabs { BrowserTab, css, open_tab, wait }
+import test_tabs { BrowserTab, becomes_true, css, open_tab, wait }
 import ./rehearsal { Place }
 
 pub fn open_bench(picture: Str = "Maguey") -> BrowserTab {
@@ -62,4 +62,9 @@ pub fn print_stack(tab: BrowserTab) {
   tab.click("Ready to print")
   tab.click("Roll and pull the whole stack")
   hang_up(tab)
+}
+
+pub fn let_maestra_cut(tab: BrowserTab) {
+  tab.click("Let the maestra cut the rest")
+  expect becomes_true(20s, () => tab.is_visible("Nothing left to cut"))
 }

@@ -1,4 +1,5 @@
 // What the person is holding, and where.
+import ./demonstration
 import ./edition { sheet_count }
 import ./rehearsal { Place }
 import ./studio
@@ -23,7 +24,28 @@ pub live aim = @place.map(it => {
   if is_helped { studio.current.aim(it.point()) } else { it.point().nearest_spot() }
 })
 
+pub live is_busy = @is_down or demonstrate.running
+
+// Nothing that the hand was doing carries over to another screen.
+task put_tools_down {
+  restart on studio.screen
+
+  withdraw()
+  turn_to(:carving)
+}
+
+pub action demonstrate() {
+  skip if running
+
+  lift()
+  for act in demonstration.finish_round(studio.current) {
+    studio.perform(act)
+    await sleep(16ms)
+  }
+}
+
 pub fn turn_to(chosen: Work) {
+  demonstrate.stop()
   lift()
   @work = chosen
   if studio.fresh_sheet is not none { studio.hang_up() }
@@ -40,6 +62,7 @@ pub fn set_guided(is_on: Bool) {
 }
 
 pub fn press(start: Place) {
+  demonstrate.stop()
   @place = start
   @is_down = true
   studio.perform(if @work == :carving { :cut(@gouge, @is_guided, start) } else { :roll(start) })

@@ -1,6 +1,7 @@
 .bench { display: grid; grid-template: "tools work paper" / 16.5rem minmax(0, max(24rem, 100dvh - 11.5rem)) 17.5rem; gap: 1.25rem 1.75rem; justify-content: center; align-items: start; padding: 1.1rem 1.25rem 0.5rem; }
 section { display: grid; gap: 0.8rem; min-width: 0; }
 .tools { grid-area: tools; }
+.tools[inert] { opacity: 0.35; }
 .work { grid-area: work; gap: 1.2rem; }
 .bed { position: relative; }
 .tools :global([role="tab"]) { flex: 1; justify-content: center; font: 700 1.1rem var(--font-heading); }

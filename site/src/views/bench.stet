@@ -1,5 +1,6 @@
 // The main screen, with the tools on one side of the block and the paper on the other.
 import widgets/tabs
+import ../edition { sheet_count }
 import ../hand { Work }
 import ../paint/lino { Marks }
 import ../studio
@@ -14,7 +15,8 @@ var marks = Marks { due: true, lost: true }
 
 pub view Bench() {
   <main class="bench">
-    <section class="tools" aria-label="Tools">
+    // The tools change after a stack's last pull, so they wait until that sheet is hung up.
+    <section class="tools" aria-label="Tools" inert={studio.fresh_sheet == sheet_count - 1}>
       <tabs.Tabs
         id="work"
         aria-label="Work"

@@ -38,6 +38,13 @@ pub view CarvingTools() {
     }
   </p>
   <button class.primary={@due == 0} on.click={hand.turn_to(:printing)}>"Ready to print"</button>
+  <button
+    class="ghost"
+    disabled={@due == 0 or hand.demonstrate.running}
+    on.click={hand.demonstrate()}
+  >
+    "Let the maestra cut the rest"
+  </button>
 }
 
 // The cutting edge, seen from the front.

@@ -13,7 +13,7 @@ fn current_hint() -> Text? {
 }
 
 pub view Coach(gives_hints: Bool) {
-  live hint = if gives_hints and not hand.is_down { current_hint() } else { none }
+  live hint = if gives_hints and not hand.is_busy { current_hint() } else { none }
 
   <div class="coach" role="status">
     <p class="instruction"><Instruction/></p>

@@ -27,7 +27,7 @@ view HungSheet(sheet: SheetIndex, shows_losses: Bool) {
 
   // This goes over the whole sheet, so it waits for the hand to rest.
   task find_losses {
-    run while not hand.is_down
+    run while not hand.is_busy
     restart on @act_count, shows_losses
 
     await sleep(300ms)

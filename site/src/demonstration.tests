@@ -1,0 +1,14 @@
+import ./maguey_places { whole_stack }
+import ./paint/pixels
+import ./picture { Picture }
+
+test "following the plan prints every picture perfectly" {
+  var rehearsal = Rehearsal(each(Picture.all), journal: [:transfer])
+  while not rehearsal.is_finished() {
+    for act in finish_round(rehearsal) + whole_stack { rehearsal.perform(act) }
+  }
+
+  for sheet in rehearsal.edition.sheets {
+    expect pixels.of_sheet(sheet) == pixels.of_design(rehearsal.design)
+  }
+}
