@@ -21,6 +21,8 @@
 .image { position: relative; display: block; padding: 5%; background: var(--paper); box-shadow: var(--lift); }
 .image canvas { display: block; width: 100%; height: auto; }
 .image::after { content: ""; position: absolute; inset: 0; background: url(./grain.svg) 0 0 / 100%; pointer-events: none; }
+.image.bare { padding: 0; }
+.image.bare::after { content: none; }
 
 /* A column of tools or inks, of which one is in the hand. */
 .options { display: grid; gap: 0.3rem; }

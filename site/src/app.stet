@@ -1,6 +1,7 @@
 // A rehearsal of reduction linocut, in which one block is cut further before each new color.
 import ./studio
 import ./views/bench { Bench }
+import ./views/debrief { Debrief }
 import ./views/top_bar { TopBar }
 import ./views/transfer { Transfer }
 import ./views/welcome { Welcome }
@@ -12,6 +13,7 @@ view Page() {
       :welcome => <Welcome on.choose={studio.begin(value)}/>
       :transfer => <Transfer/>
       :bench => <Bench/>
+      :debrief => <Debrief/>
     }
   </div>
 }

@@ -4,7 +4,7 @@ import ./picture { Picture }
 import ./plan
 import ./rehearsal { Act, Rehearsal }
 
-pub type Screen = welcome | transfer | bench
+pub type Screen = welcome | transfer | bench | debrief
 
 pub var current = Rehearsal(:maguey)
 var is_choosing = true
@@ -18,6 +18,8 @@ pub live screen: Screen = if @is_choosing {
   :welcome
 } else if not @current.is_transferred() {
   :transfer
+} else if @current.is_finished() and @fresh_sheet is none {
+  :debrief
 } else {
   :bench
 }

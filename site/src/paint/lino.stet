@@ -38,11 +38,11 @@ pub fn of_block(rehearsal: Rehearsal, marks: Marks, region: Region) -> Pixels {
   })
 }
 
-fn traced_surface(rehearsal: Rehearsal, spot: Spot) -> Color {
+pub fn traced_surface(rehearsal: Rehearsal, spot: Spot) -> Color {
   if is_on_line(rehearsal.areas, spot) { surface.covered_by(graphite, 80) } else { surface }
 }
 
-fn groove(depths: [u8], spot: Spot) -> Color {
+pub fn groove(depths: [u8], spot: Spot) -> Color {
   if not is_inland(spot) { return fresh_cut }
   slope = Int(depths[spot + side + 1]) - depths[spot - side - 1]
   fresh_cut.covered_by(if slope > 0 { shadow } else { light }, (slope.abs() * 2).clamp(1, 70))

@@ -11,8 +11,8 @@ pub fn put(canvas: HTMLCanvasElement, pixels: Pixels) {
 }
 
 // It's painted once, so give it a `key` that changes when its pixels do.
-pub view Image(pixels: Pixels, label: Str) {
-  <span class="image">
+pub view Image(pixels: Pixels, label: Str, ...span) {
+  <span class="image" ...>
     <canvas
       width={side}
       height={side}

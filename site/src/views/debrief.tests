@@ -1,0 +1,70 @@
+import test_tabs { BrowserTab, css }
+import ../at_the_bench {
+  bare_lino, color_in, drag_through, hang_up, indigo_over_marigold, let_maestra_cut, looks_carved,
+  marigold, open_bench, paper, print_stack, printed,
+}
+import ../maguey_places { ground, moved, sky, sun }
+import ../picture { Picture }
+import ../words
+
+with test_tabs
+
+const old_block = "canvas[aria-label='The block']"
+
+fn rows(tab: BrowserTab) -> List<Text> { tab.texts(css("tbody tr")) }
+
+test "a clean sheet is perfect, and the next ones' patch is tied to the stroke between them" {
+  set_time_limit(180s)
+  tab = open_bench()
+  let_maestra_cut(tab)
+  print_stack(tab)
+  let_maestra_cut(tab)
+  tab.click("Ready to print")
+  tab.click("Roll the whole block")
+  tab.click("Pull sheet 1")
+  hang_up(tab)
+  tab.click("Carve")
+  drag_through(tab, [ground])
+  stroke = tab.texts(css(".hint"))[0].cut_text(" lost").0
+  tab.click("Print")
+  tab.click("Roll and pull the rest")
+  hang_up(tab)
+
+  expect tab.texts(css(".score")) == ["100.0% right", "99.7% right", "99.7% right"]
+  expect tab.has_text(css(".lesson"), "Bien hecho") and rows(tab) == []
+  expect [sun, sky, ground].map(it => printed(tab, "Your print", it))
+    == [paper, marigold, indigo_over_marigold]
+
+  tab.click(css("[role=tab]", showing: "Sheet 2"))
+  expect rows(tab) == ["{stroke} Cut away before the indigo 1.2 cm²"]
+  expect printed(tab, "Your print", ground) == marigold
+}
+
+test "choosing a patch shows it on the sheet, and shows the block as it was then" {
+  set_time_limit(180s)
+  tab = open_bench()
+  drag_through(tab, [sky])
+  print_stack(tab)
+  drag_through(tab, [sun])
+  print_stack(tab)
+
+  tones = Picture.maguey.design().tones
+  expect tab.has_text(css(".totals"), "2 strokes and 6 inkings")
+  expect rows(tab) == [
+    "Inking 4 Left standing, so it took indigo {words.area(tones.count(it => it == 1) - 1009)}",
+    "Inking 1 Left standing, so it took marigold {words.area(tones.count(it => it == 0))}",
+    "Stroke 1 Cut away before the marigold 1.2 cm²",
+  ]
+
+  tab.click("Stroke 1")
+  expect printed(tab, "Your print", sky) == paper
+    and printed(tab, "Your print", ground) != indigo_over_marigold
+  (red, green, _) = color_in(tab, old_block, sky)
+  expect red - green > 50 and color_in(tab, old_block, sun) == bare_lino
+  expect tab.attribute(css(".stroke circle"), "cx") == "520.5"
+
+  tab.click("Inking 4")
+  expect looks_carved(tab, sun, canvas: old_block) and tab.count(css(".stroke")) == 0
+  tab.click("Inking 4")
+  expect printed(tab, "Your print", ground) == indigo_over_marigold
+}
