@@ -23,6 +23,9 @@ pub fn Block.carved_by(self, spot: Spot) -> StrokeNumber? { StrokeNumber.of(@cut
 pub fn Block.is_wet(self, spot: Spot) -> Bool { @wet[spot] }
 pub fn Block.has_ink(self) -> Bool { @wet.has(true) }
 
+// How many spots are standing, with no ink on them.
+pub fn Block.dry_count(self) -> Int { @cuts.count(stroke => stroke == 0) - @wet.count(it => it) }
+
 pub fn Block.carve(edit self, spots: [Spot], stroke: StrokeNumber) {
   // Nothing is put back, and a spot always remembers the first stroke that took it.
   claim every spot: Spot {

@@ -13,7 +13,7 @@ const surface = Color { red: 128, green: 124, blue: 116 }
 const fresh_cut = Color { red: 214, green: 194, blue: 160 }
 const shadow = Color { red: 58, green: 40, blue: 24 }
 const light = Color { red: 255, green: 250, blue: 236 }
-const chalk = Color { red: 130, green: 226, blue: 240 }
+const chalk = Color { red: 170, green: 205, blue: 255 }
 
 // Which of the teacher's marks are on the block.
 pub data Marks { due: Bool = false, lost: Bool = false }

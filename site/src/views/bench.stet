@@ -26,7 +26,7 @@ pub view Bench() {
       >
         view label(work) { {work.label} }
       </tabs.Tabs>
-      <tabs.Panel id="work" class="stack">
+      <tabs.Panel id="work" class="toolbox">
         match hand.work {
           :carving => <CarvingTools/>
           :printing => <PrintingTools/>

@@ -28,6 +28,8 @@ view Instruction() {
 
   if round == inks.size {
     "That was the last pull. Hang it up, and see how the edition came out."
+  } else if studio.fresh_sheet is some(sheet) {
+    "Inking {studio.current.edition.inking_count()} is on sheet {sheet + 1}. Look it over, and hang it up to dry."
   } else if hand.work == :printing {
     "Drag the roller over the block, then pull a sheet. Each sheet needs fresh ink."
   } else if plan.next_sheet(studio.current.edition, inks[round]) != 0 {

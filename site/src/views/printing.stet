@@ -4,14 +4,20 @@ import ../hand
 import ../ink { Ink, layered }
 import ../paint/pixels
 import ../studio
+import ../words
 import ./canvas { Image, Swatch }
 
 pub view PrintingTools() {
+  live dry = studio.current.edition.block.dry_count()
+
   <div class="options" role="group" aria-label="Inks">
     for ink in studio.current.design.inks { <InkTin ink={ink}/> }
   </div>
   if studio.next_sheet is some(sheet) {
     is_inked = studio.current.edition.can_pull(sheet)
+    <p class="tally">
+      if @dry == 0 { "Inked all over" } else { "Still dry: " <strong>{words.area(@dry)}</strong> }
+    </p>
     <button on.click={studio.perform(:roll_all)}>"Roll the whole block"</button>
     <button class="primary" disabled={not is_inked} on.click={hand.pull()}>
       "Pull sheet {sheet + 1}"

@@ -10,7 +10,9 @@ test "a pull prints the block's mirror image on one sheet" {
   drag_through(tab, [sun])
   tab.click("Ready to print")
   expect tab.is_disabled("Pull sheet 1")
+  expect tab.texts(css(".tally")) == ["Still dry: 398.9 cm²"]
   tab.click("Roll the whole block")
+  expect tab.texts(css(".tally")) == ["Inked all over"]
   tab.click("Pull sheet 1")
   hang_up(tab)
   expect printed(tab, "Sheet 1", sun) == paper
