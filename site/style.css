@@ -31,4 +31,4 @@
 .option[aria-pressed="true"] { border-color: var(--primary); background: rgb(245 160 49 / 0.16); }
 .option small { display: block; color: var(--muted-foreground); }
 .option .swatch { font-size: 1.6rem; }
-.tally { margin: 0; font-variant-numeric: tabular-nums; }
+.tally { margin: 0.6rem 0 0; text-align: center; font-variant-numeric: tabular-nums; }

@@ -21,6 +21,7 @@ pub fn Block.new() -> Block {
 pub fn Block.is_carved(self, spot: Spot) -> Bool { @cuts[spot] != 0 }
 pub fn Block.carved_by(self, spot: Spot) -> StrokeNumber? { StrokeNumber.of(@cuts[spot]) }
 pub fn Block.is_wet(self, spot: Spot) -> Bool { @wet[spot] }
+pub fn Block.is_all_carved(self) -> Bool { not @cuts.has(0) }
 pub fn Block.has_ink(self) -> Bool { @wet.has(true) }
 
 // How many spots are standing, with no ink on them.

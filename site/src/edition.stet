@@ -37,9 +37,10 @@ pub fn Edition.new(ink: Ink) -> Edition {
 
 pub fn Edition.inking_count(self) -> Int { @sheets.sum(sheet => sheet.impressions.size) }
 
-// A sheet goes through the press once for each ink.
+// A sheet goes through the press once for each ink. A dry block is refused, unless there's nothing
+// left of it to ink, since the edition could then never be finished.
 pub fn Edition.can_pull(self, sheet: SheetIndex) -> Bool {
-  not @sheets[sheet].has_printed(@ink) and @block.has_ink()
+  not @sheets[sheet].has_printed(@ink) and (@block.has_ink() or @block.is_all_carved())
 }
 
 pub fn Edition.apply(edit self, move: Move) {

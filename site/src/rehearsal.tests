@@ -55,3 +55,13 @@ test "a journal plays back to the same block and sheets" (acts: List<Act>) {
   expect Rehearsal(:maguey, journal: saved) == first
   expect first.strokes_before.size == first.edition.inking_count()
 }
+
+test "a block that's carved away entirely can still be taken to its debrief" {
+  var acts = List<Act>()
+  for y in 0..=600 by 60 {
+    acts += [:cut(:sweep, false, Place { x: 0, y }), :drag(Place { x: 600, y })]
+  }
+
+  rehearsal = rehearsed(acts + whole_stack + whole_stack)
+  expect carved_count(rehearsal) == spot_count and rehearsal.is_finished()
+}
