@@ -1,4 +1,6 @@
 // A rehearsal of reduction linocut, in which one block is cut further before each new color.
+import widgets/dialog
+import ./keeping
 import ./studio
 import ./views/bench { Bench }
 import ./views/debrief { Debrief }
@@ -8,12 +10,17 @@ import ./views/welcome { Welcome }
 
 view Page() {
   <div class="studio dark">
-    if studio.screen == :welcome { <div class="bunting"></div> } else { <TopBar/> }
-    match studio.screen {
-      :welcome => <Welcome on.choose={studio.begin(value)}/>
-      :transfer => <Transfer/>
-      :bench => <Bench/>
-      :debrief => <Debrief/>
-    }
+    if keeping.is_restored { <Screen key={studio.block_number}/> }
+    <dialog.ConfirmDialog/>
   </div>
+}
+
+view Screen() {
+  if studio.screen == :welcome { <div class="bunting"></div> } else { <TopBar/> }
+  match studio.screen {
+    :welcome => <Welcome/>
+    :transfer => <Transfer/>
+    :bench => <Bench/>
+    :debrief => <Debrief/>
+  }
 }

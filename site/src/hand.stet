@@ -26,9 +26,9 @@ pub live aim = @place.map(it => {
 
 pub live is_busy = @is_down or demonstrate.running
 
-// Nothing that the hand was doing carries over to another screen.
+// Nothing that the hand was doing carries over to another screen or block.
 task put_tools_down {
-  restart on studio.screen
+  restart on studio.screen, studio.block_number
 
   withdraw()
   turn_to(:carving)

@@ -1,4 +1,5 @@
 // The pictures that a newcomer can choose from.
+import json { Json }
 import ./design { Design }
 import ./pictures/calavera
 import ./pictures/hummingbird
@@ -9,6 +10,8 @@ pub table Picture | title: Str | lesson: Str {
   hummingbird     | "Colibrí"  | "There's no green ink. Turquoise has to land on yellow."
   calavera        | "Calavera" | "Four rounds, with small areas that are easy to cut too soon."
 }
+
+pub Picture is Json
 
 pub fn Picture.design(self) -> Design {
   match self {

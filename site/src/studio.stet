@@ -9,6 +9,9 @@ pub type Screen = welcome | transfer | bench | debrief
 pub var current = Rehearsal(:maguey)
 var is_choosing = true
 
+// This goes up whenever `current` is replaced, so that all that was drawn from it starts over.
+pub var block_number = 0
+
 // The sheet that has just been pulled, which lies over the block until it's hung up.
 pub var fresh_sheet: SheetIndex? = none
 
@@ -24,13 +27,15 @@ pub live screen: Screen = if @is_choosing {
   :bench
 }
 
-pub fn begin(picture: Picture) {
-  @current = Rehearsal(picture)
+pub fn open(picture: Picture, journal: [Act]) {
+  @current = Rehearsal(picture, journal: journal)
+  @block_number += 1
   @is_choosing = false
   @fresh_sheet = none
 }
 
 pub fn show_pictures() { @is_choosing = true }
+pub fn resume() { @is_choosing = false }
 
 pub fn perform(act: Act) {
   hang_up.stop()

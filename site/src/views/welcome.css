@@ -3,7 +3,8 @@ header { display: grid; grid-template-columns: 1.25fr 1fr; gap: 3rem; align-item
 h1 { font-size: clamp(2rem, 4.4vw, 3.2rem); line-height: 1.02; margin: 0.3rem 0 0.8rem; }
 hgroup p:last-child { font-size: 1.05rem; }
 em { color: var(--primary-text); font-style: normal; font-weight: 600; }
-h2 { margin: 1.75rem 0 1rem; font-size: 1.3rem; }
+.heading { margin: 1.75rem 0 1rem; }
+h2 { margin: 0; font-size: 1.3rem; }
 
 .stages { display: grid; grid-template-columns: repeat(3, 1fr); gap: 1rem; margin: 0; padding: 0; list-style: none; }
 .stages li { display: grid; gap: 0.6rem; align-content: start; font-size: 0.8rem; text-align: center; color: var(--muted-foreground); rotate: -2deg; }

@@ -1,11 +1,28 @@
 // The first screen, which explains the idea and offers the pictures.
-import ../design { Design }
+import widgets/dialog
 import ../ink { layered }
 import ../paint/pixels
 import ../picture { Picture }
+import ../studio
 import ./canvas { Image, Swatch }
 
-pub view Welcome(on.choose: Picture) {
+action choose(picture: Picture) {
+  skip if running
+
+  if studio.current.is_transferred() and not studio.current.is_finished() {
+    is_sure = await dialog.confirm(
+      "Start a new block?",
+      detail: "Your unfinished {studio.current.picture.title} and its sheets will be thrown away.",
+      accept: "Throw it away",
+      is_destructive: true,
+    )
+    if not is_sure { return }
+  }
+
+  studio.open(picture, [])
+}
+
+pub view Welcome() {
   <main class="welcome">
     <header>
       <hgroup>
@@ -18,10 +35,17 @@ pub view Welcome(on.choose: Picture) {
       </hgroup>
       <Stages/>
     </header>
-    <h2>"Choose a picture to print"</h2>
+    <div class="row heading">
+      <h2>"Choose a picture to print"</h2>
+      if studio.current.is_transferred() {
+        <button class="primary end" on.click={studio.resume()}>
+          "Back to your {studio.current.picture.title}"
+        </button>
+      }
+    </div>
     <div class="choices">
       for picture in Picture.all {
-        <Choice picture={picture} on.choose={on.choose(picture)}/>
+        <Choice picture={picture} on.choose={choose(picture)}/>
       }
     </div>
   </main>
