@@ -14,6 +14,14 @@ fn place_of(event: PointerEvent) -> Place {
   Place.near(at(event.x, event.y) * (F64(side) / event.width))
 }
 
+table direction(key: Str) -> (F64, F64)? {
+  "ArrowLeft"  => (-1.0, 0.0)
+  "ArrowRight" => (1.0, 0.0)
+  "ArrowUp"    => (0.0, -1.0)
+  "ArrowDown"  => (0.0, 1.0)
+  else         => none
+}
+
 pub view BlockView(marks: Marks) {
   // Only the pointer that began a gesture can go on with it, so a second finger cuts nothing.
   var pointer_id: Int? = none
@@ -26,8 +34,27 @@ pub view BlockView(marks: Marks) {
 
   fn is_heard(event: PointerEvent) -> Bool { not hand.is_down or @pointer_id == event.id }
 
+  fn steer(event: KeyEvent) {
+    place = hand.place else Place { x: side / 2, y: side / 2 }
+    if direction(event.key) is some((x, y)) {
+      event.prevent_default()
+      hand.move_to(Place.near(place.point() + at(x, y) * (if event.shift { 2.0 } else { 10.0 })))
+    } else if event.key == " " {
+      event.prevent_default()
+      if event.repeat { return }
+      @pointer_id = none
+      if hand.is_down { hand.lift() } else { hand.press(place) }
+    }
+  }
+
   <div
     class="block"
+    role="application"
+    aria-label="Work on the block"
+    aria-describedby="block-keys"
+    tabindex="0"
+    on.keydown={steer(event)}
+    on.blur={hand.withdraw()}
     on.pointerdown={press(event)}
     on.pointermove={if is_heard(event) { hand.move_to(place_of(event)) }}
     on.pointerup={if is_heard(event) { hand.lift() }}
@@ -38,6 +65,9 @@ pub view BlockView(marks: Marks) {
     <svg viewBox="0 0 {side} {side}" aria-hidden="true">
       if hand.place is some(place) { <HeldTool point={place.point()}/> }
     </svg>
+    <p id="block-keys">
+      "Arrows move, finely with Shift. Space {if hand.is_down { "lifts" } else { "lowers" }} the tool."
+    </p>
   </div>
 }
 

@@ -60,3 +60,14 @@ test "a second finger cuts nothing, and an interrupted stroke doesn't go on" {
   point_at(tab, ground)
   expect looks_carved(tab, sun) and color_in(tab, "#block", ground) == bare_lino
 }
+
+test "the keyboard carves while the tool is down, and losing the focus lifts it" {
+  tab = open_bench()
+  for label in ["Hints", "Stop at the lines", "Small U"] { tab.click(label) }
+  middle = Place { x: 300, y: 300 }
+  for key in ["up", "up", "space", "left", "left"] { tab.press_in(css(".block"), key) }
+  expect looks_carved(tab, moved(middle, -20, -20)) and not looks_carved(tab, middle)
+  tab.focus("Small U")
+  for key in ["down", "down"] { tab.press_in(css(".block"), key) }
+  expect not looks_carved(tab, moved(middle, 0, 20))
+}

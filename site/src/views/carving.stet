@@ -25,7 +25,8 @@ pub view CarvingTools() {
     <input
       type="checkbox"
       role="switch"
-      checked={hand.is_guided}
+      checked={hand.is_guided and hand.gouge.can_be_guided}
+      disabled={not hand.gouge.can_be_guided}
       on.change={hand.set_guided(checked)}
     />
     "Stop at the lines"
