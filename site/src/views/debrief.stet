@@ -9,6 +9,7 @@ import ../paint/lino { Marks }
 import ../paint/pixels { everywhere }
 import ../studio
 import ./canvas { Image }
+import ./keepsake
 import ./patch_table { PatchTable }
 
 const sheets = List.filled_by(sheet_count, sheet => SheetIndex(sheet))
@@ -59,6 +60,7 @@ view SheetReport(sheet: SheetIndex, patches: [Patch]) {
       if not patches.is_empty() { <PatchTable patches={patches} chosen={edit @chosen}/> }
       <div class="row">
         <button class="primary" on.click={studio.show_pictures()}>"Start a new block"</button>
+        <button on.click={keepsake.download(sheet)}>"Save this print"</button>
       </div>
     </section>
   </div>

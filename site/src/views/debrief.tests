@@ -1,4 +1,4 @@
-import test_tabs { BrowserTab, css }
+import test_tabs { BrowserTab, becomes_true, css }
 import ../at_the_bench {
   bare_lino, color_in, drag_through, hang_up, indigo_over_marigold, let_maestra_cut, looks_carved,
   marigold, open_bench, paper, print_stack, printed,
@@ -38,6 +38,13 @@ test "a clean sheet is perfect, and the next ones' patch is tied to the stroke b
   tab.click(css("[role=tab]", showing: "Sheet 2"))
   expect rows(tab) == ["{stroke} Cut away before the indigo 1.2 cm²"]
   expect printed(tab, "Your print", ground) == marigold
+
+  tab.click("Save this print")
+  expect becomes_true(10s, () => tab.downloads().size == 1)
+  file = tab.downloads()[0]
+  expect file.name == "maguey-2.png"
+    and file.body[1..4] == "PNG".bytes
+    and file.body.be32(16) == 696
 }
 
 test "choosing a patch shows it on the sheet, and shows the block as it was then" {
