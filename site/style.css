@@ -32,3 +32,9 @@
 .option small { display: block; color: var(--muted-foreground); }
 .option .swatch { font-size: 1.6rem; }
 .tally { margin: 0.6rem 0 0; text-align: center; font-variant-numeric: tabular-nums; }
+
+@media (max-width: 680px) {
+  .options { grid-template-columns: 1fr 1fr; }
+  .option { gap: 0.4rem; padding-inline: 0.4rem; font-size: 0.8rem; white-space: normal; }
+  .option svg { flex: none; width: 28px; }
+}

@@ -8,8 +8,14 @@ import ./views/top_bar { TopBar }
 import ./views/transfer { Transfer }
 import ./views/welcome { Welcome }
 
+task start_screens_at_the_top {
+  restart on studio.screen
+
+  Window.scroll_to("studio")
+}
+
 view Page() {
-  <div class="studio dark">
+  <div id="studio" class="studio dark">
     if keeping.is_restored { <Screen key={studio.block_number}/> }
     <dialog.ConfirmDialog/>
   </div>

@@ -1,4 +1,6 @@
 import test_tabs { TestColor, css, open_tab, role, wait }
+import ./at_the_bench { drag_through, hang_up, print_stack }
+import ./maguey_places { sky }
 
 with test_tabs
 
@@ -25,4 +27,32 @@ test "the tracing only transfers when it's face down" {
   tab.click("Rub it down")
   wait(1s)
   expect tab.texts(css("[aria-current=step]")) == ["marigold"]
+}
+
+test "every screen fits a phone, and the block is in view when it's needed" {
+  set_time_limit(120s)
+  tab = open_tab("/")
+  tab.resize(360, 640)
+  for label in ["Print Maguey", "Flip the tracing", "Rub it down"] {
+    expect not tab.overflows_horizontally(css("html"))
+    tab.click(label)
+  }
+
+  wait(1s)
+  expect tab.bounding_box(css("#block")).y >= 0.0
+  drag_through(tab, [sky])
+  expect not tab.overflows_horizontally(css("html"))
+  tab.click("Ready to print")
+  tab.click("Roll and pull the whole stack")
+  wait(1s)
+  expect tab.bounding_box(css(".fresh")).y >= 0.0
+  hang_up(tab)
+  print_stack(tab)
+  expect tab.is_visible("Your edition") and not tab.overflows_horizontally(css("html"))
+  expect not tab.overflows_horizontally(css(".patches"))
+}
+
+test "random clicks, keys and reloads at the bench break nothing" {
+  set_time_limit(180s)
+  at_the_bench.open_bench().run_random_steps(60)
 }

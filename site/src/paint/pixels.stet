@@ -35,7 +35,7 @@ pub fn paint(region: Region, color_at: fn(Spot) -> Color) -> Pixels {
 }
 
 pub fn hatched(under: Color, mark: Color, spot: Spot) -> Color {
-  under.covered_by(mark, if (column_of(spot) + row_of(spot)) % 8 < 3 { 75 } else { 25 })
+  under.covered_by(mark, if (column_of(spot) + row_of(spot)) % 8 < 3 { 90 } else { 25 })
 }
 
 pub fn of_design(design: Design) -> Pixels {

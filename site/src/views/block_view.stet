@@ -35,6 +35,7 @@ pub view BlockView(marks: Marks) {
   fn is_heard(event: PointerEvent) -> Bool { not hand.is_down or @pointer_id == event.id }
 
   fn steer(event: KeyEvent) {
+    if studio.fresh_sheet is not none { return }
     place = hand.place else Place { x: side / 2, y: side / 2 }
     if direction(event.key) is some((x, y)) {
       event.prevent_default()

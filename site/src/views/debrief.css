@@ -26,7 +26,7 @@ figure { position: relative; display: grid; gap: 0.4rem; align-content: end; mar
 
 @media (max-width: 600px) {
   .debrief { padding: 1rem; }
-  header :global([role="tab"]) { flex-direction: column; gap: 0; }
+  header :global([role="tab"]) { flex-direction: column; gap: 0; height: auto; padding-block: 0.3rem; }
   .eyebrow { font-size: 0.6rem; letter-spacing: 0.04em; }
   .signature { font-size: 0.8rem; }
 }

@@ -20,9 +20,9 @@ fn row_for(index: Int, patch: Patch) -> Row {
 pub view PatchTable(patches: [Patch], edit chosen: Int?) {
   live rows = List.filled_by(patches.size, index => row_for(index, patches[index]))
   live columns = [
-    data_table.column("culprit", "Cause", width: 112),
-    data_table.column("what", "What happened", sortable: false, width: 172),
-    data_table.column("spots", "Size", width: 100, numeric: true),
+    data_table.column("culprit", "Cause", width: 104),
+    data_table.column("what", "What happened", sortable: false, width: 132),
+    data_table.column("spots", "Size", width: 88, numeric: true),
   ]
   live table = data_table.table(@rows, row => "{row.index}", @columns, is_paged: false)
 

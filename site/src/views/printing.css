@@ -1,6 +1,6 @@
 .ink-name { text-transform: capitalize; }
 
-.fresh { position: absolute; inset: 0; z-index: 1; perspective: 2600px; cursor: pointer; }
+.fresh { position: absolute; inset: 0; z-index: 1; perspective: 2600px; cursor: pointer; scroll-margin: 1rem; }
 .fresh button { position: absolute; bottom: -0.7rem; left: 50%; translate: -50%; box-shadow: var(--lift); }
 .turning { animation: peel 1s ease-in-out; }
 .leaving > * { opacity: 0; transition: 0.5s ease-in; }

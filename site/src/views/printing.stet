@@ -50,7 +50,13 @@ view InkTin(ink: Ink) {
 pub view FreshPrint(sheet: SheetIndex) {
   var print = pixels.of_sheet(studio.current.edition.sheets[sheet])
 
-  <div class="fresh" class.leaving={studio.hang_up.running} on.click={studio.hang_up()}>
+  <div
+    id="fresh"
+    on.mount={Window.scroll_into_view("fresh")}
+    class="fresh"
+    class.leaving={studio.hang_up.running}
+    on.click={studio.hang_up()}
+  >
     <div class="turning"><Image pixels={@print} label="The fresh print"/></div>
     <button class="primary" autofocus on.click={studio.hang_up()}>"Hang it up"</button>
   </div>

@@ -16,7 +16,9 @@ pub view TopBar() {
     <ol aria-label="Steps">
       <Step number={0} reached={@step}>"Transfer"</Step>
       for index, ink in @inks key index {
-        <Step number={index + 1} reached={@step}><Swatch color={layered([ink])}/>{ink.label}</Step>
+        <Step number={index + 1} reached={@step}>
+          <Swatch color={layered([ink])}/><span class="name">{ink.label}</span>
+        </Step>
       }
       <Step number={@inks.size + 1} reached={@step}>"Debrief"</Step>
     </ol>
