@@ -18,18 +18,23 @@ pub data Patch { fault: Fault, spots: List<Spot> }
 spec fn is_fair(
   cause: Cause,
   impression: Impression,
+  sheet: Sheet,
   edition: Edition,
   design: Design,
   spot: Spot,
 ) -> Bool {
   is_needed = design.needs(spot, impression.ink)
   contact = impression.contacts[spot]
+  was_waiting = any later in sheet.impressions {
+    later.inking > impression.inking and design.needs(spot, later.ink)
+  }
+
   match cause {
     :cut_early(stroke) =>
       is_needed and contact == :groove and edition.block.carved_by(mirror(spot)) == stroke
     :missed_by_roller => is_needed and contact == :dry_lino
-    :left_standing => not is_needed and contact == :ink
-    :out_of_order => is_needed and contact == :ink
+    :left_standing => contact == :ink and not is_needed and not was_waiting
+    :out_of_order => contact == :ink and (is_needed or was_waiting)
   }
 }
 
@@ -41,7 +46,7 @@ pub fn fault_at(edition: Edition, design: Design, index: SheetIndex, spot: Spot)
     any it in edition.sheets[index].impressions {
       it.inking == fault.inking
         and it.ink == fault.ink
-        and is_fair(fault.cause, it, edition, design, spot)
+        and is_fair(fault.cause, it, edition.sheets[index], edition, design, spot)
     }
   }
 
@@ -51,8 +56,11 @@ pub fn fault_at(edition: Edition, design: Design, index: SheetIndex, spot: Spot)
   culprit = sheet.impressions.first_where(it => it.covers(spot) != design.needs(spot, it.ink))
     else return first_out_of_order(sheet, design, spot)
 
+  // Lino that was waiting for another ink had to be standing, so there the ink came too soon.
+  had_to_stand =
+    sheet.impressions.any(it => it.inking > culprit.inking and design.needs(spot, it.ink))
   cause: Cause = match culprit.contacts[spot] {
-    :ink => :left_standing
+    :ink => if had_to_stand { :out_of_order } else { :left_standing }
     :dry_lino => :missed_by_roller
     :groove => :cut_early(edition.block.carved_by(mirror(spot)) else panic("a groove was cut"))
   }

@@ -34,6 +34,11 @@ test "the right inks in the wrong order are tied to the one that came too soon" 
   expect debrief(moves) == [patch(:out_of_order, :indigo, 1, [2])]
 }
 
+test "a dark ink that comes first is blamed on its order, and not on lino that had to stand" {
+  moves = cutting(599, 1) + printing(:indigo) + printing(:yellow)
+  expect debrief(moves) == [patch(:out_of_order, :indigo, 1, [1, 2])]
+}
+
 type Place = Int where 597 <= it <= 599
 data Round { cuts: List<Place>, rolled: List<Place> }
 
