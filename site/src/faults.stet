@@ -77,15 +77,34 @@ fn first_out_of_order(sheet: Sheet, design: Design, spot: Spot) -> Fault {
   Fault { cause: :out_of_order, ink, inking: culprit.inking }
 }
 
-// The largest comes first.
-pub fn patches(edition: Edition, design: Design, index: SheetIndex) -> List<Patch> {
-  var spoiled = Map<Fault, List<Spot>>()
-  for spot in 0..spot_count {
-    if fault_at(edition, design, index, spot) is some(fault) {
-      spoiled.get_or_insert(fault, []).push(spot)
+fn spots_by_fault(edition: Edition, design: Design, index: SheetIndex) -> Map<Fault, List<Spot>> {
+  claim every fault: Fault {
+    every spot: Spot {
+      (result.get(fault) is some(spots) and spots.has(spot))
+        == (fault_at(edition, design, index, spot) == fault)
     }
   }
 
+  var spoiled = Map<Fault, List<Spot>>()
+  for next in 0..spot_count {
+    invariant every fault: Fault {
+      every spot: Spot {
+        (spoiled.get(fault) is some(spots) and spots.has(spot))
+          == (spot < next and fault_at(edition, design, index, spot) == fault)
+      }
+    }
+
+    if fault_at(edition, design, index, next) is some(fault) {
+      spoiled.get_or_insert(fault, []).push(next)
+    }
+  }
+
+  spoiled
+}
+
+// The largest comes first.
+pub fn patches(edition: Edition, design: Design, index: SheetIndex) -> List<Patch> {
+  spoiled = spots_by_fault(edition, design, index)
   spoiled.map((fault, spots) => Patch { fault, spots }).sorted_by(patch => -patch.spots.size)
 }
 
