@@ -43,3 +43,11 @@ test "printing too soon, or with the wrong ink, gets a warning first" {
   tab.click("indigo ink")
   expect tab.has_text(css(".hint"), "The plan has marigold before indigo.")
 }
+
+test "the next round's instruction shows the color to keep, and names the ink to come" {
+  tab = open_bench()
+  at_the_bench.print_stack(tab)
+  expect tab.has_text(css(".instruction"), "will print indigo.")
+  style = tab.attribute(css(".instruction .swatch"), "style") else ""
+  expect style.contains("rgb(250, 165, 54)")
+}

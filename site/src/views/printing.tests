@@ -13,7 +13,12 @@ test "a pull prints the block's mirror image on one sheet" {
   expect tab.texts(css(".tally")) == ["Still dry: 398.9 cm²"]
   tab.click("Roll the whole block")
   expect tab.texts(css(".tally")) == ["Inked all over"]
+  expect at_the_bench.color_in(tab, "#block", sky) == (221, 136, 28)
+  expect at_the_bench.looks_carved(tab, sun)
   tab.click("Pull sheet 1")
+  wait(2s)
+  expect printed(tab, "The fresh print", sun) == paper
+  expect printed(tab, "The fresh print", sky) == marigold
   hang_up(tab)
   expect printed(tab, "Sheet 1", sun) == paper
   expect printed(tab, "Sheet 1", Place { x: 599 - sun.x, y: sun.y }) == marigold
