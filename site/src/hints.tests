@@ -1,4 +1,4 @@
-import ./maguey_places { ground, rehearsed, sky, sun, whole_stack }
+import ./maguey_places { first_round, ground, one_sheet, rehearsed, sky, sun, sweep, whole_stack }
 import ./rehearsal { Act, Place }
 
 // One touch of the V-gouge takes three spots by three, which is 1 mm².
@@ -15,6 +15,24 @@ test "an early cut gets its size, its sheets and its ink" {
   expect hint([:roll_all, :pull, nick(sky)]).contains("on sheets 2 and 3.")
   expect hint([:roll_all, :pull, :roll_all, :pull, nick(sky)]).contains("on sheet 3.")
   expect hint(whole_stack + [nick(ground)]).contains("needed indigo,")
+}
+
+test "sheets that lost different areas each get their own size and ink" {
+  expect hint(first_round() + one_sheet + sweep)
+    == "Stroke 10 lost 40 mm² on sheet 1. That area still needed indigo. "
+      + "Stroke 10 lost 12.7 cm² on sheets 2 and 3. "
+      + "That area still needed marigold, and carved lino takes no ink."
+  expect hint(first_round() + one_sheet + one_sheet + sweep)
+    == "Stroke 10 lost 40 mm² on sheets 1 and 2. That area still needed indigo. "
+      + "Stroke 10 lost 12.7 cm² on sheet 3. "
+      + "That area still needed marigold, and carved lino takes no ink."
+}
+
+test "sheets that lost the same are named together" {
+  expect hint(first_round() + sweep)
+    .starts_with("Stroke 10 lost 12.7 cm² on every sheet. That area still needed marigold,")
+  expect hint(first_round() + whole_stack + sweep)
+    .starts_with("Stroke 10 lost 40 mm² on every sheet. That area still needed indigo,")
 }
 
 test "a stroke isn't blamed for what was lost already" {
