@@ -1,4 +1,8 @@
+import ./grid { mirror }
+import ./ink { Ink }
 import ./maguey_places { first_round, ground, one_sheet, rehearsed, sky, sun, sweep, whole_stack }
+import ./newcomer { Steps, awaited }
+import ./picture { Picture }
 import ./rehearsal { Act, Place }
 
 // One touch of the V-gouge takes three spots by three, which is 1 mm².
@@ -54,4 +58,38 @@ test "stray ink is pointed out, but isn't called lost" {
   bare = rehearsed([]).design.tones.count(tone => tone == 0)
   expect hint(whole_stack).starts_with("{words.area(bare)} of sheet 3 took marigold")
   expect not hint(whole_stack).contains("lost")
+}
+
+// Each size and ink that a stroke's hint gives for a sheet.
+fn said_of(sheet: SheetIndex, hint: Str) -> List<(Text, Text)> {
+  hint.split_text(" lost ").list()[1..].filter_map(part => {
+    (size, rest) = part.cut_text(" on ")
+    (sheets, need) = (try rest).cut_text(". That area still needed ")
+    if sheets != "every sheet" and not sheets.contains("{sheet + 1}") { return none }
+    ("{size}", "{(try need).cut('.').0.cut(',').0}")
+  })
+}
+
+test "whatever came before, a stroke's hint tells each sheet just what that stroke cost it" (
+  picture: Picture,
+  steps: Steps,
+  track: newcomer.Track,
+) {
+  set_time_limit(120s)
+  var before = Rehearsal(picture, journal: [:transfer])
+  for step in steps { before = newcomer.after(before, step) }
+  if before.is_finished() { return }
+  after = newcomer.after(before, :cut(track))
+  said = on_last_act(after) else ""
+  for sheet in 0..sheet_count {
+    var needs = List<Ink>(), size = 0
+    for spot in 0..spot_count {
+      if after.edition.block.is_carved(spot) and not before.edition.block.is_carved(spot) {
+        needs.push_unique(awaited(before, sheet, mirror(spot)) else continue)
+        size += 1
+      }
+    }
+
+    expect said_of(sheet, said) == needs.map(ink => (words.area(size), "{ink.label}"))
+  }
 }
