@@ -24,13 +24,18 @@ The block and each sheet are 600 spots square, which stands for 20 cm. The brief
 - A patch is all the spots of a sheet that one stroke or inking spoiled in the same way, whether or not they touch. If several things went wrong at a spot, the first missing or stray ink is blamed.
 - The paper always lands in register, and ink is either on a spot or not. The paper's grain is only a style.
 
+No hint may call an area lost on a sheet unless it's lost there.
+
+- **A stroke's hint** gives each sheet its own loss: the spots that this stroke was first to remove, and that need an ink which that sheet hasn't been printed with. It names the first such ink. Sheets are named together if both the size and the ink are the same.
+
 **Proved,** for any moves (site/src/edition.stet, promises.stet and the files that they import, with faults.stet, losses.stet and plan.stet):
 
 - **Carved areas never take ink again.** A carved spot stays carved, is never wet, and never adds ink to a sheet.
 - **Every print is the exact mirror of the block.** A pull adds its ink to one sheet, just where the mirror spot was wet, and no other move marks paper. The tracing is mirrored in the same way.
 - **A spot's color comes from the ordered inks that reached it.** Each impression mixes its ink over the color that was there. On bare paper, no ink wholly hides one other, and any two give a different color in the other order.
 - **A spot is lost only if it needs an ink that it can no longer receive,** and every such spot is found. A lost ink isn't on the paper, and no move brings it. Any other ink is there already, or can still be printed.
-- **Cutting what's due is safe.** It never costs a sheet an ink that it needs and could have had.
+- **A stroke's loss is counted for each sheet,** exactly as above. It's never more than that sheet has lost, and its ink is never one that the sheet has had.
+ is safe.** It never costs a sheet an ink that it needs and could have had.
 - **A spot gets a fault just when its inks differ from the target's,** and is grouped under that fault alone. The fault names a real inking of that sheet, and fits what the paper met there. An early cut names the stroke that first removed the spot. This covers the calls that return: that the search always finds a culprit on a finished sheet is only tested.
 
 **Only tested:**

@@ -1,7 +1,7 @@
 // What the maestra says about the last thing that was done.
 import ./edition { SheetIndex, sheet_count }
 import ./grid { spot_count }
-import ./losses
+import ./losses { Loss }
 import ./plan
 import ./rehearsal { Rehearsal }
 import ./sheet { Impression }
@@ -17,16 +17,24 @@ pub fn on_last_act(rehearsal: Rehearsal) -> Text? {
 
 fn on_stroke(rehearsal: Rehearsal) -> Text? {
   stroke = rehearsal.strokes.size
-  loss = losses.of_stroke(rehearsal.edition, rehearsal.design, u32(stroke))
-  if loss.size == 0 { return none }
-  inks = rehearsal.design.inks.filter(ink => loss.inks.has(ink)).map(ink => "{ink.label}")
-  "Stroke {stroke} lost {words.area(loss.size)} on {sheets_named(loss.sheets)}. "
-    + "That area still needed {inks.join(" or ")}, and carved lino takes no ink."
+  var sheets_by_loss = Map<Loss, List<SheetIndex>>()
+  for sheet in 0..sheet_count {
+    loss = losses.of_stroke(rehearsal.edition, rehearsal.design, sheet, u32(stroke)) else continue
+    sheets_by_loss.get_or_insert(loss, []).push(sheet)
+  }
+
+  if sheets_by_loss.is_empty() { return none }
+  reports = sheets_by_loss.map((loss, sheets) => {
+    "Stroke {stroke} lost {words.area(loss.size)} on {sheets_named(sheets)}. "
+      + "That area still needed {loss.ink.label}"
+  })
+
+  "{reports.join(". ")}, and carved lino takes no ink."
 }
 
 fn sheets_named(sheets: [SheetIndex]) -> Text {
   if sheets.size == sheet_count { return "every sheet" }
-  numbers = words.listed(sheets.sorted().map(sheet => "{sheet + 1}"))
+  numbers = words.listed(sheets.map(sheet => "{sheet + 1}"))
   if sheets.size == 1 { "sheet {numbers}" } else { "sheets {numbers}" }
 }
 

@@ -32,53 +32,43 @@ pub fn is_lost_on_a_sheet(edition: Edition, design: Design, spot: Spot) -> Bool 
   false
 }
 
-// The first ink that a spot needs, that's still to be printed, and that a cut has put out of reach.
-fn cut_off_ink(edition: Edition, design: Design, sheet: SheetIndex, spot: Spot) -> Ink? {
-  claim if result is some(ink) {
-    design.needs(spot, ink) and edition.has_lost(sheet, spot, ink)
-  }
-
-  if not edition.block.is_carved(mirror(spot)) { return none }
-  design.inks_at(spot).first_where(ink => not edition.sheets[sheet].has_printed(ink))
-}
-
 // Whether a spot needs an ink that this sheet hasn't been printed with.
 spec fn is_waiting(sheet: Sheet, design: Design, spot: Spot) -> Bool {
   any ink in design.inks_at(spot) { not sheet.has_printed(ink) }
 }
 
-// `size` counts the spots that are lost on at least one of the sheets.
-pub data Loss { size: Int = 0, inks: List<Ink> = [], sheets: List<SheetIndex> = [] }
+// Each spot needs the first few inks of the plan, so one that's waiting at all is waiting for this.
+fn next_ink(sheet: Sheet, design: Design) -> Ink? {
+  claim every spot: Spot {
+    is_waiting(sheet, design, spot) == (result is some(ink) and design.needs(spot, ink))
+  }
 
-// What a stroke has cost, provided that nothing has been pulled since.
-pub fn of_stroke(edition: Edition, design: Design, stroke: u32) -> Loss {
+  design.inks.first_where(ink => not sheet.has_printed(ink))
+}
+
+// `ink` is the first that these spots were waiting for.
+pub data Loss { size: Int, ink: Ink }
+
+// What a stroke has cost one sheet, provided that nothing has been pulled since.
+pub fn of_stroke(edition: Edition, design: Design, sheet: SheetIndex, stroke: u32) -> Loss? {
   // A sheet's loss is the spots that this stroke was first to remove, and that were waiting there.
-  claim every sheet: SheetIndex {
-    (if result.sheets.has(sheet) { result.size } else { 0 }) == range_list(0, spot_count).count(spot => {
-      edition.block.carved_by(mirror(spot)) == stroke and is_waiting(edition.sheets[sheet], design, spot)
+  claim (result?.size else 0) == range_list(0, spot_count).count(spot => {
+    edition.block.carved_by(mirror(spot)) == stroke and is_waiting(edition.sheets[sheet], design, spot)
+  })
+
+  // No sheet is said to need an ink that it has had, or to have lost more than it has.
+  claim if result is some(loss) { not edition.sheets[sheet].has_printed(loss.ink) }
+  claim if result is some(loss) {
+    0 < loss.size <= range_list(0, spot_count).count(spot => {
+      design.needs(spot, loss.ink) and edition.has_lost(sheet, spot, loss.ink)
     })
   }
 
-  // No sheet is said to need an ink that it has had, or to have lost more than it has.
-  claim every sheet in result.sheets {
-    every ink in result.inks { not edition.sheets[sheet].has_printed(ink) }
-  }
-  claim every sheet in result.sheets {
-    result.size <= range_list(0, spot_count).count(spot => edition.lost_ink(design, sheet, spot) is not none)
-  }
-
-  var loss = Loss {}
+  ink = try next_ink(edition.sheets[sheet], design)
+  var size = 0
   for spot in 0..spot_count {
-    if edition.block.carved_by(mirror(spot)) != stroke { continue }
-    var is_lost = false
-    for sheet in 0..sheet_count {
-      loss.inks.push_unique(cut_off_ink(edition, design, sheet, spot) else continue)
-      loss.sheets.push_unique(sheet)
-      is_lost = true
-    }
-
-    if is_lost { loss.size += 1 }
+    if edition.block.carved_by(mirror(spot)) == stroke and design.needs(spot, ink) { size += 1 }
   }
 
-  loss
+  if size == 0 { none } else { Loss { size, ink } }
 }
