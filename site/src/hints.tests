@@ -1,6 +1,8 @@
 import ./grid { mirror }
 import ./ink { Ink }
-import ./maguey_places { first_round, ground, one_sheet, rehearsed, sky, sun, sweep, whole_stack }
+import ./maguey_places {
+  first_round, ground, one_sheet, rehearsed, sky, strip, sun, sweep, whole_stack,
+}
 import ./newcomer { Steps, awaited }
 import ./picture { Picture }
 import ./rehearsal { Act, Place }
@@ -58,6 +60,24 @@ test "stray ink is pointed out, but isn't called lost" {
   bare = rehearsed([]).design.tones.count(tone => tone == 0)
   expect hint(whole_stack).starts_with("{words.area(bare)} of sheet 3 took marigold")
   expect not hint(whole_stack).contains("lost")
+}
+
+const indigo: List<Act> = [:load(:indigo)]
+const too_soon = "The indigo went on too soon, before the marigold."
+
+test "an ink that comes too soon isn't blamed on lino that has to stand" {
+  expect hint(first_round() + indigo + one_sheet) == too_soon
+}
+
+test "an ink that comes too soon on an uncut block gets both causes" {
+  expect hint(indigo + one_sheet)
+    == "{too_soon} 53.8 cm² of sheet 1 took indigo that it shouldn't have, "
+      + "because that lino was still standing."
+}
+
+test "the roller's miss doesn't hide that an ink came too soon" {
+  said = hint(first_round() + indigo + strip + [Act.pull])
+  expect said.starts_with("The roller missed ") and said.ends_with("lost on sheet 1. {too_soon}")
 }
 
 // Each size and ink that a stroke's hint gives for a sheet.

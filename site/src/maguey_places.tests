@@ -19,6 +19,9 @@ pub const sweep: List<Act> = [
   :drag(Place { x: 530, y: 260 }),
 ]
 
+// The roller goes down the block's left side, and leaves the rest dry.
+pub const strip: List<Act> = [:roll(Place { x: 100, y: 20 }), :drag(Place { x: 100, y: 580 })]
+
 pub fn on_block(place: Place) -> Spot { spot_at(place.x, place.y) }
 pub fn moved(place: Place, x: Int, y: Int) -> Place { Place { x: place.x + x, y: place.y + y } }
 
