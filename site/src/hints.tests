@@ -113,3 +113,60 @@ test "whatever came before, a stroke's hint tells each sheet just what that stro
     expect said_of(sheet, said) == needs.map(ink => (words.area(size), "{ink.label}"))
   }
 }
+
+test "whatever came before, a pull's hint blames the roller, the order and the carving fairly" (
+  picture: Picture,
+  steps: Steps,
+) {
+  set_time_limit(120s)
+  var after = Rehearsal(picture, journal: [:transfer])
+  for step in steps {
+    before = replace(edit after, newcomer.after(after, step))
+    if after.edition.inking_count() != before.edition.inking_count() + 1 { continue }
+    for sheet in 0..sheet_count {
+      for ink in after.design.inks {
+        if after.edition.sheets[sheet].has_printed(ink)
+            != before.edition.sheets[sheet].has_printed(ink) {
+          expect_fair_hint(after, sheet, ink)
+        }
+      }
+    }
+  }
+}
+
+// This sheet has just been printed with this ink.
+fn expect_fair_hint(rehearsal: Rehearsal, sheet: SheetIndex, ink: Ink) {
+  design = rehearsal.design
+  var missed = 0, standing = 0, skipped = List<Ink>()
+  for spot in 0..spot_count {
+    if rehearsal.edition.block.is_carved(mirror(spot)) { continue }
+    if not rehearsal.edition.sheets[sheet].has_received(spot, ink) {
+      if design.needs(spot, ink) { missed += 1 }
+    } else if awaited(rehearsal, sheet, spot) is some(other) {
+      if design.inks.first_where(it => it == ink or it == other) == other {
+        skipped.push_unique(other)
+      }
+    } else if not design.needs(spot, ink) {
+      standing += 1
+    }
+  }
+
+  var expected = List<Text>()
+  if missed > 0 {
+    expected.push("The roller missed {words.area(missed)} that needed {ink.label}")
+    expected.push("A sheet takes each ink once, so that area is lost on sheet {sheet + 1}")
+  }
+
+  for other in skipped {
+    expected.push("The {ink.label} went on too soon, before the {other.label}")
+  }
+
+  if standing > 0 and (missed == 0 or not skipped.is_empty()) {
+    expected.push(
+      "{words.area(standing)} of sheet {sheet + 1} took {ink.label} that it shouldn't have, "
+        + "because that lino was still standing"
+    )
+  }
+
+  expect (on_last_act(rehearsal) else "") == expected.map(sentence => "{sentence}.").join(" ")
+}
