@@ -11,6 +11,10 @@ pub fn Design.inks_at(self, spot: Spot) -> [Ink] { @inks.first_items(@tones[spot
 pub fn Design.needs(self, spot: Spot, ink: Ink) -> Bool { @inks_at(spot).has(ink) }
 pub fn Design.color_at(self, spot: Spot) -> Color { layered(@inks_at(spot)) }
 
+pub fn Design.comes_before(self, earlier: Ink, later: Ink) -> Bool {
+  @inks.find(later) is some(position) and @inks[..position].has(earlier)
+}
+
 // How the picture should look when only its first few inks have been printed.
 pub fn Design.after(self, ink_count: Int) -> Design {
   Design { inks: @inks, tones: @tones.map(tone => min(tone, u8(ink_count))) }

@@ -22,6 +22,12 @@ pub type Edition {
   pub readonly ink: Ink,
 }
   claim @sheets.size == sheet_count
+  // A sheet takes each ink once.
+  claim every sheet in @sheets {
+    every later in 0..sheet.impressions.size {
+      every earlier in 0..later { sheet.impressions[earlier].ink != sheet.impressions[later].ink }
+    }
+  }
   // A groove that a sheet once met is still there.
   claim every sheet in @sheets {
     every impression in sheet.impressions {

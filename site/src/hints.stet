@@ -1,10 +1,8 @@
 // What the maestra says about the last thing that was done.
 import ./edition { SheetIndex, sheet_count }
-import ./grid { spot_count }
-import ./losses { Loss }
+import ./losses { Loss, Misprint }
 import ./plan
 import ./rehearsal { Rehearsal }
-import ./sheet { Impression }
 import ./words
 
 pub fn on_last_act(rehearsal: Rehearsal) -> Text? {
@@ -42,30 +40,37 @@ fn on_pull(rehearsal: Rehearsal) -> Text? {
   for index, sheet in rehearsal.edition.sheets {
     newest = sheet.impressions.last() else continue
     if newest.inking == rehearsal.edition.inking_count() {
-      return on_impression(rehearsal, newest, index + 1)
+      return on_misprint(losses.of_pull(rehearsal.edition, rehearsal.design, index), index + 1)
     }
   }
 
   none
 }
 
-fn on_impression(rehearsal: Rehearsal, impression: Impression, sheet_number: Int) -> Text? {
-  var missed = 0, stray = 0
-  for spot in 0..spot_count {
-    is_needed = rehearsal.design.needs(spot, impression.ink)
-    if is_needed and impression.contacts[spot] == :dry_lino { missed += 1 }
-    if not is_needed and impression.covers(spot) { stray += 1 }
-  }
-
-  ink = impression.ink.label
-  if missed > 0 {
-    return "The roller missed {words.area(missed)} that needed {ink}. "
+fn on_misprint(misprint: Misprint, sheet_number: Int) -> Text? {
+  ink = misprint.ink.label
+  var reports = List<Text>()
+  if misprint.missed > 0 {
+    miss = "The roller missed {words.area(misprint.missed)} that needed {ink}. "
       + "A sheet takes each ink once, so that area is lost on sheet {sheet_number}."
+
+    // A miss is reported alone, unless the ink also came too soon.
+    if misprint.skipped is none { return miss }
+    reports.push(miss)
   }
 
-  if stray == 0 { return none }
-  "{words.area(stray)} of sheet {sheet_number} took {ink} that it shouldn't have, "
-    + "because that lino was still standing."
+  if misprint.skipped is some(skipped) {
+    reports.push("The {ink} went on too soon, before the {skipped.label}.")
+  }
+
+  if misprint.left_standing > 0 {
+    reports.push(
+      "{words.area(misprint.left_standing)} of sheet {sheet_number} took {ink} that it shouldn't have, "
+        + "because that lino was still standing."
+    )
+  }
+
+  if reports.is_empty() { none } else { reports.join(" ") }
 }
 
 // A warning for someone who has picked up the roller.

@@ -1,4 +1,4 @@
-import ./grid { mirror }
+import ./grid { mirror, spot_count }
 import ./ink { Ink }
 import ./maguey_places {
   first_round, ground, one_sheet, rehearsed, sky, strip, sun, sweep, whole_stack,

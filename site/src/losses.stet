@@ -3,7 +3,7 @@ import ./design { Design }
 import ./edition { Edition, SheetIndex, sheet_count }
 import ./grid { Spot, mirror, spot_count }
 import ./ink { Ink }
-import ./sheet { Sheet }
+import ./sheet { Impression, Sheet }
 
 pub fn lost_spots(edition: Edition, design: Design, sheet: SheetIndex) -> List<Spot> {
   claim every spot: Spot {
@@ -43,6 +43,10 @@ fn next_ink(sheet: Sheet, design: Design) -> Ink? {
     is_waiting(sheet, design, spot) == (result is some(ink) and design.needs(spot, ink))
   }
 
+  claim every earlier: Ink {
+    if result is some(ink) and design.comes_before(earlier, ink) { sheet.has_printed(earlier) }
+  }
+
   design.inks.first_where(ink => not sheet.has_printed(ink))
 }
 
@@ -71,4 +75,66 @@ pub fn of_stroke(edition: Edition, design: Design, sheet: SheetIndex, stroke: u3
   }
 
   if size == 0 { none } else { Loss { size, ink } }
+}
+
+// Whether an impression put its ink on a spot that was still waiting for this earlier one.
+spec fn skips(impression: Impression, ink: Ink, sheet: Sheet, design: Design) -> Bool {
+  design.comes_before(ink, impression.ink)
+    and not sheet.has_printed(ink)
+    and any spot: Spot { impression.covers(spot) and design.needs(spot, ink) }
+}
+
+// What the roller, the order of the inks and the carving each did wrong in a pull of `ink`.
+pub data Misprint { ink: Ink, missed: Int, skipped: Ink?, left_standing: Int }
+
+// What went wrong in a sheet's newest pull.
+pub fn of_pull(edition: Edition, design: Design, index: SheetIndex) -> Misprint {
+  require not edition.sheets[index].impressions.is_empty()
+  spec paper = edition.sheets[index]
+  spec pull = paper.impressions[paper.impressions.size - 1]
+  claim result.ink == pull.ink
+
+  // The roller missed the dry spots that needed this ink, and the sheet has really lost that many.
+  claim result.missed == range_list(0, spot_count).count(spot => {
+    design.needs(spot, pull.ink) and pull.contacts[spot] == :dry_lino
+  })
+  claim result.missed <= range_list(0, spot_count).count(spot => {
+    design.needs(spot, pull.ink) and edition.has_lost(index, spot, pull.ink)
+  })
+
+  // If any ink was skipped, the first of them is named.
+  claim if result.skipped is some(ink) { skips(pull, ink, paper, design) }
+  claim every ink: Ink {
+    if skips(pull, ink, paper, design) {
+      result.skipped is some(named) and not design.comes_before(ink, named)
+    }
+  }
+
+  // Lino that had to stand for another ink on this sheet is never blamed.
+  claim result.left_standing == range_list(0, spot_count).count(spot => {
+    pull.covers(spot) and not design.needs(spot, pull.ink) and not is_waiting(paper, design, spot)
+  })
+
+  sheet = edition.sheets[index]
+  newest = sheet.impressions[sheet.impressions.size - 1]
+  next = next_ink(sheet, design)
+  var missed = 0, left_standing = 0
+  var skipped: Ink? = none
+  for spot in 0..spot_count {
+    invariant skipped is none or skipped == next
+    invariant if skipped is none and next is some(ink) and design.comes_before(ink, pull.ink) {
+      every done in 0..spot { not (pull.covers(done) and design.needs(done, ink)) }
+    }
+
+    is_needed = design.needs(spot, newest.ink)
+    if is_needed and newest.contacts[spot] == :dry_lino { missed += 1 }
+    if not newest.covers(spot) { continue }
+    if next is some(awaited) and design.needs(spot, awaited) {
+      if design.comes_before(awaited, newest.ink) { skipped = awaited }
+    } else if not is_needed {
+      left_standing += 1
+    }
+  }
+
+  Misprint { ink: newest.ink, missed, skipped, left_standing }
 }
