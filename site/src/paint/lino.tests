@@ -1,6 +1,8 @@
-import ../grid { column_of, row_of }
-import ../maguey_places { rehearsed }
+import ../demonstration { finish_round }
+import ../grid { column_of, row_of, spot_count }
+import ../maguey_places { first_round, one_sheet, rehearsed, strip, sweep }
 import ../rehearsal { Place }
+import ../words
 
 test "repainting the changed region is as good as repainting everything" {
   (from, to) = (Place { x: 200, y: 400 }, Place { x: 380, y: 190 })
@@ -14,4 +16,33 @@ test "repainting the changed region is as good as repainting everything" {
     expect region.left <= column_of(index / 4) <= region.right
     expect region.top <= row_of(index / 4) <= region.bottom
   }
+}
+
+fn spots_where(is_wanted: fn(Spot) -> Bool) -> List<Spot> {
+  List.filled_by(spot_count, spot => Spot(spot)).filter(spot => is_wanted(spot))
+}
+
+// Switching the hints on takes green out of just the pixels that it turns red.
+fn red_spots(rehearsal: Rehearsal) -> List<Spot> {
+  plain = of_block(rehearsal, Marks {}, everywhere).bytes
+  marked = of_block(rehearsal, Marks { lost: true }, everywhere).bytes
+  spots_where(spot => marked[4 * spot + 1] < plain[4 * spot + 1])
+}
+
+fn last_stroke(rehearsal: Rehearsal) -> List<Spot> {
+  spots_where(spot => rehearsal.edition.block.carved_by(spot) == u32(rehearsal.strokes.size))
+}
+
+test "good cuts aren't red where the roller missed, so a slip stands out among them" {
+  var rehearsal = rehearsed(first_round() + strip + [Act.pull] + one_sheet + one_sheet)
+  for act in finish_round(rehearsal) { rehearsal.perform(act) }
+  expect red_spots(rehearsal).size == 0
+  rehearsal.perform(:cut(:wide, true, Place { x: 540, y: 530 }))
+  expect red_spots(rehearsal) == last_stroke(rehearsal) and last_stroke(rehearsal).size == 1009
+}
+
+test "a slip stays red after its ink is printed" {
+  rehearsal = rehearsed(first_round() + one_sheet + sweep + one_sheet + one_sheet)
+  expect red_spots(rehearsal) == last_stroke(rehearsal)
+  expect words.area(last_stroke(rehearsal).size) == "12.7 cm²"
 }

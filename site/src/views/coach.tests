@@ -1,9 +1,16 @@
-import test_tabs { css, wait }
-import ../at_the_bench { color_in, drag_through, hang_up, looks_carved, open_bench, paper }
+import test_tabs { BrowserTab, css, wait }
+import ../at_the_bench {
+  color_in, drag_through, hang_up, let_maestra_cut, looks_carved, open_bench, paper,
+}
 import ../maguey_places { sky, sun }
 import ../rehearsal { Place }
 
 with test_tabs
+
+fn looks_red(tab: BrowserTab, place: Place) -> Bool {
+  (red, green, _) = color_in(tab, "#block", place)
+  red - green > 50
+}
 
 // One touch of the wide U takes a disc of 1,009 spots, or just over 1.1 cm².
 test "cutting ahead of the stack is reported for just the sheets that it costs" {
@@ -28,12 +35,47 @@ test "a good cut gets no hint, and hints can be turned off" {
   drag_through(tab, [sun])
   expect tab.count(css(".hint")) == 0 and looks_carved(tab, sun)
   drag_through(tab, [sky])
-  (red, green, _) = color_in(tab, "#block", sky)
-  expect tab.count(css(".hint")) == 1 and red - green > 50
+  expect tab.count(css(".hint")) == 1 and looks_red(tab, sky)
   tab.click("Hints")
   wait(1s)
   expect tab.count(css(".hint")) == 0 and looks_carved(tab, sky)
   expect tab.texts(css(".lost")) == ["", "", ""]
+}
+
+test "the roller's miss shows on its sheet, and only a slip is red on the block" {
+  set_time_limit(120s)
+  tab = open_bench()
+  let_maestra_cut(tab)
+  tab.click("Ready to print")
+  drag_through(tab, [Place { x: 100, y: 20 }, Place { x: 100, y: 580 }])
+  tab.click("Pull sheet 1")
+  hang_up(tab)
+  tab.click("Roll and pull the rest")
+  hang_up(tab)
+  let_maestra_cut(tab)
+  wait(2s)
+  expect looks_carved(tab, sky) and tab.texts(css(".lost")) == ["233.7 cm² lost", "", ""]
+  slip = Place { x: 540, y: 530 }
+  drag_through(tab, [slip])
+  expect looks_red(tab, slip) and looks_carved(tab, sky)
+}
+
+test "a stroke's hint agrees with each sheet's label, and its red outlasts the ink and a reload" {
+  set_time_limit(120s)
+  tab = open_bench()
+  let_maestra_cut(tab)
+  for label in ["Ready to print", "Roll the whole block", "Pull sheet 1"] { tab.click(label) }
+  hang_up(tab)
+  for label in ["Carve", "Sweep"] { tab.click(label) }
+  drag_through(tab, [Place { x: 530, y: 160 }, Place { x: 530, y: 260 }])
+  wait(1s)
+  expect tab.has_text(css(".hint"), "lost 40 mm² on sheet 1. That area still needed indigo.")
+  expect tab.has_text(css(".hint"), "lost 12.7 cm² on sheets 2 and 3.")
+  expect tab.texts(css(".lost")) == ["40 mm² lost", "12.7 cm² lost", "12.7 cm² lost"]
+  for label in ["Ready to print", "Roll and pull the rest"] { tab.click(label) }
+  hang_up(tab)
+  tab.reload()
+  expect looks_red(tab, sky) and looks_carved(tab, sun)
 }
 
 test "printing too soon, or with the wrong ink, gets a warning first" {
