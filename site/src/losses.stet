@@ -33,7 +33,7 @@ pub fn is_lost_on_a_sheet(edition: Edition, design: Design, spot: Spot) -> Bool 
 }
 
 // Whether a spot needs an ink that this sheet hasn't been printed with.
-spec fn is_waiting(sheet: Sheet, design: Design, spot: Spot) -> Bool {
+pub spec fn is_waiting(sheet: Sheet, design: Design, spot: Spot) -> Bool {
   any ink in design.inks_at(spot) { not sheet.has_printed(ink) }
 }
 

@@ -1,8 +1,10 @@
-// What "lost" has to mean to someone at the bench, said in terms of the moves that they could go
-// on to make. The page never runs any of this.
+// What "lost" and a red groove have to mean to someone at the bench, said in terms of the moves
+// that they could go on to make. The page never runs any of this.
+import ./design { Design }
 import ./edition { Edition, Move, SheetIndex }
 import ./grid { Spot, mirror }
 import ./ink { Ink }
+import ./losses { is_lost_on_a_sheet, is_waiting }
 
 fn after(take edition: Edition, move: Move) -> Edition {
   edition.apply(move)
@@ -29,4 +31,22 @@ pub proof fn any_other_ink_can_arrive(edition: Edition, sheet: SheetIndex, spot:
 
   spec inked = after(after(edition, :load(ink)), :roll([mirror(spot)]))
   claim after(inked, :pull(sheet)).sheets[sheet].inks_at(spot).has(ink)
+}
+
+// A groove is red if some sheet was waiting for it as it was cut. No later move changes that, so
+// neither the roller nor the order of the inks can turn a good cut red.
+pub proof fn only_its_cut_makes_a_groove_red(
+  edition: Edition,
+  design: Design,
+  move: Move,
+  spot: Spot,
+) {
+  require after(edition, move).block.is_carved(mirror(spot))
+
+  spec is_red = is_lost_on_a_sheet(after(edition, move), design, spot)
+  claim if edition.block.is_carved(mirror(spot)) {
+    is_red == is_lost_on_a_sheet(edition, design, spot)
+  } else {
+    is_red == any sheet in edition.sheets { is_waiting(sheet, design, spot) }
+  }
 }

@@ -1,6 +1,9 @@
 import ../demonstration { finish_round }
+import ../edition { sheet_count }
 import ../grid { column_of, row_of, spot_count }
 import ../maguey_places { first_round, one_sheet, rehearsed, strip, sweep }
+import ../newcomer { Steps, awaited }
+import ../picture { Picture }
 import ../rehearsal { Place }
 import ../words
 
@@ -45,4 +48,28 @@ test "a slip stays red after its ink is printed" {
   rehearsal = rehearsed(first_round() + one_sheet + sweep + one_sheet + one_sheet)
   expect red_spots(rehearsal) == last_stroke(rehearsal)
   expect words.area(last_stroke(rehearsal).size) == "12.7 cm²"
+}
+
+test "after any steps, just what was cut while a sheet was waiting for it is red" (
+  picture: Picture,
+  steps: Steps,
+) {
+  set_time_limit(120s)
+  var after = Rehearsal(picture, journal: [:transfer])
+  var is_slip = List.filled(spot_count, false)
+  for step in steps {
+    before = replace(edit after, newcomer.after(after, step))
+    for spot in 0..spot_count {
+      if before.edition.block.is_carved(spot) or not after.edition.block.is_carved(spot) {
+        continue
+      }
+
+      for sheet in 0..sheet_count {
+        if awaited(before, sheet, mirror(spot)) is not none { is_slip[spot] = true }
+      }
+    }
+  }
+
+  (red, slips) = (red_spots(after), spots_where(spot => is_slip[spot]))
+  expect red.size == slips.size and red == slips
 }
