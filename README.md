@@ -24,10 +24,11 @@ The block and each sheet are 600 spots square, which stands for 20 cm. The brief
 - A patch is all the spots of a sheet that one stroke or inking spoiled in the same way, whether or not they touch. If several things went wrong at a spot, the first missing or stray ink is blamed.
 - The paper always lands in register, and ink is either on a spot or not. The paper's grain is only a style.
 
-No hint may call an area lost on a sheet unless it's lost there, or blame the carving for what the roller or the order of the inks did.
+No hint may call an area lost on a sheet unless it's lost there, and no hint or mark may blame the carving for what the roller or the order of the inks did.
 
 - **A stroke's hint** gives each sheet its own loss: the spots that this stroke was first to remove, and that need an ink which that sheet hasn't been printed with. It names the first such ink. Sheets are named together if both the size and the ink are the same.
 - **A pull's hint** says that its ink went on too soon if it reached spots that need an earlier ink which that sheet hasn't been printed with, and names the first that was skipped. It blames standing lino only where a spot took an ink that it doesn't need, and was waiting for no other on that sheet. A roller's miss is reported alone, unless the ink also came too soon, and then all that went wrong is said.
+- **Red on the block** marks just the spots that were cut while some sheet was still waiting for an ink that they need. They stay red after that ink is printed. The sheets' labels and close-ups show all that's lost, the roller's misses too.
 
 **Proved,** for any moves (site/src/edition.stet, promises.stet and the files that they import, with faults.stet, losses.stet and plan.stet):
 

@@ -1,6 +1,6 @@
 // Finds the areas that hints speak of. Whatever is called lost here is lost by `Edition.has_lost`.
 import ./design { Design }
-import ./edition { Edition, SheetIndex, sheet_count }
+import ./edition { Edition, SheetIndex }
 import ./grid { Spot, mirror, spot_count }
 import ./ink { Ink }
 import ./sheet { Impression, Sheet }
@@ -22,14 +22,12 @@ pub fn lost_spots(edition: Edition, design: Design, sheet: SheetIndex) -> List<S
   spots
 }
 
-pub fn is_lost_on_a_sheet(edition: Edition, design: Design, spot: Spot) -> Bool {
-  claim result == any sheet: SheetIndex { edition.lost_ink(design, sheet, spot) is not none }
-
-  for sheet in 0..sheet_count {
-    if edition.lost_ink(design, sheet, spot) is not none { return true }
-  }
-
-  false
+// Whether a spot was cut while some sheet was waiting for an ink that it needs. Such a sheet never
+// met that lino standing when it took the ink, as it would have if the roller had only missed.
+pub fn is_cut_early(edition: Edition, design: Design, spot: Spot) -> Bool {
+  if not edition.block.is_carved(mirror(spot)) { return false }
+  needed = design.inks_at(spot)
+  edition.sheets.any(sheet => needed.any(ink => not sheet.has_met_lino(spot, ink)))
 }
 
 // Whether a spot needs an ink that this sheet hasn't been printed with.

@@ -4,7 +4,7 @@ import ./design { Design }
 import ./edition { Edition, Move, SheetIndex }
 import ./grid { Spot, mirror }
 import ./ink { Ink }
-import ./losses { is_lost_on_a_sheet, is_waiting }
+import ./losses { is_cut_early, is_waiting }
 
 fn after(take edition: Edition, move: Move) -> Edition {
   edition.apply(move)
@@ -43,9 +43,9 @@ pub proof fn only_its_cut_makes_a_groove_red(
 ) {
   require after(edition, move).block.is_carved(mirror(spot))
 
-  spec is_red = is_lost_on_a_sheet(after(edition, move), design, spot)
+  spec is_red = is_cut_early(after(edition, move), design, spot)
   claim if edition.block.is_carved(mirror(spot)) {
-    is_red == is_lost_on_a_sheet(edition, design, spot)
+    is_red == is_cut_early(edition, design, spot)
   } else {
     is_red == any sheet in edition.sheets { is_waiting(sheet, design, spot) }
   }

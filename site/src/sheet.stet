@@ -19,6 +19,11 @@ pub fn Sheet.has_received(self, spot: Spot, ink: Ink) -> Bool {
   @impressions.any(it => it.ink == ink and it.covers(spot))
 }
 
+// Whether a spot was pressed on standing lino, wet or dry, when this ink was printed.
+pub fn Sheet.has_met_lino(self, spot: Spot, ink: Ink) -> Bool {
+  @impressions.any(it => it.ink == ink and it.contacts[spot] != :groove)
+}
+
 // The inks that reached a spot, in the order that they did.
 pub fn Sheet.inks_at(self, spot: Spot) -> List<Ink> {
   claim result == @impressions.filter(it => it.covers(spot)).map(it => it.ink)

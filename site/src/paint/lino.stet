@@ -2,7 +2,7 @@
 import ../areas { is_on_line }
 import ../grid { Spot, is_inland, mirror, side }
 import ../ink { Color }
-import ../losses { is_lost_on_a_sheet }
+import ../losses { is_cut_early }
 import ../plan
 import ../rehearsal { Act, Rehearsal }
 import ../shapes { coordinate }
@@ -23,8 +23,7 @@ pub fn of_block(rehearsal: Rehearsal, marks: Marks, region: Region) -> Pixels {
   paint(region, spot => {
     if rehearsal.edition.block.is_carved(spot) {
       cut = groove(rehearsal.depths, spot)
-      is_marked =
-        marks.lost and is_lost_on_a_sheet(rehearsal.edition, rehearsal.design, mirror(spot))
+      is_marked = marks.lost and is_cut_early(rehearsal.edition, rehearsal.design, mirror(spot))
       return if is_marked { hatched(cut, red_pencil, spot) } else { cut }
     }
 
