@@ -65,8 +65,8 @@ fn on_misprint(misprint: Misprint, sheet_number: Int) -> Text? {
 
   if misprint.left_standing > 0 {
     reports.push(
-      "{words.area(misprint.left_standing)} of sheet {sheet_number} took {ink} that it shouldn't have, "
-        + "because that lino was still standing."
+      "{words.area(misprint.left_standing)} of sheet {sheet_number} took {ink} "
+        + "that it shouldn't have, because that lino was still standing."
     )
   }
 

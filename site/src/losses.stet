@@ -55,8 +55,16 @@ pub data Loss { size: Int, ink: Ink }
 pub fn of_stroke(edition: Edition, design: Design, sheet: SheetIndex, stroke: u32) -> Loss? {
   // A sheet's loss is the spots that this stroke was first to remove, and that were waiting there.
   claim (result?.size else 0) == range_list(0, spot_count).count(spot => {
-    edition.block.carved_by(mirror(spot)) == stroke and is_waiting(edition.sheets[sheet], design, spot)
+    edition.block.carved_by(mirror(spot)) == stroke
+      and is_waiting(edition.sheets[sheet], design, spot)
   })
+
+  // The ink that's named is the first that this sheet hasn't had.
+  claim every earlier: Ink {
+    if result is some(loss) and design.comes_before(earlier, loss.ink) {
+      edition.sheets[sheet].has_printed(earlier)
+    }
+  }
 
   // No sheet is said to need an ink that it has had, or to have lost more than it has.
   claim if result is some(loss) { not edition.sheets[sheet].has_printed(loss.ink) }
