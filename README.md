@@ -30,6 +30,8 @@ No hint may call an area lost on a sheet unless it's lost there, and no hint or 
 - **A pull's hint** says that its ink went on too soon if it reached spots that need an earlier ink which that sheet hasn't been printed with, and names the first that was skipped. It blames standing lino only where a spot took an ink that it doesn't need, and was waiting for no other on that sheet. A roller's miss is reported alone, unless the ink also came too soon, and then all that went wrong is said.
 - **Red on the block** marks just the spots that were cut while some sheet was still waiting for an ink that they need. They stay red after that ink is printed. The sheets' labels and close-ups show all that's lost, the roller's misses too.
 
+**An open question.** If sheet 1 gets marigold and then indigo while the others still wait for marigold, its hint blames standing lino, as the debrief does. But the other sheets still need that lino. Should the hint say so?
+
 **Proved,** for any moves (site/src/edition.stet, promises.stet and the files that they import, with faults.stet, losses.stet and plan.stet):
 
 - **Carved areas never take ink again.** A carved spot stays carved, is never wet, and never adds ink to a sheet.
@@ -37,7 +39,9 @@ No hint may call an area lost on a sheet unless it's lost there, and no hint or 
 - **A spot's color comes from the ordered inks that reached it.** Each impression mixes its ink over the color that was there. On bare paper, no ink wholly hides one other, and any two give a different color in the other order.
 - **A spot is lost only if it needs an ink that it can no longer receive,** and every such spot is found. A lost ink isn't on the paper, and no move brings it. Any other ink is there already, or can still be printed.
 - **A stroke's loss is counted for each sheet,** exactly as above. It's never more than that sheet has lost, and its ink is never one that the sheet has had.
- is safe.** It never costs a sheet an ink that it needs and could have had.
+- **A pull's miss, its first skipped ink and the lino that it found standing** are worked out exactly as above. A miss is never more than that sheet has lost. Which of them the hint then says is only tested.
+- **A groove counts as a slip just if a sheet was waiting for it as it was cut,** and no later move changes that. Painting it red is only tested.
+- **Cutting what's due is safe.** It never costs a sheet an ink that it needs and could have had.
 - **A spot gets a fault just when its inks differ from the target's,** and is grouped under that fault alone. The fault names a real inking of that sheet, and fits what the paper met there. An early cut names the stroke that first removed the spot. This covers the calls that return: that the search always finds a culprit on a finished sheet is only tested.
 
 **Only tested:**
