@@ -12,7 +12,8 @@ pub fn Design.needs(self, spot: Spot, ink: Ink) -> Bool { @inks_at(spot).has(ink
 pub fn Design.color_at(self, spot: Spot) -> Color { layered(@inks_at(spot)) }
 
 pub fn Design.comes_before(self, earlier: Ink, later: Ink) -> Bool {
-  claim result == (@inks.has(later) and @inks.first_where(it => it == earlier or it == later) != later)
+  claim result
+    == (@inks.has(later) and @inks.first_where(it => it == earlier or it == later) != later)
 
   @inks.find(later) is some(position) and @inks[..position].has(earlier)
 }

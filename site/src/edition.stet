@@ -25,7 +25,9 @@ pub type Edition {
   // A sheet takes each ink once.
   claim every sheet in @sheets {
     every later in 0..sheet.impressions.size {
-      every earlier in 0..later { sheet.impressions[earlier].ink != sheet.impressions[later].ink }
+      every earlier in 0..later {
+        sheet.impressions[earlier].ink != sheet.impressions[later].ink
+      }
     }
   }
   // A groove that a sheet once met is still there.

@@ -104,6 +104,7 @@ pub fn of_pull(edition: Edition, design: Design, index: SheetIndex) -> Misprint 
   claim result.missed == range_list(0, spot_count).count(spot => {
     design.needs(spot, pull.ink) and pull.contacts[spot] == :dry_lino
   })
+
   claim result.missed <= range_list(0, spot_count).count(spot => {
     design.needs(spot, pull.ink) and edition.has_lost(index, spot, pull.ink)
   })

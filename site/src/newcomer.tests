@@ -30,8 +30,12 @@ pub fn after(take rehearsal: Rehearsal, step: Step) -> Rehearsal {
   acts: List<Act> = match step {
     :cut(track) => [:cut(:sweep, false, track.from.place), :drag(track.to.place)]
     :print_sheet(ink) => [load(rehearsal, ink), :roll_all, :pull]
-    :print_strip(ink, track) =>
-      [load(rehearsal, ink), :roll(track.from.place), :drag(track.to.place), :pull]
+    :print_strip(ink, track) => [
+      load(rehearsal, ink),
+      :roll(track.from.place),
+      :drag(track.to.place),
+      :pull,
+    ]
     :print_stack(ink) => [load(rehearsal, ink)] + maguey_places.whole_stack
     :ask_maestra => finish_round(rehearsal)
   }
@@ -47,5 +51,6 @@ fn load(rehearsal: Rehearsal, choice: InkChoice) -> Act {
 // The first ink that a spot of a sheet is still waiting for. The page works that out in its own
 // way, and this is what it's checked against.
 pub fn awaited(rehearsal: Rehearsal, sheet: SheetIndex, spot: Spot) -> Ink? {
-  rehearsal.design.inks_at(spot).first_where(ink => not rehearsal.edition.sheets[sheet].has_printed(ink))
+  rehearsal.design.inks_at(spot)
+    .first_where(ink => not rehearsal.edition.sheets[sheet].has_printed(ink))
 }
