@@ -1,5 +1,5 @@
 // Steps and questions that the page's tests share.
-import test_tabs { BrowserTab, becomes_true, css, open_tab, wait }
+import test_tabs { BrowserTab, becomes_true, css, open_blank_tab, open_tab, wait }
 import ./rehearsal { Place }
 
 pub fn open_bench(picture: Str = "Maguey") -> BrowserTab {
@@ -8,6 +8,13 @@ pub fn open_bench(picture: Str = "Maguey") -> BrowserTab {
   tab.click("Flip the tracing")
   tab.click("Rub it down")
   wait(1s)
+  tab
+}
+
+pub fn open_save(save: Str) -> BrowserTab {
+  tab = open_blank_tab()
+  tab.store(:local, "rehearsal", save)
+  tab.visit("/")
   tab
 }
 
