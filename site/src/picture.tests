@@ -1,4 +1,5 @@
 import ./areas { number_areas, sizes }
+import ./ink { layered }
 
 test "a picture uses every tone, and each ink once, from light to dark" {
   design = each(Picture.all).design()
@@ -11,4 +12,8 @@ test "a picture uses every tone, and each ink once, from light to dark" {
 test "no area is too small to find with a gouge" {
   counts = sizes(number_areas(each(Picture.all).design().tones))
   expect counts[1..].filter(count => count < 60) == []
+}
+
+test "yellow still shows under the calavera's other three inks, when the marigold comes last" {
+  expect layered([:yellow, :pink, :black, :marigold]) != layered([:pink, :black, :marigold])
 }
