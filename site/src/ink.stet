@@ -12,7 +12,7 @@ pub type Opacity = Int where 0 < it < 100
 pub table Ink | label: Str  | pigment: Color                          | opacity: Opacity {
   yellow      | "yellow"    | Color { red: 255, green: 196, blue: 0 } | 72
   marigold    | "marigold"  | Color { red: 250, green: 140, blue: 0 } | 76
-  pink        | "pink"      | Color { red: 226, green: 0, blue: 110 } | 76
+  pink        | "pink"      | Color { red: 226, green: 0, blue: 110 } | 75
   turquoise   | "turquoise" | Color { red: 0, green: 150, blue: 160 } | 80
   indigo      | "indigo"    | Color { red: 4, green: 20, blue: 70 }   | 88
   black       | "black"     | Color { red: 12, green: 10, blue: 14 }  | 90

@@ -1,6 +1,7 @@
 // The pictures that a newcomer can choose from.
 import json { Json }
 import ./design { Design }
+import ./ink { Ink }
 import ./pictures/calavera
 import ./pictures/hummingbird
 import ./pictures/maguey
@@ -13,7 +14,17 @@ pub table Picture | title: Str | lesson: Str {
 
 pub Picture is Json
 
+pub fn Picture.inks(self) -> List<Ink> {
+  match self {
+    :maguey => maguey.inks
+    :hummingbird => hummingbird.inks
+    :calavera => calavera.inks
+  }
+}
+
 pub fn Picture.design(self) -> Design {
+  claim result.inks == @inks()
+
   match self {
     :maguey => maguey.design()
     :hummingbird => hummingbird.design()

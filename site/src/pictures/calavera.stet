@@ -1,7 +1,10 @@
 // A sugar skull with marigolds and a candle, in four inks.
 import ../design { Design }
+import ../ink { Ink }
 import ../shapes { Point, at, circle, leaf, path, rosette, star }
 import ./drawing { Drawing }
+
+pub const inks: List<Ink> = [:yellow, :marigold, :pink, :black]
 
 const paper: u8 = 0
 const yellow: u8 = 1
@@ -17,7 +20,7 @@ pub fn design() -> Design {
   draw_marigold(edit drawing, at(128, 122), 70)
   draw_marigold(edit drawing, at(104, 494), 82)
   drawing.write(yellow, "VIDA", at(288, 502), 72)
-  drawing.finish([:yellow, :marigold, :pink, :black])
+  drawing.finish(inks)
 }
 
 fn draw_skull(edit drawing: Drawing) {

@@ -1,7 +1,10 @@
 // A hummingbird at a flower, in three inks. Its green is turquoise over yellow.
 import ../design { Design }
+import ../ink { Ink }
 import ../shapes { Point, at, circle, leaf, path, rosette, star }
 import ./drawing { Drawing }
+
+pub const inks: List<Ink> = [:yellow, :turquoise, :indigo]
 
 const paper: u8 = 0
 const yellow: u8 = 1
@@ -19,7 +22,7 @@ pub fn design() -> Design {
   }
 
   drawing.write(paper, "FLOR", at(44, 500), 68)
-  drawing.finish([:yellow, :turquoise, :indigo])
+  drawing.finish(inks)
 }
 
 fn draw_plant(edit drawing: Drawing) {

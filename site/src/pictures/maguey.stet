@@ -1,7 +1,10 @@
 // An agave under the sun, in two inks.
 import ../design { Design }
+import ../ink { Ink }
 import ../shapes { at, circle, leaf, path, star }
 import ./drawing { Drawing }
+
+pub const inks: List<Ink> = [:marigold, :indigo]
 
 const paper: u8 = 0
 const orange: u8 = 1
@@ -21,7 +24,7 @@ pub fn design() -> Design {
   drawing.fill(dark, path("0,470 300,440~600,478 600,600 0,600"))
   drawing.write(paper, "OAXACA", at(88, 494), 75)
   drawing.frame(dark)
-  drawing.finish([:marigold, :indigo])
+  drawing.finish(inks)
 }
 
 fn draw_sky(edit drawing: Drawing) {
