@@ -3,7 +3,7 @@
 import json { Json }
 import ./areas { number_areas }
 import ./design { Design }
-import ./edition { Edition }
+import ./edition { Edition, SheetIndex }
 import ./grid { Spot, mirror, side, spot_count }
 import ./ink { Ink }
 import ./picture { Picture }
@@ -68,6 +68,36 @@ pub type Rehearsal {
   pub readonly journal: List<Act> = [],
   hand: Hand = :idle,
 }
+  // Only the picture's own inks reach the roller or the paper.
+  claim @design.inks == @picture.inks() and @design.inks.has(@edition.ink)
+  claim every sheet in @edition.sheets {
+    every impression in sheet.impressions { @design.inks.has(impression.ink) }
+  }
+  // These cover any method that's added later, too.
+  claim every method {
+    @picture == old @picture and @design == old @design and @areas == old @areas
+  }
+  claim every method { puts_no_lino_back(old @edition, @edition) }
+  claim every method { takes_no_ink_back(old @edition, @edition) }
+
+// A carved spot stays carved by the same stroke, and never puts ink on any sheet again.
+spec fn puts_no_lino_back(before: Edition, after: Edition) -> Bool {
+  every spot: Spot {
+    if before.block.is_carved(mirror(spot)) {
+      after.block.carved_by(mirror(spot)) == before.block.carved_by(mirror(spot))
+        and every sheet: SheetIndex {
+          after.sheets[sheet].inks_at(spot) == before.sheets[sheet].inks_at(spot)
+        }
+    }
+  }
+}
+
+// Each sheet keeps all of its impressions, in their order.
+spec fn takes_no_ink_back(before: Edition, after: Edition) -> Bool {
+  every sheet: SheetIndex {
+    after.sheets[sheet].impressions.starts_with(before.sheets[sheet].impressions)
+  }
+}
 
 pub fn Rehearsal.new(picture: Picture, journal: [Act] = []) -> Rehearsal {
   design = picture.design()
@@ -92,7 +122,56 @@ fn Rehearsal.allows(self, act: Act) -> Bool {
   if @is_transferred() { act != :transfer and not @is_finished() } else { act == :transfer }
 }
 
+// Whether a pull would go to this sheet: the first that hasn't had the ink on the roller.
+spec fn is_next(edition: Edition, sheet: SheetIndex) -> Bool {
+  not edition.sheets[sheet].has_printed(edition.ink)
+    and every earlier in 0..sheet { edition.sheets[earlier].has_printed(edition.ink) }
+}
+
 pub fn Rehearsal.perform(edit self, act: Act) {
+  spec before = old @edition
+
+  // A pull adds the exact mirror image of the inked block to the next sheet, on top of the inks
+  // that it has. Nothing else marks paper.
+  claim every sheet: SheetIndex {
+    every spot: Spot {
+      inks = before.sheets[sheet].inks_at(spot)
+      is_pulled = act == :pull and (old self).is_transferred() and is_next(before, sheet)
+      if is_pulled and before.block.is_wet(mirror(spot)) {
+        @edition.sheets[sheet].inks_at(spot) == inks + [before.ink]
+      } else {
+        @edition.sheets[sheet].inks_at(spot) == inks
+      }
+    }
+  }
+
+  // An ink that's lost stays lost.
+  claim every sheet: SheetIndex {
+    every spot: Spot {
+      every ink: Ink {
+        if before.has_lost(sheet, spot, ink) { @edition.has_lost(sheet, spot, ink) }
+      }
+    }
+  }
+
+  // Only a gouge takes lino away, and what it takes belongs to the newest stroke.
+  claim @strokes.size
+    == (old @strokes).size + if act is :cut(_, _, _) and (old self).allows(act) { 1 } else { 0 }
+  claim every spot: Spot {
+    if @edition.block.is_carved(spot) and not before.block.is_carved(spot) {
+      (act is :cut(_, _, _) or (act is :drag(_) and (old @hand) is :cutting(_)))
+        and @edition.block.carved_by(spot) is some(stroke)
+        and stroke == @strokes.size
+    }
+  }
+
+  // Whatever changes the rehearsal is in its journal, so that it's saved.
+  claim if (old self).allows(act) {
+    @journal == old @journal + [act]
+  } else {
+    identical(self, old self)
+  }
+
   if not @allows(act) { return }
   @journal.push(act)
   hand = replace(edit @hand, :idle)
