@@ -8,6 +8,10 @@ import ./views/top_bar { TopBar }
 import ./views/transfer { Transfer }
 import ./views/welcome { Welcome }
 
+// A new block is the one way to get lino back. The page only takes one when a picture is chosen, or
+// to play back what's saved.
+claim never uses studio.open except [welcome.choose, keeping.restore]
+
 task start_screens_at_the_top {
   restart on studio.screen
 

@@ -100,6 +100,11 @@ spec fn takes_no_ink_back(before: Edition, after: Edition) -> Bool {
 }
 
 pub fn Rehearsal.new(picture: Picture, journal: [Act] = []) -> Rehearsal {
+  claim result.picture == picture
+
+  // With no journal, the block is whole and dry, and the sheets are bare.
+  claim if journal.is_empty() { result.edition == Edition(picture.inks()[0]) }
+
   design = picture.design()
   var rehearsal = Rehearsal {
     picture,
