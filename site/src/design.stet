@@ -2,10 +2,13 @@
 import ./grid { Spot, mirror, spot_count }
 import ./ink { Color, Ink, layered }
 
-// `inks` is the plan, from the first ink to the last. A spot's tone is how many of them it needs,
-// so tone 0 is bare paper. That's the only kind of picture that one block can print by reduction.
+// `inks` is the plan, from the first ink to the last, with none twice. A spot's tone is how many of
+// them it needs, so tone 0 is bare paper. That's the only kind of picture that one block can print
+// by reduction.
 pub data Design { inks: List<Ink>, tones: List<u8> }
-  where tones.size == spot_count and inks.size > 0
+  where tones.size == spot_count
+    and inks.size > 0
+    and every later, ink in inks { not inks[..later].has(ink) }
 
 pub fn Design.inks_at(self, spot: Spot) -> [Ink] { @inks.first_items(@tones[spot]) }
 pub fn Design.needs(self, spot: Spot, ink: Ink) -> Bool { @inks_at(spot).has(ink) }

@@ -38,9 +38,13 @@ spec fn is_fair(
   }
 }
 
-// Where several things went wrong, this gives the one that showed first. The sheet has to have
-// been printed with every ink.
+// Where several things went wrong, this gives the one that showed first.
 pub fn fault_at(edition: Edition, design: Design, index: SheetIndex, spot: Spot) -> Fault? {
+  proved require edition.sheets[index].has_printed_all(design.inks)
+
+  // Every wrong spot has a culprit, and the search always finds it.
+  claim never panics
+  claim terminates
   claim (result is none) == (edition.sheets[index].inks_at(spot) == design.inks_at(spot))
   claim if result is some(fault) {
     any it in edition.sheets[index].impressions {
@@ -70,6 +74,9 @@ pub fn fault_at(edition: Edition, design: Design, index: SheetIndex, spot: Spot)
 
 // For a spot that has the right inks, this blames the first that jumped the queue.
 fn first_out_of_order(sheet: Sheet, design: Design, spot: Spot) -> Fault {
+  proved require sheet.inks_at(spot) != design.inks_at(spot)
+  proved require every ink in design.inks_at(spot) { sheet.inks_at(spot).has(ink) }
+
   printed = sheet.inks_at(spot)
   ink = printed[printed.common_prefix(design.inks_at(spot)).size]
   culprit = sheet.impressions.first_where(it => it.ink == ink and it.covers(spot))
@@ -77,7 +84,13 @@ fn first_out_of_order(sheet: Sheet, design: Design, spot: Spot) -> Fault {
   Fault { cause: :out_of_order, ink, inking: culprit.inking }
 }
 
+// Whether a spot has any other inks than the target's, or has them in another order.
+spec fn is_wrong(sheet: Sheet, design: Design, spot: Spot) -> Bool {
+  sheet.inks_at(spot) != design.inks_at(spot)
+}
+
 fn spots_by_fault(edition: Edition, design: Design, index: SheetIndex) -> Map<Fault, List<Spot>> {
+  proved require edition.sheets[index].has_printed_all(design.inks)
   claim every fault: Fault {
     every spot: Spot {
       (result.get(fault) is some(spots) and spots.has(spot))
@@ -85,8 +98,18 @@ fn spots_by_fault(edition: Edition, design: Design, index: SheetIndex) -> Map<Fa
     }
   }
 
+  claim every _, spots in result { not spots.is_empty() and spots.all_distinct(spot => spot) }
+  claim result.values().sum(spots => spots.size)
+    == range_list(0, spot_count).count(spot => is_wrong(edition.sheets[index], design, spot))
+
   var spoiled = Map<Fault, List<Spot>>()
   for next in 0..spot_count {
+    invariant every _, spots in spoiled {
+      not spots.is_empty() and spots.all_distinct(spot => spot)
+    }
+
+    invariant spoiled.values().sum(spots => spots.size)
+      == range_list(0, next).count(spot => is_wrong(edition.sheets[index], design, spot))
     invariant every fault: Fault {
       every spot: Spot {
         (spoiled.get(fault) is some(spots) and spots.has(spot))
@@ -104,12 +127,63 @@ fn spots_by_fault(edition: Edition, design: Design, index: SheetIndex) -> Map<Fa
 
 // The largest comes first.
 pub fn patches(edition: Edition, design: Design, index: SheetIndex) -> List<Patch> {
+  require edition.sheets[index].has_printed_all(design.inks)
+  spec sheet = edition.sheets[index]
+  claim never panics
+
+  // Every wrong spot is in a patch, and no right one is.
+  claim every spot: Spot {
+    is_wrong(sheet, design, spot) == any patch in result { patch.spots.has(spot) }
+  }
+
+  // A fault has one patch, which holds just the spots that it spoiled.
+  claim result.all_distinct(patch => patch.fault)
+  claim every patch in result {
+    every spot: Spot {
+      patch.spots.has(spot) == (fault_at(edition, design, index, spot) == patch.fault)
+    }
+  }
+
+  // No patch is empty, and no spot counts twice.
+  claim every patch in result {
+    not patch.spots.is_empty() and patch.spots.all_distinct(spot => spot)
+  }
+
+  claim result.sum(patch => patch.spots.size)
+    == range_list(0, spot_count).count(spot => is_wrong(sheet, design, spot))
+  claim every later in 1..result.size { result[later - 1].spots.size >= result[later].spots.size }
+
   spoiled = spots_by_fault(edition, design, index)
-  spoiled.map((fault, spots) => Patch { fault, spots }).sorted_by(patch => -patch.spots.size)
+  found = spoiled.map((fault, spots) => Patch { fault, spots })
+  prove every fault, spots in spoiled { found.has(Patch { fault, spots }) }
+  prove every spot: Spot {
+    if fault_at(edition, design, index, spot) is some(fault) {
+      spoiled.get(fault) is some(spots) and spots.has(spot) and found.has(Patch { fault, spots })
+    }
+  }
+
+  found.sorted_by(patch => -patch.spots.size)
 }
 
 // The share of a sheet that's right, in tenths of a percent. It's rounded down, so that only a
 // perfect sheet gets 1000.
 pub fn match_per_mille(found: [Patch]) -> Int {
   (spot_count - found.sum(patch => patch.spots.size)) * 1000 / spot_count
+}
+
+pub proof fn the_score_is_the_share_that_is_right(
+  edition: Edition,
+  design: Design,
+  index: SheetIndex,
+) {
+  spec sheet = edition.sheets[index]
+
+  require sheet.has_printed_all(design.inks)
+
+  spec score = match_per_mille(patches(edition, design, index))
+  spec right = spot_count - range_list(0, spot_count).count(spot => is_wrong(sheet, design, spot))
+  claim score * spot_count <= right * 1000 < (score + 1) * spot_count
+
+  // Nobody is told that a flawed sheet is perfect, or that a perfect one is flawed.
+  claim (score == 1000) == every spot: Spot { not is_wrong(sheet, design, spot) }
 }

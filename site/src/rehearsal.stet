@@ -120,7 +120,12 @@ pub fn Rehearsal.new(picture: Picture, journal: [Act] = []) -> Rehearsal {
 
 pub fn Rehearsal.is_transferred(self) -> Bool { not @journal.is_empty() }
 pub fn Rehearsal.round(self) -> Int { plan.round(@edition, @design) }
-pub fn Rehearsal.is_finished(self) -> Bool { @round() == @design.inks.size }
+
+pub fn Rehearsal.is_finished(self) -> Bool {
+  claim result == every sheet in @edition.sheets { sheet.has_printed_all(@design.inks) }
+
+  @round() == @design.inks.size
+}
 
 // The transfer comes first and only once, and nothing comes after the last pull.
 fn Rehearsal.allows(self, act: Act) -> Bool {

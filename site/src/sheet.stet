@@ -15,6 +15,8 @@ pub fn Sheet.new() -> Sheet { Sheet { impressions: [] } }
 
 pub fn Sheet.has_printed(self, ink: Ink) -> Bool { @impressions.any(it => it.ink == ink) }
 
+pub fn Sheet.has_printed_all(self, inks: [Ink]) -> Bool { inks.all(ink => @has_printed(ink)) }
+
 pub fn Sheet.has_received(self, spot: Spot, ink: Ink) -> Bool {
   @impressions.any(it => it.ink == ink and it.covers(spot))
 }

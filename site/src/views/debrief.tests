@@ -4,6 +4,7 @@ import ../at_the_bench {
   marigold, open_bench, paper, print_stack, printed,
 }
 import ../maguey_places { ground, moved, sky, sun }
+import ../old_saves
 import ../picture { Picture }
 import ../words
 
@@ -74,4 +75,14 @@ test "choosing a patch shows it on the sheet, and shows the block as it was then
   expect looks_carved(tab, sun, canvas: old_block) and tab.count(css(".stroke")) == 0
   tab.click("Inking 4")
   expect printed(tab, "Your print", ground) == indigo_over_marigold
+}
+
+test "a debrief gives way to a new block, and doesn't look for faults on its bare sheets" {
+  set_time_limit(120s)
+  first = at_the_bench.open_save(old_saves.maguey)
+  second = test_tabs.open_tab("/")
+  expect first.is_visible("Your edition")
+  second.click("Start a new block")
+  second.click("Print Calavera")
+  expect second.is_visible("Transfer the picture") and first.is_visible("Transfer the picture")
 }
