@@ -30,6 +30,20 @@ pub type Edition {
       }
     }
   }
+  // Inkings are numbered from 1 in the order that they're pulled, and no two share a number.
+  claim every sheet in @sheets {
+    every it in sheet.impressions { 1 <= it.inking <= @sheets.sum(each => each.impressions.size) }
+  }
+  claim every sheet in @sheets {
+    every later in 0..sheet.impressions.size {
+      every earlier in 0..later {
+        sheet.impressions[earlier].inking < sheet.impressions[later].inking
+      }
+    }
+  }
+  claim every index, sheet in @sheets {
+    every earlier in 0..index { share_no_inking(@sheets[earlier], sheet) }
+  }
   // A groove that a sheet once met is still there.
   claim every sheet in @sheets {
     every impression in sheet.impressions {
@@ -38,6 +52,12 @@ pub type Edition {
       }
     }
   }
+
+spec fn share_no_inking(sheet: Sheet, other: Sheet) -> Bool {
+  every mine in sheet.impressions {
+    every theirs in other.impressions { mine.inking != theirs.inking }
+  }
+}
 
 pub fn Edition.new(ink: Ink) -> Edition {
   Edition { block: Block(), sheets: List.filled(sheet_count, Sheet()), ink }

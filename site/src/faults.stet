@@ -38,9 +38,16 @@ spec fn is_fair(
   }
 }
 
+spec fn is_first_out_of_place(ink: Ink, printed: [Ink], wanted: [Ink]) -> Bool {
+  any at in 0..min(printed.size, wanted.size) {
+    printed[..at] == wanted[..at] and printed[at] == ink and wanted[at] != ink
+  }
+}
+
 // Where several things went wrong, this gives the one that showed first.
 pub fn fault_at(edition: Edition, design: Design, index: SheetIndex, spot: Spot) -> Fault? {
-  proved require edition.sheets[index].has_printed_all(design.inks)
+  spec paper = edition.sheets[index]
+  proved require paper.has_printed_all(design.inks)
 
   // Every wrong spot has a culprit, and the search always finds it.
   claim never panics
@@ -52,6 +59,21 @@ pub fn fault_at(edition: Edition, design: Design, index: SheetIndex, spot: Spot)
         and it.ink == fault.ink
         and is_fair(fault.cause, it, edition.sheets[index], edition, design, spot)
     }
+  }
+
+  // If any ink is missing or stray, the first such inking is blamed.
+  claim every it in paper.impressions {
+    if it.covers(spot) != design.needs(spot, it.ink) {
+      result is some(fault)
+        and fault.inking <= it.inking
+        and paper.has_received(spot, fault.ink) != design.needs(spot, fault.ink)
+    }
+  }
+
+  // If none is, the first ink that's out of its place is.
+  claim if result is some(fault)
+      and paper.has_received(spot, fault.ink) == design.needs(spot, fault.ink) {
+    is_first_out_of_place(fault.ink, paper.inks_at(spot), design.inks_at(spot))
   }
 
   sheet = edition.sheets[index]
@@ -70,6 +92,17 @@ pub fn fault_at(edition: Edition, design: Design, index: SheetIndex, spot: Spot)
   }
 
   Fault { cause, ink: culprit.ink, inking: culprit.inking }
+}
+
+// Nobody who printed a sheet in the plan's order is told that an ink went on too soon.
+pub proof fn the_right_order_is_never_blamed(
+  edition: Edition,
+  design: Design,
+  index: SheetIndex,
+  spot: Spot,
+) {
+  require edition.sheets[index].impressions.map(it => it.ink) == design.inks
+  claim if fault_at(edition, design, index, spot) is some(fault) { fault.cause != :out_of_order }
 }
 
 // For a spot that has the right inks, this blames the first that jumped the queue.
