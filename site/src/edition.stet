@@ -99,6 +99,17 @@ pub fn Edition.apply(edit self, move: Move) {
     }
   }
 
+  // Only carving takes lino away, and it takes just its own spots.
+  claim every spot: Spot {
+    if move is :carve(spots, stroke) and spots.has(spot) and not (old @block).is_carved(spot) {
+      @block.carved_by(spot) == stroke
+    } else {
+      @block.carved_by(spot) == (old @block).carved_by(spot)
+    }
+  }
+
+  claim move is :pull(_) or @sheets == old @sheets
+
   match move {
     :carve(spots, stroke) => @block.carve(spots, stroke)
     :load(ink) => if ink != @ink {

@@ -2,6 +2,7 @@
 // from which the whole attempt can be played again.
 import json { Json }
 import ./areas { number_areas }
+import ./block { Block }
 import ./design { Design }
 import ./edition { Edition, SheetIndex }
 import ./grid { Spot, mirror, side, spot_count }
@@ -9,6 +10,7 @@ import ./ink { Ink }
 import ./picture { Picture }
 import ./plan
 import ./shapes { Point, at, distance_to_line, middle_of, swept }
+import ./sheet { Impression }
 import ./tools { Gouge, roller_track }
 
 // A tool can go this far past the block's edge, which takes even the roller clear of it.
@@ -73,12 +75,33 @@ pub type Rehearsal {
   claim every sheet in @edition.sheets {
     every impression in sheet.impressions { @design.inks.has(impression.ink) }
   }
+  // Each stroke and inking that the debrief can name is on record.
+  claim every spot: Spot { (@edition.block.carved_by(spot) else 0) <= @strokes.size }
+  claim @strokes_before.size == @edition.inking_count()
+  // No stroke goes on past a pull.
+  claim every count in @strokes_before {
+    if @hand is :cutting(_) { count < @strokes.size } else { count <= @strokes.size }
+  }
+  claim every sheet in @edition.sheets {
+    every it in sheet.impressions {
+      met_grooves_up_to(@strokes_before[it.inking - 1], it, @edition.block)
+    }
+  }
   // These cover any method that's added later, too.
   claim every method {
     @picture == old @picture and @design == old @design and @areas == old @areas
   }
   claim every method { puts_no_lino_back(old @edition, @edition) }
   claim every method { takes_no_ink_back(old @edition, @edition) }
+
+// Whether the paper met the grooves of this stroke and those before it, and no others. That's how
+// the debrief redraws the block as it was.
+spec fn met_grooves_up_to(last: Int, impression: Impression, block: Block) -> Bool {
+  every spot: Spot {
+    (impression.contacts[spot] == :groove)
+      == (block.carved_by(mirror(spot)) is some(stroke) and stroke <= last)
+  }
+}
 
 // A carved spot stays carved by the same stroke, and never puts ink on any sheet again.
 spec fn puts_no_lino_back(before: Edition, after: Edition) -> Bool {
@@ -215,6 +238,8 @@ fn Rehearsal.start_stroke(edit self, gouge: Gouge, is_guided: Bool, point: Point
 }
 
 fn Rehearsal.cut(edit self, from: Point, to: Point) {
+  proved require every count in @strokes_before { count < @strokes.size }
+
   number = @strokes.size
   (gouge, area) = (@strokes[number - 1].gouge, @strokes[number - 1].area)
   spots = swept(from, to, gouge.width()).filter(spot => area is none or area == @areas[spot])
@@ -234,6 +259,8 @@ fn Rehearsal.roll(edit self, from: Point, to: Point) {
 
 // Once the whole stack has had an ink, the roller gets the one that's due next.
 fn Rehearsal.pull(edit self) {
+  proved require @hand is :idle
+
   sheet = plan.next_sheet(@edition, @edition.ink) else return
   if not @edition.can_pull(sheet) { return }
   @edition.apply(:pull(sheet))
