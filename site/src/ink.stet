@@ -36,7 +36,18 @@ pub fn Color.covered_by(self, top: Color, opacity: Opacity) -> Color {
 }
 
 // The color that's left when this ink is printed on `under`.
-pub fn Ink.over(self, under: Color) -> Color { under.covered_by(@pigment, @opacity) }
+pub fn Ink.over(self, under: Color) -> Color {
+  claim is_blend(result.red, under.red, @pigment.red, @opacity)
+    and is_blend(result.green, under.green, @pigment.green, @opacity)
+    and is_blend(result.blue, under.blue, @pigment.blue, @opacity)
+
+  under.covered_by(@pigment, @opacity)
+}
+
+// Whether a level is this many percent of the way from one to another, to the nearest level.
+spec fn is_blend(level: Int, from: Int, to: Int, percent: Int) -> Bool {
+  ((level - from) * 100 - (to - from) * percent).abs() <= 50
+}
 
 // The color of paper that has taken these inks, from the first to the last.
 pub fn layered(inks: [Ink]) -> Color {

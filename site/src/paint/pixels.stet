@@ -22,7 +22,25 @@ pub data Pixels { region: Region, bytes: List<u8> }
 pub fn paint(region: Region, color_at: fn(Spot) -> Color) -> Pixels {
   var bytes = List.filled(region.width() * region.height() * 4, u8(255)), next = 0
   for y in region.top..=region.bottom {
+    invariant if region == everywhere {
+      next == 4 * side * y and every done in 0..side * y {
+        if color_at(done) returns seen { shows(bytes, done, seen) }
+      }
+    }
+
+    invariant every pixel in 0..bytes.size / 4 { bytes[4 * pixel + 3] == 255 }
+    invariant next % 4 == 0
+
     for x in region.left..=region.right {
+      invariant if region == everywhere {
+        next == 4 * (side * y + x) and every done in 0..side * y + x {
+          if color_at(done) returns seen { shows(bytes, done, seen) }
+        }
+      }
+
+      invariant every pixel in 0..bytes.size / 4 { bytes[4 * pixel + 3] == 255 }
+      invariant next % 4 == 0
+
       color = color_at(spot_at(x, y))
       bytes[next] = u8(color.red)
       bytes[next + 1] = u8(color.green)
@@ -43,7 +61,20 @@ pub fn of_design(design: Design) -> Pixels {
   paint(everywhere, spot => colors[design.tones[spot]])
 }
 
-pub fn of_sheet(sheet: Sheet) -> Pixels { paint(everywhere, spot => sheet.color_at(spot)) }
+spec fn shows(bytes: [u8], spot: Spot, color: Color) -> Bool {
+  bytes.size == 4 * spot_count
+    and bytes[4 * spot] == color.red
+    and bytes[4 * spot + 1] == color.green
+    and bytes[4 * spot + 2] == color.blue
+    and bytes[4 * spot + 3] == 255
+}
+
+pub fn of_sheet(sheet: Sheet) -> Pixels {
+  claim result.region == everywhere
+  claim every spot: Spot { shows(result.bytes, spot, layered(sheet.inks_at(spot))) }
+
+  paint(everywhere, spot => sheet.color_at(spot))
+}
 
 pub fn mask_of(spots: [Spot]) -> List<Bool> {
   var mask = List.filled(spot_count, false)
