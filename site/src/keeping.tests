@@ -1,8 +1,8 @@
-import test_tabs { css, open_blank_tab, open_tab, wait }
+import test_tabs { BrowserTab, css, open_blank_tab, open_tab, wait }
 import ./at_the_bench {
-  drag_through, looks_carved, marigold, open_bench, paper, print_stack, printed,
+  drag_through, looks_carved, marigold, on_screen, open_bench, paper, print_stack, printed,
 }
-import ./maguey_places { sky, sun }
+import ./maguey_places { ground, sky, sun }
 
 with test_tabs
 
@@ -49,4 +49,45 @@ test "a damaged save leads to the first screen" {
   tab.store(:local, "rehearsal", `{"journal":["transfer",{"roll":{"x":99999,"y":0}}]}`)
   tab.visit("/")
   expect tab.is_visible("Print Maguey")
+}
+
+fn saved_journal(tab: BrowserTab) -> List<Act> {
+  json.decode<Saved>(tab.stored(:local, "rehearsal") else "").journal
+}
+
+fn saved_strokes(tab: BrowserTab) -> Int { saved_journal(tab).count(act => act is :cut(_, _, _)) }
+
+// A tab that's frozen, or in the back/forward cache, doesn't hear what the others save.
+test "a tab that missed another's cut doesn't save over it" {
+  set_time_limit(120s)
+  tab = open_bench()
+  theirs = Saved { journal: [:transfer, :cut(:wide, true, sun)] }
+  tab.store(:local, "rehearsal", json.encode(theirs), is_heard: false)
+  tab.click("Hints")
+  drag_through(tab, [sky])
+  expect looks_carved(tab, sun) and looks_carved(tab, sky) and saved_strokes(tab) == 2
+}
+
+test "two tabs that cut at the same time keep both cuts" {
+  set_time_limit(120s)
+  first = open_bench()
+  second = open_tab("/")
+  for tab in [first, second] { tab.click("Hints") }
+  (x, y) = on_screen(first, "#block", sun)
+  first.finger_down(css("#block"), x, y)
+  drag_through(second, [sky])
+  first.finger_up()
+  wait(1s)
+  for tab in [first, second] { expect looks_carved(tab, sun) and looks_carved(tab, sky) }
+  expect saved_strokes(first) == 2
+}
+
+test "a reload keeps the strokes that the maestra has finished" {
+  set_time_limit(120s)
+  tab = open_bench()
+  tab.click("Let the maestra cut the rest")
+  wait(700ms)
+  expect looks_carved(tab, sun) and tab.count(css(".tally strong")) == 1
+  tab.reload()
+  expect looks_carved(tab, sun)
 }
