@@ -91,3 +91,34 @@ test "a reload keeps the strokes that the maestra has finished" {
   tab.reload()
   expect looks_carved(tab, sun)
 }
+
+test "a tab that missed the start of a new block doesn't cut that one" {
+  set_time_limit(120s)
+  tab = open_bench()
+  theirs = Saved { picture: :calavera, journal: [:transfer] }
+  tab.store(:local, "rehearsal", json.encode(theirs), is_heard: false)
+  drag_through(tab, [sun])
+  expect tab.texts(css("h1")) == ["Calavera"] and saved_strokes(tab) == 0
+}
+
+test "cuts outlast storage that's full or cleared, and are then saved once each" {
+  set_time_limit(120s)
+  tab = open_bench()
+  tab.click("Hints")
+  tab.set_storage_full(true)
+  for place in [sun, sky] { drag_through(tab, [place]) }
+  expect saved_strokes(tab) == 0
+  tab.set_storage_full(false)
+  drag_through(tab, [ground])
+  expect saved_strokes(tab) == 3
+  tab.store(:local, "rehearsal", none, is_heard: false)
+  drag_through(tab, [ground])
+  expect [sun, sky, ground].all(place => looks_carved(tab, place)) and saved_strokes(tab) == 4
+}
+
+test "a save with acts that play back as nothing doesn't hide the next cut" {
+  set_time_limit(120s)
+  tab = at_the_bench.open_save(`{"journal":["transfer","transfer","transfer"]}`)
+  drag_through(tab, [sun])
+  expect saved_strokes(tab) == 1
+}
