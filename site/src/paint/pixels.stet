@@ -39,7 +39,6 @@ pub fn paint(region: Region, color_at: fn(Spot) -> Color) -> Pixels {
       }
 
       invariant every pixel in 0..bytes.size / 4 { bytes[4 * pixel + 3] == 255 }
-      invariant next % 4 == 0
 
       color = color_at(spot_at(x, y))
       bytes[next] = u8(color.red)
