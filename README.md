@@ -32,30 +32,57 @@ No hint may call an area lost on a sheet unless it's lost there, and no hint or 
 
 **An open question.** If sheet 1 gets marigold and then indigo while the others still wait for marigold, its hint blames standing lino, as the debrief does. But the other sheets still need that lino. Should the hint say so?
 
-**Proved,** for any moves (site/src/edition.stet, promises.stet and the files that they import, with faults.stet, losses.stet and plan.stet):
+## Saving
+
+A save is a journal of gestures, and an old one has to play back to the same block and sheets. So a gouge, the roller, a picture and the stop at the lines can't be changed, only added to. site/src/old_saves.tests pins them.
+
+- A stroke is saved when it ends, and so is each of the maestra's. One that's under way as the page closes isn't kept.
+- If two tabs work at once, the acts of the one that saves later are played after the other's. They're dropped if the other has finished the edition or started a new block. Browsers don't lock their storage, so of two saves within a few milliseconds, one may be lost.
+- If storage is full or cleared, the open block stays as it is, and the next act tries to save all of it.
+
+## What's proved and tested
+
+Most proofs cover only the calls that return. A panic undoes the event that it's in.
+
+**Proved of any move** (site/src/edition.stet, promises.stet and the files that they import, with stacks.stet, losses.stet, plan.stet and paint/pixels.stet):
 
 - **Carved areas never take ink again.** A carved spot stays carved, is never wet, and never adds ink to a sheet.
 - **Every print is the exact mirror of the block.** A pull adds its ink to one sheet, just where the mirror spot was wet, and no other move marks paper. The tracing is mirrored in the same way.
-- **A spot's color comes from the ordered inks that reached it.** Each impression mixes its ink over the color that was there. On bare paper, no ink wholly hides one other, and any two give a different color in the other order.
+- **A spot's color comes from the ordered inks that reached it.** Each impression mixes its ink over the color that was there, by that ink's opacity. The pixels that are made for an unmarked sheet have just those colors.
+- **Inks cover only partly.** Every stack of one picture's inks, in any order, has a color of its own. The build tries them all, and that its list of them is complete is only tested. Under three other inks, the difference may be one level in 256, which nobody could see.
 - **A spot is lost only if it needs an ink that it can no longer receive,** and every such spot is found. A lost ink isn't on the paper, and no move brings it. Any other ink is there already, or can still be printed.
 - **A stroke's loss is counted for each sheet,** exactly as above. It's never more than that sheet has lost, and its ink is never one that the sheet has had.
 - **A pull's miss, its first skipped ink and the lino that it found standing** are worked out exactly as above. A miss is never more than that sheet has lost. Which of them the hint then says is only tested.
 - **A groove counts as a slip just if a sheet was waiting for it as it was cut,** and no later move changes that. Painting it red is only tested.
 - **Cutting what's due is safe.** It never costs a sheet an ink that it needs and could have had.
-- **A spot gets a fault just when its inks differ from the target's,** and is grouped under that fault alone. The fault names a real inking of that sheet, and fits what the paper met there. An early cut names the stroke that first removed the spot. This covers the calls that return: that the search always finds a culprit on a finished sheet is only tested.
+
+**Proved of any gesture,** as the page passes it to `Rehearsal.perform` (rehearsal.stet):
+
+- **Nothing is put back.** A carved spot stays carved by the same stroke and prints nothing more, sheets keep their impressions, and the picture stays the same. Any method that's added later has to prove that too. A lost ink stays lost.
+- **A pull prints the mirror image on the first sheet that hasn't had its ink,** and nothing else marks paper. Only the picture's own inks are used.
+- **Only a gouge removes lino,** and what it removes belongs to the newest stroke. Each impression met the grooves of the strokes that are recorded as coming before it, and no others.
+- **Whatever changes the rehearsal is in its journal.** That playing the journal back gives the same rehearsal is only tested.
+
+The compiler also checks that only choosing a picture and restoring a save call `studio.open`, which replaces the rehearsal. No proof stops studio.stet from replacing it in another way.
+
+**Proved of the debrief** (faults.stet), for a sheet that has been printed with every ink. That it has is checked on every call.
+
+- **Every wrong spot has a culprit, and no right one does.** The search never panics. It names a real inking of that sheet, whose number no other has, and a cause that fits what the paper met there. An early cut names the stroke that first removed the spot.
+- **The first missing or stray ink is blamed,** or if there's none, the first that's out of its place. A sheet that was printed in the plan's order never has that order blamed.
+- **Each wrong spot is in one patch, once.** A fault has one patch, no patch is empty, and the largest comes first.
+- **The score is the share of spots that are right,** rounded down to a tenth of a percent. It's 100% just when the sheet is perfect.
 
 **Only tested:**
 
-- Which spots a drag cuts or inks, how strokes are numbered, and the three pictures with the inks that they need.
-- Which inking is blamed when the right inks arrive in the wrong order.
-- All that's drawn and said: the canvases, the hints' words, which stroke or pull they speak of, the sizes in mm² and cm², the scores and the debrief's table. Page tests read back pixels and figures.
-- Reloading, sharing a block between tabs, touch, the keyboard and the phone layout.
-
-A stroke is saved when it ends, so one that's under way as the page closes isn't kept.
+- Which spots a drag cuts or inks, that the block shows the mirrored tracing, and the three pictures with the inks that each spot needs.
+- What old saves play back to, by checksums that were taken from the page's first version.
+- A saved print. Tests decode the PNG of each sheet of two editions, and compare every pixel. Of the caption, they only check that it's there, below the print.
+- All else that's drawn and said: the canvases, the hints' words, which stroke or pull they speak of, the sizes in mm² and cm², and how the debrief shows its scores, table and pictures. Page tests read back pixels and figures.
+- Saving and reloading, sharing a block between tabs, touch, the keyboard and the phone layout.
 
 ## The code
 
-It's in site/src. grid, block, ink, sheet, design, edition, plan, losses and faults are the rules. rehearsal turns gestures into their moves, and keeps the journal that's saved. studio, hand and keeping have the page's state, pictures/ has the targets, paint/ makes pixels, and views/ has the screens.
+It's in site/src. grid, block, ink, sheet, design, edition, plan, losses and faults are the rules, and promises and stacks have only proofs. rehearsal turns gestures into their moves, and keeps the journal that's saved. studio, hand and keeping have the page's state, pictures/ has the targets, paint/ makes pixels, and views/ has the screens.
 
 The page uses Stet's look, icons, tabs, dialog, data_table and zoomable. It leaves these parts:
 
