@@ -80,6 +80,12 @@ test "the roller's miss doesn't hide that an ink came too soon" {
   expect said.starts_with("The roller missed ") and said.ends_with("lost on sheet 1. {too_soon}")
 }
 
+test "an ink that gets ahead of the stack isn't blamed on lino that other sheets need" {
+  expect hint(first_round() + one_sheet + indigo + one_sheet)
+    == "The indigo went on before the whole stack had marigold, "
+      + "so 177.2 cm² of sheet 1 took it from lino that has to stand for now."
+}
+
 // Each size and ink that a stroke's hint gives for a sheet.
 fn said_of(sheet: SheetIndex, hint: Str) -> List<(Text, Text)> {
   hint.split_text(" lost ").list()[1..].filter_map(part => {
