@@ -122,6 +122,13 @@ pub fn of_pull(edition: Edition, design: Design, index: SheetIndex) -> Misprint 
     pull.covers(spot) and not design.needs(spot, pull.ink) and not is_waiting(paper, design, spot)
   })
 
+  // Someone who believes the hint will cut what it blames, and that must cost no sheet an ink.
+  claim result.left_standing <= range_list(0, spot_count).count(spot => {
+    pull.covers(spot) and every other: SheetIndex {
+      every ink in design.inks_at(spot) { not edition.can_receive(other, spot, ink) }
+    }
+  })
+
   sheet = edition.sheets[index]
   newest = sheet.impressions[sheet.impressions.size - 1]
   next = next_ink(sheet, design)
