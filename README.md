@@ -27,10 +27,8 @@ The block and each sheet are 600 spots square, which stands for 20 cm. The brief
 No hint may call an area lost on a sheet unless it's lost there, and no hint or mark may blame the carving for what the roller or the order of the inks did.
 
 - **A stroke's hint** gives each sheet its own loss: the spots that this stroke was first to remove, and that need an ink which that sheet hasn't been printed with. It names the first such ink. Sheets are named together if both the size and the ink are the same.
-- **A pull's hint** says that its ink went on too soon if it reached spots that need an earlier ink which that sheet hasn't been printed with, and names the first that was skipped. It blames standing lino only where a spot took an ink that it doesn't need, and was waiting for no other on that sheet. A roller's miss is reported alone, unless the ink also came too soon, and then all that went wrong is said.
+- **A pull's hint** says that its ink went on too soon if it reached spots that need an earlier ink which that sheet hasn't been printed with, and names the first that was skipped. It blames standing lino only where a spot took an ink that it doesn't need, and no sheet was waiting for any other there. Where only other sheets were, it says that the ink went on before the whole stack had theirs, and that the lino has to stand. A roller's miss is reported alone, unless the ink also came too soon in either way, and then all that went wrong is said.
 - **Red on the block** marks just the spots that were cut while some sheet was still waiting for an ink that they need. They stay red after that ink is printed. The sheets' labels and close-ups show all that's lost, the roller's misses too.
-
-**An open question.** If sheet 1 gets marigold and then indigo while the others still wait for marigold, its hint blames standing lino, as the debrief does. But the other sheets still need that lino. Should the hint say so?
 
 ## Saving
 

@@ -1,6 +1,6 @@
 // What the maestra says about the last thing that was done.
 import ./edition { SheetIndex, sheet_count }
-import ./losses { Loss, Misprint }
+import ./losses { Loss }
 import ./plan
 import ./rehearsal { Rehearsal }
 import ./words
@@ -39,28 +39,37 @@ fn sheets_named(sheets: [SheetIndex]) -> Text {
 fn on_pull(rehearsal: Rehearsal) -> Text? {
   for index, sheet in rehearsal.edition.sheets {
     newest = sheet.impressions.last() else continue
-    if newest.inking == rehearsal.edition.inking_count() {
-      return on_misprint(losses.of_pull(rehearsal.edition, rehearsal.design, index), index + 1)
-    }
+    if newest.inking == rehearsal.edition.inking_count() { return on_misprint(rehearsal, index) }
   }
 
   none
 }
 
-fn on_misprint(misprint: Misprint, sheet_number: Int) -> Text? {
-  ink = misprint.ink.label
+fn on_misprint(rehearsal: Rehearsal, sheet: SheetIndex) -> Text? {
+  misprint = losses.of_pull(rehearsal.edition, rehearsal.design, sheet)
+  (ink, sheet_number) = (misprint.ink.label, sheet + 1)
   var reports = List<Text>()
   if misprint.missed > 0 {
     miss = "The roller missed {words.area(misprint.missed)} that needed {ink}. "
       + "A sheet takes each ink once, so that area is lost on sheet {sheet_number}."
 
     // A miss is reported alone, unless the ink also came too soon.
-    if misprint.skipped is none { return miss }
+    if misprint.skipped is none and misprint.ahead_of_stack == 0 { return miss }
     reports.push(miss)
   }
 
   if misprint.skipped is some(skipped) {
     reports.push("The {ink} went on too soon, before the {skipped.label}.")
+  }
+
+  if misprint.ahead_of_stack > 0 {
+    awaited = losses.next_ink_of_stack(rehearsal.edition, rehearsal.design)
+      else panic("a sheet is waiting for that lino")
+    reports.push(
+      "The {ink} went on before the whole stack had {awaited.label}, "
+        + "so {words.area(misprint.ahead_of_stack)} of sheet {sheet_number} took it "
+        + "from lino that has to stand for now."
+    )
   }
 
   if misprint.left_standing > 0 {

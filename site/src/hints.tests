@@ -143,7 +143,7 @@ test "whatever came before, a pull's hint blames the roller, the order and the c
 // This sheet has just been printed with this ink.
 fn expect_fair_hint(rehearsal: Rehearsal, sheet: SheetIndex, ink: Ink) {
   design = rehearsal.design
-  var missed = 0, standing = 0, skipped = List<Ink>()
+  var missed = 0, ahead = 0, standing = 0, skipped = List<Ink>(), awaited_elsewhere = List<Ink>()
   for spot in 0..spot_count {
     if rehearsal.edition.block.is_carved(mirror(spot)) { continue }
     if not rehearsal.edition.sheets[sheet].has_received(spot, ink) {
@@ -153,7 +153,13 @@ fn expect_fair_hint(rehearsal: Rehearsal, sheet: SheetIndex, ink: Ink) {
         skipped.push_unique(other)
       }
     } else if not design.needs(spot, ink) {
-      standing += 1
+      // The last sheet is always the last to get an ink.
+      if awaited(rehearsal, sheet_count - 1, spot) is some(other) {
+        awaited_elsewhere.push_unique(other)
+        ahead += 1
+      } else {
+        standing += 1
+      }
     }
   }
 
@@ -167,7 +173,14 @@ fn expect_fair_hint(rehearsal: Rehearsal, sheet: SheetIndex, ink: Ink) {
     expected.push("The {ink.label} went on too soon, before the {other.label}")
   }
 
-  if standing > 0 and (missed == 0 or not skipped.is_empty()) {
+  for other in awaited_elsewhere {
+    expected.push(
+      "The {ink.label} went on before the whole stack had {other.label}, "
+        + "so {words.area(ahead)} of sheet {sheet + 1} took it from lino that has to stand for now"
+    )
+  }
+
+  if standing > 0 and (missed == 0 or not skipped.is_empty() or ahead > 0) {
     expected.push(
       "{words.area(standing)} of sheet {sheet + 1} took {ink.label} that it shouldn't have, "
         + "because that lino was still standing"

@@ -48,6 +48,19 @@ fn next_ink(sheet: Sheet, design: Design) -> Ink? {
   design.inks.first_where(ink => not sheet.has_printed(ink))
 }
 
+spec fn is_any_waiting(edition: Edition, design: Design, spot: Spot) -> Bool {
+  any sheet in edition.sheets { is_waiting(sheet, design, spot) }
+}
+
+// The first ink that some sheet hasn't had.
+pub fn next_ink_of_stack(edition: Edition, design: Design) -> Ink? {
+  claim every spot: Spot {
+    is_any_waiting(edition, design, spot) == (result is some(ink) and design.needs(spot, ink))
+  }
+
+  design.inks.first_where(ink => edition.sheets.any(sheet => not sheet.has_printed(ink)))
+}
+
 // `ink` is the first that these spots were waiting for.
 pub data Loss { size: Int, ink: Ink }
 
@@ -91,7 +104,8 @@ spec fn skips(impression: Impression, ink: Ink, sheet: Sheet, design: Design) ->
 }
 
 // What the roller, the order of the inks and the carving each did wrong in a pull of `ink`.
-pub data Misprint { ink: Ink, missed: Int, skipped: Ink?, left_standing: Int }
+// `ahead_of_stack` counts the spots that took it from lino which only other sheets still need.
+pub data Misprint { ink: Ink, missed: Int, skipped: Ink?, ahead_of_stack: Int, left_standing: Int }
 
 // What went wrong in a sheet's newest pull.
 pub fn of_pull(edition: Edition, design: Design, index: SheetIndex) -> Misprint {
@@ -117,9 +131,18 @@ pub fn of_pull(edition: Edition, design: Design, index: SheetIndex) -> Misprint 
     }
   }
 
-  // Lino that had to stand for another ink on this sheet is never blamed.
+  claim result.ahead_of_stack == range_list(0, spot_count).count(spot => {
+    pull.covers(spot)
+      and not design.needs(spot, pull.ink)
+      and not is_waiting(paper, design, spot)
+      and is_any_waiting(edition, design, spot)
+  })
+
+  // Lino that had to stand for another ink, on any sheet, is never blamed.
   claim result.left_standing == range_list(0, spot_count).count(spot => {
-    pull.covers(spot) and not design.needs(spot, pull.ink) and not is_waiting(paper, design, spot)
+    pull.covers(spot)
+      and not design.needs(spot, pull.ink)
+      and not is_any_waiting(edition, design, spot)
   })
 
   // Someone who believes the hint will cut what it blames, and that must cost no sheet an ink.
@@ -132,7 +155,8 @@ pub fn of_pull(edition: Edition, design: Design, index: SheetIndex) -> Misprint 
   sheet = edition.sheets[index]
   newest = sheet.impressions[sheet.impressions.size - 1]
   next = next_ink(sheet, design)
-  var missed = 0, left_standing = 0
+  next_of_stack = next_ink_of_stack(edition, design)
+  var missed = 0, ahead_of_stack = 0, left_standing = 0
   var skipped: Ink? = none
   for spot in 0..spot_count {
     invariant skipped is none or skipped == next
@@ -146,9 +170,10 @@ pub fn of_pull(edition: Edition, design: Design, index: SheetIndex) -> Misprint 
     if next is some(awaited) and design.needs(spot, awaited) {
       if design.comes_before(awaited, newest.ink) { skipped = awaited }
     } else if not is_needed {
-      left_standing += 1
+      has_to_stand = next_of_stack is some(other) and design.needs(spot, other)
+      if has_to_stand { ahead_of_stack += 1 } else { left_standing += 1 }
     }
   }
 
-  Misprint { ink: newest.ink, missed, skipped, left_standing }
+  Misprint { ink: newest.ink, missed, skipped, ahead_of_stack, left_standing }
 }
