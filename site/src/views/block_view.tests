@@ -71,3 +71,12 @@ test "the keyboard carves while the tool is down, and losing the focus lifts it"
   for key in ["down", "down"] { tab.press_in(css(".block"), key) }
   expect not looks_carved(tab, moved(middle, 0, 20))
 }
+
+test "a double click on a close-up's Close doesn't cut the block behind it" {
+  set_time_limit(120s)
+  tab = open_bench()
+  left_to_cut = tab.texts(css(".tally"))
+  tab.click("Look at sheet 1")
+  tab.double_click("Close")
+  expect tab.texts(css(".tally")) == left_to_cut and tab.count(css(".hint")) == 0
+}
