@@ -1,6 +1,7 @@
 // Steps and questions that the page's tests share.
+import json { Json }
 import test_tabs { BrowserTab, becomes_true, css, open_blank_tab, open_tab, wait }
-import ./rehearsal { Place }
+import ./rehearsal { Act, Place }
 
 pub fn open_bench(picture: Str = "Maguey") -> BrowserTab {
   tab = open_tab("/")
@@ -17,6 +18,14 @@ pub fn open_save(save: Str) -> BrowserTab {
   tab.visit("/")
   tab
 }
+
+data Save is Json { journal: List<Act> }
+
+pub fn saved_journal(tab: BrowserTab) -> List<Act> {
+  json.decode<Save>(tab.stored(:local, "rehearsal") else "").journal
+}
+
+pub fn saved_strokes(tab: BrowserTab) -> Int { saved_journal(tab).count(act => act is :cut(_, _, _)) }
 
 // Where a place is in a canvas, as it's drawn on the screen.
 pub fn on_screen(tab: BrowserTab, canvas: Str, place: Place) -> (F64, F64) {

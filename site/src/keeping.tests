@@ -1,6 +1,6 @@
-import test_tabs { BrowserTab, css, open_blank_tab, open_tab, wait }
+import test_tabs { css, open_blank_tab, open_tab, wait }
 import ./at_the_bench {
-  drag_through, looks_carved, marigold, on_screen, open_bench, paper, print_stack, printed,
+  drag_through, looks_carved, marigold, on_screen, open_bench, paper, print_stack, printed, saved_strokes,
 }
 import ./maguey_places { ground, sky, sun }
 
@@ -50,12 +50,6 @@ test "a damaged save leads to the first screen" {
   tab.visit("/")
   expect tab.is_visible("Print Maguey")
 }
-
-fn saved_journal(tab: BrowserTab) -> List<Act> {
-  json.decode<Saved>(tab.stored(:local, "rehearsal") else "").journal
-}
-
-fn saved_strokes(tab: BrowserTab) -> Int { saved_journal(tab).count(act => act is :cut(_, _, _)) }
 
 // A tab that's frozen, or in the back/forward cache, doesn't hear what the others save.
 test "a tab that missed another's cut doesn't save over it" {

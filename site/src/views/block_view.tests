@@ -1,6 +1,6 @@
-import test_tabs { css }
+import test_tabs { css, wait }
 import ../at_the_bench {
-  bare_lino, color_in, drag_through, looks_carved, on_screen, open_bench, point_at,
+  bare_lino, color_in, drag_through, looks_carved, on_screen, open_bench, point_at, saved_strokes,
 }
 import ../maguey_places { ground, moved, sky, sun }
 
@@ -75,8 +75,45 @@ test "the keyboard carves while the tool is down, and losing the focus lifts it"
 test "a double click on a close-up's Close doesn't cut the block behind it" {
   set_time_limit(120s)
   tab = open_bench()
-  left_to_cut = tab.texts(css(".tally"))
   tab.click("Look at sheet 1")
   tab.double_click("Close")
-  expect tab.texts(css(".tally")) == left_to_cut and tab.count(css(".hint")) == 0
+  expect saved_strokes(tab) == 0
+}
+
+table Cover | opener: Str       | closer: Str {
+  button    | "Look at sheet 1" | "dialog button.end"
+  backdrop  | "Look at sheet 1" | "dialog"
+  pictures  | "Pictures"        | ".heading button"
+}
+
+test "whatever gives way to the block, the rest of a double click or tap on it cuts nothing" {
+  set_time_limit(180s)
+  tab = open_bench()
+  tab.resize(1920, 1080)
+  block = tab.bounding_box(css("#block"))
+  for cover in Cover.all {
+    for is_touch in [false, true] {
+      tab.click(cover.opener)
+      wait(1s)
+
+      // This is in the button, or just outside the dialog.
+      box = tab.bounding_box(css(cover.closer))
+      (x, y) = (if cover == :backdrop { -5.0 } else { 10.0 }, 10.0)
+      (block_x, block_y) = (box.x + x - block.x, box.y + y - block.y)
+      if is_touch {
+        tab.finger_down(css(cover.closer), x, y)
+        tab.finger_up()
+        wait(200ms)
+        tab.finger_down(css("#block"), block_x + 6.0, block_y + 6.0)
+        tab.finger_up()
+      } else {
+        tab.point_at(css(cover.closer), x, y)
+        tab.double_click(css(cover.closer))
+        tab.point_at(css("#block"), block_x, block_y)
+      }
+
+      wait(1s)
+      expect (cover, is_touch, saved_strokes(tab)) == (cover, is_touch, 0)
+    }
+  }
 }
