@@ -8,6 +8,7 @@ import ../rehearsal { Place }
 import ../shapes { at }
 import ../studio
 import ./canvas
+import ./double_press
 import ./held_tool { HeldTool }
 
 fn place_of(event: PointerEvent) -> Place {
@@ -27,7 +28,7 @@ pub view BlockView(marks: Marks) {
   var pointer_id: Int? = none
 
   fn press(event: PointerEvent) {
-    if event.button != 0 or not is_heard(event) { return }
+    if event.button != 0 or not is_heard(event) or double_press.is_second_half(event) { return }
     @pointer_id = event.id
     hand.press(place_of(event))
   }

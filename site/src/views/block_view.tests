@@ -116,4 +116,8 @@ test "whatever gives way to the block, the rest of a double click or tap on it c
       expect (cover, is_touch, saved_strokes(tab)) == (cover, is_touch, 0)
     }
   }
+
+  // On the block itself, both halves count.
+  tab.double_click(css("#block"))
+  expect saved_strokes(tab) == 2
 }
