@@ -121,3 +121,13 @@ test "whatever gives way to the block, the rest of a double click or tap on it c
   tab.double_click(css("#block"))
   expect saved_strokes(tab) == 2
 }
+
+test "Space cuts nothing once the mouse has taken the gouge off the block" {
+  set_time_limit(120s)
+  tab = open_bench()
+  drag_through(tab, [sun])
+  tab.hover("Small U")
+  tab.press("space")
+  tab.focus("Small U")
+  expect saved_strokes(tab) == 1
+}
