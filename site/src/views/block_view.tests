@@ -1,6 +1,7 @@
 import test_tabs { css, wait }
 import ../at_the_bench {
-  bare_lino, color_in, drag_through, looks_carved, on_screen, open_bench, point_at, saved_strokes,
+  bare_lino, color_in, drag_through, looks_carved, on_screen, open_bench, point_at, saved_journal,
+  saved_strokes,
 }
 import ../maguey_places { ground, moved, sky, sun }
 
@@ -130,4 +131,30 @@ test "Space cuts nothing once the mouse has taken the gouge off the block" {
   tab.press("space")
   tab.focus("Small U")
   expect saved_strokes(tab) == 1
+}
+
+test "a key only lowers a tool that's shown, and the browser's shortcuts do nothing to it" {
+  set_time_limit(180s)
+  tab = open_bench()
+  for work in ["Carve", "Print"] {
+    tab.click(work)
+    for key in ["space", "shift+space", "enter", "left", "shift+down"] {
+      tab.press_in(css(".block"), key)
+      tab.focus("Hints")
+      expect (work, key, saved_journal(tab)) == (work, key, [:transfer])
+    }
+
+    for key in ["alt+left", "meta+down", "ctrl+up", "ctrl+space", "alt+space", "meta+space"] {
+      tab.press_in(css(".block"), "up")
+      before = tab.attribute(css(".tool"), "transform")
+      tab.press(key)
+      expect (work, key, tab.attribute(css(".tool"), "transform")) == (work, key, before)
+      tab.focus("Hints")
+      expect (work, key, saved_journal(tab)) == (work, key, [:transfer])
+    }
+  }
+
+  // The first Space shows the tool, and the next lowers it.
+  for key in ["space", "space", "space"] { tab.press_in(css(".block"), key) }
+  expect saved_journal(tab) == [:transfer, :roll(Place { x: 300, y: 300 })]
 }
