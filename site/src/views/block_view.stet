@@ -26,6 +26,13 @@ table direction(key: Str) -> (F64, F64)? {
 pub view BlockView(marks: Marks) {
   // Only the pointer that began a gesture can go on with it, so a second finger cuts nothing.
   var pointer_id: Int? = none
+  live space_verb = if hand.is_down {
+    "lifts"
+  } else if hand.place is none {
+    "shows"
+  } else {
+    "lowers"
+  }
 
   fn press(event: PointerEvent) {
     if event.button != 0 or not is_heard(event) or double_press.is_second_half(event) { return }
@@ -36,7 +43,7 @@ pub view BlockView(marks: Marks) {
   fn is_heard(event: PointerEvent) -> Bool { not hand.is_down or @pointer_id == event.id }
 
   fn steer(event: KeyEvent) {
-    if studio.fresh_sheet is not none { return }
+    if studio.fresh_sheet is not none or event.ctrl or event.alt or event.meta { return }
     place = hand.place else Place { x: side / 2, y: side / 2 }
     if direction(event.key) is some((x, y)) {
       event.prevent_default()
@@ -45,7 +52,13 @@ pub view BlockView(marks: Marks) {
       event.prevent_default()
       if event.repeat { return }
       @pointer_id = none
-      if hand.is_down { hand.lift() } else { hand.press(place) }
+      if hand.is_down {
+        hand.lift()
+      } else if hand.place is none {
+        hand.move_to(place)
+      } else {
+        hand.press(place)
+      }
     }
   }
 
@@ -67,9 +80,7 @@ pub view BlockView(marks: Marks) {
     <svg viewBox="0 0 {side} {side}" aria-hidden="true">
       if hand.place is some(place) { <HeldTool point={place.point()}/> }
     </svg>
-    <p id="block-keys">
-      "Arrows move, finely with Shift. Space {if hand.is_down { "lifts" } else { "lowers" }} the tool."
-    </p>
+    <p id="block-keys">"Arrows move, finely with Shift. Space {@space_verb} the tool."</p>
   </div>
 }
 
