@@ -1,6 +1,7 @@
 import test_tabs { css, open_blank_tab, open_tab, wait }
 import ./at_the_bench {
-  drag_through, looks_carved, marigold, on_screen, open_bench, paper, print_stack, printed, saved_strokes,
+  drag_through, looks_carved, marigold, on_screen, open_bench, paper, print_stack, printed,
+  saved_strokes,
 }
 import ./maguey_places { ground, sky, sun }
 
@@ -114,5 +115,13 @@ test "a save with acts that play back as nothing doesn't hide the next cut" {
   set_time_limit(120s)
   tab = at_the_bench.open_save(`{"journal":["transfer","transfer","transfer"]}`)
   drag_through(tab, [sun])
+  expect saved_strokes(tab) == 1
+}
+
+test "a reload keeps a cut whose gouge was left down" {
+  set_time_limit(120s)
+  tab = open_bench()
+  for key in ["up", "space", "left"] { tab.press_in(css(".block"), key) }
+  tab.reload()
   expect saved_strokes(tab) == 1
 }
