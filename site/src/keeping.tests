@@ -1,9 +1,9 @@
 import test_tabs { css, open_blank_tab, open_tab, wait }
 import ./at_the_bench {
-  drag_through, looks_carved, marigold, on_screen, open_bench, paper, print_stack, printed,
-  saved_strokes,
+  drag_through, looks_carved, marigold, on_screen, open_bench, paper, point_at, print_stack,
+  printed, saved_strokes,
 }
-import ./maguey_places { ground, sky, sun }
+import ./maguey_places { ground, moved, sky, sun }
 
 with test_tabs
 
@@ -124,4 +124,41 @@ test "a reload keeps a cut whose gouge was left down" {
   for key in ["up", "space", "left"] { tab.press_in(css(".block"), key) }
   tab.reload()
   expect saved_strokes(tab) == 1
+}
+
+type Worker = mouse | finger | keys | maestra | roller
+
+test "whatever is under way, a reload brings back just as much lino and ink as was showing" {
+  set_time_limit(180s)
+  tab = open_bench()
+  for worker in Worker.all {
+    if worker == :roller { tab.click("Print") }
+    before = tab.texts(css(".tally"))
+    match worker {
+      :mouse | :roller => {
+        point_at(tab, sun)
+        tab.pointer_down()
+      }
+      :finger => {
+        (x, y) = on_screen(tab, "#block", moved(sun, 30, 0))
+        tab.finger_down(css("#block"), x, y)
+      }
+      :keys => {
+        point_at(tab, moved(sun, -30, 0))
+        for key in ["space", "up"] { tab.press_in(css(".block"), key) }
+      }
+      :maestra => {
+        tab.click("Let the maestra cut the rest")
+        wait(100ms)
+      }
+    }
+
+    showing = tab.texts(css(".tally"))
+    tab.reload()
+    if worker is :mouse | :roller { tab.pointer_up() }
+    if worker == :finger { tab.finger_up() }
+    if worker == :roller { tab.click("Print") }
+    expect showing != before
+    expect (worker, tab.texts(css(".tally"))) == (worker, showing)
+  }
 }
