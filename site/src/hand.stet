@@ -34,6 +34,15 @@ task put_tools_down {
   turn_to(:carving)
 }
 
+// A stroke is only saved once it has ended, so it has to end before the page does.
+task stop_when_leaving {
+  loop {
+    await Window.wait_for(["pagehide"])
+    demonstrate.stop()
+    withdraw()
+  }
+}
+
 pub action demonstrate() {
   skip if running
 
