@@ -162,3 +162,15 @@ test "whatever is under way, a reload brings back just as much lino and ink as w
     expect (worker, tab.texts(css(".tally"))) == (worker, showing)
   }
 }
+
+test "a tab whose save has failed doesn't go on to save over another's cut" {
+  set_time_limit(120s)
+  first = open_bench()
+  first.set_storage_full(true)
+  drag_through(first, [sun])
+  first.set_storage_full(false)
+  second = open_tab("/")
+  drag_through(second, [ground])
+  drag_through(first, [sky])
+  expect saved_strokes(first) == 3
+}
