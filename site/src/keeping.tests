@@ -1,7 +1,7 @@
 import test_tabs { css, open_blank_tab, open_tab, wait }
 import ./at_the_bench {
   drag_through, looks_carved, marigold, on_screen, open_bench, paper, point_at, print_stack,
-  printed, saved_strokes,
+  printed, saved_journal, saved_strokes,
 }
 import ./maguey_places { ground, moved, sky, sun }
 
@@ -173,4 +173,32 @@ test "a tab whose save has failed doesn't go on to save over another's cut" {
   drag_through(second, [ground])
   drag_through(first, [sky])
   expect saved_strokes(first) == 3
+}
+
+test "however two tabs take turns, and whichever saves fail or go unheard, each cut is saved once" {
+  set_time_limit(180s)
+  tab = open_bench()
+  for label in ["Hints", "V-gouge"] { tab.click(label) }
+  var count = 0
+  for is_full_before in [false, true] {
+    for is_heard in [false, true] {
+      for is_full_after in [false, true] {
+        for is_full in [is_full_before, is_full_after] {
+          tab.set_storage_full(is_full)
+          drag_through(tab, [moved(ground, -10 * count, 0)])
+          tab.set_storage_full(false)
+          theirs = saved_journal(tab) + [Act.cut(:veiner, false, moved(sky, -10 * count, 0))]
+          tab.store(:local, "rehearsal", json.encode(Saved { journal: theirs }), is_heard: is_heard)
+          count += 1
+        }
+
+        drag_through(tab, [moved(ground, -10 * count, 0)])
+        count += 1
+        places = saved_journal(tab).filter_map(act => act.place())
+        expect Set.of(places).size == places.size
+        expect (places.count(it => it.y == ground.y), places.count(it => it.y == sky.y))
+          == (count, count / 3 * 2)
+      }
+    }
+  }
 }
