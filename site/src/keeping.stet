@@ -1,5 +1,6 @@
 // Keeps the rehearsal in the browser, so that a reload neither loses a cut nor puts one back.
 import json { Json }
+import page { Storage }
 import storage
 import ./hand
 import ./picture { Picture }
@@ -13,7 +14,11 @@ fn Saved.continues(self, earlier: Saved) -> Bool {
 }
 
 // All of a browser's tabs work on the same block.
-live saved = storage.slot("rehearsal", Saved {}, on.outside_change: restore())
+const slot_name = "rehearsal"
+live saved = storage.slot(slot_name, Saved {}, on.outside_change: catch_up())
+
+// A slot whose save has failed keeps its own value and hears no other tab, so this goes around it.
+fn stored() -> Saved? { json.try_decode<Saved>(try Storage.get(:local, slot_name)) }
 
 // What this tab last saved or played back, with the block and the number of acts that it had then.
 data Known { save: Saved = Saved {}, block_number: Int = 0, act_count: Int = 0 }
@@ -30,18 +35,23 @@ live ended_count = if hand.is_busy {
 
 pub var is_restored = false
 
+// Takes in what other tabs have saved. A new block that isn't saved yet is going to replace that.
+fn catch_up() {
+  save = stored() else return
+  if not @is_new_block and save != @known.save { restore(save) }
+}
+
 // Plays back the save, and then whatever this tab had done to that block and not yet saved.
-fn restore() {
-  save = @saved.found else return
-  is_same_block = not @is_new_block and save.continues(@known.save)
+fn restore(save: Saved) {
+  is_same_block = save.continues(@known.save)
   unsaved: List<Act> = if is_same_block { studio.current.journal[@known.act_count..] } else { [] }
   studio.open(save.picture, save.journal)
-  remember(studio.current.journal.size)
+  remember(save, studio.current.journal.size)
   for act in unsaved { studio.perform(act) }
 }
 
-fn remember(act_count: Int) {
-  @known = Known { save: @saved.value, block_number: studio.block_number, act_count }
+fn remember(save: Saved, act_count: Int) {
+  @known = Known { save, block_number: studio.block_number, act_count }
 }
 
 task keep {
@@ -49,18 +59,16 @@ task keep {
 
   if not @is_restored {
     @is_restored = true
-    if not @saved.value.journal.is_empty() { restore() }
+    found = stored() else return
+    if found.journal.is_empty() { remember(found, 0) } else { restore(found) }
     return
   }
 
-  if not @is_new_block {
-    if @ended_count <= @known.act_count { return }
+  // A tab that was frozen hasn't heard what the others saved meanwhile.
+  catch_up()
+  if not @is_new_block and @ended_count <= @known.act_count { return }
 
-    // A tab that was frozen hasn't heard what the others saved meanwhile. This restores it.
-    @saved.read_again()
-  }
-
-  journal = studio.current.journal[..@ended_count]
-  @saved.set(Saved { picture: studio.current.picture, journal })
-  remember(@ended_count)
+  save = Saved { picture: studio.current.picture, journal: studio.current.journal[..@ended_count] }
+  @saved.set(save)
+  if not @saved.has_failed { remember(save, @ended_count) }
 }
