@@ -202,3 +202,33 @@ test "however two tabs take turns, and whichever saves fail or go unheard, each 
     }
   }
 }
+
+test "a tab that missed another's printing doesn't print the next ink in its place" {
+  set_time_limit(120s)
+  tab = open_bench()
+  tab.click("Ready to print")
+  theirs = Saved { journal: [Act.transfer] + maguey_places.whole_stack }
+  tab.store(:local, "rehearsal", json.encode(theirs), is_heard: false)
+  tab.click("Roll and pull the whole stack")
+  expect saved_journal(tab) == theirs.journal
+}
+
+test "another tab's cut doesn't turn the roller into a gouge" {
+  set_time_limit(120s)
+  tab = open_bench()
+  tab.click("Ready to print")
+  theirs = Saved { journal: [:transfer, :cut(:wide, true, sun)] }
+  tab.store(:local, "rehearsal", json.encode(theirs), is_heard: false)
+  for place in [sky, ground] { drag_through(tab, [place]) }
+  expect saved_journal(tab) == theirs.journal + [:roll(sky), :roll(ground)]
+}
+
+test "a tab shows what it missed as soon as it's looked at again" {
+  set_time_limit(120s)
+  tab = open_bench()
+  tab.hide()
+  theirs = Saved { picture: :calavera, journal: [:transfer] }
+  tab.store(:local, "rehearsal", json.encode(theirs), is_heard: false)
+  tab.show()
+  expect tab.texts(css("h1")) == ["Calavera"]
+}
