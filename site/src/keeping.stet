@@ -3,8 +3,9 @@ import json { Json }
 import page { Storage }
 import storage
 import ./hand
+import ./merging { carried_over }
 import ./picture { Picture }
-import ./rehearsal { Act }
+import ./rehearsal { Act, Rehearsal }
 import ./studio
 
 data Saved is Json { picture: Picture = :maguey, journal: List<Act> = [] }
@@ -43,11 +44,12 @@ fn catch_up() {
 
 // Plays back the save, and then whatever this tab had done to that block and not yet saved.
 fn restore(save: Saved) {
-  is_same_block = save.continues(@known.save)
-  unsaved: List<Act> = if is_same_block { studio.current.journal[@known.act_count..] } else { [] }
+  has_unsaved = save.continues(@known.save) and studio.current.journal.size > @known.act_count
+  mine: Rehearsal? = if has_unsaved { studio.current } else { none }
+  shared_count = @known.act_count
   studio.open(save.picture, save.journal)
   remember(save, studio.current.journal.size)
-  for act in unsaved { studio.perform(act) }
+  for act in carried_over(mine else return, studio.current, shared_count) { studio.perform(act) }
 }
 
 fn remember(save: Saved, act_count: Int) {
