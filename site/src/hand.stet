@@ -26,12 +26,13 @@ pub live aim = @place.map(it => {
 
 pub live is_busy = @is_down or demonstrate.running
 
-// Nothing that the hand was doing carries over to another screen or block.
+// No gesture carries over to another screen or block. Another tab's save replaces the block at any
+// moment, so at the bench the roller stays in the hand, or its next pass would be a cut.
 task put_tools_down {
   restart on studio.screen, studio.block_number
 
   withdraw()
-  turn_to(:carving)
+  turn_to(if studio.screen == :bench { @work } else { :carving })
 }
 
 // A stroke is only saved once it has ended, so it has to end before the page does.

@@ -42,7 +42,7 @@ fn catch_up() {
   if not @is_new_block and save != @known.save { restore(save) }
 }
 
-// Plays back the save, and then whatever this tab had done to that block and not yet saved.
+// Plays back the save, and then what this tab had done to that block and not yet saved.
 fn restore(save: Saved) {
   has_unsaved = save.continues(@known.save) and studio.current.journal.size > @known.act_count
   mine: Rehearsal? = if has_unsaved { studio.current } else { none }
@@ -56,6 +56,14 @@ fn remember(save: Saved, act_count: Int) {
   @known = Known { save, block_number: studio.block_number, act_count }
 }
 
+// A tab that was frozen, or in the back/forward cache, hasn't heard what the others saved.
+task wake_up {
+  loop {
+    await Window.wait_for(["focus", "pageshow", "visibilitychange"])
+    catch_up()
+  }
+}
+
 task keep {
   restart on @ended_count, studio.block_number
 
@@ -66,7 +74,6 @@ task keep {
     return
   }
 
-  // A tab that was frozen hasn't heard what the others saved meanwhile.
   catch_up()
   if not @is_new_block and @ended_count <= @known.act_count { return }
 

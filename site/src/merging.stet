@@ -1,7 +1,29 @@
-// Two tabs may both go on from the same save. Then one's acts are played after the other's.
+// Two tabs may both go on from the same save. Then one's acts are played after the other's, and an
+// act can come to mean something that nobody chose: another ink, another sheet or another area.
 import ./rehearsal { Act, Rehearsal }
 
-// Which of my acts to play after theirs. Both journals begin with the same `shared_count` acts.
-pub fn carried_over(mine: Rehearsal, theirs: Rehearsal, shared_count: Int) -> List<Act> {
-  mine.journal[shared_count..]
+// Which of my acts still mean the same after theirs. Both journals begin with the same
+// `shared_count` acts.
+pub fn carried_over(mine: Rehearsal, take theirs: Rehearsal, shared_count: Int) -> List<Act> {
+  have_they_printed = theirs.journal[shared_count..].any(act => act is :load(_) | :pull)
+  var stroke_count = mine.journal[..shared_count].count(act => act is :cut(_, _, _))
+  var acts = List<Act>(), is_kept = false
+  for act in mine.journal[shared_count..] {
+    match act {
+      :cut(_, _, place) => {
+        area = mine.strokes[stroke_count].area
+        stroke_count += 1
+        is_kept = area is none or area == theirs.areas[theirs.aim(place.point())]
+      }
+      :drag(_) => {}
+      :transfer | :roll(_) | :roll_all | :load(_) | :pull => is_kept = not have_they_printed
+    }
+
+    if is_kept {
+      acts.push(act)
+      theirs.perform(act)
+    }
+  }
+
+  acts
 }
