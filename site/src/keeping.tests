@@ -4,6 +4,7 @@ import ./at_the_bench {
   printed, saved_journal, saved_strokes,
 }
 import ./maguey_places { ground, moved, sky, sun }
+import ./old_saves
 
 with test_tabs
 
@@ -231,4 +232,38 @@ test "a tab shows what it missed as soon as it's looked at again" {
   tab.store(:local, "rehearsal", json.encode(theirs), is_heard: false)
   tab.show()
   expect tab.texts(css("h1")) == ["Calavera"]
+}
+
+test "a finished edition is only thrown away after asking" {
+  set_time_limit(120s)
+  tab = at_the_bench.open_save(old_saves.maguey)
+  tab.click("Pictures")
+  tab.click("Print Maguey")
+  expect tab.has_text(css("dialog"), "Your finished Maguey and its sheets will be thrown away.")
+  tab.click("Cancel")
+  tab.reload()
+  expect tab.is_visible("Your edition")
+}
+
+test "a tab that missed the start of a block asks before it throws that away" {
+  set_time_limit(120s)
+  tab = open_tab("/")
+  theirs = Saved { journal: [:transfer, :cut(:wide, true, sun)] }
+  tab.store(:local, "rehearsal", json.encode(theirs), is_heard: false)
+  tab.click("Print Calavera")
+  expect tab.has_text(css("dialog"), "Your unfinished Maguey") and saved_strokes(tab) == 1
+}
+
+test "agreeing to throw one block away doesn't throw away another that has replaced it" {
+  set_time_limit(120s)
+  tab = open_bench()
+  tab.click("Pictures")
+  tab.click("Print Colibrí")
+  theirs = Saved { picture: :calavera, journal: [:transfer, :cut(:wide, true, sun)] }
+  tab.store(:local, "rehearsal", json.encode(theirs), is_heard: each(true, false))
+  tab.click("Throw it away")
+  expect tab.has_text(css("dialog"), "Your unfinished Calavera") and saved_strokes(tab) == 1
+  wait(1s)
+  tab.click("Throw it away")
+  expect tab.texts(css("h1")) == ["Colibrí"]
 }
