@@ -10,7 +10,12 @@ import ./views/welcome { Welcome }
 
 // A new block is the one way to get lino back. The page only takes one when a picture is chosen, or
 // to play back what's saved.
-claim never uses studio.open except [welcome.choose, keeping.restore]
+claim never uses studio.open except [welcome.take_new_block, keeping.restore]
+
+// A block that has been started, in any tab, is only thrown away if the person says so.
+claim before welcome.take_new_block(_) {
+  keeping.catch_up returned _ and (welcome.has_work returned false or dialog.confirm returned true)
+}
 
 task start_screens_at_the_top {
   restart on studio.screen

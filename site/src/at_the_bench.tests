@@ -25,7 +25,9 @@ pub fn saved_journal(tab: BrowserTab) -> List<Act> {
   json.decode<Save>(tab.stored(:local, "rehearsal") else "").journal
 }
 
-pub fn saved_strokes(tab: BrowserTab) -> Int { saved_journal(tab).count(act => act is :cut(_, _, _)) }
+pub fn saved_strokes(tab: BrowserTab) -> Int {
+  saved_journal(tab).count(act => act is :cut(_, _, _))
+}
 
 // Where a place is in a canvas, as it's drawn on the screen.
 pub fn on_screen(tab: BrowserTab, canvas: Str, place: Place) -> (F64, F64) {

@@ -9,7 +9,7 @@ import ./canvas { Image, Swatch }
 action choose(picture: Picture) {
   skip if running
 
-  if studio.current.is_transferred() and not studio.current.is_finished() {
+  if has_work() and not studio.current.is_finished() {
     is_sure = await dialog.confirm(
       "Start a new block?",
       detail: "Your unfinished {studio.current.picture.title} and its sheets will be thrown away.",
@@ -19,8 +19,11 @@ action choose(picture: Picture) {
     if not is_sure { return }
   }
 
-  studio.open(picture, [])
+  take_new_block(picture)
 }
+
+fn has_work() -> Bool { studio.current.is_transferred() }
+fn take_new_block(picture: Picture) { studio.open(picture, []) }
 
 pub view Welcome() {
   <main class="welcome">
