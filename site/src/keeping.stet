@@ -37,7 +37,7 @@ live ended_count = if hand.is_busy {
 pub var is_restored = false
 
 // Takes in what other tabs have saved. A new block that isn't saved yet is going to replace that.
-fn catch_up() {
+pub fn catch_up() {
   save = stored() else return
   if not @is_new_block and save != @known.save { restore(save) }
 }

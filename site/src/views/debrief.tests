@@ -84,5 +84,6 @@ test "a debrief gives way to a new block, and doesn't look for faults on its bar
   expect first.is_visible("Your edition")
   second.click("Start a new block")
   second.click("Print Calavera")
+  second.click("Throw it away")
   expect second.is_visible("Transfer the picture") and first.is_visible("Transfer the picture")
 }

@@ -1,6 +1,7 @@
 // The first screen, which explains the idea and offers the pictures.
 import widgets/dialog
 import ../ink { layered }
+import ../keeping
 import ../paint/pixels
 import ../picture { Picture }
 import ../studio
@@ -9,14 +10,20 @@ import ./canvas { Image, Swatch }
 action choose(picture: Picture) {
   skip if running
 
-  if has_work() and not studio.current.is_finished() {
+  // Another tab may replace the block while the question is open, and then it's asked again.
+  keeping.catch_up()
+  while has_work() {
+    block_number = studio.block_number
+    progress = if studio.current.is_finished() { "finished" } else { "unfinished" }
     is_sure = await dialog.confirm(
       "Start a new block?",
-      detail: "Your unfinished {studio.current.picture.title} and its sheets will be thrown away.",
+      detail: "Your {progress} {studio.current.picture.title} and its sheets will be thrown away.",
       accept: "Throw it away",
       is_destructive: true,
     )
     if not is_sure { return }
+    keeping.catch_up()
+    if studio.block_number == block_number { break }
   }
 
   take_new_block(picture)
