@@ -56,3 +56,20 @@ test "random clicks, keys and reloads at the bench break nothing" {
   set_time_limit(180s)
   at_the_bench.open_bench().run_random_steps(60)
 }
+
+test "a rub that began with the pencil on top transfers nothing" {
+  tab = open_tab("/")
+  for label in ["Print Maguey", "Rub it down", "Flip the tracing"] { tab.click(label) }
+  wait(1s)
+  expect tab.texts(css("[aria-current=step]")) == ["Transfer"]
+}
+
+test "a rub doesn't go on to transfer the next picture" {
+  tab = open_tab("/")
+  for label in ["Print Maguey", "Flip the tracing", "Rub it down", "Pictures", "Print Calavera"] {
+    tab.click(label)
+  }
+
+  wait(1s)
+  expect tab.texts(css("[aria-current=step]")) == ["Transfer"]
+}
