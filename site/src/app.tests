@@ -73,3 +73,27 @@ test "a rub doesn't go on to transfer the next picture" {
   wait(1s)
   expect tab.texts(css("[aria-current=step]")) == ["Transfer"]
 }
+
+test "whatever is pressed during a rub, it transfers just the tracing that was face down under it" {
+  set_time_limit(120s)
+  tab = open_tab("/")
+  meanwhile: List<List<Text>> = [
+    ["Flip the tracing"],
+    ["Rub it down"],
+    ["Pictures", "Print Maguey"],
+    ["Pictures", "Print Maguey", "Flip the tracing"],
+  ]
+  for is_face_down in [false, true] {
+    for labels in meanwhile {
+      tab.click("Print Maguey")
+      if tab.is_visible("Throw it away") { tab.click("Throw it away") }
+      wait(1s)
+      if is_face_down { tab.click("Flip the tracing") }
+      for label in ["Rub it down"] + labels { tab.click(label) }
+      wait(1s)
+      is_transferred = is_face_down and not labels.has("Pictures")
+      expect (labels, tab.is_visible("Ready to print")) == (labels, is_transferred)
+      tab.click("Pictures")
+    }
+  }
+}
