@@ -11,6 +11,7 @@ pub view Transfer() {
   var was_rubbed_face_up = false
 
   fn flip() {
+    if rub.running { return }
     @is_flipped = not @is_flipped
     @was_rubbed_face_up = false
   }
@@ -19,7 +20,9 @@ pub view Transfer() {
   action rub() {
     skip if running
 
+    block_number = studio.block_number
     await sleep(700ms)
+    if studio.block_number != block_number { return }
     if @is_flipped { studio.perform(:transfer) } else { @was_rubbed_face_up = true }
   }
 
