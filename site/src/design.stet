@@ -11,7 +11,14 @@ pub data Design { inks: List<Ink>, tones: List<u8> }
     and every later, ink in inks { not inks[..later].has(ink) }
 
 pub fn Design.inks_at(self, spot: Spot) -> [Ink] { @inks.first_items(@tones[spot]) }
-pub fn Design.needs(self, spot: Spot, ink: Ink) -> Bool { @inks_at(spot).has(ink) }
+
+pub fn Design.needs(self, spot: Spot, ink: Ink) -> Bool {
+  // Most claims about losses and faults call this, so a slip here would change them too.
+  claim result == (@inks.find(ink) is some(position) and position < @tones[spot])
+
+  @inks_at(spot).has(ink)
+}
+
 pub fn Design.color_at(self, spot: Spot) -> Color { layered(@inks_at(spot)) }
 
 pub fn Design.comes_before(self, earlier: Ink, later: Ink) -> Bool {

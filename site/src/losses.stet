@@ -10,6 +10,10 @@ pub fn lost_spots(edition: Edition, design: Design, sheet: SheetIndex) -> List<S
     result.has(spot) == (edition.lost_ink(design, sheet, spot) is not none)
   }
 
+  // A sheet's label gives this size, so no spot counts twice.
+  claim result.size == range_list(0, spot_count)
+    .count(spot => { edition.lost_ink(design, sheet, spot) is not none })
+
   var spots = List<Spot>()
   for spot in 0..spot_count {
     invariant every other: Spot {

@@ -21,6 +21,9 @@ pub fn is_due(edition: Edition, design: Design, current_round: Int, spot: Spot) 
 }
 
 pub fn due_spots(edition: Edition, design: Design) -> List<Spot> {
+  claim result == range_list(0, spot_count)
+    .filter(spot => { is_due(edition, design, round(edition, design), spot) })
+
   current = round(edition, design)
   var spots = List<Spot>()
   for spot in 0..spot_count {
@@ -41,4 +44,14 @@ pub proof fn advice_is_safe(
   require is_due(edition, design, round(edition, design), spot)
   require design.needs(mirror(spot), ink)
   claim not edition.can_receive(sheet, mirror(spot), ink)
+}
+
+// Nor does the advice leave anything out. Lino that isn't due needs this round's ink, so someone
+// who cuts all that's due prints that ink nowhere that it doesn't belong.
+pub proof fn advice_is_complete(edition: Edition, design: Design, spot: Spot) {
+  spec current = round(edition, design)
+
+  require current < design.inks.size and not edition.block.is_carved(spot)
+
+  claim is_due(edition, design, current, spot) or design.needs(mirror(spot), design.inks[current])
 }
