@@ -6,14 +6,20 @@ Carve and print one block in several colors, and learn the order of cuts in a pr
     stet release        # writes the site to site/dist
     stet prove --thorough && stet test --thorough --scripts    # the page tests need Chromium
 
+## Open questions
+
+- **Should the debrief blame the order when an ink gets ahead of the stack?** If sheet 1 gets marigold and then indigo while the others wait for marigold, the hint says that the lino has to stand. The debrief names the right inking, but judges each sheet alone. So it says "Left standing", and advises clearing that lino before the next pull, which would have spoiled the other two.
+- **Should the inks be more transparent?** Under the Calavera's three other inks, yellow may change a color by one level in 256, which nobody can see. A visible difference would change every picture's colors.
+- **Should a save outlast a crash?** A browser that's killed can lose a minute of cuts. Stet's `:unsent` storage wouldn't, but old saves would have to be moved there, where an older build couldn't find them.
+
 ## How to use it
 
 1. **Choose a picture** in two, three or four inks. Flip its tracing, and rub it onto the block.
-2. **Carve** whatever should keep the color that it has now, by dragging one of four gouges. With the keyboard, the arrows move the tool, and Space lowers and lifts it. There's no undo.
+2. **Carve** whatever should keep the color that it has now, by dragging one of four gouges. With the keyboard, the arrows move the tool, and Space lowers and lifts it once it's showing. There's no undo.
 3. **Print** three sheets, rolling on fresh ink for each. Then carve again for the next ink.
 4. **Read the debrief.** Choose a wrong patch to see it on the sheet, beside the block as it was at the stroke or the inking that made it. You can save any sheet as a picture.
 
-Three aids start switched on. *Stop at the lines* keeps a stroke inside the area where it began, or one within 3 mm that's due to be cut. *Chalk* marks what's due, and *Hints* say when an area is lost. The maestra will also finish a round of carving for you. The browser keeps your block, and its tabs share it.
+Three aids start switched on. *Stop at the lines* keeps a stroke inside the area where it began, or one within 3 mm that's due to be cut. *Chalk* marks what's due, and *Hints* say when an area is lost. The maestra will also finish a round of carving for you. The browser keeps your block, and its tabs share it. Choosing a picture throws that block and its sheets away, so the page asks first.
 
 ## The rules
 
@@ -23,6 +29,7 @@ The block and each sheet are 600 spots square, which stands for 20 cm. The brief
 - A spot that has too much ink, or its inks out of order, is wrong but isn't called lost.
 - A patch is all the spots of a sheet that one stroke or inking spoiled in the same way, whether or not they touch. If several things went wrong at a spot, the first missing or stray ink is blamed.
 - The paper always lands in register, and ink is either on a spot or not. The paper's grain is only a style.
+- The rest of a double click or tap that began on something else does nothing to the block.
 
 No hint may call an area lost on a sheet unless it's lost there, and no hint or mark may blame the carving for what the roller or the order of the inks did.
 
@@ -34,8 +41,10 @@ No hint may call an area lost on a sheet unless it's lost there, and no hint or 
 
 A save is a journal of gestures, and an old one has to play back to the same block and sheets. So a gouge, the roller, a picture and the stop at the lines can't be changed, only added to. site/src/old_saves.tests pins them.
 
-- A stroke is saved when it ends, and so is each of the maestra's. One that's under way as the page closes isn't kept.
-- If two tabs work at once, the acts of the one that saves later are played after the other's. They're dropped if the other has finished the edition or started a new block. Browsers don't lock their storage, so of two saves within a few milliseconds, one may be lost.
+- A stroke is saved when it ends, and so is each of the maestra's. Closing or reloading the page ends it.
+- A tab takes in the others' saves when it hears of them, when it's shown or focused, and before it saves. It then plays the whole journal back, which takes about 3 seconds for ten minutes of dragging.
+- If two tabs work at once, the acts of the one that saves later are played after the other's, unless they'd mean something else there. So its rolling and printing are dropped if the other has printed or changed ink, and a guided stroke is dropped if it would now keep to another area. They're all dropped if the other has finished the edition or started a new block.
+- Browsers don't lock their storage, so of two saves within a few milliseconds, one may be lost.
 - If storage is full or cleared, the open block stays as it is, and the next act tries to save all of it.
 
 ## What's proved and tested
@@ -48,11 +57,11 @@ Most proofs cover only the calls that return. A panic undoes the event that it's
 - **Every print is the exact mirror of the block.** A pull adds its ink to one sheet, just where the mirror spot was wet, and no other move marks paper. The tracing is mirrored in the same way.
 - **A spot's color comes from the ordered inks that reached it.** Each impression mixes its ink over the color that was there, by that ink's opacity. The pixels that are made for an unmarked sheet have just those colors.
 - **Inks cover only partly.** Every stack of one picture's inks, in any order, has a color of its own. The build tries them all, and that its list of them is complete is only tested. Under three other inks, the difference may be one level in 256, which nobody could see.
-- **A spot is lost only if it needs an ink that it can no longer receive,** and every such spot is found. A lost ink isn't on the paper, and no move brings it. Any other ink is there already, or can still be printed.
+- **A spot is lost only if it needs an ink that it can no longer receive,** and every such spot is found, once. A lost ink isn't on the paper, and no move brings it. Any other ink is there already, or can still be printed.
 - **A stroke's loss is counted for each sheet,** exactly as above. It's never more than that sheet has lost, and its ink is never one that the sheet has had.
-- **A pull's miss, its first skipped ink and the lino that it found standing** are worked out exactly as above. A miss is never more than that sheet has lost. Which of them the hint then says is only tested.
+- **A pull's miss, its first skipped ink, how far it got ahead of the stack and the lino that it found standing** are worked out exactly as above. A miss is never more than that sheet has lost, and no sheet still needs the lino that's counted as standing. Which of them the hint then says is only tested.
 - **A groove counts as a slip just if a sheet was waiting for it as it was cut,** and no later move changes that. Painting it red is only tested.
-- **Cutting what's due is safe.** It never costs a sheet an ink that it needs and could have had.
+- **Cutting what's due is safe.** It never costs a sheet an ink that it needs and could have had, and any lino that isn't due needs this round's ink. That the chalk marks it, and that the maestra cuts just that, are only tested.
 
 **Proved of any gesture,** as the page passes it to `Rehearsal.perform` (rehearsal.stet):
 
@@ -61,7 +70,7 @@ Most proofs cover only the calls that return. A panic undoes the event that it's
 - **Only a gouge removes lino,** and what it removes belongs to the newest stroke. Each impression met the grooves of the strokes that are recorded as coming before it, and no others.
 - **Whatever changes the rehearsal is in its journal.** That playing the journal back gives the same rehearsal is only tested.
 
-The compiler also checks that only choosing a picture and restoring a save call `studio.open`, which replaces the rehearsal. No proof stops studio.stet from replacing it in another way.
+The compiler also checks that only choosing a picture and restoring a save call `studio.open`, which replaces the rehearsal. No proof stops studio.stet from replacing it in another way. It's proved that a picture is only opened after a look at the save, and after either a yes or finding no started block. That the yes was about the block that goes is only tested.
 
 **Proved of the debrief** (faults.stet), for a sheet that has been printed with every ink. That it has is checked on every call.
 
@@ -76,11 +85,11 @@ The compiler also checks that only choosing a picture and restoring a save call 
 - What old saves play back to, by checksums that were taken from the page's first version.
 - A saved print. Tests decode the PNG of each sheet of two editions, and compare every pixel. Of the caption, they only check that it's there, below the print.
 - All else that's drawn and said: the canvases, the hints' words, which stroke or pull they speak of, the sizes in mm² and cm², and how the debrief shows its scores, table and pictures. Page tests read back pixels and figures.
-- Saving and reloading, sharing a block between tabs, touch, the keyboard and the phone layout.
+- Saving and reloading, sharing a block between tabs, which acts are kept when two tabs overlap, double clicks, touch, the keyboard and the phone layout.
 
 ## The code
 
-It's in site/src. grid, block, ink, sheet, design, edition, plan, losses and faults are the rules, and promises and stacks have only proofs. rehearsal turns gestures into their moves, and keeps the journal that's saved. studio, hand and keeping have the page's state, pictures/ has the targets, paint/ makes pixels, and views/ has the screens.
+It's in site/src. grid, block, ink, sheet, design, edition, plan, losses and faults are the rules, and promises and stacks have only proofs. rehearsal turns gestures into their moves, and keeps the journal that's saved, and merging joins two tabs' journals. studio, hand and keeping have the page's state, pictures/ has the targets, paint/ makes pixels, and views/ has the screens.
 
 The page uses Stet's look, icons, tabs, dialog, data_table and zoomable. It leaves these parts:
 
