@@ -61,6 +61,16 @@ pub fn fault_at(edition: Edition, design: Design, index: SheetIndex, spot: Spot)
     }
   }
 
+  // Someone who believes the debrief would have cleared the lino that it blames before that pull.
+  // That must cost no sheet an ink.
+  claim if result is some(fault) and fault.cause == :left_standing {
+    every other in edition.sheets {
+      every ink in design.inks_at(spot) {
+        any it in other.impressions { it.ink == ink and it.inking < fault.inking }
+      }
+    }
+  }
+
   // If any ink is missing or stray, the first such inking is blamed.
   claim every it in paper.impressions {
     if it.covers(spot) != design.needs(spot, it.ink) {
