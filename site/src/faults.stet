@@ -6,13 +6,45 @@ import ./grid { Spot, mirror, spot_count }
 import ./ink { Ink }
 import ./sheet { Impression, Sheet }
 
-pub type Cause = cut_early(StrokeNumber) | left_standing | missed_by_roller | out_of_order
+pub type Cause =
+  | cut_early(StrokeNumber)
+  | left_standing
+  | missed_by_roller
+  | out_of_order
+  | ahead_of_stack(awaited: Ink)
 
 // `inking` is the one that should have brought `ink` and didn't, or that brought it wrongly.
 pub data Fault { cause: Cause, ink: Ink, inking: Int }
 
 // All the spots of a sheet that one fault spoiled.
 pub data Patch { fault: Fault, spots: List<Spot> }
+
+// Whether some sheet hadn't been printed with an ink when this inking was pulled.
+spec fn was_awaited(ink: Ink, inking: Int, edition: Edition) -> Bool {
+  any sheet in edition.sheets {
+    every it in sheet.impressions { it.ink != ink or it.inking >= inking }
+  }
+}
+
+// Each spot needs the first few inks of the plan, so one that was waiting at all needs this.
+fn first_awaited(edition: Edition, design: Design, inking: Int) -> Ink? {
+  claim every spot: Spot {
+    (result is some(ink) and design.needs(spot, ink))
+      == any needed in design.inks_at(spot) { was_awaited(needed, inking, edition) }
+  }
+
+  claim if result is some(ink) {
+    was_awaited(ink, inking, edition) and every earlier: Ink {
+      if design.comes_before(earlier, ink) { not was_awaited(earlier, inking, edition) }
+    }
+  }
+
+  design.inks.first_where(ink => {
+    edition.sheets.any(
+      sheet => not sheet.impressions.any(it => it.ink == ink and it.inking < inking)
+    )
+  })
+}
 
 // What has to have happened for a cause to be a fair thing to say of this impression.
 spec fn is_fair(
@@ -29,12 +61,27 @@ spec fn is_fair(
     later.inking > impression.inking and design.needs(spot, later.ink)
   }
 
+  was_stack_waiting = any ink in design.inks_at(spot) {
+    was_awaited(ink, impression.inking, edition)
+  }
+
   match cause {
     :cut_early(stroke) =>
       is_needed and contact == :groove and edition.block.carved_by(mirror(spot)) == stroke
     :missed_by_roller => is_needed and contact == :dry_lino
-    :left_standing => contact == :ink and not is_needed and not was_waiting
+    :left_standing =>
+      contact == :ink and not is_needed and not was_waiting and not was_stack_waiting
     :out_of_order => contact == :ink and (is_needed or was_waiting)
+    :ahead_of_stack(awaited) => contact == :ink
+      and not is_needed
+      and not was_waiting
+      and design.needs(spot, awaited)
+      and was_awaited(awaited, impression.inking, edition)
+      and every earlier: Ink {
+        if design.comes_before(earlier, awaited) {
+          not was_awaited(earlier, impression.inking, edition)
+        }
+      }
   }
 }
 
@@ -96,7 +143,11 @@ pub fn fault_at(edition: Edition, design: Design, index: SheetIndex, spot: Spot)
   had_to_stand =
     sheet.impressions.any(it => it.inking > culprit.inking and design.needs(spot, it.ink))
   cause: Cause = match culprit.contacts[spot] {
-    :ink => if had_to_stand { :out_of_order } else { :left_standing }
+    :ink if had_to_stand => :out_of_order
+    :ink => match first_awaited(edition, design, culprit.inking) {
+      some(awaited) if design.needs(spot, awaited) => :ahead_of_stack(awaited)
+      else => :left_standing
+    }
     :dry_lino => :missed_by_roller
     :groove => :cut_early(edition.block.carved_by(mirror(spot)) else panic("a groove was cut"))
   }
@@ -141,6 +192,12 @@ fn spots_by_fault(edition: Edition, design: Design, index: SheetIndex) -> Map<Fa
     }
   }
 
+  claim every spot: Spot {
+    if is_wrong(edition.sheets[index], design, spot) {
+      any _, spots in result { spots.has(spot) }
+    }
+  }
+
   claim every _, spots in result { not spots.is_empty() and spots.all_distinct(spot => spot) }
   claim result.values().sum(spots => spots.size)
     == range_list(0, spot_count).count(spot => is_wrong(edition.sheets[index], design, spot))
@@ -149,6 +206,12 @@ fn spots_by_fault(edition: Edition, design: Design, index: SheetIndex) -> Map<Fa
   for next in 0..spot_count {
     invariant every _, spots in spoiled {
       not spots.is_empty() and spots.all_distinct(spot => spot)
+    }
+
+    invariant every spot in 0..next {
+      if is_wrong(edition.sheets[index], design, spot) {
+        any _, spots in spoiled { spots.has(spot) }
+      }
     }
 
     invariant spoiled.values().sum(spots => spots.size)
@@ -199,12 +262,6 @@ pub fn patches(edition: Edition, design: Design, index: SheetIndex) -> List<Patc
   spoiled = spots_by_fault(edition, design, index)
   found = spoiled.map((fault, spots) => Patch { fault, spots })
   prove every fault, spots in spoiled { found.has(Patch { fault, spots }) }
-  prove every spot: Spot {
-    if fault_at(edition, design, index, spot) is some(fault) {
-      spoiled.get(fault) is some(spots) and spots.has(spot) and found.has(Patch { fault, spots })
-    }
-  }
-
   found.sorted_by(patch => -patch.spots.size)
 }
 

@@ -20,8 +20,15 @@ test "an early cut is tied to its stroke, and not to a later one over the same s
 }
 
 test "lino that's left standing is tied to the first inking that it spoiled" {
-  expect debrief(printing(:yellow) + printing(:yellow, sheet: 1) + printing(:indigo))
-    == [patch(:left_standing, :yellow, 1, [0]), patch(:left_standing, :indigo, 3, [1])]
+  moves = printing(:yellow) + printing(:yellow, sheet: 1) + printing(:yellow, sheet: 2)
+  expect debrief(moves + printing(:indigo))
+    == [patch(:left_standing, :yellow, 1, [0]), patch(:left_standing, :indigo, 4, [1])]
+}
+
+test "lino had to stand if even the last sheet was waiting for it, whatever was pulled later" {
+  moves = printing(:yellow) + printing(:yellow, sheet: 1) + printing(:indigo)
+  expect debrief(moves + each([], printing(:yellow, sheet: 2)))
+    == [patch(:left_standing, :yellow, 1, [0]), patch(:ahead_of_stack(:yellow), :indigo, 3, [1])]
 }
 
 test "the roller's miss isn't blamed on the stroke that rightly came after it" {

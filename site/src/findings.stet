@@ -13,14 +13,16 @@ pub fn what_happened(fault: Fault) -> Text {
     :left_standing => "Left standing, so it took {ink}"
     :missed_by_roller => "The roller missed it with the {ink}"
     :out_of_order => "The {ink} went on too soon"
+    :ahead_of_stack(awaited) => "The {ink} went on before the whole stack had {awaited.label}"
   }
 }
 
 table advice(cause: Cause) -> Str {
-  :cut_early(_)     => "Before each cut, ask whether every sheet has all the ink that this area needs."
-  :left_standing    => "Treat the first sheet as a proof, and clear what shouldn't have printed before you pull the next."
-  :missed_by_roller => "Look for bare gray lino before you lay the paper down."
-  :out_of_order     => "Print from light to dark, since no ink quite hides the one beneath it."
+  :cut_early(_)      => "Before each cut, ask whether every sheet has all the ink that this area needs."
+  :left_standing     => "Treat the first sheet as a proof, and clear what shouldn't have printed before you pull the next."
+  :missed_by_roller  => "Look for bare gray lino before you lay the paper down."
+  :out_of_order      => "Print from light to dark, since no ink quite hides the one beneath it."
+  :ahead_of_stack(_) => "Print each ink on every sheet, and cut again, before rolling the next."
 }
 
 // The advice for the kind of fault that spoiled the most.

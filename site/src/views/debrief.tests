@@ -87,3 +87,25 @@ test "a debrief gives way to a new block, and doesn't look for faults on its bar
   second.click("Throw it away")
   expect second.is_visible("Transfer the picture") and first.is_visible("Transfer the picture")
 }
+
+test "a sheet whose indigo got ahead of the stack is told so, and how to keep in step" {
+  set_time_limit(180s)
+  tab = open_bench()
+  let_maestra_cut(tab)
+  tab.click("Ready to print")
+  for ink in ["marigold", "indigo"] {
+    for label in ["{ink} ink", "Roll the whole block", "Pull sheet 1"] { tab.click(label) }
+    hang_up(tab)
+  }
+
+  for label in ["marigold ink", "Roll and pull the rest"] { tab.click(label) }
+  hang_up(tab)
+  let_maestra_cut(tab)
+  for label in ["Ready to print", "Roll and pull the rest"] { tab.click(label) }
+  hang_up(tab)
+
+  expect tab.texts(css(".score")) == ["55.7% right", "100.0% right", "100.0% right"]
+  expect rows(tab) == ["Inking 2 The indigo went on before the whole stack had marigold 177.2 cm²"]
+  expect tab.texts(css(".lesson"))
+    == ["Print each ink on every sheet, and cut again, before rolling the next."]
+}
