@@ -93,3 +93,25 @@ test "the next round's instruction shows the color to keep, and names the ink to
   style = tab.attribute(css(".instruction .swatch"), "style") else ""
   expect style.contains("rgb(250, 165, 54)")
 }
+
+test "once the stack has caught up on an ink, its lino is cut before the next ink is finished" {
+  set_time_limit(120s)
+  tab = open_bench()
+  let_maestra_cut(tab)
+  tab.click("Ready to print")
+  for ink in ["marigold", "indigo"] {
+    for label in ["{ink} ink", "Roll the whole block", "Pull sheet 1"] { tab.click(label) }
+    hang_up(tab)
+  }
+
+  for label in ["marigold ink", "Roll and pull the rest"] { tab.click(label) }
+  hang_up(tab)
+  expect tab.texts(css(".tally")) == ["Left to cut: 177.2 cm²"]
+  expect tab.texts(css(".instruction"))
+    == ["Cut away all that stays this color: What's left standing will print indigo."]
+  style = tab.attribute(css(".instruction .swatch"), "style") else ""
+  expect style.contains("rgb(250, 165, 54)")
+  let_maestra_cut(tab)
+  expect tab.texts(css(".instruction"))
+    == ["Tidy up if you need to, but finish the indigo before you cut any further."]
+}
