@@ -33,6 +33,27 @@ pub fn due_spots(edition: Edition, design: Design) -> List<Spot> {
   spots
 }
 
+// Whether it's better to go on with this round's ink than to carve.
+pub fn should_finish_ink(edition: Edition, design: Design) -> Bool {
+  spec this_round = round(edition, design)
+
+  // Only an ink that has been started is to be finished, and never over lino that's due.
+  claim result
+    == (design.inks.get(this_round) is some(ink)
+      and edition.sheets[0].has_printed(ink)
+      and every spot: Spot { not is_due(edition, design, this_round, spot) })
+
+  // Someone who obeys puts that ink nowhere that it doesn't belong.
+  claim every spot: Spot {
+    if result and not edition.block.is_carved(spot) {
+      design.needs(mirror(spot), design.inks[this_round])
+    }
+  }
+
+  ink = design.inks.get(round(edition, design)) else return false
+  next_sheet(edition, ink) != 0
+}
+
 // Whatever has gone wrong so far, cutting what's due never costs a sheet an ink that it needs.
 pub proof fn advice_is_safe(
   edition: Edition,

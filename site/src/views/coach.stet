@@ -32,7 +32,7 @@ view Instruction() {
     "Inking {studio.current.edition.inking_count()} is on sheet {sheet + 1}. Look it over, and hang it up to dry."
   } else if hand.work == :printing {
     "Drag the roller over the block, then pull a sheet. Each sheet needs fresh ink."
-  } else if plan.next_sheet(studio.current.edition, inks[round]) != 0 {
+  } else if plan.should_finish_ink(studio.current.edition, studio.current.design) {
     "Tidy up if you need to, but finish the {inks[round].label} before you cut any further."
   } else if round == 0 {
     "Drag to cut away all that stays bare paper. The rest will print {inks[0].label}."
