@@ -51,7 +51,7 @@ pub fn should_finish_ink(edition: Edition, design: Design) -> Bool {
   }
 
   ink = design.inks.get(round(edition, design)) else return false
-  next_sheet(edition, ink) != 0
+  next_sheet(edition, ink) != 0 and due_spots(edition, design).is_empty()
 }
 
 // Whatever has gone wrong so far, cutting what's due never costs a sheet an ink that it needs.

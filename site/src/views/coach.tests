@@ -20,7 +20,7 @@ test "cutting ahead of the stack is reported for just the sheets that it costs" 
   tab.click("Pull sheet 1")
   hang_up(tab)
   tab.click("Carve")
-  expect tab.has_text(css(".instruction"), "finish the marigold")
+  expect tab.has_text(css(".instruction"), "cut away all that stays bare paper")
   drag_through(tab, [sky])
   wait(1s)
   expect tab.has_text(css(".hint"), "Stroke 1 lost 1.2 cm² on sheets 2 and 3.")
