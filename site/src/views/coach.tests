@@ -115,3 +115,26 @@ test "once the stack has caught up on an ink, its lino is cut before the next in
   expect tab.texts(css(".instruction"))
     == ["Tidy up if you need to, but finish the indigo before you cut any further."]
 }
+
+test "pulling the whole stack says once what happened to every sheet" {
+  set_time_limit(120s)
+  tab = open_bench()
+  at_the_bench.print_stack(tab)
+  expect tab.texts(css(".hint")) == [
+    "53.8 cm² of every sheet took marigold that it shouldn't have, because that lino was still standing.",
+  ]
+}
+
+test "pulling the whole stack gives each sheet its own report" {
+  set_time_limit(120s)
+  tab = open_bench()
+  let_maestra_cut(tab)
+  for label in ["Ready to print", "Roll the whole block", "Pull sheet 1"] { tab.click(label) }
+  hang_up(tab)
+  for label in ["indigo ink", "Roll and pull the whole stack"] { tab.click(label) }
+  expect tab.texts(css(".hint")) == [
+    "The indigo went on before the whole stack had marigold, "
+      + "so 177.2 cm² of sheet 1 took it from lino that has to stand for now. "
+      + "On sheets 2 and 3, the indigo went on too soon, before the marigold.",
+  ]
+}
