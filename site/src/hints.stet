@@ -5,7 +5,9 @@ import ./plan
 import ./rehearsal { Rehearsal }
 import ./words
 
-pub fn on_last_act(rehearsal: Rehearsal) -> Text? {
+// A journal doesn't show whether its last pulls were made in one go, so the caller says.
+pub fn on_last_act(rehearsal: Rehearsal, pulled_together: [SheetIndex] = []) -> Text? {
+  _ = pulled_together
   match try rehearsal.journal.last_where(act => act is not :drag(_)) {
     :cut(_, _, _) => on_stroke(rehearsal)
     :pull => on_pull(rehearsal)

@@ -189,3 +189,52 @@ fn expect_fair_hint(rehearsal: Rehearsal, sheet: SheetIndex, ink: Ink) {
 
   expect (on_last_act(rehearsal) else "") == expected.map(sentence => "{sentence}.").join(" ")
 }
+
+table Group | words: Str       | sheets: List<SheetIndex> {
+  every_one | "every sheet"    | [0, 1, 2]
+  first_two | "sheets 1 and 2" | [0, 1]
+  outer_two | "sheets 1 and 3" | [0, 2]
+  last_two  | "sheets 2 and 3" | [1, 2]
+  top       | "sheet 1"        | [0]
+  middle    | "sheet 2"        | [1]
+  bottom    | "sheet 3"        | [2]
+}
+
+fn sentences(hint: Text?) -> List<Text> {
+  "{hint else ""} ".split_text(". ").list().filter(it => not it.is_blank()).map(it => "{it}")
+}
+
+// The sentences that name a sheet, as they'd be said of it alone.
+fn told_to(sheet: SheetIndex, hint: Text?) -> List<Text> {
+  sentences(hint).filter_map(sentence => {
+    group = try Group.all.first_where(it => it.sheets.has(sheet) and sentence.contains(it.words))
+    sentence.replace("On {group.words}, the", "The").replace(group.words, "sheet {sheet + 1}")
+  })
+}
+
+test "whatever came before, sheets that are pulled together are each told what their own pull said" (
+  picture: Picture,
+  steps: [newcomer.Step; 4],
+  choice: newcomer.InkChoice,
+) {
+  set_time_limit(120s)
+  var rehearsal = Rehearsal(picture, journal: [:transfer])
+  for step in steps { rehearsal = newcomer.after(rehearsal, step) }
+  ink = rehearsal.design.inks[choice % rehearsal.design.inks.size]
+  first = plan.next_sheet(rehearsal.edition, ink) else return
+  var pulled = List<SheetIndex>(), alone = List.filled(sheet_count, List<Text>())
+  for sheet in first..sheet_count {
+    rehearsal = newcomer.after(rehearsal, :print_sheet(choice))
+    pulled.push(sheet)
+    alone[sheet] = sentences(on_last_act(rehearsal))
+  }
+
+  together = on_last_act(rehearsal, pulled_together: pulled)
+  for sheet in 0..sheet_count { expect told_to(sheet, together) == alone[sheet] }
+
+  // Sheets with the same report share its sentences.
+  reports = Set.of(pulled.map(sheet => alone[sheet].map(it => it.replace("sheet {sheet + 1}", ""))))
+  var count = 0
+  for report in reports { count += report.size }
+  expect sentences(together).size == count
+}
