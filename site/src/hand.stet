@@ -1,6 +1,6 @@
 // What the person is holding, and where.
 import ./demonstration
-import ./edition { sheet_count }
+import ./edition { SheetIndex, sheet_count }
 import ./rehearsal { Place }
 import ./studio
 import ./tools { Gouge }
@@ -103,4 +103,6 @@ pub fn print_the_rest() {
     studio.perform(:roll_all)
     pull()
   }
+
+  studio.group_pulls(List.filled_by(sheet_count - first, index => SheetIndex(first + index)))
 }

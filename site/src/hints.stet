@@ -1,16 +1,16 @@
 // What the maestra says about the last thing that was done.
 import ./edition { SheetIndex, sheet_count }
-import ./losses { Loss }
+import ./losses { Loss, Misprint }
 import ./plan
 import ./rehearsal { Rehearsal }
 import ./words
 
 // A journal doesn't show whether its last pulls were made in one go, so the caller says.
 pub fn on_last_act(rehearsal: Rehearsal, pulled_together: [SheetIndex] = []) -> Text? {
-  _ = pulled_together
   match try rehearsal.journal.last_where(act => act is not :drag(_)) {
     :cut(_, _, _) => on_stroke(rehearsal)
-    :pull => on_pull(rehearsal)
+    :pull if pulled_together.is_empty() => on_pull(rehearsal)
+    :pull => on_pulls(rehearsal, pulled_together)
     else => none
   }
 }
@@ -41,19 +41,37 @@ fn sheets_named(sheets: [SheetIndex]) -> Text {
 fn on_pull(rehearsal: Rehearsal) -> Text? {
   for index, sheet in rehearsal.edition.sheets {
     newest = sheet.impressions.last() else continue
-    if newest.inking == rehearsal.edition.inking_count() { return on_misprint(rehearsal, index) }
+    if newest.inking == rehearsal.edition.inking_count() {
+      misprint = losses.of_pull(rehearsal.edition, rehearsal.design, index)
+      return on_misprint(rehearsal, misprint, [index], is_single_pull: true)
+    }
   }
 
   none
 }
 
-fn on_misprint(rehearsal: Rehearsal, sheet: SheetIndex) -> Text? {
-  misprint = losses.of_pull(rehearsal.edition, rehearsal.design, sheet)
-  (ink, sheet_number) = (misprint.ink.label, sheet + 1)
+// They're all of one ink, so the later pulls change nothing that's said of the earlier ones.
+fn on_pulls(rehearsal: Rehearsal, sheets: [SheetIndex]) -> Text? {
+  groups = sheets.group_by(sheet => losses.of_pull(rehearsal.edition, rehearsal.design, sheet))
+  var reports = List<Text>()
+  for misprint, alike in groups {
+    reports.push(on_misprint(rehearsal, misprint, alike) else continue)
+  }
+
+  if reports.is_empty() { none } else { reports.join(" ") }
+}
+
+fn on_misprint(
+  rehearsal: Rehearsal,
+  misprint: Misprint,
+  sheets: [SheetIndex],
+  is_single_pull: Bool = false,
+) -> Text? {
+  (ink, named) = (misprint.ink.label, sheets_named(sheets))
   var reports = List<Text>()
   if misprint.missed > 0 {
     miss = "The roller missed {words.area(misprint.missed)} that needed {ink}. "
-      + "A sheet takes each ink once, so that area is lost on sheet {sheet_number}."
+      + "A sheet takes each ink once, so that area is lost on {named}."
 
     // A miss is reported alone, unless the ink also came too soon.
     if misprint.skipped is none and misprint.ahead_of_stack == 0 { return miss }
@@ -61,7 +79,8 @@ fn on_misprint(rehearsal: Rehearsal, sheet: SheetIndex) -> Text? {
   }
 
   if misprint.skipped is some(skipped) {
-    reports.push("The {ink} went on too soon, before the {skipped.label}.")
+    opening = if is_single_pull { "The" } else { "On {named}, the" }
+    reports.push("{opening} {ink} went on too soon, before the {skipped.label}.")
   }
 
   if misprint.ahead_of_stack > 0 {
@@ -69,14 +88,14 @@ fn on_misprint(rehearsal: Rehearsal, sheet: SheetIndex) -> Text? {
       else panic("a sheet is waiting for that lino")
     reports.push(
       "The {ink} went on before the whole stack had {awaited.label}, "
-        + "so {words.area(misprint.ahead_of_stack)} of sheet {sheet_number} took it "
+        + "so {words.area(misprint.ahead_of_stack)} of {named} took it "
         + "from lino that has to stand for now."
     )
   }
 
   if misprint.left_standing > 0 {
     reports.push(
-      "{words.area(misprint.left_standing)} of sheet {sheet_number} took {ink} "
+      "{words.area(misprint.left_standing)} of {named} took {ink} "
         + "that it shouldn't have, because that lino was still standing."
     )
   }

@@ -46,10 +46,12 @@ pub fn catch_up() {
 fn restore(save: Saved) {
   has_unsaved = save.continues(@known.save) and studio.current.journal.size > @known.act_count
   mine: Rehearsal? = if has_unsaved { studio.current } else { none }
-  shared_count = @known.act_count
+  (shared_count, pulled_together) = (@known.act_count, copy studio.pulled_together)
   studio.open(save.picture, save.journal)
   remember(save, studio.current.journal.size)
-  for act in carried_over(mine else return, studio.current, shared_count) { studio.perform(act) }
+  acts = carried_over(mine else return, studio.current, shared_count)
+  for act in acts { studio.perform(act) }
+  if acts.last() == :pull { studio.group_pulls(pulled_together) }
 }
 
 fn remember(save: Saved, act_count: Int) {

@@ -267,3 +267,14 @@ test "agreeing to throw one block away doesn't throw away another that has repla
   tab.click("Throw it away")
   expect tab.texts(css("h1")) == ["Colibrí"]
 }
+
+test "a stack's hint still speaks of every sheet when it's played after another tab's cut" {
+  set_time_limit(120s)
+  tab = open_bench()
+  tab.click("Ready to print")
+  theirs = Saved { journal: [:transfer, :cut(:wide, true, sky)] }
+  tab.store(:local, "rehearsal", json.encode(theirs), is_heard: false)
+  tab.click("Roll and pull the whole stack")
+  expect saved_journal(tab) == theirs.journal + maguey_places.whole_stack
+  expect tab.has_text(css(".hint"), "53.8 cm² of every sheet took marigold")
+}

@@ -15,6 +15,9 @@ pub var block_number = 0
 // The sheet that has just been pulled, which lies over the block until it's hung up.
 pub var fresh_sheet: SheetIndex? = none
 
+// If the last thing done was to pull the rest of the stack in one go, these are its sheets.
+pub var pulled_together = List<SheetIndex>()
+
 pub live next_sheet = plan.next_sheet(@current.edition, @current.edition.ink)
 
 pub live screen: Screen = if @is_choosing {
@@ -32,6 +35,7 @@ pub fn open(picture: Picture, journal: [Act]) {
   @block_number += 1
   @is_choosing = false
   @fresh_sheet = none
+  @pulled_together = []
 }
 
 pub fn show_pictures() { @is_choosing = true }
@@ -40,8 +44,11 @@ pub fn resume() { @is_choosing = false }
 pub fn perform(act: Act) {
   hang_up.stop()
   @fresh_sheet = none
+  @pulled_together = []
   @current.perform(act)
 }
+
+pub fn group_pulls(take sheets: List<SheetIndex>) { @pulled_together = sheets }
 
 pub fn pull() {
   sheet = @next_sheet else return

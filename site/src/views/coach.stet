@@ -8,7 +8,10 @@ import ../studio
 import ./canvas { Swatch }
 
 fn current_hint() -> Text? {
-  if hints.on_last_act(studio.current) is some(hint) { return hint }
+  if hints.on_last_act(studio.current, pulled_together: studio.pulled_together) is some(hint) {
+    return hint
+  }
+
   if hand.work == :printing { hints.before_printing(studio.current) } else { none }
 }
 

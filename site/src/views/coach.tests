@@ -138,3 +138,24 @@ test "pulling the whole stack gives each sheet its own report" {
       + "On sheets 2 and 3, the indigo went on too soon, before the marigold.",
   ]
 }
+
+test "the rest of the stack is named even if it's one sheet, and the next pull stands alone" {
+  set_time_limit(120s)
+  tab = open_bench()
+  for label in ["Ready to print", "indigo ink"] { tab.click(label) }
+  for sheet in 1..=2 {
+    for label in ["Roll the whole block", "Pull sheet {sheet}"] { tab.click(label) }
+    hang_up(tab)
+  }
+
+  tab.click("Roll and pull the rest")
+  expect tab.texts(css(".hint")) == [
+    "On sheet 3, the indigo went on too soon, before the marigold. "
+      + "53.8 cm² of sheet 3 took indigo that it shouldn't have, because that lino was still standing.",
+  ]
+  hang_up(tab)
+  for label in ["Ready to print", "Roll the whole block", "Pull sheet 1"] { tab.click(label) }
+  expect tab.texts(css(".hint")) == [
+    "53.8 cm² of sheet 1 took marigold that it shouldn't have, because that lino was still standing.",
+  ]
+}
