@@ -1,4 +1,4 @@
-import test_tabs { css, wait }
+import test_tabs { BrowserTab, css, wait }
 import ../at_the_bench {
   bare_lino, color_in, drag_through, looks_carved, on_screen, open_bench, point_at, saved_journal,
   saved_strokes,
@@ -157,4 +157,45 @@ test "a key only lowers a tool that's shown, and the browser's shortcuts do noth
   // The first Space shows the tool, and the next lowers it.
   for key in ["space", "space", "space"] { tab.press_in(css(".block"), key) }
   expect saved_journal(tab) == [:transfer, :roll(Place { x: 300, y: 300 })]
+}
+
+// A Place can't be this far off the block.
+fn flick(tab: BrowserTab, points: [(F64, F64)]) {
+  scale = tab.bounding_box(css("#block")).width / 600.0
+  for index, (x, y) in points {
+    tab.point_at(css("#block"), x * scale, y * scale)
+    if index == 0 { tab.pointer_down() }
+  }
+
+  tab.pointer_up()
+}
+
+test "a flick off the block cuts straight, going out or coming back" {
+  set_time_limit(120s)
+  tab = open_bench()
+  tab.resize(1920, 800)
+  for label in ["Hints", "Stop at the lines"] { tab.click(label) }
+  going_out: List<(F64, F64)> = [(300, 300), (900, 540)]
+  flick(tab, each(going_out, [(300, 100), (900, 100), (900, 540), (300, 300)]))
+  for is_reloaded in [false, true] {
+    if is_reloaded {
+      tab.reload()
+      tab.click("Hints")
+    }
+
+    expect looks_carved(tab, Place { x: 590, y: 416 })
+    expect color_in(tab, "#block", Place { x: 590, y: 466 }) == bare_lino
+  }
+}
+
+test "a flick off the block rolls straight" {
+  set_time_limit(120s)
+  tab = open_bench()
+  tab.resize(1920, 800)
+  for label in ["Chalk what to cut", "Ready to print"] { tab.click(label) }
+  flick(tab, [(300, 300), (900, 540)])
+
+  // At this column, the roller's ends pass 68 spots above and below the line.
+  inked = [344, 352, 480, 488].map(y => color_in(tab, "#block", Place { x: 590, y }) != bare_lino)
+  expect inked == [false, true, true, false]
 }
