@@ -1,7 +1,8 @@
 // What the person is holding, and where.
 import ./demonstration
 import ./edition { SheetIndex, sheet_count }
-import ./rehearsal { Place }
+import ./rehearsal { Place, route }
+import ./shapes { Point }
 import ./studio
 import ./tools { Gouge }
 
@@ -14,8 +15,9 @@ pub var work = Work.carving
 pub var gouge = Gouge.wide
 pub var is_guided = true
 
-// This is none while the hand is away from the block.
-pub var place: Place? = none
+// This is none while the hand is away from the block. During a drag, it may be any distance off.
+var point: Point? = none
+pub live place = @point.map(Place.near)
 pub var is_down = false
 
 // The spot of the block where a stroke from here would begin.
@@ -73,21 +75,24 @@ pub fn set_guided(is_on: Bool) {
 
 pub fn press(start: Place) {
   demonstrate.stop()
-  @place = start
+  @point = start.point()
   @is_down = true
   studio.perform(if @work == :carving { :cut(@gouge, @is_guided, start) } else { :roll(start) })
 }
 
-pub fn move_to(next: Place) {
-  if @is_down and @place != next { studio.perform(:drag(next)) }
-  @place = next
+pub fn move_to(next: Point) {
+  if @is_down and @point is some(from) {
+    for place in route(from, next) { studio.perform(:drag(place)) }
+  }
+
+  @point = next
 }
 
 pub fn lift() { @is_down = false }
 
 pub fn withdraw() {
   lift()
-  @place = none
+  @point = none
 }
 
 // After the last sheet of the stack, it's time to carve again.

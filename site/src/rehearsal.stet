@@ -33,6 +33,11 @@ pub fn Place.near(point: Point) -> Place {
 
 pub fn Place.point(self) -> Point { at(F64(@x) + 0.5, F64(@y) + 0.5) }
 
+// The places to drag a tool through as the hand goes straight from one point to another.
+pub fn route(from: Point, to: Point) -> List<Place> {
+  if Place.near(from) == Place.near(to) { [] } else { [Place.near(to)] }
+}
+
 // `drag` goes on with the cut or the roll that came just before it.
 pub type Act =
   | transfer

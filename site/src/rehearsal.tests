@@ -65,3 +65,75 @@ test "a block that's carved away entirely can still be taken to its debrief" {
   rehearsal = rehearsed(acts + whole_stack + whole_stack)
   expect carved_count(rehearsal) == spot_count and rehearsal.is_finished()
 }
+
+// Lines through these pass over the block from every side and corner, and all around it.
+type Offset = Int where -100 <= it <= 100
+
+table Scale | spots: F64 {
+  near      | 3.7
+  off       | 11.3
+  far       | 97.1
+  remote    | 1e7
+}
+
+data Aim { x: Offset, y: Offset, scale: Scale }
+
+fn Aim.point(self) -> Point { at(300, 300) + at(F64(@x), F64(@y)) * @scale.spots }
+
+// Whether a line comes within these distances of a spot, across and down at the same moment.
+fn passes_within(from: Point, to: Point, spot: Point, across: F64, down: F64) -> Bool {
+  var first = 0.0, last = 1.0
+  for (start, end, reach) in [
+    (from.x - spot.x, to.x - spot.x, across),
+    (from.y - spot.y, to.y - spot.y, down),
+  ] {
+    if start == end {
+      if start.abs() > reach { return false }
+    } else {
+      (one, other) = ((-reach - start) / (end - start), (reach - start) / (end - start))
+      first = max(first, min(one, other))
+      last = min(last, max(one, other))
+    }
+  }
+
+  first <= last
+}
+
+// With no gouge, it's the roller. A margin makes the tool that much larger all round.
+fn is_under(tool: Gouge?, margin: F64, path: [Point], spot: Point) -> Bool {
+  for leg in 1..path.size {
+    is_reached = match tool {
+      some(gouge) =>
+        distance_to_line(spot, path[leg - 1], path[leg]) <= F64(gouge.mm) * 1.5 + margin
+      none => passes_within(path[leg - 1], path[leg], spot, 110.0 + margin, 24.0 + margin)
+    }
+
+    if is_reached { return true }
+  }
+
+  false
+}
+
+test "however far off the hand goes, a tool touches just what it was taken over" (
+  tool: Gouge?,
+  start: Place,
+  aims: [Aim; 4],
+) {
+  set_time_limit(120s)
+  path = [start.point()] + aims.map(it => it.point())
+  var acts: List<Act> = [if tool is some(gouge) { :cut(gouge, false, start) } else { :roll(start) }]
+  for leg in 1..path.size {
+    acts += route(path[leg - 1], path[leg]).map(place => Act.drag(place))
+  }
+
+  block = rehearsed(acts).edition.block
+
+  // The margin is one spot, which is a third of the millimeter that's allowed.
+  for spot in 0..spot_count by 7 {
+    if block.is_carved(spot) or block.is_wet(spot) {
+      expect is_under(tool, 1.0, path, middle_of(spot))
+    } else {
+      expect not is_under(tool, -1.0, path, middle_of(spot))
+    }
+  }
+}

@@ -5,15 +5,13 @@ import ../hand
 import ../paint/lino { Marks }
 import ../paint/pixels { everywhere }
 import ../rehearsal { Place }
-import ../shapes { at }
+import ../shapes { Point, at }
 import ../studio
 import ./canvas
 import ./double_press
 import ./held_tool { HeldTool }
 
-fn place_of(event: PointerEvent) -> Place {
-  Place.near(at(event.x, event.y) * (F64(side) / event.width))
-}
+fn point_of(event: PointerEvent) -> Point { at(event.x, event.y) * (F64(side) / event.width) }
 
 table direction(key: Str) -> (F64, F64)? {
   "ArrowLeft"  => (-1.0, 0.0)
@@ -37,7 +35,7 @@ pub view BlockView(marks: Marks) {
   fn press(event: PointerEvent) {
     if event.button != 0 or not is_heard(event) or double_press.is_second_half(event) { return }
     @pointer_id = event.id
-    hand.press(place_of(event))
+    hand.press(Place.near(point_of(event)))
   }
 
   fn is_heard(event: PointerEvent) -> Bool { not hand.is_down or @pointer_id == event.id }
@@ -47,7 +45,8 @@ pub view BlockView(marks: Marks) {
     place = hand.place else Place { x: side / 2, y: side / 2 }
     if direction(event.key) is some((x, y)) {
       event.prevent_default()
-      hand.move_to(Place.near(place.point() + at(x, y) * (if event.shift { 2.0 } else { 10.0 })))
+      step = at(x, y) * (if event.shift { 2.0 } else { 10.0 })
+      hand.move_to(Place.near(place.point() + step).point())
     } else if event.key == " " {
       event.prevent_default()
       if event.repeat { return }
@@ -55,7 +54,7 @@ pub view BlockView(marks: Marks) {
       if hand.is_down {
         hand.lift()
       } else if hand.place is none {
-        hand.move_to(place)
+        hand.move_to(place.point())
       } else {
         hand.press(place)
       }
@@ -71,7 +70,7 @@ pub view BlockView(marks: Marks) {
     on.keydown={steer(event)}
     on.blur={hand.withdraw()}
     on.pointerdown={press(event)}
-    on.pointermove={if is_heard(event) { hand.move_to(place_of(event)) }}
+    on.pointermove={if is_heard(event) { hand.move_to(point_of(event)) }}
     on.pointerup={if is_heard(event) { hand.lift() }}
     on.pointercancel={if is_heard(event) { hand.withdraw() }}
     on.pointerleave={if not hand.is_down { hand.withdraw() }}
