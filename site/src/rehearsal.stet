@@ -33,9 +33,24 @@ pub fn Place.near(point: Point) -> Place {
 
 pub fn Place.point(self) -> Point { at(F64(@x) + 0.5, F64(@y) + 0.5) }
 
-// The places to drag a tool through as the hand goes straight from one point to another.
+// The places to drag a tool through as the hand goes straight from one point to another. While the
+// hand is past the overhang, the tool runs along that border, clear of the block. So it turns
+// wherever the hand crosses a border's line.
 pub fn route(from: Point, to: Point) -> List<Place> {
-  if Place.near(from) == Place.near(to) { [] } else { [Place.near(to)] }
+  var shares = List<F64>()
+  for (start, end) in [(from.x, to.x), (from.y, to.y)] {
+    for border in [F64(-overhang), F64(side + overhang)] {
+      if (start < border) != (end < border) { shares.push((border - start) / (end - start)) }
+    }
+  }
+
+  turns = shares.sorted().map(share => from + (to - from) * share)
+  var places = List<Place>()
+  for place in (turns + [to]).map(Place.near) {
+    if place != (places.last() else Place.near(from)) { places.push(place) }
+  }
+
+  places
 }
 
 // `drag` goes on with the cut or the roll that came just before it.
