@@ -134,6 +134,16 @@ try {
     await expectPrompt(`stroke ${stroke + 1}`, first, second, [[x, 450], [x, 500]])
   }
 
+  // It's the same for every tool, in either direction, and with printed sheets on the line.
+  await first.run(click, "Ready to print")
+  await expectPrompt("a pass of the roller", first, second, [[200, 380], [300, 380]])
+  await first.run(click, "Roll and pull the whole stack")
+  await second.until(() => document.querySelector("[aria-current=step]").textContent == "indigo")
+  await first.run(click, "Hang it up")
+  await expectPrompt("a guided stroke after printing", second, first, [[300, 585], [320, 585]])
+  await first.run(click, "Sweep")
+  await expectPrompt("a sweep after printing", first, second, [[100, 560], [200, 560]])
+
   const reloaded = await openTab()
   await reloaded.until(isPainted)
   const block = await reloaded.run(picture)
