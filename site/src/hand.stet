@@ -28,8 +28,8 @@ pub live aim = @place.map(it => {
 
 pub live is_busy = @is_down or demonstrate.running
 
-// No gesture carries over to another screen or block. Another tab's save replaces the block at any
-// moment, so at the bench the roller stays in the hand, or its next pass would be a cut.
+// No gesture carries over to another screen or block. Another tab's save may replace the block at
+// any moment, so at the bench the roller stays in the hand, or its next pass would be a cut.
 task put_tools_down {
   restart on studio.screen, studio.block_number
 

@@ -10,8 +10,8 @@ import ./studio
 
 data Saved is Json { picture: Picture = :maguey, journal: List<Act> = [] }
 
-fn Saved.continues(self, earlier: Saved) -> Bool {
-  @picture == earlier.picture and @journal.starts_with(earlier.journal)
+fn Saved.continues(self, picture: Picture, journal: [Act]) -> Bool {
+  @picture == picture and @journal.starts_with(journal)
 }
 
 // All of a browser's tabs work on the same block.
@@ -34,18 +34,31 @@ live ended_count = if hand.is_busy {
   studio.current.journal.size
 }
 
+live has_unsaved = studio.current.journal.size > @known.act_count
+live needs_saving = @is_new_block or @ended_count > @known.act_count
+
 pub var is_restored = false
 
 // Takes in what other tabs have saved. A new block that isn't saved yet is going to replace that.
 pub fn catch_up() {
   save = stored() else return
-  if not @is_new_block and save != @known.save { restore(save) }
+  if @is_new_block or save == @known.save { return }
+  is_just_behind =
+    not @has_unsaved and save.continues(studio.current.picture, studio.current.journal)
+  if is_just_behind { follow(save) } else { restore(save) }
+}
+
+// Plays only the acts that are new, since a long journal takes seconds to play back.
+fn follow(save: Saved) {
+  for act in save.journal[@known.act_count..] { studio.perform(act) }
+  studio.resume()
+  remember(save, studio.current.journal.size)
 }
 
 // Plays back the save, and then what this tab had done to that block and not yet saved.
 fn restore(save: Saved) {
-  has_unsaved = save.continues(@known.save) and studio.current.journal.size > @known.act_count
-  mine: Rehearsal? = if has_unsaved { studio.current } else { none }
+  can_merge = @has_unsaved and save.continues(@known.save.picture, @known.save.journal)
+  mine: Rehearsal? = if can_merge { studio.current } else { none }
   (shared_count, pulled_together) = (@known.act_count, copy studio.pulled_together)
   studio.open(save.picture, save.journal)
   remember(save, studio.current.journal.size)
@@ -76,8 +89,8 @@ task keep {
     return
   }
 
-  catch_up()
-  if not @is_new_block and @ended_count <= @known.act_count { return }
+  if @needs_saving { catch_up() }
+  if not @needs_saving { return }
 
   save = Saved { picture: studio.current.picture, journal: studio.current.journal[..@ended_count] }
   @saved.set(save)

@@ -1,7 +1,7 @@
-import test_tabs { css, open_blank_tab, open_tab, wait }
+import test_tabs { BrowserTab, css, open_blank_tab, open_tab, wait }
 import ./at_the_bench {
-  drag_through, looks_carved, marigold, on_screen, open_bench, paper, point_at, print_stack,
-  printed, saved_journal, saved_strokes,
+  color_in, drag_through, looks_carved, marigold, on_screen, open_bench, paper, point_at,
+  print_stack, printed, saved_journal, saved_strokes,
 }
 import ./maguey_places { ground, moved, sky, sun }
 import ./old_saves
@@ -277,4 +277,63 @@ test "a stack's hint still speaks of every sheet when it's played after another 
   tab.click("Roll and pull the whole stack")
   expect saved_journal(tab) == theirs.journal + maguey_places.whole_stack
   expect tab.has_text(css(".hint"), "53.8 cm² of every sheet took marigold")
+}
+
+fn all_that_shows(tab: BrowserTab) -> (Text, List<(Int, Int, Int)>) {
+  wait(1s)
+  colors = [sun, sky, ground].flat_map(place => {
+    [color_in(tab, "#block", place), printed(tab, "Sheet 1", place), printed(tab, "Sheet 3", place)]
+  })
+
+  (tab.screen(), colors)
+}
+
+test "whatever another tab does, taking it in shows just what a fresh load does" {
+  set_time_limit(180s)
+  tab = open_bench()
+  news: List<List<Act>> = [
+    [:cut(:wide, true, sun), :drag(sky)],
+    [:cut(:small, false, ground)],
+    [:load(:indigo), :roll(sky), :drag(ground)],
+    [:pull, :transfer],  // A second transfer plays back as nothing.
+    [Act.load(:marigold)] + maguey_places.whole_stack + [Act.cut(:sweep, false, sky)],
+  ]
+  var journal: List<Act> = [:transfer]
+  for acts in news {
+    journal += acts
+    save = json.encode(Saved { journal })
+    tab.store(:local, "rehearsal", save)
+    fresh = open_blank_tab(browser: "fresh {journal.size}")
+    fresh.store(:local, "rehearsal", save)
+    fresh.visit("/")
+    expect all_that_shows(tab) == all_that_shows(fresh)
+    fresh.close()
+  }
+}
+
+test "a tab that opened before the transfer follows it onto the right picture" {
+  set_time_limit(120s)
+  picture = each(Picture.maguey, Picture.calavera)
+  tab = at_the_bench.open_save(json.encode(Saved { picture }))
+  tab.store(:local, "rehearsal", json.encode(Saved { picture, journal: [:transfer] }))
+  expect tab.texts(css("h1")) == ["{picture.title}"] and tab.is_visible("Ready to print")
+}
+
+test "a close-up shows the ink that another tab has just printed" {
+  set_time_limit(120s)
+  tab = open_bench()
+  tab.click("Look at sheet 1")
+  theirs = Saved { journal: [Act.transfer] + maguey_places.one_sheet }
+  tab.store(:local, "rehearsal", json.encode(theirs))
+  expect color_in(tab, "dialog canvas", sky) == marigold
+}
+
+test "agreeing to throw a block away doesn't throw away what another tab has cut since" {
+  set_time_limit(120s)
+  tab = open_bench()
+  for label in ["Pictures", "Print Colibrí"] { tab.click(label) }
+  theirs = Saved { journal: [:transfer, :cut(:wide, true, sun)] }
+  tab.store(:local, "rehearsal", json.encode(theirs), is_heard: each(true, false))
+  tab.click("Throw it away")
+  expect tab.has_text(css("dialog"), "Your unfinished Maguey") and saved_strokes(tab) == 1
 }

@@ -61,13 +61,18 @@ view Print(sheet: SheetIndex, marked: [Spot] = []) {
 }
 
 view CloseUp(sheet: SheetIndex, lost: [Spot], on.close) {
+  // Another tab may print this sheet while it's being looked at.
+  ink_count = studio.current.edition.sheets[sheet].impressions.size
+
   <dialog.Dialog class="close-up" aria-label="Sheet {sheet + 1}" on.close={on.close()}>
     <div class="stack">
       <div class="row">
         <h2>"Sheet {sheet + 1}"</h2>
         <button class="end" on.click={on.close()}>"Close"</button>
       </div>
-      <Zoomable label="Close-up"><Print key={lost.size} sheet={sheet} marked={lost}/></Zoomable>
+      <Zoomable label="Close-up">
+        <Print key={(ink_count, lost.size)} sheet={sheet} marked={lost}/>
+      </Zoomable>
       if not lost.is_empty() {
         <small>"What's hatched needs an ink that it can no longer get."</small>
       }

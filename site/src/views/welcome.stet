@@ -10,10 +10,10 @@ import ./canvas { Image, Swatch }
 action choose(picture: Picture) {
   skip if running
 
-  // Another tab may replace the block while the question is open, and then it's asked again.
+  // Another tab may change the block while the question is open, and then it's asked again.
   keeping.catch_up()
   while has_work() {
-    block_number = studio.block_number
+    asked_about = version()
     progress = if studio.current.is_finished() { "finished" } else { "unfinished" }
     is_sure = await dialog.confirm(
       "Start a new block?",
@@ -23,12 +23,13 @@ action choose(picture: Picture) {
     )
     if not is_sure { return }
     keeping.catch_up()
-    if studio.block_number == block_number { break }
+    if version() == asked_about { break }
   }
 
   take_new_block(picture)
 }
 
+fn version() -> (Int, Int) { (studio.block_number, studio.current.journal.size) }
 fn has_work() -> Bool { studio.current.is_transferred() }
 fn take_new_block(picture: Picture) { studio.open(picture, []) }
 
