@@ -1,6 +1,8 @@
 // A rehearsal of reduction linocut, in which one block is cut further before each new color.
 import widgets/dialog
 import ./keeping
+import ./rehearsal
+import ./screens
 import ./studio
 import ./views/bench { Bench }
 import ./views/debrief { Debrief }
@@ -11,6 +13,7 @@ import ./views/welcome { Welcome }
 // A new block is the one way to get lino back. The page only takes one when a picture is chosen, or
 // to play back what's saved.
 claim never uses studio.open except [welcome.take_new_block, keeping.restore]
+claim never uses rehearsal.Rehearsal.new except [studio.open, studio.blank]
 
 // A block that has been started, in any tab, is only thrown away if the person says so.
 claim before welcome.take_new_block(_) {
@@ -18,7 +21,7 @@ claim before welcome.take_new_block(_) {
 }
 
 task start_screens_at_the_top {
-  restart on studio.screen
+  restart on screens.shown
 
   Window.scroll_to("studio")
 }
@@ -31,8 +34,8 @@ view Page() {
 }
 
 view Screen() {
-  if studio.screen == :welcome { <div class="bunting"></div> } else { <TopBar/> }
-  match studio.screen {
+  if screens.shown == :welcome { <div class="bunting"></div> } else { <TopBar/> }
+  match screens.shown {
     :welcome => <Welcome/>
     :transfer => <Transfer/>
     :bench => <Bench/>

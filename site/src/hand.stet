@@ -2,6 +2,7 @@
 import ./demonstration
 import ./edition { SheetIndex, sheet_count }
 import ./rehearsal { Place, route }
+import ./screens
 import ./shapes { Point }
 import ./studio
 import ./tools { Gouge }
@@ -31,10 +32,10 @@ pub live is_busy = @is_down or demonstrate.running
 // No gesture carries over to another screen or block. Another tab's save may replace the block at
 // any moment, so at the bench the roller stays in the hand, or its next pass would be a cut.
 task put_tools_down {
-  restart on studio.screen, studio.block_number
+  restart on screens.shown, studio.block_number
 
   withdraw()
-  turn_to(if studio.screen == :bench { @work } else { :carving })
+  turn_to(if screens.shown == :bench { @work } else { :carving })
 }
 
 // A stroke is only saved once it has ended, so it has to end before the page does.
@@ -60,7 +61,7 @@ pub fn turn_to(chosen: Work) {
   demonstrate.stop()
   lift()
   @work = chosen
-  if studio.fresh_sheet is not none { studio.hang_up() }
+  if screens.fresh_sheet is not none { screens.hang_up() }
 }
 
 pub fn take_gouge(chosen: Gouge) {
@@ -99,7 +100,7 @@ pub fn withdraw() {
 pub fn pull() {
   withdraw()
   studio.pull()
-  if studio.fresh_sheet == sheet_count - 1 { @work = :carving }
+  if screens.fresh_sheet == sheet_count - 1 { @work = :carving }
 }
 
 pub fn print_the_rest() {
@@ -109,5 +110,5 @@ pub fn print_the_rest() {
     pull()
   }
 
-  studio.group_pulls(List.filled_by(sheet_count - first, index => SheetIndex(first + index)))
+  screens.group_pulls(List.filled_by(sheet_count - first, index => SheetIndex(first + index)))
 }

@@ -6,6 +6,7 @@ import ./hand
 import ./merging { carried_over }
 import ./picture { Picture }
 import ./rehearsal { Act, Rehearsal }
+import ./screens
 import ./studio
 
 data Saved is Json { picture: Picture = :maguey, journal: List<Act> = [] }
@@ -51,7 +52,7 @@ pub fn catch_up() {
 // Plays only the acts that are new, since a long journal takes seconds to play back.
 fn follow(save: Saved) {
   for act in save.journal[@known.act_count..] { studio.perform(act) }
-  studio.resume()
+  screens.resume()
   remember(save, studio.current.journal.size)
 }
 
@@ -59,12 +60,12 @@ fn follow(save: Saved) {
 fn restore(save: Saved) {
   can_merge = @has_unsaved and save.continues(@known.save.picture, @known.save.journal)
   mine: Rehearsal? = if can_merge { studio.current } else { none }
-  (shared_count, pulled_together) = (@known.act_count, copy studio.pulled_together)
+  (shared_count, pulled_together) = (@known.act_count, copy screens.pulled_together)
   studio.open(save.picture, save.journal)
   remember(save, studio.current.journal.size)
   acts = carried_over(mine else return, studio.current, shared_count)
   for act in acts { studio.perform(act) }
-  if acts.last() == :pull { studio.group_pulls(pulled_together) }
+  if acts.last() == :pull { screens.group_pulls(pulled_together) }
 }
 
 fn remember(save: Saved, act_count: Int) {

@@ -3,6 +3,7 @@ import widgets/tabs
 import ../edition { sheet_count }
 import ../hand { Work }
 import ../paint/lino { Marks }
+import ../screens
 import ../studio
 import ./block_view { BlockView }
 import ./carving { CarvingTools }
@@ -16,7 +17,7 @@ var marks = Marks { due: true, lost: true }
 pub view Bench() {
   <main class="bench">
     // The tools change after a stack's last pull, so they wait until that sheet is hung up.
-    <section class="tools" aria-label="Tools" inert={studio.fresh_sheet == sheet_count - 1}>
+    <section class="tools" aria-label="Tools" inert={screens.fresh_sheet == sheet_count - 1}>
       <tabs.Tabs
         id="work"
         aria-label="Work"
@@ -36,7 +37,7 @@ pub view Bench() {
     <section class="work" aria-label="Block">
       <div class="bed">
         <BlockView marks={@marks}/>
-        if studio.fresh_sheet is some(sheet) {
+        if screens.fresh_sheet is some(sheet) {
           <FreshPrint key={studio.current.edition.inking_count()} sheet={sheet}/>
         }
       </div>

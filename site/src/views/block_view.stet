@@ -5,6 +5,7 @@ import ../hand
 import ../paint/lino { Marks }
 import ../paint/pixels { everywhere }
 import ../rehearsal { Place }
+import ../screens
 import ../shapes { Point, at }
 import ../studio
 import ./canvas
@@ -41,7 +42,7 @@ pub view BlockView(marks: Marks) {
   fn is_heard(event: PointerEvent) -> Bool { not hand.is_down or @pointer_id == event.id }
 
   fn steer(event: KeyEvent) {
-    if studio.fresh_sheet is not none or event.ctrl or event.alt or event.meta { return }
+    if screens.fresh_sheet is not none or event.ctrl or event.alt or event.meta { return }
     place = hand.place else Place { x: side / 2, y: side / 2 }
     if direction(event.key) is some((x, y)) {
       event.prevent_default()

@@ -4,11 +4,12 @@ import ../hand
 import ../hints
 import ../ink { layered }
 import ../plan
+import ../screens
 import ../studio
 import ./canvas { Swatch }
 
 fn current_hint() -> Text? {
-  if hints.on_last_act(studio.current, pulled_together: studio.pulled_together) is some(hint) {
+  if hints.on_last_act(studio.current, pulled_together: screens.pulled_together) is some(hint) {
     return hint
   }
 
@@ -31,7 +32,7 @@ view Instruction() {
 
   if round == inks.size {
     "That was the last pull. Hang it up, and see how the edition came out."
-  } else if studio.fresh_sheet is some(sheet) {
+  } else if screens.fresh_sheet is some(sheet) {
     "Inking {studio.current.edition.inking_count()} is on sheet {sheet + 1}. Look it over, and hang it up to dry."
   } else if hand.work == :printing {
     "Drag the roller over the block, then pull a sheet. Each sheet needs fresh ink."

@@ -7,6 +7,7 @@ import ../grid { side }
 import ../paint/evidence
 import ../paint/lino { Marks }
 import ../paint/pixels { everywhere }
+import ../screens
 import ../studio
 import ./canvas { Image }
 import ./keepsake
@@ -59,7 +60,7 @@ view SheetReport(sheet: SheetIndex, patches: [Patch]) {
       <p class="lesson">{findings.lesson(patches)}</p>
       if not patches.is_empty() { <PatchTable patches={patches} chosen={edit @chosen}/> }
       <div class="row">
-        <button class="primary" on.click={studio.show_pictures()}>"Start a new block"</button>
+        <button class="primary" on.click={screens.show_pictures()}>"Start a new block"</button>
         <button on.click={keepsake.download(sheet)}>"Save this print"</button>
       </div>
     </section>

@@ -3,6 +3,7 @@ import ../edition { SheetIndex, sheet_count }
 import ../hand
 import ../ink { Ink, layered }
 import ../paint/pixels
+import ../screens
 import ../studio
 import ../words
 import ./canvas { Image, Swatch }
@@ -54,10 +55,10 @@ pub view FreshPrint(sheet: SheetIndex) {
     id="fresh"
     on.mount={Window.scroll_into_view("fresh")}
     class="fresh"
-    class.leaving={studio.hang_up.running}
-    on.click={studio.hang_up()}
+    class.leaving={screens.hang_up.running}
+    on.click={screens.hang_up()}
   >
     <div class="turning"><Image pixels={@print} label="The fresh print"/></div>
-    <button class="primary" autofocus on.click={studio.hang_up()}>"Hang it up"</button>
+    <button class="primary" autofocus on.click={screens.hang_up()}>"Hang it up"</button>
   </div>
 }

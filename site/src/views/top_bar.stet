@@ -1,6 +1,7 @@
 // The picture's name, and where the rehearsal has got to.
 import icons { Icon }
 import ../ink { layered }
+import ../screens
 import ../studio
 import ./canvas { Swatch }
 
@@ -9,7 +10,7 @@ pub view TopBar() {
   live step = if studio.current.is_transferred() { studio.current.round() + 1 } else { 0 }
 
   <header>
-    <button class="ghost" on.click={studio.show_pictures()}>
+    <button class="ghost" on.click={screens.show_pictures()}>
       <Icon name={icons.arrow_left}/>"Pictures"
     </button>
     <h1>{studio.current.picture.title}</h1>

@@ -4,6 +4,7 @@ import ../ink { layered }
 import ../keeping
 import ../paint/pixels
 import ../picture { Picture }
+import ../screens
 import ../studio
 import ./canvas { Image, Swatch }
 
@@ -49,7 +50,7 @@ pub view Welcome() {
     <div class="row heading">
       <h2>"Choose a picture to print"</h2>
       if studio.current.is_transferred() {
-        <button class="primary end" on.click={studio.resume()}>
+        <button class="primary end" on.click={screens.resume()}>
           "Back to your {studio.current.picture.title}"
         </button>
       }

@@ -2,6 +2,7 @@ import test_tabs { BrowserTab, wait }
 import ./at_the_bench { drag_through, hang_up, looks_carved, open_bench, saved_journal }
 import ./maguey_places { ground, moved, sky, sun }
 import ./old_saves
+import ./rehearsal { Act }
 
 with test_tabs
 
@@ -47,11 +48,11 @@ test "whatever was done last, no detour changes the block, the sheets or the jou
   for gesture in Gesture.all {
     make(tab, gesture)
     tab.click("Carve")
-    (shown, journal) = (tab.screen(), saved_journal(tab))
+    (before, journal) = (tab.screen(), saved_journal(tab))
     for labels in detours {
       for label in labels { tab.click(label) }
       wait(1s)
-      expect (gesture, labels, tab.screen()) == (gesture, labels, shown)
+      expect (gesture, labels, tab.screen()) == (gesture, labels, before)
     }
 
     drag_through(tab, [ground])
@@ -62,7 +63,7 @@ test "whatever was done last, no detour changes the block, the sheets or the jou
 test "a finished edition is the same after a look at the pictures" {
   set_time_limit(120s)
   tab = at_the_bench.open_save(old_saves.maguey)
-  shown = tab.screen()
+  before = tab.screen()
   for label in [each("Pictures", "Start a new block"), "Back to your Maguey"] { tab.click(label) }
-  expect tab.screen() == shown
+  expect tab.screen() == before
 }

@@ -1,0 +1,42 @@
+// Which screen shows the rehearsal, and what has just come off the press.
+import ./edition { SheetIndex }
+import ./studio
+
+pub type Screen = welcome | transfer | bench | debrief
+
+var is_choosing = true
+
+// The sheet that has just been pulled, which lies over the block until it's hung up.
+pub var fresh_sheet: SheetIndex? = none
+
+// If the last thing done was to pull the rest of the stack in one go, these are its sheets.
+pub var pulled_together = List<SheetIndex>()
+
+pub live shown: Screen = if @is_choosing {
+  :welcome
+} else if not studio.current.is_transferred() {
+  :transfer
+} else if studio.current.is_finished() and @fresh_sheet is none {
+  :debrief
+} else {
+  :bench
+}
+
+pub fn show_pictures() { @is_choosing = true }
+pub fn resume() { @is_choosing = false }
+pub fn show_fresh(sheet: SheetIndex) { @fresh_sheet = sheet }
+pub fn group_pulls(take sheets: List<SheetIndex>) { @pulled_together = sheets }
+
+pub fn forget_pulls() {
+  hang_up.stop()
+  @fresh_sheet = none
+  @pulled_together = []
+}
+
+// The sheet shields the block as it goes, so that a double click on it doesn't become a cut.
+pub action hang_up() {
+  skip if running
+
+  await sleep(500ms)
+  @fresh_sheet = none
+}
