@@ -50,8 +50,14 @@ pub fn should_finish_ink(edition: Edition, design: Design) -> Bool {
     }
   }
 
-  ink = design.inks.get(round(edition, design)) else return false
-  next_sheet(edition, ink) != 0 and due_spots(edition, design).is_empty()
+  current = round(edition, design)
+  ink = design.inks.get(current) else return false
+  if next_sheet(edition, ink) == 0 { return false }
+  for spot in 0..spot_count {
+    if is_due(edition, design, current, spot) { return false }
+  }
+
+  true
 }
 
 // Whatever has gone wrong so far, cutting what's due never costs a sheet an ink that it needs.
