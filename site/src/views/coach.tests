@@ -159,3 +159,23 @@ test "the rest of the stack is named even if it's one sheet, and the next pull s
     "53.8 cm² of sheet 1 took marigold that it shouldn't have, because that lino was still standing.",
   ]
 }
+
+test "a press cuts only where it's made, after scrolling down to read a long hint" {
+  set_time_limit(120s)
+  tab = open_bench()
+  for label in ["Ready to print", "Roll the whole block", "Pull sheet 1"] { tab.click(label) }
+  hang_up(tab)
+  for label in ["indigo ink", "Roll and pull the whole stack"] { tab.click(label) }
+  hang_up(tab)
+  tab.scroll_by(css(".instruction"), 0, 500)
+  wait(1s)
+  top = tab.bounding_box(css("#block")).y
+  (x, y) = at_the_bench.on_screen(tab, "#block", sky)
+  tab.point_at(css("#block"), x, y)
+  tab.pointer_down()
+
+  // The hand trembles by a pixel, wherever the block is now.
+  tab.point_at(css("#block"), x + 1.0, y + top - tab.bounding_box(css("#block")).y)
+  tab.pointer_up()
+  expect at_the_bench.saved_journal(tab).last()?.place()?.y == sky.y
+}
