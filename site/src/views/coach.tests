@@ -2,7 +2,7 @@ import test_tabs { BrowserTab, css, wait }
 import ../at_the_bench {
   color_in, drag_through, hang_up, let_maestra_cut, looks_carved, open_bench, paper,
 }
-import ../maguey_places { sky, sun }
+import ../maguey_places { ground, sky, sun }
 import ../rehearsal { Place }
 
 with test_tabs
@@ -178,4 +178,31 @@ test "a press cuts only where it's made, after scrolling down to read a long hin
   tab.point_at(css("#block"), x + 1.0, y + top - tab.bounding_box(css("#block")).y)
   tab.pointer_up()
   expect at_the_bench.saved_journal(tab).last()?.place()?.y == sky.y
+}
+
+// However far a page is scrolled, it can only slide under the hand if its height changes.
+test "in any window, lowering a tool hides the hint but keeps the page's height" {
+  set_time_limit(180s)
+  tab = open_bench()
+  for label in ["Ready to print", "Roll the whole block", "Pull sheet 1"] { tab.click(label) }
+  hang_up(tab)
+  for label in ["Carve", "Sweep"] { tab.click(label) }
+  for index, (width, height) in [(1280, 800), (900, 700), (360, 640)] {
+    tab.resize(width, height)
+    for work in ["Carve", "Print"] {
+      // A cut here costs sheet 1 less than the others, so its hint is long.
+      tab.click("Carve")
+      drag_through(tab, [
+        Place { x: 150 + 150 * index, y: if work == "Carve" { 280 } else { 360 } },
+      ])
+      tab.click(work)
+      before = tab.bounding_box(css(".bench")).height
+      expect tab.texts(css(".hint")).size == 1
+      at_the_bench.point_at(tab, ground)
+      tab.pointer_down()
+      expect (width, work, tab.bounding_box(css(".bench")).height) == (width, work, before)
+      expect tab.texts(css(".hint")) == []
+      tab.pointer_up()
+    }
+  }
 }
