@@ -18,11 +18,20 @@ fn current_hint() -> Text? {
 
 pub view Coach(gives_hints: Bool) {
   live hint = if gives_hints and not hand.is_busy { current_hint() } else { none }
+  var last_hint: Text? = none
+
+  // A hint keeps its room while a tool is down, or a scrolled page would slide under the hand.
+  task keep_hint {
+    run while not hand.is_busy
+    restart on @hint
+
+    @last_hint = @hint
+  }
 
   <div class="coach" role="status">
     <p class="instruction"><Instruction/></p>
-    if @hint is some(hint) {
-      <p class="hint"><Icon name={icons.triangle_alert}/>{hint}</p>
+    if @last_hint is some(hint) {
+      <p class="hint" class.stale={hand.is_busy}><Icon name={icons.triangle_alert}/>{hint}</p>
     }
   </div>
 }
