@@ -4,13 +4,17 @@ Carve and print one block in several colors, and learn the order of cuts in a pr
 
     stet run --watch    # serves it at http://127.0.0.1:8080
     stet release        # writes the site to site/dist
-    stet prove --thorough && stet test --thorough --scripts    # the page tests need Chromium
+    stet prove --thorough && stet test --thorough --scripts    # these tests need Chromium
 
 ## Open questions
 
-- **Should the debrief blame the order when an ink gets ahead of the stack?** If sheet 1 gets marigold and then indigo while the others wait for marigold, the hint says that the lino has to stand. The debrief names the right inking, but judges each sheet alone. So it says "Left standing", and advises clearing that lino before the next pull, which would have spoiled the other two.
-- **Should the inks be more transparent?** Under the Calavera's three other inks, yellow may change a color by one level in 256, which nobody can see. A visible difference would change every picture's colors.
-- **Should a save outlast a crash?** A browser that's killed can lose a minute of cuts. Stet's `:unsent` storage wouldn't, but old saves would have to be moved there, where an older build couldn't find them.
+- **Should two tabs that cut at once always keep both cuts?** Only starting a new block is meant to bring lino back. But a stroke that isn't saved yet is dropped if another tab has finished the edition, or if it's guided and would now keep to another area. Keeping it would cut where the hand never meant to, unless saves got a new kind of act, which an older build couldn't read.
+
+## Limits
+
+- **An ink may not be visible.** Under the Calavera's three other inks, yellow may change a color by one level in 256. Real black hides yellow too.
+- **A crash can lose cuts.** A browser that's killed can lose a minute of them.
+- **Of two saves at the same instant, one may be lost,** since browsers don't lock their storage. That takes two tabs saving within a few milliseconds.
 
 ## How to use it
 
@@ -29,12 +33,16 @@ The block and each sheet are 600 spots square, which stands for 20 cm. The brief
 - A spot that has too much ink, or its inks out of order, is wrong but isn't called lost.
 - A patch is all the spots of a sheet that one stroke or inking spoiled in the same way, whether or not they touch. If several things went wrong at a spot, the first missing or stray ink is blamed.
 - The paper always lands in register, and ink is either on a spot or not. The paper's grain is only a style.
+- A gouge or the roller follows the straight line between the pointer's positions to within 1 mm, however far off the block they are. Lowering one doesn't move the page.
 - The rest of a double click or tap that began on something else does nothing to the block.
 
-No hint may call an area lost on a sheet unless it's lost there, and no hint or mark may blame the carving for what the roller or the order of the inks did.
+No hint may call an area lost on a sheet unless it's lost there, and no hint or mark may blame the carving for what the roller or the order of the inks did. No hint, instruction or debrief may blame lino that some sheet still needed at that pull, or say to leave lino that's due.
 
+- **The line under the block** tells a carver to cut whenever any lino is due, and shows the color that stays. It says to finish an ink first only if that ink has been started and nothing is due.
 - **A stroke's hint** gives each sheet its own loss: the spots that this stroke was first to remove, and that need an ink which that sheet hasn't been printed with. It names the first such ink. Sheets are named together if both the size and the ink are the same.
 - **A pull's hint** says that its ink went on too soon if it reached spots that need an earlier ink which that sheet hasn't been printed with, and names the first that was skipped. It blames standing lino only where a spot took an ink that it doesn't need, and no sheet was waiting for any other there. Where only other sheets were, it says that the ink went on before the whole stack had theirs, and that the lino has to stand. A roller's miss is reported alone, unless the ink also came too soon in either way, and then all that went wrong is said.
+- **After the whole stack or the rest of it is pulled in one go,** the hint gives what each pull would have said, and names its sheet. Sheets with the same report are named together. After a reload, and in other tabs, it speaks of the last pull alone.
+- **The debrief** calls lino left standing only if no sheet was waiting for it at that pull. If the sheet itself was, the ink went on too soon. If only others were, it went on before the whole stack had the plan's first ink that some sheet lacked. A sheet's advice is for the kind of fault that spoiled the most.
 - **Red on the block** marks just the spots that were cut while some sheet was still waiting for an ink that they need. They stay red after that ink is printed. The sheets' labels and close-ups show all that's lost, the roller's misses too.
 
 ## Saving
@@ -42,9 +50,8 @@ No hint may call an area lost on a sheet unless it's lost there, and no hint or 
 A save is a journal of gestures, and an old one has to play back to the same block and sheets. So a gouge, the roller, a picture and the stop at the lines can't be changed, only added to. site/src/old_saves.tests pins them.
 
 - A stroke is saved when it ends, and so is each of the maestra's. Closing or reloading the page ends it.
-- A tab takes in the others' saves when it hears of them, when it's shown or focused, and before it saves. It then plays the whole journal back, which takes about 3 seconds for ten minutes of dragging.
+- A tab takes in the others' saves when it hears of them, when it's shown or focused, and before it saves. If it has nothing unsaved, it plays just the new acts, and a stroke shows in about a fifth of a second after ten minutes of dragging. Otherwise it plays the whole journal back, as a reload does, which takes about 3 seconds for that much.
 - If two tabs work at once, the acts of the one that saves later are played after the other's, unless they'd mean something else there. So its rolling and printing are dropped if the other has printed or changed ink, and a guided stroke is dropped if it would now keep to another area. They're all dropped if the other has finished the edition or started a new block.
-- Browsers don't lock their storage, so of two saves within a few milliseconds, one may be lost.
 - If storage is full or cleared, the open block stays as it is, and the next act tries to save all of it.
 
 ## What's proved and tested
@@ -62,6 +69,7 @@ Most proofs cover only the calls that return. A panic undoes the event that it's
 - **A pull's miss, its first skipped ink, how far it got ahead of the stack and the lino that it found standing** are worked out exactly as above. A miss is never more than that sheet has lost, and no sheet still needs the lino that's counted as standing. Which of them the hint then says is only tested.
 - **A groove counts as a slip just if a sheet was waiting for it as it was cut,** and no later move changes that. Painting it red is only tested.
 - **Cutting what's due is safe.** It never costs a sheet an ink that it needs and could have had, and any lino that isn't due needs this round's ink. That the chalk marks it, and that the maestra cuts just that, are only tested.
+- **Finishing an ink is advised just when it has been started and no lino is due.** All the lino that's standing then needs that ink. The line's words are only tested.
 
 **Proved of any gesture,** as the page passes it to `Rehearsal.perform` (rehearsal.stet):
 
@@ -70,26 +78,28 @@ Most proofs cover only the calls that return. A panic undoes the event that it's
 - **Only a gouge removes lino,** and what it removes belongs to the newest stroke. Each impression met the grooves of the strokes that are recorded as coming before it, and no others.
 - **Whatever changes the rehearsal is in its journal.** That playing the journal back gives the same rehearsal is only tested.
 
-The compiler also checks that only choosing a picture and restoring a save call `studio.open`, which replaces the rehearsal. No proof stops studio.stet from replacing it in another way. It's proved that a picture is only opened after a look at the save, and after either a yes or finding no started block. That the yes was about the block that goes is only tested.
+The compiler also checks that only choosing a picture and restoring a save call `studio.open`, which replaces the rehearsal, and that nothing else plays a journal back. Only studio.stet can assign to the rehearsal, so the code that changes screens can't. That studio.stet never swaps in a blank one or an earlier copy is only tested. It's proved that a picture is only opened after a look at the save, and after either a yes or finding no started block. That the yes was about the block that goes is only tested.
 
 **Proved of the debrief** (faults.stet), for a sheet that has been printed with every ink. That it has is checked on every call.
 
 - **Every wrong spot has a culprit, and no right one does.** The search never panics. It names a real inking of that sheet, whose number no other has, and a cause that fits what the paper met there. An early cut names the stroke that first removed the spot.
+- **Lino is only called left standing if every sheet already had all the inks that it needs at that pull.** A stray ink is called ahead of the stack just if only other sheets were waiting there, and the ink that's named is the plan's first that some sheet lacked.
 - **The first missing or stray ink is blamed,** or if there's none, the first that's out of its place. A sheet that was printed in the plan's order never has that order blamed.
 - **Each wrong spot is in one patch, once.** A fault has one patch, no patch is empty, and the largest comes first.
 - **The score is the share of spots that are right,** rounded down to a tenth of a percent. It's 100% just when the sheet is perfect.
 
 **Only tested:**
 
-- Which spots a drag cuts or inks, that the block shows the mirrored tracing, and the three pictures with the inks that each spot needs.
+- Which spots a drag cuts or inks, on the block or off it, that the block shows the mirrored tracing, and the three pictures with the inks that each spot needs.
 - What old saves play back to, by checksums that were taken from the page's first version.
 - A saved print. Tests decode the PNG of each sheet of two editions, and compare every pixel. Of the caption, they only check that it's there, below the print.
-- All else that's drawn and said: the canvases, the hints' words, which stroke or pull they speak of, the sizes in mm² and cm², and how the debrief shows its scores, table and pictures. Page tests read back pixels and figures.
+- All else that's drawn and said: the canvases, the hints' words, which stroke or pulls they speak of, the sizes in mm² and cm², and how the debrief shows its scores, table and pictures. Page tests read back pixels and figures.
 - Saving and reloading, sharing a block between tabs, which acts are kept when two tabs overlap, double clicks, touch, the keyboard and the phone layout.
+- How soon a second tab takes in a stroke. test/second_tab.mjs times that on the built site, and allows half a second of the tab's processor time.
 
 ## The code
 
-It's in site/src. grid, block, ink, sheet, design, edition, plan, losses and faults are the rules, and promises and stacks have only proofs. rehearsal turns gestures into their moves, and keeps the journal that's saved, and merging joins two tabs' journals. studio, hand and keeping have the page's state, pictures/ has the targets, paint/ makes pixels, and views/ has the screens.
+It's in site/src. grid, block, ink, sheet, design, edition, plan, losses and faults are the rules, and promises and stacks have only proofs. rehearsal turns gestures into their moves, and keeps the journal that's saved, and merging joins two tabs' journals. studio, screens, hand and keeping have the page's state, pictures/ has the targets, paint/ makes pixels, and views/ has the screens.
 
 The page uses Stet's look, icons, tabs, dialog, data_table and zoomable. It leaves these parts:
 
