@@ -45,9 +45,11 @@ chromium.stdio[4].setEncoding("utf8").on("data", text => {
   unread = messages.pop()
   for (const message of messages.map(it => JSON.parse(it))) waiting.get(message.id)?.(message)
 })
-chromium.on("exit", () => waiting.forEach(answer => answer({ error: "Chromium has ended" })))
+const ended = once(chromium, "exit")
+ended.then(() => waiting.forEach(answer => answer({ error: "Chromium has ended" })))
 
 async function send(method, params = {}, sessionId) {
+  if (!chromium.stdio[3].writable) throw new Error("Chromium has ended")
   const id = ++lastId
   chromium.stdio[3].write(JSON.stringify({ id, method, params, sessionId }) + "\0")
   const { result, error } = await new Promise(answer => waiting.set(id, answer))
@@ -152,7 +154,7 @@ try {
   }
 } finally {
   chromium.kill()
-  await once(chromium, "exit")
+  await ended
   server.close()
   rmSync(profile, { recursive: true, force: true, maxRetries: 10 })
 }
