@@ -29,7 +29,8 @@ const server = createServer((request, response) => {
   } catch {
     response.writeHead(404).end()
   }
-}).listen(process.env.PORT, "127.0.0.1")
+}).listen(0, "127.0.0.1")
+await once(server, "listening")
 
 const profile = mkdtempSync(join(tmpdir(), "second-tab-"))
 const chromium = spawn(
@@ -76,7 +77,7 @@ async function openTab() {
       const { metrics } = await tab.send("Performance.getMetrics")
       return 1000 * metrics.find(it => it.name == "TaskDuration").value
     },
-    load: () => tab.send("Page.navigate", { url: `http://127.0.0.1:${process.env.PORT}/` }),
+    load: () => tab.send("Page.navigate", { url: `http://127.0.0.1:${server.address().port}/` }),
   }
 
   await tab.send("Performance.enable", { timeDomain: "threadTicks" })
