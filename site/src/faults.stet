@@ -26,24 +26,26 @@ spec fn was_awaited(ink: Ink, inking: Int, edition: Edition) -> Bool {
   }
 }
 
-// Each spot needs the first few inks of the plan, so one that was waiting at all needs this.
-fn first_awaited(edition: Edition, design: Design, inking: Int) -> Ink? {
-  claim every spot: Spot {
-    (result is some(ink) and design.needs(spot, ink))
-      == any needed in design.inks_at(spot) { was_awaited(needed, inking, edition) }
+fn had_printed(sheet: Sheet, ink: Ink, inking: Int) -> Bool {
+  sheet.impressions.any(it => it.ink == ink and it.inking < inking)
+}
+
+// A spot needs the first few inks of the plan, so if it has one, this is the plan's first too.
+fn first_awaited(edition: Edition, design: Design, spot: Spot, inking: Int) -> Ink? {
+  claim (result is none)
+    == every ink in design.inks_at(spot) { not was_awaited(ink, inking, edition) }
+  claim if result is some(ink) {
+    design.needs(spot, ink) and was_awaited(ink, inking, edition)
   }
 
-  claim if result is some(ink) {
-    was_awaited(ink, inking, edition) and every earlier: Ink {
-      if design.comes_before(earlier, ink) { not was_awaited(earlier, inking, edition) }
+  claim every earlier: Ink {
+    if result is some(ink) and design.comes_before(earlier, ink) {
+      not was_awaited(earlier, inking, edition)
     }
   }
 
-  design.inks.first_where(ink => {
-    edition.sheets.any(
-      sheet => not sheet.impressions.any(it => it.ink == ink and it.inking < inking)
-    )
-  })
+  design.inks_at(spot)
+    .first_where(ink => edition.sheets.any(sheet => not had_printed(sheet, ink, inking)))
 }
 
 // What has to have happened for a cause to be a fair thing to say of this impression.
@@ -144,9 +146,9 @@ pub fn fault_at(edition: Edition, design: Design, index: SheetIndex, spot: Spot)
     sheet.impressions.any(it => it.inking > culprit.inking and design.needs(spot, it.ink))
   cause: Cause = match culprit.contacts[spot] {
     :ink if had_to_stand => :out_of_order
-    :ink => match first_awaited(edition, design, culprit.inking) {
-      some(awaited) if design.needs(spot, awaited) => :ahead_of_stack(awaited)
-      else => :left_standing
+    :ink => match first_awaited(edition, design, spot, culprit.inking) {
+      some(awaited) => :ahead_of_stack(awaited)
+      none => :left_standing
     }
     :dry_lino => :missed_by_roller
     :groove => :cut_early(edition.block.carved_by(mirror(spot)) else panic("a groove was cut"))
