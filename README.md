@@ -6,24 +6,23 @@ Carve and print one block in several colors, and learn the order of cuts in a pr
     stet release        # writes the site to site/dist
     stet prove --thorough && stet test --thorough --scripts    # these tests need Chromium
 
-## Open questions
-
-- **Should two tabs that cut at once always keep both cuts?** Only starting a new block is meant to bring lino back. But a stroke that isn't saved yet is dropped if another tab has finished the edition, or if it's guided and would now keep to another area. Keeping it would cut where the hand never meant to, unless saves got a new kind of act, which an older build couldn't read.
-
 ## Limits
 
 - **An ink may not be visible.** Under the Calavera's three other inks, yellow may change a color by one level in 256. Real black hides yellow too.
+- **With your own inks, two stacks may have the same color.** Under black and indigo, yellow and marigold look alike. A spot is judged by its inks and not by its color, so the debrief may find a wrong patch that looks right.
+- **When two tabs overlap, an unsaved stroke may be dropped.** That happens if the other tab has finished the edition, or if the stroke is guided and would now keep to another area.
 - **A crash can lose cuts.** A browser that's killed can lose a minute of them.
 - **Of two saves at the same instant, one may be lost,** since browsers don't lock their storage. That takes two tabs saving within a few milliseconds.
 
 ## How to use it
 
-1. **Choose a picture** in two, three or four inks. Flip its tracing, and rub it onto the block.
+1. **Choose a picture** in two, three or four inks, or bring a PNG or JPEG of your own and choose its inks. Flip its tracing, and rub it onto the block.
 2. **Carve** whatever should keep the color that it has now, by dragging one of four gouges. With the keyboard, the arrows move the tool, and Space lowers and lifts it once it's showing. There's no undo.
 3. **Print** three sheets, rolling on fresh ink for each. Then carve again for the next ink.
 4. **Read the debrief.** Choose a wrong patch to see it on the sheet, beside the block as it was at the stroke or the inking that made it. You can save any sheet as a picture.
+5. **Print the plan,** from the bench or the debrief, and take it to a real block. Print it at actual size.
 
-Three aids start switched on. *Stop at the lines* keeps a stroke inside the area where it began, or one within 3 mm that's due to be cut. *Chalk* marks what's due, and *Hints* say when an area is lost. The maestra will also finish a round of carving for you. The browser keeps your block, and its tabs share it. Choosing a picture throws that block and its sheets away, so the page asks first.
+Three aids start switched on. *Stop at the lines* keeps a stroke inside the area where it began, or one within 3 mm that's due to be cut. *Chalk* marks what's due, and *Hints* say when an area is lost. The maestra will also finish a round of carving for you, within 30 seconds. The browser keeps your block, and its tabs share it. Choosing a picture throws that block and its sheets away, so the page asks first.
 
 ## The rules
 
@@ -38,17 +37,36 @@ The block and each sheet are 600 spots square, which stands for 20 cm. The brief
 
 No hint may call an area lost on a sheet unless it's lost there, and no hint or mark may blame the carving for what the roller or the order of the inks did. No hint, instruction or debrief may blame lino that some sheet still needed at that pull, or say to leave lino that's due.
 
-- **The line under the block** tells a carver to cut whenever any lino is due, and shows the color that stays. It says to finish an ink first only if that ink has been started and nothing is due.
+- **The line under the block** tells a carver to cut whenever any lino is due, and shows the color that stays. It says to finish an ink first only if that ink has been started and nothing is due. If a round of the plan has nothing to cut, and nothing is left over from an earlier one, it says so.
 - **A stroke's hint** gives each sheet its own loss: the spots that this stroke was first to remove, and that need an ink which that sheet hasn't been printed with. It names the first such ink. Sheets are named together if both the size and the ink are the same.
 - **A pull's hint** says that its ink went on too soon if it reached spots that need an earlier ink which that sheet hasn't been printed with, and names the first that was skipped. It blames standing lino only where a spot took an ink that it doesn't need, and no sheet was waiting for any other there. Where only other sheets were, it says that the ink went on before the whole stack had theirs, and that the lino has to stand. A roller's miss is reported alone, unless the ink also came too soon in either way, and then all that went wrong is said.
 - **After the whole stack or the rest of it is pulled in one go,** the hint gives what each pull would have said, and names its sheet. Sheets with the same report are named together. After a reload, and in other tabs, it speaks of the last pull alone.
 - **The debrief** calls lino left standing only if no sheet was waiting for it at that pull. If the sheet itself was, the ink went on too soon. If only others were, it went on before the whole stack had the plan's first ink that some sheet lacked. A sheet's advice is for the kind of fault that spoiled the most.
-- **Red on the block** marks just the spots that were cut while some sheet was still waiting for an ink that they need. They stay red after that ink is printed. The sheets' labels and close-ups show all that's lost, the roller's misses too.
+- **Red on the block** marks just the spots that were cut while some sheet was still waiting for an ink that they need. They stay red after that ink is printed. The sheets' labels and close-ups show all that's lost, the roller's misses too. Whenever the block shows red, a key under it says what that means. In the debrief, red on the block is the chosen patch.
+- **On a phone,** the target is just under the block, so that both are in view.
+
+### Your own picture
+
+- **Its title** is its file's name less the last ending, or "Untitled" if that leaves nothing. A file that the browser can't read as a picture is refused.
+- **It's scaled to fit the square,** up or down and to the nearest spot. It's whole, centered and upright as a browser shows it, and lies on white.
+- **It has two to four inks,** and each new file starts from marigold and indigo. They're planned in the order yellow, marigold, turquoise, pink, indigo, black.
+- **A spot needs an ink** if its lightness, (299 red + 587 green + 114 blue) / 1000, is below that ink's level, which is a whole number from 0 to 255. A level stops at its neighbors', so a later ink's is never higher. Whenever the inks change, each level resets to halfway between the lightness of the print's color before and after that ink, rounded to the nearest.
+- **Nothing is too small to cut.** An area is spots of one color that join by their sides. It must have 36 spots and hold a square of 3 by 3. Any other takes the color that it has the most border with, until none is left. An area that passed at first keeps all its spots.
+- **The preview is the exact target.** You can't start while an ink is needed nowhere in it, and the page names each such ink.
+- **Your present block is untouched until you start,** and the page then asks if that block has had its transfer. Another tab's work doesn't interrupt you. Going back or reloading drops a picture that you haven't started.
+- **Once a block is started, its target and inks never change,** in any tab or after a reload. The rules about carved lino, the mirror, colors and lost areas are the same as for our pictures.
+
+### The plan
+
+It depends on the picture alone, whatever has been carved. Each round has one page, which fits Letter and A4. That shows the block, mirrored and 20 cm square, with what's already gone, what to cut now and what stays standing, in grays with a key. It gives the title, the round, the area to cut or "Nothing to cut", the ink to roll afterward, and a small picture of the sheet after that ink.
+
+**Following the plan prints exactly the target.** A spot is marked for cutting once at most, and never while it still needs an ink.
 
 ## Saving
 
 A save is a journal of gestures, and an old one has to play back to the same block and sheets. So a gouge, the roller, a picture and the stop at the lines can't be changed, only added to. site/src/old_saves.tests pins them.
 
+- Your own picture's title, inks and target are saved with the block from the moment that you start it, so a reload or another tab needs no file. The file itself isn't kept.
 - A stroke is saved when it ends, and so is each of the maestra's. Closing or reloading the page ends it.
 - A tab takes in the others' saves when it hears of them, when it's shown or focused, and before it saves. If it has nothing unsaved, it plays just the new acts, and a stroke shows in about a fifth of a second after ten minutes of dragging. Otherwise it plays the whole journal back, as a reload does, which takes about 3 seconds for that much.
 - If two tabs work at once, the acts of the one that saves later are played after the other's, unless they'd mean something else there. So its rolling and printing are dropped if the other has printed or changed ink, and a guided stroke is dropped if it would now keep to another area. They're all dropped if the other has finished the edition or started a new block.
