@@ -1,10 +1,11 @@
-// What "lost" and a red groove have to mean to someone at the bench, said in terms of the moves
-// that they could go on to make. The page never runs any of this.
+// What "lost", a red groove and the plan have to mean to someone at the bench, said in terms of the
+// moves that they could go on to make. The page never runs any of this.
 import ./design { Design }
-import ./edition { Edition, Move, SheetIndex }
-import ./grid { Spot, mirror }
+import ./edition { Edition, Move, SheetIndex, sheet_count }
+import ./grid { Spot, mirror, spot_count }
 import ./ink { Ink }
 import ./losses { is_cut_early, is_waiting }
+import ./rounds { fate_of, spots_to_cut }
 
 fn after(take edition: Edition, move: Move) -> Edition {
   edition.apply(move)
@@ -49,4 +50,96 @@ pub proof fn only_its_cut_makes_a_groove_red(
   } else {
     is_red == any sheet in edition.sheets { is_waiting(sheet, design, spot) }
   }
+}
+
+// Cuts what each page of the plan marks, and then prints its ink on every sheet. That gives exactly
+// the target, whatever the picture is.
+pub fn following_the_plan(design: Design) -> Edition {
+  claim every sheet: SheetIndex {
+    every spot: Spot { result.sheets[sheet].inks_at(spot) == design.inks_at(spot) }
+  }
+
+  var edition = Edition(design.inks[0])
+  for round, ink in design.inks {
+    invariant every spot: Spot {
+      edition.block.is_carved(spot) == (fate_of(design, round, spot) == :gone)
+    }
+
+    invariant every sheet: SheetIndex {
+      every it: Ink {
+        edition.sheets[sheet].has_printed(it) == design.inks[..round].has(it)
+      }
+    }
+
+    invariant every sheet: SheetIndex {
+      every spot: Spot {
+        edition.sheets[sheet].inks_at(spot)
+          == design.inks.first_items(min(design.tones[spot], round))
+      }
+    }
+
+    edition.apply(:carve(spots_to_cut(design, round), u32(round + 1)))
+    edition.apply(:load(ink))
+    print_stack(edit edition)
+  }
+
+  edition
+}
+
+fn print_stack(edit edition: Edition) {
+  spec before = old edition
+  proved require every sheet: SheetIndex { not edition.sheets[sheet].has_printed(edition.ink) }
+  claim every spot: Spot {
+    edition.block.is_carved(spot) == before.block.is_carved(spot)
+  }
+
+  claim every sheet: SheetIndex { has_taken_all(before, edition, sheet) }
+
+  for next in 0..sheet_count {
+    invariant edition.ink == before.ink
+    invariant every spot: Spot {
+      edition.block.is_carved(spot) == before.block.is_carved(spot)
+    }
+
+    invariant every sheet in 0..next { has_taken_all(before, edition, sheet) }
+    invariant every sheet in next..sheet_count {
+      identical(edition.sheets[sheet], before.sheets[sheet])
+    }
+
+    print_sheet(edit edition, next)
+  }
+}
+
+fn print_sheet(edit edition: Edition, sheet: SheetIndex) {
+  spec before = old edition
+  proved require not edition.sheets[sheet].has_printed(edition.ink)
+  claim edition.ink == before.ink
+  claim every spot: Spot {
+    edition.block.is_carved(spot) == before.block.is_carved(spot)
+  }
+
+  claim has_taken_all(before, edition, sheet)
+  claim every other: SheetIndex {
+    other == sheet or identical(edition.sheets[other], before.sheets[other])
+  }
+
+  edition.apply(:roll(List.filled_by(spot_count, spot => Spot(spot))))
+  prove every spot: Spot { edition.block.is_wet(spot) != edition.block.is_carved(spot) }
+  prove edition.can_pull(sheet)
+  edition.apply(:pull(sheet))
+}
+
+// Whether a sheet has since taken the roller's ink, and no other, from all the standing lino.
+spec fn has_taken_all(before: Edition, now: Edition, index: SheetIndex) -> Bool {
+  (was, sheet) = (before.sheets[index], now.sheets[index])
+  (every ink: Ink {
+    sheet.has_printed(ink) == (was.has_printed(ink) or ink == before.ink)
+  })
+    and every spot: Spot {
+      if before.block.is_carved(mirror(spot)) {
+        sheet.inks_at(spot) == was.inks_at(spot)
+      } else {
+        sheet.inks_at(spot) == was.inks_at(spot) + [before.ink]
+      }
+    }
 }
