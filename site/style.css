@@ -38,3 +38,10 @@
   .option { gap: 0.4rem; padding-inline: 0.4rem; font-size: 0.8rem; white-space: normal; }
   .option svg { flex: none; width: 28px; }
 }
+
+/* A4 is 21 cm wide, and a browser shrinks a page that doesn't fit, so the plan's 20 cm need this. */
+@page { margin: 10mm 4mm; }
+
+@media print {
+  .studio { min-height: 0; background: none; }
+}

@@ -6,6 +6,7 @@ import ./screens
 import ./studio
 import ./views/bench { Bench }
 import ./views/debrief { Debrief }
+import ./views/plan_pages { PlanPages }
 import ./views/top_bar { TopBar }
 import ./views/transfer { Transfer }
 import ./views/welcome { Welcome }
@@ -40,5 +41,6 @@ view Screen() {
     :transfer => <Transfer/>
     :bench => <Bench/>
     :debrief => <Debrief/>
+    :plan => <PlanPages/>
   }
 }

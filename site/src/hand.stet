@@ -30,12 +30,13 @@ pub live aim = @place.map(it => {
 pub live is_busy = @is_down or demonstrate.running
 
 // No gesture carries over to another screen or block. Another tab's save may replace the block at
-// any moment, so at the bench the roller stays in the hand, or its next pass would be a cut.
+// any moment, so at the bench the roller stays in the hand, or its next pass would be a cut. It
+// stays there during a look at the plan, too.
 task put_tools_down {
   restart on screens.shown, studio.block_number
 
   withdraw()
-  turn_to(if screens.shown == :bench { @work } else { :carving })
+  turn_to(if screens.shown is :bench | :plan { @work } else { :carving })
 }
 
 // A stroke is only saved once it has ended, so it has to end before the page does.

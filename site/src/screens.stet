@@ -2,9 +2,10 @@
 import ./edition { SheetIndex }
 import ./studio
 
-pub type Screen = welcome | transfer | bench | debrief
+pub type Screen = welcome | transfer | bench | debrief | plan
 
 var is_choosing = true
+var is_reading_plan = false
 
 // The sheet that has just been pulled, which lies over the block until it's hung up.
 pub var fresh_sheet: SheetIndex? = none
@@ -16,13 +17,21 @@ pub live shown: Screen = if @is_choosing {
   :welcome
 } else if not studio.current.is_transferred() {
   :transfer
+} else if @is_reading_plan {
+  :plan
 } else if studio.current.is_finished() and @fresh_sheet is none {
   :debrief
 } else {
   :bench
 }
 
-pub fn show_pictures() { @is_choosing = true }
+pub fn show_pictures() {
+  @is_choosing = true
+  close_plan()
+}
+
+pub fn show_plan() { @is_reading_plan = true }
+pub fn close_plan() { @is_reading_plan = false }
 pub fn resume() { @is_choosing = false }
 pub fn show_fresh(sheet: SheetIndex) { @fresh_sheet = sheet }
 pub fn group_pulls(take sheets: List<SheetIndex>) { @pulled_together = sheets }

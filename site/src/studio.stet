@@ -19,6 +19,7 @@ pub fn open(picture: Picture, journal: [Act]) {
   @current = Rehearsal(picture, journal: journal)
   @block_number += 1
   screens.forget_pulls()
+  screens.close_plan()
   screens.resume()
 }
 

@@ -2,7 +2,8 @@
 import ../areas { is_on_line, number_areas }
 import ../design { Design }
 import ../grid { Coordinate, Spot, column_of, row_of, side, spot_at, spot_count }
-import ../ink { Color, layered, paper }
+import ../ink { Color, Level, layered, paper }
+import ../rounds { Fate, fate_of }
 import ../sheet { Sheet }
 
 pub const graphite = Color { red: 44, green: 42, blue: 46 }
@@ -73,6 +74,24 @@ pub fn of_sheet(sheet: Sheet) -> Pixels {
   claim every spot: Spot { shows(result.bytes, spot, layered(sheet.inks_at(spot))) }
 
   paint(everywhere, spot => sheet.color_at(spot))
+}
+
+// The plan is all in grays, and no two fates share one, so that even a single spot can be read.
+pub fn shade(fate: Fate, spot: Spot) -> Color {
+  level: Level = match fate {
+    :gone => 255
+    :standing => 200
+    :cut => if (column_of(spot) + row_of(spot)) % 8 < 3 { 0 } else { 110 }
+  }
+
+  Color { red: level, green: level, blue: level }
+}
+
+pub fn of_round(design: Design, round: Int) -> Pixels {
+  claim result.region == everywhere
+  claim every spot: Spot { shows(result.bytes, spot, shade(fate_of(design, round, spot), spot)) }
+
+  paint(everywhere, spot => shade(fate_of(design, round, spot), spot))
 }
 
 pub fn mask_of(spots: [Spot]) -> List<Bool> {

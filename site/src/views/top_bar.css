@@ -9,3 +9,7 @@ li[aria-current="step"] { background: var(--paper); color: #241b16; font-weight:
   li { padding-inline: 0.4rem; font-size: 0.75rem; }
   li:not([aria-current="step"]) .name { position: absolute; clip-path: inset(50%); }
 }
+
+@media print {
+  header { display: none; }
+}

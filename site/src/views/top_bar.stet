@@ -14,6 +14,11 @@ pub view TopBar() {
       <Icon name={icons.arrow_left}/>"Pictures"
     </button>
     <h1>{studio.current.picture.title}</h1>
+    if screens.shown is :bench | :debrief {
+      <button class="ghost" on.click={screens.show_plan()}>
+        <Icon name={icons.printer}/>"Plan"
+      </button>
+    }
     <ol aria-label="Steps">
       <Step number={0} reached={@step}>"Transfer"</Step>
       for index, ink in @inks key index {
