@@ -1,9 +1,11 @@
 import ./maguey_places { whole_stack }
+import ./own_pictures
 import ./paint/pixels
-import ./picture { Picture }
+import ./picture { Picture, ours }
 
 test "following the plan prints every picture perfectly" {
-  var rehearsal = Rehearsal(each(Picture.all), journal: [:transfer])
+  var rehearsal =
+    Rehearsal(each(ours + [own_pictures.bands(), own_pictures.tiles()]), journal: [:transfer])
   while not rehearsal.is_finished() {
     for act in finish_round(rehearsal) + whole_stack { rehearsal.perform(act) }
   }

@@ -1,4 +1,5 @@
 // The picture to aim for, as it should look on paper.
+import json { Json }
 import ./grid { Spot, mirror, spot_count }
 import ./ink { Color, Ink, layered }
 
@@ -9,6 +10,8 @@ pub data Design { inks: List<Ink>, tones: List<u8> }
   where tones.size == spot_count
     and inks.size > 0
     and every later, ink in inks { not inks[..later].has(ink) }
+
+pub Design is Json
 
 pub fn Design.inks_at(self, spot: Spot) -> [Ink] { @inks.first_items(@tones[spot]) }
 

@@ -3,8 +3,7 @@ import ./ink { Ink }
 import ./maguey_places {
   first_round, ground, one_sheet, rehearsed, sky, strip, sun, sweep, whole_stack,
 }
-import ./newcomer { Steps, awaited }
-import ./picture { Picture }
+import ./newcomer { Steps, awaited, Subject }
 import ./rehearsal { Act, Place }
 
 // One touch of the V-gouge takes three spots by three, which is 1 mm².
@@ -97,12 +96,12 @@ fn said_of(sheet: SheetIndex, hint: Str) -> List<(Text, Text)> {
 }
 
 test "whatever came before, a stroke's hint tells each sheet just what that stroke cost it" (
-  picture: Picture,
+  subject: Subject,
   steps: Steps,
   track: newcomer.Track,
 ) {
   set_time_limit(120s)
-  var before = Rehearsal(picture, journal: [:transfer])
+  var before = Rehearsal(subject.picture(), journal: [:transfer])
   for step in steps { before = newcomer.after(before, step) }
   if before.is_finished() { return }
   after = newcomer.after(before, :cut(track))
@@ -121,11 +120,11 @@ test "whatever came before, a stroke's hint tells each sheet just what that stro
 }
 
 test "whatever came before, a pull's hint blames the roller, the order and the carving fairly" (
-  picture: Picture,
+  subject: Subject,
   steps: Steps,
 ) {
   set_time_limit(120s)
-  var after = Rehearsal(picture, journal: [:transfer])
+  var after = Rehearsal(subject.picture(), journal: [:transfer])
   for step in steps {
     before = replace(edit after, newcomer.after(after, step))
     if after.edition.inking_count() != before.edition.inking_count() + 1 { continue }
@@ -213,12 +212,12 @@ fn told_to(sheet: SheetIndex, hint: Text?) -> List<Text> {
 }
 
 test "whatever came before, sheets that are pulled together are each told what their own pull said" (
-  picture: Picture,
+  subject: Subject,
   steps: [newcomer.Step; 4],
   choice: newcomer.InkChoice,
 ) {
   set_time_limit(120s)
-  var rehearsal = Rehearsal(picture, journal: [:transfer])
+  var rehearsal = Rehearsal(subject.picture(), journal: [:transfer])
   for step in steps { rehearsal = newcomer.after(rehearsal, step) }
   ink = rehearsal.design.inks[choice % rehearsal.design.inks.size]
   first = plan.next_sheet(rehearsal.edition, ink) else return

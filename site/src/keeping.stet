@@ -86,7 +86,10 @@ task keep {
   if not @is_restored {
     @is_restored = true
     found = stored() else return
-    if found.journal.is_empty() { remember(found, 0) } else { restore(found) }
+
+    // One of our pictures is simply chosen again, but choosing one's own would need its file.
+    is_untouched = found.journal.is_empty() and found.picture is not :own(_)
+    if is_untouched { remember(found, 0) } else { restore(found) }
     return
   }
 

@@ -5,6 +5,8 @@ import ./at_the_bench {
 }
 import ./maguey_places { ground, moved, sky, sun }
 import ./old_saves
+import ./own_pictures { bands, drawn }
+import ./rehearsal { Place }
 
 with test_tabs
 
@@ -316,7 +318,7 @@ test "a tab that opened before the transfer follows it onto the right picture" {
   picture = each(Picture.maguey, Picture.calavera)
   tab = at_the_bench.open_save(json.encode(Saved { picture }))
   tab.store(:local, "rehearsal", json.encode(Saved { picture, journal: [:transfer] }))
-  expect tab.texts(css("h1")) == ["{picture.title}"] and tab.is_visible("Ready to print")
+  expect tab.texts(css("h1")) == ["{picture.title()}"] and tab.is_visible("Ready to print")
 }
 
 test "a close-up shows the ink that another tab has just printed" {
@@ -336,4 +338,44 @@ test "agreeing to throw a block away doesn't throw away what another tab has cut
   tab.store(:local, "rehearsal", json.encode(theirs), is_heard: each(true, false))
   tab.click("Throw it away")
   expect tab.has_text(css("dialog"), "Your unfinished Maguey") and saved_strokes(tab) == 1
+}
+
+fn target_of(tab: BrowserTab) -> List<(Int, Int, Int)> {
+  [30, 120, 270, 480].map(x => color_in(tab, "[aria-label='The target']", Place { x, y: 300 }))
+}
+
+const three_ink_bands = [paper, marigold, (50, 153, 139), (10, 36, 78)]
+
+test "my picture comes back after a reload and in another tab, even before its transfer" {
+  set_time_limit(120s)
+  first = at_the_bench.open_save(json.encode(Saved { picture: bands() }))
+  expect first.is_visible("Transfer the picture") and target_of(first) == three_ink_bands
+  for label in ["Pictures", "Back to your bands", "Flip the tracing", "Rub it down"] {
+    first.click(label)
+  }
+
+  wait(1s)
+  bare_band = Place { x: 570, y: 300 }
+  drag_through(first, [bare_band])
+  first.reload()
+  for tab in [first, open_tab("/")] {
+    expect tab.texts(css("h1")) == ["bands"] and target_of(tab) == three_ink_bands
+    expect looks_carved(tab, bare_band)
+  }
+}
+
+test "a tab that missed the start of another picture with the same title doesn't cut that one" {
+  set_time_limit(120s)
+  tab = at_the_bench.open_save(json.encode(Saved { picture: bands(), journal: [:transfer] }))
+  picture = drawn("bands", [:marigold, :turquoise, :indigo], (_, _) => 3)
+  theirs = json.encode(Saved { picture, journal: [:transfer] })
+  tab.store(:local, "rehearsal", theirs, is_heard: false)
+  drag_through(tab, [sky])
+  expect tab.stored(:local, "rehearsal") == theirs and target_of(tab)[0] == (10, 36, 78)
+}
+
+test "a saved target that needs more inks than it has can't be read" {
+  save = json.encode(Saved { picture: bands() })
+  expect json.try_decode<Saved>(save)?.picture == bands()
+  expect json.try_decode<Saved>(save.replace(`"turquoise",`, "")) is none
 }

@@ -1,8 +1,7 @@
 import ./edition { sheet_count }
 import ./grid { spot_count }
 import ./maguey_places { first_round, moved, one_sheet, rehearsed, sky, sun }
-import ./newcomer { Step }
-import ./picture { Picture }
+import ./newcomer { Step, Subject }
 
 fn merged(mine: Rehearsal, theirs: Rehearsal, shared_count: Int) -> Rehearsal {
   var both = copy theirs
@@ -30,13 +29,13 @@ fn expect_nothing_new(both: Rehearsal, tabs: [Rehearsal]) {
 }
 
 test "whatever two tabs did, nothing is cut or printed that neither of them cut or printed" (
-  picture: Picture,
+  subject: Subject,
   shared_step: Step,
   my_steps: [Step; 2],
   their_steps: [Step; 2],
 ) {
   set_time_limit(120s)
-  start = after(Rehearsal(picture, journal: [:transfer]), [shared_step])
+  start = after(Rehearsal(subject.picture(), journal: [:transfer]), [shared_step])
   (mine, theirs) = (after(start, my_steps), after(start, their_steps))
   expect_nothing_new(merged(mine, theirs, start.journal.size), [mine, theirs])
 }

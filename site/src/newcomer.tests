@@ -4,7 +4,20 @@ import ./edition { SheetIndex }
 import ./grid { Spot }
 import ./ink { Ink }
 import ./maguey_places
+import ./own_pictures
+import ./picture { Picture }
 import ./rehearsal { Act, Place, Rehearsal }
+
+pub type Subject = maguey | hummingbird | calavera | tiles
+
+pub fn Subject.picture(self) -> Picture {
+  match self {
+    :maguey => :maguey
+    :hummingbird => :hummingbird
+    :calavera => :calavera
+    :tiles => own_pictures.tiles()
+  }
+}
 
 // With only a few places, the strokes and the roller's tracks often cross.
 pub table Landmark | place: Place {

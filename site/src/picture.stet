@@ -1,4 +1,4 @@
-// The pictures that a newcomer can choose from.
+// The pictures that a newcomer can choose from: our three, or one of their own.
 import json { Json }
 import ./design { Design }
 import ./ink { Ink }
@@ -6,28 +6,52 @@ import ./pictures/calavera
 import ./pictures/hummingbird
 import ./pictures/maguey
 
-pub table Picture | title: Str | lesson: Str {
-  maguey          | "Maguey"   | "Start here. Two rounds of cutting, and a word to carve backward."
-  hummingbird     | "Colibrí"  | "There's no green ink. Turquoise has to land on yellow."
-  calavera        | "Calavera" | "Four rounds, with small areas that are easy to cut too soon."
-}
+// It holds the finished target, so that a save never depends on a file or on how one is read.
+pub data OwnPicture is Json { title: Text, design: Design }
+  where design.tones.all(tone => tone <= design.inks.size)
+
+pub type Picture = maguey | hummingbird | calavera | own(OwnPicture)
 
 pub Picture is Json
+
+pub const ours: List<Picture> = [:maguey, :hummingbird, :calavera]
+
+pub fn Picture.title(self) -> Str {
+  match self {
+    :maguey => "Maguey"
+    :hummingbird => "Colibrí"
+    :calavera => "Calavera"
+    :own(own) => own.title
+  }
+}
+
+// What its saved prints are named after.
+pub fn Picture.file_name(self) -> Str {
+  match self {
+    :maguey => "maguey"
+    :hummingbird => "hummingbird"
+    :calavera => "calavera"
+    :own(own) => own.title
+  }
+}
 
 pub fn Picture.inks(self) -> List<Ink> {
   match self {
     :maguey => maguey.inks
     :hummingbird => hummingbird.inks
     :calavera => calavera.inks
+    :own(own) => own.design.inks
   }
 }
 
 pub fn Picture.design(self) -> Design {
   claim result.inks == @inks()
+  claim if self is :own(own) { result == own.design }
 
   match self {
     :maguey => maguey.design()
     :hummingbird => hummingbird.design()
     :calavera => calavera.design()
+    :own(own) => own.design
   }
 }

@@ -2,7 +2,7 @@ import ./areas { number_areas, sizes }
 import ./ink { layered }
 
 test "a picture uses every tone, and each ink once, from light to dark" {
-  design = each(Picture.all).design()
+  design = each(ours).design()
   expect Set.of(design.tones).size == design.inks.size + 1
   expect design.tones.all(tone => tone <= design.inks.size)
   expect Set.of(design.inks).size == design.inks.size
@@ -10,7 +10,7 @@ test "a picture uses every tone, and each ink once, from light to dark" {
 }
 
 test "no area is too small to find with a gouge" {
-  counts = sizes(number_areas(each(Picture.all).design().tones))
+  counts = sizes(number_areas(each(ours).design().tones))
   expect counts[1..].filter(count => count < 60) == []
 }
 

@@ -144,6 +144,7 @@ spec fn takes_no_ink_back(before: Edition, after: Edition) -> Bool {
 
 pub fn Rehearsal.new(picture: Picture, journal: [Act] = []) -> Rehearsal {
   claim result.picture == picture
+  claim if picture is :own(own) { result.design == own.design }
 
   // With no journal, the block is whole and dry, and the sheets are bare.
   claim if journal.is_empty() { result.edition == Edition(picture.inks()[0]) }

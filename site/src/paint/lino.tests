@@ -2,8 +2,7 @@ import ../demonstration { finish_round }
 import ../edition { sheet_count }
 import ../grid { column_of, row_of, spot_count }
 import ../maguey_places { first_round, one_sheet, rehearsed, strip, sweep }
-import ../newcomer { Steps, awaited }
-import ../picture { Picture }
+import ../newcomer { Steps, awaited, Subject }
 import ../rehearsal { Place }
 import ../words
 
@@ -51,11 +50,11 @@ test "a slip stays red after its ink is printed" {
 }
 
 test "after any steps, just what was cut while a sheet was waiting for it is red" (
-  picture: Picture,
+  subject: Subject,
   steps: Steps,
 ) {
   set_time_limit(120s)
-  var after = Rehearsal(picture, journal: [:transfer])
+  var after = Rehearsal(subject.picture(), journal: [:transfer])
   var is_slip = List.filled(spot_count, false)
   for step in steps {
     before = replace(edit after, newcomer.after(after, step))

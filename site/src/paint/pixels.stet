@@ -89,7 +89,9 @@ pub fn shade(fate: Fate, spot: Spot) -> Color {
 
 pub fn of_round(design: Design, round: Int) -> Pixels {
   claim result.region == everywhere
-  claim every spot: Spot { shows(result.bytes, spot, shade(fate_of(design, round, spot), spot)) }
+  claim every spot: Spot {
+    shows(result.bytes, spot, shade(fate_of(design, round, spot), spot))
+  }
 
   paint(everywhere, spot => shade(fate_of(design, round, spot), spot))
 }

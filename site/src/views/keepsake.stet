@@ -23,9 +23,9 @@ pub action download(sheet: SheetIndex) {
 
   pen.fill_style = "#57504a"
   pen.font = "italic 16px Georgia, serif"
-  pen.fill_text("{sheet + 1}/{sheet_count}   “{picture.title}”", margin, margin + side + 24)
+  pen.fill_text("{sheet + 1}/{sheet_count}   “{picture.title()}”", margin, margin + side + 24)
 
   png = await canvas.convert_to_blob()
   bytes = (await png.array_buffer()).list()
-  Files.download(Files.from_bytes("{picture.name}-{sheet + 1}.png", "image/png", bytes))
+  Files.download(Files.from_bytes("{picture.file_name()}-{sheet + 1}.png", "image/png", bytes))
 }

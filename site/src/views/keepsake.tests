@@ -36,12 +36,12 @@ fn differences(picture: Png, sheet: Sheet) -> List<(Int, Int)> {
 // The browser plays the save back with its own arithmetic, so this checks that too.
 test "a saved print has every pixel of its own sheet, and only a caption besides" {
   set_time_limit(180s)
-  save = each(old_saves.maguey, old_saves.calavera)
+  (name, save) = each(("maguey", old_saves.maguey), ("calavera", old_saves.calavera))
   rehearsal = played_back(save)
   tab = open_save(save)
   for index, sheet in rehearsal.edition.sheets {
     file = save_sheet(tab, index + 1)
-    expect file.name == "{rehearsal.picture.name}-{index + 1}.png"
+    expect file.name == "{name}-{index + 1}.png"
     picture = png_file.decode(file.body)
     expect (picture.width, picture.height) == (696, 696)
     caption = differences(picture, sheet)

@@ -14,7 +14,7 @@ const sample = Region { left: 0, top: 0, right: 23, bottom: 15 }
 
 pub view PlanPages() {
   // These are vars, so that the pages aren't worked out again at each of another tab's strokes.
-  var title = "{studio.current.picture.title}"
+  var title = "{studio.current.picture.title()}"
   var design = studio.current.design
 
   <main class="plan">

@@ -13,7 +13,7 @@ pub view TopBar() {
     <button class="ghost" on.click={screens.show_pictures()}>
       <Icon name={icons.arrow_left}/>"Pictures"
     </button>
-    <h1>{studio.current.picture.title}</h1>
+    <h1>{studio.current.picture.title()}</h1>
     if screens.shown is :bench | :debrief {
       <button class="ghost" on.click={screens.show_plan()}>
         <Icon name={icons.printer}/>"Plan"

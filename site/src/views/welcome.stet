@@ -3,7 +3,7 @@ import widgets/dialog
 import ../ink { layered }
 import ../keeping
 import ../paint/pixels
-import ../picture { Picture }
+import ../picture { Picture, ours }
 import ../screens
 import ../studio
 import ./canvas { Image, Swatch }
@@ -18,7 +18,7 @@ action choose(picture: Picture) {
     progress = if studio.current.is_finished() { "finished" } else { "unfinished" }
     is_sure = await dialog.confirm(
       "Start a new block?",
-      detail: "Your {progress} {studio.current.picture.title} and its sheets will be thrown away.",
+      detail: "Your {progress} {studio.current.picture.title()} and its sheets will be thrown away.",
       accept: "Throw it away",
       is_destructive: true,
     )
@@ -49,14 +49,14 @@ pub view Welcome() {
     </header>
     <div class="row heading">
       <h2>"Choose a picture to print"</h2>
-      if studio.current.is_transferred() {
+      if studio.current.is_transferred() or studio.current.picture is :own(_) {
         <button class="primary end" on.click={screens.resume()}>
-          "Back to your {studio.current.picture.title}"
+          "Back to your {studio.current.picture.title()}"
         </button>
       }
     </div>
     <div class="choices">
-      for picture in Picture.all {
+      for index, picture in ours key index {
         <Choice picture={picture} on.choose={choose(picture)}/>
       }
     </div>
@@ -80,16 +80,23 @@ view Stages() {
   </ol>
 }
 
+table lesson(picture: Picture) -> Str {
+  :maguey      => "Start here. Two rounds of cutting, and a word to carve backward."
+  :hummingbird => "There's no green ink. Turquoise has to land on yellow."
+  :calavera    => "Four rounds, with small areas that are easy to cut too soon."
+  :own(_)      => ""
+}
+
 view Choice(picture: Picture, on.choose) {
   live design = picture.design()
 
-  <button class="plain choice" aria-label="Print {picture.title}" on.click={on.choose()}>
-    <Image pixels={pixels.of_design(@design)} label={picture.title}/>
+  <button class="plain choice" aria-label="Print {picture.title()}" on.click={on.choose()}>
+    <Image pixels={pixels.of_design(@design)} label={picture.title()}/>
     <span class="name">
-      <strong>{picture.title}</strong>
+      <strong>{picture.title()}</strong>
       for ink in @design.inks { <Swatch color={layered([ink])}/> }
       <small>"{@design.inks.size} inks"</small>
     </span>
-    <span class="muted">{picture.lesson}</span>
+    <span class="muted">{lesson(picture)}</span>
   </button>
 }
