@@ -1,11 +1,13 @@
 // A rehearsal of reduction linocut, in which one block is cut further before each new color.
 import widgets/dialog
+import ./drafting
 import ./keeping
 import ./rehearsal
 import ./screens
 import ./studio
 import ./views/bench { Bench }
 import ./views/debrief { Debrief }
+import ./views/draft { Draft }
 import ./views/plan_pages { PlanPages }
 import ./views/top_bar { TopBar }
 import ./views/transfer { Transfer }
@@ -35,9 +37,10 @@ view Page() {
 }
 
 view Screen() {
-  if screens.shown == :welcome { <div class="bunting"></div> } else { <TopBar/> }
+  if screens.shown is :welcome | :draft { <div class="bunting"></div> } else { <TopBar/> }
   match screens.shown {
     :welcome => <Welcome/>
+    :draft => if drafting.source is some(source) { <Draft source={source}/> }
     :transfer => <Transfer/>
     :bench => <Bench/>
     :debrief => <Debrief/>

@@ -6,10 +6,29 @@ import ./rehearsal { Act, Place }
 pub fn open_bench(picture: Str = "Maguey") -> BrowserTab {
   tab = open_tab("/")
   tab.click("Print {picture}")
+  transfer(tab)
+  tab
+}
+
+pub fn transfer(tab: BrowserTab) {
   tab.click("Flip the tracing")
   tab.click("Rub it down")
   wait(1s)
-  tab
+}
+
+pub fn choose_file(tab: BrowserTab, name: Str, bytes: [u8]) {
+  tab.add_file(name, if name.ends_with(".jpg") { "image/jpeg" } else { "image/png" }, bytes)
+  tab.type(css("input[type=file]"), name)
+  expect becomes_true(10s, () => tab.is_visible("Start this block") or tab.has_text(css("main"), name))
+}
+
+pub fn in_target(tab: BrowserTab, x: Int, y: Int) -> (Int, Int, Int) {
+  color_in(tab, "canvas[aria-label='The target']", Place { x, y })
+}
+
+// The target's color in each of the four bands of `own_pictures`, from the left.
+pub fn target_bands(tab: BrowserTab) -> List<(Int, Int, Int)> {
+  [30, 120, 270, 480].map(x => in_target(tab, x, 300))
 }
 
 pub fn open_save(save: Str) -> BrowserTab {
@@ -65,6 +84,7 @@ pub fn looks_carved(tab: BrowserTab, place: Place, canvas: Str = "#block") -> Bo
 pub const paper = (250, 243, 226)
 pub const marigold = (250, 165, 54)
 pub const indigo_over_marigold = (34, 37, 68)
+pub const three_ink_bands = [paper, marigold, (50, 153, 139), (10, 36, 78)]
 
 // The color that a place on the block has printed on a sheet.
 pub fn printed(tab: BrowserTab, label: Str, place: Place) -> (Int, Int, Int) {

@@ -1,7 +1,7 @@
 import test_tabs { BrowserTab, css, open_blank_tab, open_tab, wait }
 import ./at_the_bench {
   color_in, drag_through, looks_carved, marigold, on_screen, open_bench, paper, point_at,
-  print_stack, printed, saved_journal, saved_strokes,
+  print_stack, printed, saved_journal, saved_strokes, target_bands, three_ink_bands,
 }
 import ./maguey_places { ground, moved, sky, sun }
 import ./old_saves
@@ -340,16 +340,10 @@ test "agreeing to throw a block away doesn't throw away what another tab has cut
   expect tab.has_text(css("dialog"), "Your unfinished Maguey") and saved_strokes(tab) == 1
 }
 
-fn target_of(tab: BrowserTab) -> List<(Int, Int, Int)> {
-  [30, 120, 270, 480].map(x => color_in(tab, "[aria-label='The target']", Place { x, y: 300 }))
-}
-
-const three_ink_bands = [paper, marigold, (50, 153, 139), (10, 36, 78)]
-
 test "my picture comes back after a reload and in another tab, even before its transfer" {
   set_time_limit(120s)
   first = at_the_bench.open_save(json.encode(Saved { picture: bands() }))
-  expect first.is_visible("Transfer the picture") and target_of(first) == three_ink_bands
+  expect first.is_visible("Transfer the picture") and target_bands(first) == three_ink_bands
   for label in ["Pictures", "Back to your bands", "Flip the tracing", "Rub it down"] {
     first.click(label)
   }
@@ -359,7 +353,7 @@ test "my picture comes back after a reload and in another tab, even before its t
   drag_through(first, [bare_band])
   first.reload()
   for tab in [first, open_tab("/")] {
-    expect tab.texts(css("h1")) == ["bands"] and target_of(tab) == three_ink_bands
+    expect tab.texts(css("h1")) == ["bands"] and target_bands(tab) == three_ink_bands
     expect looks_carved(tab, bare_band)
   }
 }
@@ -371,7 +365,7 @@ test "a tab that missed the start of another picture with the same title doesn't
   theirs = json.encode(Saved { picture, journal: [:transfer] })
   tab.store(:local, "rehearsal", theirs, is_heard: false)
   drag_through(tab, [sky])
-  expect tab.stored(:local, "rehearsal") == theirs and target_of(tab)[0] == (10, 36, 78)
+  expect tab.stored(:local, "rehearsal") == theirs and target_bands(tab)[0] == (10, 36, 78)
 }
 
 test "a saved target that needs more inks than it has can't be read" {

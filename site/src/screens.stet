@@ -1,8 +1,9 @@
 // Which screen shows the rehearsal, and what has just come off the press.
+import ./drafting
 import ./edition { SheetIndex }
 import ./studio
 
-pub type Screen = welcome | transfer | bench | debrief | plan
+pub type Screen = welcome | draft | transfer | bench | debrief | plan
 
 var is_choosing = true
 var is_reading_plan = false
@@ -13,7 +14,9 @@ pub var fresh_sheet: SheetIndex? = none
 // If the last thing done was to pull the rest of the stack in one go, these are its sheets.
 pub var pulled_together = List<SheetIndex>()
 
-pub live shown: Screen = if @is_choosing {
+pub live shown: Screen = if drafting.source is not none {
+  :draft
+} else if @is_choosing {
   :welcome
 } else if not studio.current.is_transferred() {
   :transfer
@@ -27,6 +30,7 @@ pub live shown: Screen = if @is_choosing {
 
 pub fn show_pictures() {
   @is_choosing = true
+  drafting.discard()
   close_plan()
 }
 

@@ -1,14 +1,18 @@
 // The first screen, which explains the idea and offers the pictures.
+import icons { Icon }
+import uploads
 import widgets/dialog
+import ../drafting
 import ../ink { layered }
 import ../keeping
 import ../paint/pixels
+import ../photo
 import ../picture { Picture, ours }
 import ../screens
 import ../studio
 import ./canvas { Image, Swatch }
 
-action choose(picture: Picture) {
+pub action choose(picture: Picture) {
   skip if running
 
   // Another tab may change the block while the question is open, and then it's asked again.
@@ -32,7 +36,11 @@ action choose(picture: Picture) {
 
 fn version() -> (Int, Int) { (studio.block_number, studio.current.journal.size) }
 fn has_work() -> Bool { studio.current.is_transferred() }
-fn take_new_block(picture: Picture) { studio.open(picture, []) }
+
+fn take_new_block(picture: Picture) {
+  drafting.discard()
+  studio.open(picture, [])
+}
 
 pub view Welcome() {
   <main class="welcome">
@@ -59,6 +67,7 @@ pub view Welcome() {
       for index, picture in ours key index {
         <Choice picture={picture} on.choose={choose(picture)}/>
       }
+      <OwnChoice/>
     </div>
   </main>
 }
@@ -99,4 +108,30 @@ view Choice(picture: Picture, on.choose) {
     </span>
     <span class="muted">{lesson(picture)}</span>
   </button>
+}
+
+view OwnChoice() {
+  var refusal = ""
+
+  action open(files: List<File>) {
+    restart if running
+
+    file = files.first() else return
+    @refusal = ""
+    match await photo.read(file) {
+      some(chosen) => if screens.shown == :welcome { drafting.begin(chosen) }
+      none => @refusal = "“{Files.name(file)}” can't be read as a PNG or JPEG picture."
+    }
+  }
+
+  <div class="own">
+    <uploads.DropZone class="blank" on.files={open(value)}>
+      <uploads.FileButton accept="image/png,image/jpeg" multiple={false} on.files={open(value)}>
+        <Icon name={icons.image_plus}/>"Choose my picture"
+      </uploads.FileButton>
+      <p role="alert" class="warning">{@refusal}</p>
+    </uploads.DropZone>
+    <span class="name"><strong>"My picture"</strong> <small>"2 to 4 inks"</small></span>
+    <span class="muted">"A PNG or JPEG of your own. It never leaves this device."</span>
+  </div>
 }
