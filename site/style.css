@@ -13,6 +13,7 @@
 
 .studio { min-height: 100dvh; background: radial-gradient(ellipse at 50% 30%, #3b2c24, #1e1714 80%); }
 .eyebrow { margin: 0; font: 600 0.72rem var(--font-sans); letter-spacing: 0.12em; text-transform: uppercase; color: var(--muted-foreground); }
+dialog.confirm { overflow-wrap: anywhere; }
 .bunting { height: 58px; background: url(./bunting.svg) repeat-x center top / auto 100%; }
 
 .swatch { display: inline-block; flex: none; width: 1em; height: 1em; border-radius: 50%; vertical-align: -0.15em; box-shadow: 0 0 0 1px rgb(255 255 255 / 0.35); }

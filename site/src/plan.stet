@@ -60,6 +60,24 @@ pub fn should_finish_ink(edition: Edition, design: Design) -> Bool {
   true
 }
 
+// Whether the plan has nothing to cut in this round, and nothing is left over from an earlier one.
+pub fn is_empty_round(edition: Edition, design: Design) -> Bool {
+  spec this_round = round(edition, design)
+
+  claim result == every spot: Spot {
+    design.tones[mirror(spot)] != this_round and not is_due(edition, design, this_round, spot)
+  }
+
+  current = round(edition, design)
+  for spot in 0..spot_count {
+    if design.tones[mirror(spot)] == current or is_due(edition, design, current, spot) {
+      return false
+    }
+  }
+
+  true
+}
+
 // Whatever has gone wrong so far, cutting what's due never costs a sheet an ink that it needs.
 pub proof fn advice_is_safe(
   edition: Edition,

@@ -47,6 +47,8 @@ view Instruction() {
     "Drag the roller over the block, then pull a sheet. Each sheet needs fresh ink."
   } else if plan.should_finish_ink(studio.current.edition, studio.current.design) {
     "Tidy up if you need to, but finish the {inks[round].label} before you cut any further."
+  } else if plan.is_empty_round(studio.current.edition, studio.current.design) {
+    "There's nothing to cut in this round. All that's standing will print {inks[round].label}."
   } else if round == 0 {
     "Drag to cut away all that stays bare paper. The rest will print {inks[0].label}."
   } else {

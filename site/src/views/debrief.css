@@ -7,7 +7,8 @@ h2 { font: 700 1.7rem var(--font-heading); }
 figure { position: relative; display: grid; gap: 0.4rem; align-content: end; margin: 0; }
 .large { gap: 0; background: var(--paper); box-shadow: var(--lift); }
 .large :global(.image) { padding-bottom: 1.5%; box-shadow: none; }
-.signature { display: flex; justify-content: space-between; margin: 0; padding: 0 5% 4%; font: italic 1rem Georgia, serif; color: #57504a; }
+.signature { display: flex; gap: 1em; justify-content: space-between; margin: 0; padding: 0 5% 4%; font: italic 1rem Georgia, serif; color: #57504a; }
+.title { min-width: 0; text-align: center; overflow-wrap: anywhere; }
 .lesson { margin: 0; padding: 0.7rem 1rem; border-radius: var(--radius); background: var(--panel); font: italic 1.05rem / 1.45 Georgia, serif; }
 
 .stroke { position: absolute; bottom: 0; width: 100%; fill: white; filter: drop-shadow(0 0 1.5px black); }

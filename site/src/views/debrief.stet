@@ -72,7 +72,7 @@ view Result(sheet: SheetIndex) {
     <Image pixels={pixels.of_sheet(studio.current.edition.sheets[sheet])} label="Your print"/>
     <figcaption class="signature">
       <span>"{sheet + 1}/{sheet_count}"</span>
-      <span>"“{studio.current.picture.title()}”"</span>
+      <span class="title">"“{studio.current.picture.title()}”"</span>
       <span>"Oaxaca"</span>
     </figcaption>
   </figure>

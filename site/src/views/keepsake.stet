@@ -23,7 +23,8 @@ pub action download(sheet: SheetIndex) {
 
   pen.fill_style = "#57504a"
   pen.font = "italic 16px Georgia, serif"
-  pen.fill_text("{sheet + 1}/{sheet_count}   “{picture.title()}”", margin, margin + side + 24)
+  caption = "{sheet + 1}/{sheet_count}   “{picture.title()}”"
+  pen.fill_text(caption, margin, margin + side + 24, side)
 
   png = await canvas.convert_to_blob()
   bytes = (await png.array_buffer()).list()

@@ -7,6 +7,7 @@ import ./canvas { Image }
 pub view Transfer() {
   live tracing = pixels.of_tracing(studio.current.design)
   live target = pixels.of_design(studio.current.design)
+  live has_word = studio.current.picture is not :own(_)
   var is_flipped = false
   var was_rubbed_face_up = false
 
@@ -35,7 +36,12 @@ pub view Transfer() {
     <section class="stack">
       <h2>"Transfer the picture"</h2>
       <p>
-        "Paper meets the block face down, so every print comes out as the block's mirror image. For the word to read forward on paper, it has to be carved backward."
+        "Paper meets the block face down, so every print comes out as the block's mirror image. "
+        if @has_word {
+          "For the word to read forward on paper, it has to be carved backward."
+        } else {
+          "For your picture to face the right way on paper, it has to be carved backward."
+        }
       </p>
       <div class="row">
         <button class.primary={not @is_flipped} autofocus on.click={flip()}>
@@ -46,8 +52,10 @@ pub view Transfer() {
       <p role="status" class.warning={@was_rubbed_face_up}>
         if @was_rubbed_face_up {
           "Nothing came off, because the pencil is on top. Flip the tracing first."
-        } else if @is_flipped {
+        } else if @is_flipped and @has_word {
           "The pencil side is down, and the word reads backward. That's just right."
+        } else if @is_flipped {
+          "The pencil side is down, and your picture is backward. That's just right."
         } else {
           "Your tracing is on the block, with its pencil side up."
         }

@@ -4,6 +4,8 @@ h1 { font-size: clamp(2rem, 4.4vw, 3.2rem); line-height: 1.02; margin: 0.3rem 0 
 hgroup p:last-child { font-size: 1.05rem; }
 em { color: var(--primary-text); font-style: normal; font-weight: 600; }
 .heading { margin: 1.75rem 0 1rem; }
+.heading button { max-width: 100%; }
+.heading button span { overflow: hidden; text-overflow: ellipsis; white-space: nowrap; }
 h2 { margin: 0; font-size: 1.3rem; }
 
 .stages { display: grid; grid-template-columns: repeat(3, 1fr); gap: 1rem; margin: 0; padding: 0; list-style: none; }

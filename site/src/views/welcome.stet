@@ -59,7 +59,7 @@ pub view Welcome() {
       <h2>"Choose a picture to print"</h2>
       if studio.current.is_transferred() or studio.current.picture is :own(_) {
         <button class="primary end" on.click={screens.resume()}>
-          "Back to your {studio.current.picture.title()}"
+          <span>"Back to your {studio.current.picture.title()}"</span>
         </button>
       }
     </div>
