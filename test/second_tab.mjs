@@ -2,13 +2,8 @@
 // Times a second tab on a block with ten minutes of carving. A page test's clock is simulated, so
 // this drives the built site in Chromium. The limit is on the tab's own processor time, which a busy
 // machine doesn't stretch, and the time by the clock is printed beside it.
-import { spawn } from "node:child_process"
-import { once } from "node:events"
-import { mkdtempSync, readFileSync, rmSync } from "node:fs"
-import { createServer } from "node:http"
-import { tmpdir } from "node:os"
-import { extname, join } from "node:path"
 import { setTimeout as sleep } from "node:timers/promises"
+import { click, close, expect, isPainted, openTab } from "./support/chromium.mjs"
 
 const limitMs = 500
 
@@ -18,71 +13,6 @@ for (let stroke = 0; stroke < 300; stroke++) {
   const place = move => ({ x: 60 + 4 * move, y: 40 + stroke + (move % 2) })
   journal.push({ cut: ["wide", false, place(0)] })
   for (let move = 1; move <= 120; move++) journal.push({ drag: place(move) })
-}
-
-const types = { ".html": "text/html", ".js": "text/javascript", ".css": "text/css" }
-const server = createServer((request, response) => {
-  const file = request.url == "/" ? "index.html" : request.url
-  try {
-    const body = readFileSync(join(process.env.SITE, file))
-    response.writeHead(200, { "content-type": types[extname(file)] ?? "image/svg+xml" }).end(body)
-  } catch {
-    response.writeHead(404).end()
-  }
-}).listen(0, "127.0.0.1")
-await once(server, "listening")
-
-const profile = mkdtempSync(join(tmpdir(), "second-tab-"))
-const chromium = spawn(
-  process.env.CHROME_PATH ?? "chromium",
-  ["--headless", "--no-sandbox", "--remote-debugging-pipe", `--user-data-dir=${profile}`],
-  { stdio: ["ignore", "ignore", "ignore", "pipe", "pipe"], timeout: 240_000 },
-)
-
-const waiting = new Map()
-let lastId = 0, unread = ""
-chromium.stdio[4].setEncoding("utf8").on("data", text => {
-  const messages = (unread + text).split("\0")
-  unread = messages.pop()
-  for (const message of messages.map(it => JSON.parse(it))) waiting.get(message.id)?.(message)
-})
-const ended = once(chromium, "exit")
-ended.then(() => waiting.forEach(answer => answer({ error: "Chromium has ended" })))
-
-async function send(method, params = {}, sessionId) {
-  if (!chromium.stdio[3].writable) throw new Error("Chromium has ended")
-  const id = ++lastId
-  chromium.stdio[3].write(JSON.stringify({ id, method, params, sessionId }) + "\0")
-  const { result, error } = await new Promise(answer => waiting.set(id, answer))
-  if (error || result.exceptionDetails) throw new Error(JSON.stringify(error ?? result))
-  return result
-}
-
-// Each tab has its own window, so that both are showing.
-async function openTab() {
-  const window = { url: "about:blank", newWindow: true, width: 1280, height: 900 }
-  const { targetId } = await send("Target.createTarget", window)
-  const { sessionId } = await send("Target.attachToTarget", { targetId, flatten: true })
-  const tab = {
-    send: (method, params) => send(method, params, sessionId),
-    async run(code, ...values) {
-      const expression = `(${code})(...${JSON.stringify(values)})`
-      const options = { expression, awaitPromise: true, returnByValue: true }
-      return (await tab.send("Runtime.evaluate", options)).result.value
-    },
-    async until(code, ...values) {
-      while (!(await tab.run(code, ...values))) await sleep(10)
-    },
-    async busyMs() {
-      const { metrics } = await tab.send("Performance.getMetrics")
-      return 1000 * metrics.find(it => it.name == "TaskDuration").value
-    },
-    load: () => tab.send("Page.navigate", { url: `http://127.0.0.1:${server.address().port}/` }),
-  }
-
-  await tab.send("Performance.enable", { timeDomain: "threadTicks" })
-  await tab.load()
-  return tab
 }
 
 async function drag(tab, places) {
@@ -99,18 +29,9 @@ async function drag(tab, places) {
 }
 
 // These run in a tab.
-const isPainted = () =>
-  document.querySelector("#block")?.getContext("2d").getImageData(0, 0, 1, 1).data[3] == 255
 const picture = () => document.querySelector("#block").toDataURL()
-const click = label =>
-  [...document.querySelectorAll("button, label")].find(it => it.textContent.includes(label)).click()
 const colorAt = ([x, y]) =>
   document.querySelector("#block").getContext("2d").getImageData(x, y, 1, 1).data.join()
-
-function expect(isRight, what) {
-  console.log(`${isRight ? "ok" : "FAILED"}: ${what}`)
-  if (!isRight) process.exitCode = 1
-}
 
 async function expectPrompt(what, worker, watcher, places) {
   await sleep(1000)
@@ -154,8 +75,5 @@ try {
     expect(await tab.run(picture) == block, "a tab has the same block as a fresh load")
   }
 } finally {
-  chromium.kill()
-  await ended
-  server.close()
-  rmSync(profile, { recursive: true, force: true, maxRetries: 10 })
+  await close()
 }

@@ -19,7 +19,10 @@ pub fn transfer(tab: BrowserTab) {
 pub fn choose_file(tab: BrowserTab, name: Str, bytes: [u8]) {
   tab.add_file(name, if name.ends_with(".jpg") { "image/jpeg" } else { "image/png" }, bytes)
   tab.type(css("input[type=file]"), name)
-  expect becomes_true(10s, () => tab.is_visible("Start this block") or tab.has_text(css("main"), name))
+  expect becomes_true(
+    10s,
+    () => tab.is_visible("Start this block") or tab.has_text(css("main"), name),
+  )
 }
 
 pub fn in_target(tab: BrowserTab, x: Int, y: Int) -> (Int, Int, Int) {

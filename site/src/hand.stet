@@ -12,6 +12,8 @@ pub table Work | label: Str {
   printing     | "Print"
 }
 
+const longest_demonstration = 8s
+
 pub var work = Work.carving
 pub var gouge = Gouge.wide
 pub var is_guided = true
@@ -52,9 +54,14 @@ pub action demonstrate() {
   skip if running
 
   lift()
-  for act in demonstration.finish_round(studio.current) {
+  start = Clock.monotonic()
+  acts = demonstration.finish_round(studio.current)
+  for done, act in acts {
     studio.perform(act)
-    await sleep(16ms)
+
+    // A photo can take thousands of strokes, so she only pauses while she's ahead of time.
+    is_ahead = (Clock.monotonic() - start) * acts.size <= longest_demonstration * (done + 1)
+    if is_ahead { await sleep(16ms) }
   }
 }
 

@@ -1,6 +1,8 @@
+import json
 import test_tabs { css, wait }
 import ../at_the_bench { drag_through, let_maestra_cut, open_bench }
 import ../maguey_places { sun }
+import ../own_pictures
 import ../picture { Picture }
 
 with test_tabs
@@ -24,4 +26,13 @@ test "the maestra stops when the roller is picked up" {
   wait(10s)
   tab.click("Carve")
   expect tab.count(css(".tally strong")) == 1
+}
+
+test "the maestra finishes a round of 450 areas within 30 seconds, and saves every stroke" {
+  set_time_limit(180s)
+  picture = own_pictures.drawn("checks", [:yellow, :black], (x, y) => 2 * ((x / 20 + y / 20) % 2))
+  tab = at_the_bench.open_save("\{\"picture\":{json.encode(picture)},\"journal\":[\"transfer\"]}")
+  let_maestra_cut(tab)
+  wait(1s)
+  expect at_the_bench.saved_strokes(tab) == 450 and tab.texts(css(".lost")) == ["", "", ""]
 }

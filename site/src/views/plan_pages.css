@@ -24,9 +24,10 @@ small { font-size: 9pt; color: inherit; }
   .lino { image-rendering: auto; }
 }
 
+/* 20 cm is 755.9 pixels. A canvas is printed in whole ones, so that could lose a quarter of a millimeter. */
 @media print {
   .plan { display: block; padding: 0; }
   .controls { display: none; }
-  .page { width: 20cm; margin: 0 auto; padding: 0; box-shadow: none; break-inside: avoid; print-color-adjust: exact; }
+  .page { width: 756px; margin: 0 auto; padding: 0; box-shadow: none; break-inside: avoid; print-color-adjust: exact; }
   .page + .page { break-before: page; }
 }
