@@ -75,6 +75,7 @@ test "a slip on my picture is hinted at, kept and blamed, and doesn't change the
   second = open_tab("/")
   for tab in [first, second] {
     expect target_bands(tab) == three_ink_bands and tab.texts(css(".hint")) == [hint]
+    expect tab.texts(css(".red-key")) == ["Red: cut while a sheet still needed ink there."]
     expect tab.texts(css("ol .name")) == ["marigold", "turquoise", "indigo"]
     expect at_the_bench.color_in(tab, "#block", slip) == cut_color
   }

@@ -1,6 +1,6 @@
 // Paints the block, lit from the top left.
 import ../areas { is_on_line }
-import ../grid { Spot, is_inland, mirror, side }
+import ../grid { Spot, is_inland, mirror, side, spot_at }
 import ../ink { Color }
 import ../losses { is_cut_early }
 import ../plan
@@ -23,8 +23,7 @@ pub fn of_block(rehearsal: Rehearsal, marks: Marks, region: Region) -> Pixels {
   paint(region, spot => {
     if rehearsal.edition.block.is_carved(spot) {
       cut = groove(rehearsal.depths, spot)
-      is_marked = marks.lost and is_cut_early(rehearsal.edition, rehearsal.design, mirror(spot))
-      return if is_marked { hatched(cut, red_pencil, spot) } else { cut }
+      return if is_red(rehearsal, marks, spot) { hatched(cut, red_pencil, spot) } else { cut }
     }
 
     color = traced_surface(rehearsal, spot)
@@ -35,6 +34,20 @@ pub fn of_block(rehearsal: Rehearsal, marks: Marks, region: Region) -> Pixels {
 
     color
   })
+}
+
+fn is_red(rehearsal: Rehearsal, marks: Marks, spot: Spot) -> Bool {
+  marks.lost and is_cut_early(rehearsal.edition, rehearsal.design, mirror(spot))
+}
+
+pub fn has_red(rehearsal: Rehearsal, marks: Marks, region: Region) -> Bool {
+  for y in region.top..=region.bottom {
+    for x in region.left..=region.right {
+      if is_red(rehearsal, marks, spot_at(x, y)) { return true }
+    }
+  }
+
+  false
 }
 
 pub fn traced_surface(rehearsal: Rehearsal, spot: Spot) -> Color {

@@ -5,7 +5,9 @@ section { display: grid; gap: 0.8rem; min-width: 0; }
 .toolbox { display: grid; gap: 0.6rem; }
 .toolbox > :global(button) { width: 100%; min-height: 2.4rem; justify-content: center; }
 .toolbox > :global(button.ghost) { color: var(--muted-foreground); text-decoration: underline; text-underline-offset: 0.2em; }
-.work { grid-area: work; gap: 1.2rem; }
+.work { grid-area: work; gap: 0; }
+.work .key { padding-block: 0.6rem 0.15rem; text-align: center; }
+.unneeded { visibility: hidden; }
 .bed { position: relative; }
 .tools :global([role="tab"]) { flex: 1; justify-content: center; font: 700 1.1rem var(--font-heading); }
 .paper { grid-area: paper; }

@@ -9,12 +9,16 @@ import ./block_view { BlockView }
 import ./carving { CarvingTools }
 import ./coach { Coach }
 import ./printing { FreshPrint, PrintingTools }
+import ./red_key { RedKey }
 import ./stack { Stack }
 import ./target { Target }
 
 var marks = Marks { due: true, lost: true }
 
 pub view Bench() {
+  var shows_red = false
+  live is_covered = screens.fresh_sheet is not none and not screens.hang_up.running
+
   <main class="bench">
     // The tools change after a stack's last pull, so they wait until that sheet is hung up.
     <section class="tools" aria-label="Tools" inert={screens.fresh_sheet == sheet_count - 1}>
@@ -36,11 +40,17 @@ pub view Bench() {
     </section>
     <section class="work" aria-label="Block">
       <div class="bed">
-        <BlockView marks={@marks}/>
+        <BlockView marks={@marks} shows_red={edit @shows_red}/>
         if screens.fresh_sheet is some(sheet) {
           <FreshPrint key={studio.current.edition.inking_count()} sheet={sheet}/>
         }
       </div>
+      // It keeps its room, so that the page doesn't move under the gouge when it appears.
+      <RedKey
+        class="key"
+        class.unneeded={not @shows_red or @is_covered}
+        meaning="cut while a sheet still needed ink there."
+      />
       <Coach gives_hints={@marks.lost}/>
     </section>
     <section class="paper" aria-label="Paper">

@@ -22,7 +22,7 @@ table direction(key: Str) -> (F64, F64)? {
   else         => none
 }
 
-pub view BlockView(marks: Marks) {
+pub view BlockView(marks: Marks, edit shows_red: Bool) {
   // Only the pointer that began a gesture can go on with it, so a second finger cuts nothing.
   var pointer_id: Int? = none
   live space_verb = if hand.is_down {
@@ -76,7 +76,7 @@ pub view BlockView(marks: Marks) {
     on.pointercancel={if is_heard(event) { hand.withdraw() }}
     on.pointerleave={if not hand.is_down { hand.withdraw() }}
   >
-    <Lino marks={marks}/>
+    <Lino marks={marks} shows_red={edit @shows_red}/>
     <svg viewBox="0 0 {side} {side}" aria-hidden="true">
       if hand.place is some(place) { <HeldTool point={place.point()}/> }
     </svg>
@@ -84,7 +84,7 @@ pub view BlockView(marks: Marks) {
   </div>
 }
 
-view Lino(marks: Marks) {
+view Lino(marks: Marks, edit shows_red: Bool) {
   var painted_marks: Marks? = none
   var painted_acts = 0
   live act_count = studio.current.journal.size
@@ -100,6 +100,9 @@ view Lino(marks: Marks) {
     }
 
     canvas.put(document.element("canvas#block"), lino.of_block(studio.current, marks, region))
+
+    // A red groove stays red, so only what has just been painted needs a look.
+    @shows_red = (@shows_red and marks.lost) or lino.has_red(studio.current, marks, region)
     @painted_marks = marks
     @painted_acts = @act_count
   }

@@ -12,6 +12,7 @@ import ../studio
 import ./canvas { Image }
 import ./keepsake
 import ./patch_table { PatchTable }
+import ./red_key { RedKey }
 
 const sheets = List.filled_by(sheet_count, sheet => SheetIndex(sheet))
 
@@ -103,6 +104,7 @@ view Evidence(sheet: SheetIndex, patch: Patch) {
       <Image class="bare" pixels={evidence.on_block(studio.current, patch)} label="The block"/>
       if patch.fault.cause is :cut_early(stroke) { <StrokePath number={stroke}/> }
     </figure>
+    <RedKey meaning="where this patch was on the block."/>
     <TargetFigure/>
   </div>
 }

@@ -64,7 +64,9 @@ test "choosing a patch shows it on the sheet, and shows the block as it was then
     "Stroke 1 Cut away before the marigold 1.2 cm²",
   ]
 
+  expect tab.texts(css(".red-key")) == []
   tab.click("Stroke 1")
+  expect tab.texts(css(".red-key")) == ["Red: where this patch was on the block."]
   expect printed(tab, "Your print", sky) == paper
     and printed(tab, "Your print", ground) != indigo_over_marigold
   (red, green, _) = color_in(tab, old_block, sky)

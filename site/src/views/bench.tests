@@ -1,0 +1,39 @@
+import test_tabs { BrowserTab, css, open_tab, wait }
+import ../at_the_bench { drag_through, open_bench, point_at, print_stack }
+import ../maguey_places { sky, sun }
+
+with test_tabs
+
+fn has_key(tab: BrowserTab) -> Bool {
+  tab.texts(css(".red-key")) == ["Red: cut while a sheet still needed ink there."]
+}
+
+test "the key shows just while the block has red on it, and moves nothing" {
+  set_time_limit(120s)
+  tab = open_bench()
+  second = open_tab("/")
+  drag_through(tab, [sun])
+  expect not has_key(tab)
+  height = tab.bounding_box(css(".bench")).height
+  point_at(tab, sky)
+  tab.pointer_down()
+  expect has_key(tab) and tab.bounding_box(css(".bench")).height == height
+  tab.pointer_up()
+  wait(1s)
+  expect has_key(second)
+  second.close()
+
+  // The red outlasts its hint, a good cut elsewhere and the ink that it lost.
+  drag_through(tab, [sun])
+  expect has_key(tab) and tab.texts(css(".hint")) == []
+  print_stack(tab)
+  expect has_key(tab)
+  for is_red in [false, true] {
+    tab.click("Hints")
+    expect has_key(tab) == is_red
+  }
+
+  for label in ["Pictures", "Print Maguey", "Throw it away"] { tab.click(label) }
+  at_the_bench.transfer(tab)
+  expect not has_key(tab)
+}
