@@ -18,7 +18,14 @@ section { display: grid; gap: 0.8rem; min-width: 0; }
   .paper { grid-template-columns: 1fr 1fr; }
 }
 
+/* The target leaves the paper's column, and goes just under the block. */
 @media (max-width: 680px) {
-  .bench { grid-template: "work" "tools" "paper" / minmax(0, 1fr); padding: 1rem; }
-  .paper { grid-template-columns: 1fr; }
+  .bench { grid-template: "bed" "key" "target" "coach" "tools" / minmax(0, 1fr); gap: 0; padding: 1rem; }
+  .work, .paper { display: contents; }
+  .bed { grid-area: bed; }
+  .key { grid-area: key; }
+  .paper > :global(figure) { grid-area: target; margin-block: 0.3rem 0.7rem; }
+  .work > :global(.coach) { grid-area: coach; }
+  .tools { margin-block: 0.6rem 1.25rem; }
+  .aids { margin-top: 0.8rem; }
 }

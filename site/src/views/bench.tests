@@ -37,3 +37,22 @@ test "the key shows just while the block has red on it, and moves nothing" {
   at_the_bench.transfer(tab)
   expect not has_key(tab)
 }
+
+test "on a phone, the whole block and the target are in view together while I carve" {
+  set_time_limit(120s)
+  tab = open_bench(picture: "Calavera")
+  tab.resize(390, 800)
+  height = tab.bounding_box(css(".bench")).height
+  point_at(tab, sky)
+  tab.pointer_down()
+  boxes = ["#block", "[aria-label='The target']", ".recipe"].map(it => tab.bounding_box(css(it)))
+  for box in boxes {
+    expect 0.0 <= box.x
+      and box.x + box.width <= 390.0
+      and 0.0 <= box.y
+      and box.y + box.height <= 800.0
+  }
+
+  expect not boxes[0].overlaps(boxes[1]) and boxes[0].width > 350.0 and boxes[1].width > 120.0
+  expect tab.bounding_box(css(".bench")).height == height
+}

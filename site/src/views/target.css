@@ -3,3 +3,8 @@ figure { display: grid; gap: 0.5rem; align-content: start; margin: 0; }
 svg { position: absolute; inset: 5%; width: 90%; }
 .ring { fill: none; stroke: white; stroke-width: 7; filter: drop-shadow(0 0 3px black) drop-shadow(0 0 2px black); }
 .recipe { min-height: 3em; margin: 0; font-size: 0.85rem; line-height: 1.5; color: var(--muted-foreground); }
+
+@media (max-width: 680px) {
+  figure { grid-template: "frame caption" auto "frame recipe" 1fr / 9rem minmax(0, 1fr); gap: 0.3rem 0.9rem; }
+  .frame { grid-area: frame; }
+}
