@@ -1,11 +1,15 @@
+import json
 import test_tabs { BrowserTab, becomes_true, css }
 import ../at_the_bench {
   bare_lino, color_in, drag_through, hang_up, indigo_over_marigold, let_maestra_cut, looks_carved,
   marigold, open_bench, paper, print_stack, printed,
 }
-import ../maguey_places { ground, moved, sky, sun }
+import ../demonstration { finish_round }
+import ../ink { Ink }
+import ../maguey_places { ground, moved, sky, sun, one_sheet, whole_stack }
 import ../old_saves
 import ../picture { Picture }
+import ../rehearsal { Act, Rehearsal }
 import ../words
 
 with test_tabs
@@ -110,4 +114,20 @@ test "a sheet whose indigo got ahead of the stack is told so, and how to keep in
   expect rows(tab) == ["Inking 2 The indigo went on before the whole stack had marigold 177.2 cm²"]
   expect tab.texts(css(".lesson"))
     == ["Print each ink on every sheet, and cut again, before rolling the next."]
+}
+
+test "what happened has the table's spare width, so the longest cause takes three lines at most" {
+  set_time_limit(120s)
+  var rehearsal = Rehearsal(:calavera, journal: [:transfer])
+  for act in finish_round(rehearsal) + whole_stack { rehearsal.perform(act) }
+  inks: List<Ink> = [:marigold, :black, :marigold, :marigold, :pink, :pink, :pink, :black, :black]
+  journal = rehearsal.journal + inks.flat_map(ink => [Act.load(ink)] + one_sheet)
+  tab = at_the_bench.open_save("\{\"picture\":\"calavera\",\"journal\":{json.encode(journal)}}")
+  tab.resize(1280, 800)
+  cause =
+    tab.bounding_box(css(".what", text: "The black went on before the whole stack had marigold"))
+
+  // A line is 18 pixels high.
+  expect cause.height <= 3.0 * 18.0 and cause.width > 160.0
+  expect not tab.overflows_horizontally(css(".patches"))
 }

@@ -21,7 +21,7 @@ pub view PatchTable(patches: [Patch], edit chosen: Int?) {
   live rows = List.filled_by(patches.size, index => row_for(index, patches[index]))
   live columns = [
     data_table.column("culprit", "Cause", width: 104),
-    data_table.column("what", "What happened", sortable: false, width: 132),
+    data_table.column("what", "What happened", sortable: false, cell_class: "wrap"),
     data_table.column("spots", "Size", width: 88, numeric: true),
   ]
   live table = data_table.table(@rows, row => "{row.index}", @columns, is_paged: false)
