@@ -3,6 +3,7 @@
 //
 // If one fails, a change would alter blocks that people have already cut, and might put lino back.
 // So don't edit the saves or the figures. Add a new gouge, picture or act, and leave the old one.
+import codec
 import crc { crc32 }
 import json { Json }
 import ./grid { side, spot_count }
@@ -76,6 +77,20 @@ test "an old calavera plays back to the same block and sheets" {
     "3 yellow cb0163dc, 6 marigold fce3a4cf, 8 pink 18f495dd, 11 black 4169dd63",
     "4 yellow cb0163dc, 7 marigold fce3a4cf, 9 pink 18f495dd, 12 black 5f9b9b67",
   ]
+}
+
+// The target is a byte for each spot of the paper, which says how many of the inks it needs.
+test "a picture of one's own is read as it was first saved" {
+  tones = codec.base64(List.filled_by(spot_count, spot => u8(spot % side / 200)))
+  save = `{"picture":{"own":{"title":"Tía","design":{"inks":["pink","black"],"tones":"?"}}},`
+    + `"journal":["transfer",{"cut":["wide",true,{"x":400,"y":300}]}]}`
+  rehearsal = played_back(save.replace("?", tones))
+  expect rehearsal.picture.title() == "Tía"
+  expect [199, 200, 400].map(spot => rehearsal.design.inks_at(spot).list())
+    == [[], [:pink], [:pink, :black]]
+
+  // That's the half of the gouge's circle that's on bare paper, with its middle column.
+  expect block_of(rehearsal).starts_with("523 carved")
 }
 
 // Three saves touch only some of the lines, and someone's stroke may have stopped at any of them.

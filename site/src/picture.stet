@@ -55,3 +55,8 @@ pub fn Picture.design(self) -> Design {
     :own(own) => own.design
   }
 }
+
+// So a reload or another tab gets the very same title, inks and target.
+pub proof fn a_saved_picture_reads_back(picture: Picture) {
+  claim json.try_decode<Picture>(json.encode(picture)) == picture
+}
