@@ -27,10 +27,19 @@ spec fn is_light_to_dark(inks: [Ink]) -> Bool {
 
 spec fn rank(ink: Ink) -> Int { light_to_dark.find(ink) else 0 }
 
+// Whether each level is the nearest to halfway between the print's colors before and after its ink.
+spec fn has_halfway_levels(separation: Separation) -> Bool {
+  every index, level in separation.levels {
+    (before, after) = (layered(separation.inks[..index]), layered(separation.inks[..index + 1]))
+    (2000 * level - lightness(before) - lightness(after)).abs() <= 1000
+  }
+}
+
 pub fn Separation.new() -> Separation { with_halfway_levels([:marigold, :indigo]) }
 
 fn with_halfway_levels(take inks: List<Ink>) -> Separation {
   proved require fewest_inks <= inks.size <= most_inks and is_light_to_dark(inks)
+  claim result.inks == inks and has_halfway_levels(result)
 
   prove every count in 1..=inks.size {
     lightness(layered(inks[..count])) < lightness(layered(inks[..count - 1]))
@@ -53,7 +62,6 @@ proof fn the_last_ink_darkens(inks: [Ink]) {
   prove lightness(layered(under)) >= lightness(top.pigment) + 5000
 }
 
-// The level between the print's colors before and after an ink.
 fn halfway(inks: [Ink], index: Int) -> Level {
   (lightness(layered(inks[..index])) + lightness(layered(inks[..index + 1])) + 1000) / 2000
 }
@@ -64,6 +72,8 @@ pub fn Separation.can_toggle(self, ink: Ink) -> Bool {
 
 // Adds an ink or takes it away, and resets every level.
 pub fn Separation.toggle(edit self, ink: Ink) {
+  claim if (old self).can_toggle(ink) { has_halfway_levels(self) } else { self == old self }
+
   if not @can_toggle(ink) { return }
   self = with_halfway_levels(light_to_dark.filter(it => @inks.has(it) != (it == ink)))
 }
@@ -73,6 +83,9 @@ pub fn Separation.set_level(edit self, index: Size, wanted: Int) {
   require index < @inks.size
   claim @inks == old @inks
   claim every other, level in old @levels { other == index or @levels[other] == level }
+  claim @levels[index] == wanted
+    or (wanted > @levels[index] and @levels[index] == (@levels.get(index - 1) else 255))
+    or (wanted < @levels[index] and @levels[index] == (@levels.get(index + 1) else 0))
 
   highest = if index == 0 { 255 } else { @levels[index - 1] }
   lowest = @levels.get(index + 1) else 0
