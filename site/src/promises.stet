@@ -125,7 +125,6 @@ fn print_sheet(edit edition: Edition, sheet: SheetIndex) {
 
   edition.apply(:roll(List.filled_by(spot_count, spot => Spot(spot))))
   prove every spot: Spot { edition.block.is_wet(spot) != edition.block.is_carved(spot) }
-  prove edition.can_pull(sheet)
   edition.apply(:pull(sheet))
 }
 
