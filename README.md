@@ -9,8 +9,9 @@ Carve and print one block in several colors, and learn the order of cuts in a pr
 ## Limits
 
 - **An ink may not be visible.** Under the Calavera's three other inks, yellow may change a color by one level in 256. Real black hides yellow too.
-- **With your own inks, two stacks may have the same color.** Under black and indigo, yellow and marigold look alike. A spot is judged by its inks and not by its color, so the debrief may find a wrong patch that looks right.
+- **With your own inks, two stacks may have the same color.** Under black and then indigo, yellow and marigold look alike. A spot is judged by its inks and not by its color, so the debrief may find a wrong patch that looks right.
 - **When two tabs overlap, an unsaved stroke may be dropped.** That happens if the other tab has finished the edition, or if the stroke is guided and would now keep to another area.
+- **A tab that still runs an older version of the page can't read your own picture's save,** and would save its own block over it. Reload such a tab first.
 - **A crash can lose cuts.** A browser that's killed can lose a minute of them.
 - **Of two saves at the same instant, one may be lost,** since browsers don't lock their storage. That takes two tabs saving within a few milliseconds.
 
@@ -43,6 +44,7 @@ No hint may call an area lost on a sheet unless it's lost there, and no hint or 
 - **After the whole stack or the rest of it is pulled in one go,** the hint gives what each pull would have said, and names its sheet. Sheets with the same report are named together. After a reload, and in other tabs, it speaks of the last pull alone.
 - **The debrief** calls lino left standing only if no sheet was waiting for it at that pull. If the sheet itself was, the ink went on too soon. If only others were, it went on before the whole stack had the plan's first ink that some sheet lacked. A sheet's advice is for the kind of fault that spoiled the most.
 - **Red on the block** marks just the spots that were cut while some sheet was still waiting for an ink that they need. They stay red after that ink is printed. The sheets' labels and close-ups show all that's lost, the roller's misses too. Whenever the block shows red, a key under it says what that means. In the debrief, red on the block is the chosen patch.
+- **The maestra** makes one stroke for each area that's due, and hurries if that would take over 8 seconds.
 - **On a phone,** the target is just under the block, so that both are in view.
 
 ### Your own picture
@@ -66,7 +68,7 @@ It depends on the picture alone, whatever has been carved. Each round has one pa
 
 A save is a journal of gestures, and an old one has to play back to the same block and sheets. So a gouge, the roller, a picture and the stop at the lines can't be changed, only added to. site/src/old_saves.tests pins them.
 
-- Your own picture's title, inks and target are saved with the block from the moment that you start it, so a reload or another tab needs no file. The file itself isn't kept.
+- Your own picture's title, inks and target are saved with the block from the moment that you start it, so a reload or another tab needs no file. That takes about half a megabyte. The file itself isn't kept.
 - A stroke is saved when it ends, and so is each of the maestra's. Closing or reloading the page ends it.
 - A tab takes in the others' saves when it hears of them, when it's shown or focused, and before it saves. If it has nothing unsaved, it plays just the new acts, and a stroke shows in about a fifth of a second after ten minutes of dragging. Otherwise it plays the whole journal back, as a reload does, which takes about 3 seconds for that much.
 - If two tabs work at once, the acts of the one that saves later are played after the other's, unless they'd mean something else there. So its rolling and printing are dropped if the other has printed or changed ink, and a guided stroke is dropped if it would now keep to another area. They're all dropped if the other has finished the edition or started a new block.
@@ -76,27 +78,41 @@ A save is a journal of gestures, and an old one has to play back to the same blo
 
 Most proofs cover only the calls that return. A panic undoes the event that it's in.
 
-**Proved of any move** (site/src/edition.stet, promises.stet and the files that they import, with stacks.stet, losses.stet, plan.stet and paint/pixels.stet):
+**Proved of any move,** on our pictures or your own (site/src/edition.stet, promises.stet and the files that they import, with stacks.stet, losses.stet, plan.stet and paint/pixels.stet):
 
 - **Carved areas never take ink again.** A carved spot stays carved, is never wet, and never adds ink to a sheet.
 - **Every print is the exact mirror of the block.** A pull adds its ink to one sheet, just where the mirror spot was wet, and no other move marks paper. The tracing is mirrored in the same way.
 - **A spot's color comes from the ordered inks that reached it.** Each impression mixes its ink over the color that was there, by that ink's opacity. The pixels that are made for an unmarked sheet have just those colors.
-- **Inks cover only partly.** Every stack of one picture's inks, in any order, has a color of its own. The build tries them all, and that its list of them is complete is only tested. Under three other inks, the difference may be one level in 256, which nobody could see.
+- **Inks cover only partly.** In each of our three pictures, every stack of its inks, in any order, has a color of its own. The build tries them all, and that its list of them is complete is only tested. Under three other inks, the difference may be one level in 256, which nobody could see.
 - **A spot is lost only if it needs an ink that it can no longer receive,** and every such spot is found, once. A lost ink isn't on the paper, and no move brings it. Any other ink is there already, or can still be printed.
 - **A stroke's loss is counted for each sheet,** exactly as above. It's never more than that sheet has lost, and its ink is never one that the sheet has had.
 - **A pull's miss, its first skipped ink, how far it got ahead of the stack and the lino that it found standing** are worked out exactly as above. A miss is never more than that sheet has lost, and no sheet still needs the lino that's counted as standing. Which of them the hint then says is only tested.
 - **A groove counts as a slip just if a sheet was waiting for it as it was cut,** and no later move changes that. Painting it red is only tested.
 - **Cutting what's due is safe.** It never costs a sheet an ink that it needs and could have had, and any lino that isn't due needs this round's ink. That the chalk marks it, and that the maestra cuts just that, are only tested.
 - **Finishing an ink is advised just when it has been started and no lino is due.** All the lino that's standing then needs that ink. The line's words are only tested.
+- **A round is called empty just when the plan cuts nothing in it and no lino is due.**
 
 **Proved of any gesture,** as the page passes it to `Rehearsal.perform` (rehearsal.stet):
 
-- **Nothing is put back.** A carved spot stays carved by the same stroke and prints nothing more, sheets keep their impressions, and the picture stays the same. Any method that's added later has to prove that too. A lost ink stays lost.
+- **Nothing is put back.** A carved spot stays carved by the same stroke and prints nothing more, sheets keep their impressions, and the picture, its inks and its target stay the same. Any method that's added later has to prove that too. A lost ink stays lost.
 - **A pull prints the mirror image on the first sheet that hasn't had its ink,** and nothing else marks paper. Only the picture's own inks are used.
 - **Only a gouge removes lino,** and what it removes belongs to the newest stroke. Each impression met the grooves of the strokes that are recorded as coming before it, and no others.
 - **Whatever changes the rehearsal is in its journal.** That playing the journal back gives the same rehearsal is only tested.
 
 The compiler also checks that only choosing a picture and restoring a save call `studio.open`, which replaces the rehearsal, and that nothing else plays a journal back. Only studio.stet can assign to the rehearsal, so the code that changes screens can't. That studio.stet never swaps in a blank one or an earlier copy is only tested. It's proved that a picture is only opened after a look at the save, and after either a yes or finding no started block. That the yes was about the block that goes is only tested.
+
+**Proved of your own picture** (separation.stet and picture.stet):
+
+- **It has two to four inks, from light to dark, and a later ink's level is never higher.** Changing the inks resets each level to the nearest to halfway. Setting one gives what you asked for, or else stops at its neighbor's, 0 or 255, and moves no other.
+- **A lightness needs just the inks whose levels it's below.** Working out each spot's lightness from the file is only tested, and so is clearing the areas that are too small.
+- **An ink is found to be needed nowhere just if no spot of the target needs it.** That the page names it and won't start is only tested.
+- **Its saved form reads back as the same title, inks and target,** and a rehearsal of it uses that target. That the page saves and restores it, and that it's the one in the preview, are only tested.
+
+**Proved of the plan,** for any picture (rounds.stet, promises.stet and paint/pixels.stet):
+
+- **Following it prints exactly the target.** Cutting what each page marks, then rolling its ink all over for each sheet, gives every spot of every sheet just the target's inks, in order.
+- **A spot is marked for cutting once at most, and never while it still needs an ink.** What's shown as gone is just what earlier pages cut, and what stands is just what needs that round's ink.
+- **A page's area counts each spot that it marks once, and the pixels for its block show each spot's mark.** Which page they go on, the words, the key and the small sheet are only tested.
 
 **Proved of the debrief** (faults.stet), for a sheet that has been printed with every ink. That it has is checked on every call.
 
@@ -109,20 +125,25 @@ The compiler also checks that only choosing a picture and restoring a save call 
 **Only tested:**
 
 - Which spots a drag cuts or inks, on the block or off it, that the block shows the mirrored tracing, and the three pictures with the inks that each spot needs.
+- Reading a file: its title, scaling, turning upright, transparency and refusal. That no area is left too small and that those which passed are kept, against a separate check on noisy and patterned pictures.
 - What old saves play back to, by checksums that were taken from the page's first version.
 - A saved print. Tests decode the PNG of each sheet of two editions, and compare every pixel. Of the caption, they only check that it's there, below the print.
 - All else that's drawn and said: the canvases, the hints' words, which stroke or pulls they speak of, the sizes in mm² and cm², and how the debrief shows its scores, table and pictures. Page tests read back pixels and figures.
 - Saving and reloading, sharing a block between tabs, which acts are kept when two tabs overlap, double clicks, touch, the keyboard and the phone layout.
 - How soon a second tab takes in a stroke. test/second_tab.mjs times that on the built site, and allows half a second of the tab's processor time.
+- How soon the maestra finishes. test/maestra.mjs times her on 5,000 small areas, on long thin ones and on a made-up photo of 12 megapixels. Each takes about 8 seconds.
+- The plan on paper. test/printed_plan.mjs prints it to a PDF on Letter and on A4, counts the pages and measures each block. It hasn't been tried on a real printer.
 
 ## The code
 
-It's in site/src. grid, block, ink, sheet, design, edition, plan, losses and faults are the rules, and promises and stacks have only proofs. rehearsal turns gestures into their moves, and keeps the journal that's saved, and merging joins two tabs' journals. studio, screens, hand and keeping have the page's state, pictures/ has the targets, paint/ makes pixels, and views/ has the screens.
+It's in site/src. grid, block, ink, sheet, design, edition, plan, rounds, losses and faults are the rules, and promises and stacks have only proofs. photo reads a file, separation turns it into a target, and tidying clears its small areas. rehearsal turns gestures into their moves, and keeps the journal that's saved, and merging joins two tabs' journals. studio, screens, drafting, hand and keeping have the page's state, pictures/ has the targets, paint/ makes pixels, and views/ has the screens.
 
-The page uses Stet's look, icons, tabs, dialog, data_table and zoomable. It leaves these parts:
+The page uses Stet's look, icons, tabs, dialog, uploads, data_table and zoomable. It leaves these parts:
 
 - extra/undo, since nothing can be put back.
 - extra/zoomable for the block itself, where a drag has to cut and not pan.
+- extra/zoomable's cropper, since your picture is kept whole.
+- widgets/range_slider, since it has two thumbs and there may be four levels.
 - widgets/toasts, since a hint should stay beside the block until the next move.
 - widgets/tooltips, since each tool's purpose is written on it.
 - widgets/shortcuts, since the only keys steer a tool while the block has the focus.
