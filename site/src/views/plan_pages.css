@@ -28,6 +28,6 @@ small { font-size: 9pt; color: inherit; }
 @media print {
   .plan { display: block; padding: 0; }
   .controls { display: none; }
-  .page { width: 756px; margin: 0 auto; padding: 0; box-shadow: none; break-inside: avoid; print-color-adjust: exact; }
+  .page { width: 756px; margin: 0 auto; padding: 1mm 0; box-shadow: none; break-inside: avoid; print-color-adjust: exact; }
   .page + .page { break-before: page; }
 }
