@@ -11,7 +11,7 @@ Carve and print one block in several colors, and learn the order of cuts in a pr
 - **An ink may not be visible.** Under the Calavera's three other inks, yellow may change a color by one level in 256. Real black hides yellow too.
 - **With your own inks, two stacks may have the same color.** Under black and then indigo, yellow and marigold look alike. A spot is judged by its inks and not by its color, so the debrief may find a wrong patch that looks right.
 - **When two tabs overlap, an unsaved stroke may be dropped.** That happens if the other tab has finished the edition, or if the stroke is guided and would now keep to another area.
-- **A tab that still runs an older version of the page can't read your own picture's save,** and would save its own block over it. Reload such a tab first.
+- **A tab that still runs an older version of the page can't read a save with your own picture or a touch-up,** and would save its own block over it. Reload such a tab first.
 - **A crash can lose cuts.** A browser that's killed can lose a minute of them.
 - **Of two saves at the same instant, one may be lost,** since browsers don't lock their storage. That takes two tabs saving within a few milliseconds.
 
@@ -19,7 +19,7 @@ Carve and print one block in several colors, and learn the order of cuts in a pr
 
 1. **Choose a picture** in two, three or four inks, or bring a PNG or JPEG of your own and choose its inks. Flip its tracing, and rub it onto the block.
 2. **Carve** whatever should keep the color that it has now, by dragging one of four gouges. With the keyboard, the arrows move the tool, and Space lowers and lifts it once it's showing. There's no undo.
-3. **Print** three sheets, rolling on fresh ink for each. Then carve again for the next ink.
+3. **Print** three sheets, rolling on fresh ink for each. If the roller missed a patch, touch the print up before you hang it. Then carve again for the next ink.
 4. **Read the debrief.** Choose a wrong patch to see it on the sheet, beside the block as it was at the stroke or the inking that made it. You can save any sheet as a picture.
 5. **Print the plan,** from the bench or the debrief, and take it to a real block. Print it at actual size.
 
@@ -29,7 +29,7 @@ Three aids start switched on. *Stop at the lines* keeps a stroke inside the area
 
 The block and each sheet are 600 spots square, which stands for 20 cm. The brief leaves these open, so the page decides:
 
-- A sheet goes through the press once for each ink, in any order. So a spot that the roller misses is lost on that sheet, just as one that's cut too soon is.
+- A sheet goes through the press once for each ink, in any order. So unless it's touched up, a spot that the roller misses is lost on that sheet, just as one that's cut too soon is.
 - A spot that has too much ink, or its inks out of order, is wrong but isn't called lost.
 - A patch is all the spots of a sheet that one stroke or inking spoiled in the same way, whether or not they touch. If several things went wrong at a spot, the first missing or stray ink is blamed.
 - The paper always lands in register, and ink is either on a spot or not. The paper's grain is only a style.
@@ -46,6 +46,14 @@ No hint may call an area lost on a sheet unless it's lost there, and no hint or 
 - **Red on the block** marks just the spots that were cut while some sheet was still waiting for an ink that they need. They stay red after that ink is printed. The sheets' labels and close-ups show all that's lost, the roller's misses too. Whenever the block shows red, a key under it says what that means. In the debrief, red on the block is the chosen patch.
 - **The maestra** makes one stroke for each area that's due, and hurries if that would take over 8 seconds.
 - **On a phone,** the target is just under the block, so that both are in view.
+
+### Touching up
+
+- **"Touch it up" shows on the fresh print just if some standing lino was dry at that pull.** That goes for any picture and any pull, the edition's last too.
+- **It gives that sheet the pull's ink wherever the roller missed,** whether or not the target wants it there. It changes no other spot or sheet, and no spot gets an ink twice. From then on, all is as if the whole block had been rolled for that pull, which is still one inking with the same number.
+- **The print stays out,** even after a double click, and "Hang it up" has the focus again.
+- **A print that has been put away can't be touched up.** Hanging it up puts it away, and so do a reload, leaving the bench or the page, turning to carve or print, and any other work on the block, in any tab. Only the tab that pulled it has it out.
+- **A miss isn't called lost while it can be touched up,** in any tab. Until the print is put away, the hint says that it can be, and the sheet's label and close-up leave it out.
 
 ### Your own picture
 
@@ -69,9 +77,10 @@ It depends on the picture alone, whatever has been carved. Each round has one pa
 A save is a journal of gestures, and an old one has to play back to the same block and sheets. So a gouge, the roller, a picture and the stop at the lines can't be changed, only added to. site/src/old_saves.tests pins them.
 
 - Your own picture's title, inks and target are saved with the block from the moment that you start it, so a reload or another tab needs no file. That takes about half a megabyte. The file itself isn't kept.
+- A touch-up is saved with the block, so the sheet is the same after a reload and in another tab.
 - A stroke is saved when it ends, and so is each of the maestra's. Closing or reloading the page ends it.
 - A tab takes in the others' saves when it hears of them, when it's shown or focused, and before it saves. If it has nothing unsaved, it plays just the new acts, and a stroke shows in about a fifth of a second after ten minutes of dragging. Otherwise it plays the whole journal back, as a reload does, which takes about 3 seconds for that much.
-- If two tabs work at once, the acts of the one that saves later are played after the other's, unless they'd mean something else there. So its rolling and printing are dropped if the other has printed or changed ink, and a guided stroke is dropped if it would now keep to another area. They're all dropped if the other has finished the edition or started a new block.
+- If two tabs work at once, the acts of the one that saves later are played after the other's, unless they'd mean something else there. So its rolling and printing are dropped if the other has printed or changed ink, and a guided stroke is dropped if it would now keep to another area. A touch-up is dropped if the other's work came between it and its pull, since that put the print away. They're all dropped if the other has finished the edition or started a new block.
 - If storage is full or cleared, the open block stays as it is, and the next act tries to save all of it.
 
 ## What's proved and tested
