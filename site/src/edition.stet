@@ -15,11 +15,15 @@ pub type Move =
   | load(Ink)
   | roll(spots: List<Spot>)
   | pull(SheetIndex)
+  | touch_up
 
+// `missed_sheet` is the one that was pulled last, if some standing lino was dry then. It can be
+// touched up until the block is next cut or rolled.
 pub type Edition {
   pub readonly block: Block,
   pub readonly sheets: List<Sheet>,
   pub readonly ink: Ink,
+  pub readonly missed_sheet: SheetIndex? = none,
 }
   claim @sheets.size == sheet_count
   // A sheet takes each ink once.
@@ -52,6 +56,15 @@ pub type Edition {
       }
     }
   }
+  // What a touch-up mends is the newest inking, and all the lino that it missed is still standing.
+  claim if @missed_sheet is some(index) {
+    @sheets[index].impressions.last() is some(it)
+      and it.inking == @sheets.sum(each => each.impressions.size)
+      and it.contacts.has(:dry_lino)
+      and every spot: Spot {
+        (it.contacts[spot] == :groove) == @block.is_carved(mirror(spot))
+      }
+  }
 
 spec fn share_no_inking(sheet: Sheet, other: Sheet) -> Bool {
   every mine in sheet.impressions {
@@ -71,6 +84,13 @@ pub fn Edition.can_pull(self, sheet: SheetIndex) -> Bool {
   not @sheets[sheet].has_printed(@ink) and (@block.has_ink() or @block.is_all_carved())
 }
 
+// The ink that a touch-up would bring to this spot of a sheet.
+pub fn Edition.missed_ink(self, sheet: SheetIndex, spot: Spot) -> Ink? {
+  if @missed_sheet != sheet { return none }
+  pull = try @sheets[sheet].impressions.last()
+  if pull.contacts[spot] == :dry_lino { pull.ink } else { none }
+}
+
 pub fn Edition.apply(edit self, move: Move) {
   // A carved spot stays carved, and never puts ink on any sheet again.
   claim every spot: Spot {
@@ -85,14 +105,16 @@ pub fn Edition.apply(edit self, move: Move) {
     }
   }
 
-  // A pull adds the exact mirror image of the inked block to one sheet, and nothing else marks
-  // paper.
+  // A pull adds the exact mirror image of the inked block to one sheet, and a touch-up adds what
+  // the roller missed. Nothing else marks paper.
   claim every sheet: SheetIndex {
     every spot: Spot {
       before = (old @sheets)[sheet].inks_at(spot)
       is_pulled = move == :pull(sheet) and not (old @sheets)[sheet].has_printed(old @ink)
       if is_pulled and (old @block).is_wet(mirror(spot)) {
         @sheets[sheet].inks_at(spot) == before + [old @ink]
+      } else if move == :touch_up and (old self).missed_ink(sheet, spot) is some(missed) {
+        @sheets[sheet].inks_at(spot) == before + [missed]
       } else {
         @sheets[sheet].inks_at(spot) == before
       }
@@ -108,8 +130,13 @@ pub fn Edition.apply(edit self, move: Move) {
     }
   }
 
-  claim move is :pull(_) or @sheets == old @sheets
+  claim every sheet: SheetIndex {
+    move is :pull(_)
+      or (move == :touch_up and old @missed_sheet == sheet)
+      or @sheets[sheet] == (old @sheets)[sheet]
+  }
 
+  if move is :carve(_, _) | :roll(_) { @missed_sheet = none }
   match move {
     :carve(spots, stroke) => @block.carve(spots, stroke)
     :load(ink) => if ink != @ink {
@@ -120,7 +147,9 @@ pub fn Edition.apply(edit self, move: Move) {
     :pull(sheet) => if @can_pull(sheet) {
       inking = @inking_count() + 1
       @sheets[sheet].print(edit @block, @ink, inking)
+      @missed_sheet = if @sheets[sheet].has_miss() { sheet } else { none }
     }
+    :touch_up => if @missed_sheet.take() is some(sheet) { @sheets[sheet].touch_up() }
   }
 }
 

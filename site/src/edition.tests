@@ -35,3 +35,19 @@ test "a sheet takes each ink once, and nothing from a dry or wiped block" {
   expect played([:roll([5]), :load(:indigo), :pull(0)]).inking_count() == 0
   expect played([:roll([5]), :load(:yellow), :pull(0), :pull(1)]).inking_count() == 1
 }
+
+test "a touch-up brings the pull's ink to all that it missed, wanted or not, and to nothing else" {
+  moves = printing(:yellow, sheet: 1, rolled: [597])
+    + cutting(598, 1)
+    + printing(:yellow, rolled: [597])
+    + [Move.load(:indigo), Move.touch_up, Move.touch_up]
+  edition = played(moves)
+  expect [0, 1, 2].map(spot => edition.sheets[0].inks_at(spot)) == [[:yellow], [], [:yellow]]
+  expect [0, 1, 2].map(spot => edition.sheets[1].inks_at(spot)) == [[], [], [:yellow]]
+  expect edition.inking_count() == 2
+}
+
+test "lino that's cut after a pull can't be touched up" {
+  moves = printing(:yellow, rolled: [597]) + cutting(598, 1)
+  expect played(moves + [Move.touch_up]) == played(moves)
+}

@@ -11,6 +11,7 @@ pub fn on_last_act(rehearsal: Rehearsal, pulled_together: [SheetIndex] = []) -> 
     :cut(_, _, _) => on_stroke(rehearsal)
     :pull if pulled_together.is_empty() => on_pull(rehearsal)
     :pull => on_pulls(rehearsal, pulled_together)
+    :touch_up => on_pull(rehearsal)
     else => none
   }
 }

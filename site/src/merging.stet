@@ -17,6 +17,9 @@ pub fn carried_over(mine: Rehearsal, take theirs: Rehearsal, shared_count: Int) 
       }
       :drag(_) => {}
       :transfer | :roll(_) | :roll_all | :load(_) | :pull => is_kept = not have_they_printed
+
+      // If they've printed, the fresh print is theirs. Any other act of theirs has put mine away.
+      :touch_up => is_kept = not have_they_printed and theirs.can_touch_up()
     }
 
     if is_kept {

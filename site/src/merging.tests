@@ -1,6 +1,6 @@
 import ./edition { sheet_count }
 import ./grid { spot_count }
-import ./maguey_places { first_round, moved, one_sheet, rehearsed, sky, sun }
+import ./maguey_places { first_round, moved, one_sheet, rehearsed, sky, strip, sun }
 import ./newcomer { Step, Subject }
 
 fn merged(mine: Rehearsal, theirs: Rehearsal, shared_count: Int) -> Rehearsal {
@@ -51,4 +51,20 @@ test "my strokes follow their printing, and my printing follows their strokes" {
   printing: List<Act> = [:load(:indigo), :roll(sun), :drag(sky), :pull]
   expect carried_over(rehearsed(strokes + printing), rehearsed(one_sheet), 1) == strokes
   expect carried_over(rehearsed(printing), rehearsed(strokes), 1) == printing
+}
+
+test "my touch-up goes with my pull, and never reaches their print or lino that they've cut" {
+  (pull, cut): (List<Act>, List<Act>) = (strip + [Act.pull], [:cut(:sweep, false, sky)])
+  touched = pull + [Act.touch_up]
+  expect carried_over(rehearsed(touched), rehearsed(cut), 1) == touched
+  expect carried_over(rehearsed(touched), rehearsed(pull), 1) == []
+  for theirs in [cut, pull, [Act.touch_up]] {
+    expect carried_over(rehearsed(touched), rehearsed(pull + theirs), 1 + pull.size) == []
+  }
+}
+
+test "my next sheet follows their touch-up" {
+  pull = strip + [Act.pull]
+  theirs = rehearsed(pull + [Act.touch_up])
+  expect carried_over(rehearsed(pull + one_sheet), theirs, 1 + pull.size) == one_sheet
 }

@@ -34,6 +34,7 @@ pub type Step =
   | cut(Track)
   | print_sheet(InkChoice)
   | print_strip(InkChoice, Track)
+  | print_and_touch_up(InkChoice, Track)
   | print_stack(InkChoice)
   | ask_maestra
 
@@ -48,6 +49,13 @@ pub fn after(take rehearsal: Rehearsal, step: Step) -> Rehearsal {
       :roll(track.from.place),
       :drag(track.to.place),
       :pull,
+    ]
+    :print_and_touch_up(ink, track) => [
+      load(rehearsal, ink),
+      :roll(track.from.place),
+      :drag(track.to.place),
+      :pull,
+      :touch_up,
     ]
     :print_stack(ink) => [load(rehearsal, ink)] + maguey_places.whole_stack
     :ask_maestra => finish_round(rehearsal)

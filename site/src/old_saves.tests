@@ -93,6 +93,11 @@ test "a picture of one's own is read as it was first saved" {
   expect block_of(rehearsal).starts_with("523 carved")
 }
 
+test "a touch-up is read as it was first saved" {
+  save = `{"picture":"maguey","journal":["transfer",{"roll":{"x":120,"y":300}},"pull","touch_up"]}`
+  expect played_back(save).edition == maguey_places.rehearsed(maguey_places.one_sheet).edition
+}
+
 // Three saves touch only some of the lines, and someone's stroke may have stopped at any of them.
 fn picture_of(picture: Picture) -> Text {
   design = picture.design()

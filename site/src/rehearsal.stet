@@ -62,6 +62,7 @@ pub type Act =
   | roll_all
   | load(Ink)
   | pull
+  | touch_up
 
 pub Act is Json
 
@@ -135,10 +136,15 @@ spec fn puts_no_lino_back(before: Edition, after: Edition) -> Bool {
   }
 }
 
-// Each sheet keeps all of its impressions, in their order.
+// Each sheet keeps all of its impressions, in their order. Only the newest inking can change, by
+// having its miss touched up.
 spec fn takes_no_ink_back(before: Edition, after: Edition) -> Bool {
   every sheet: SheetIndex {
-    after.sheets[sheet].impressions.starts_with(before.sheets[sheet].impressions)
+    every index, was in before.sheets[sheet].impressions {
+      can_change = before.missed_sheet == sheet and was.inking == before.inking_count()
+      after.sheets[sheet].impressions.get(index) is some(now)
+        and (now == was or (can_change and now == was.touched_up()))
+    }
   }
 }
 
@@ -171,8 +177,13 @@ pub fn Rehearsal.is_finished(self) -> Bool {
   @round() == @design.inks.size
 }
 
-// The transfer comes first and only once, and nothing comes after the last pull.
+pub fn Rehearsal.can_touch_up(self) -> Bool {
+  @journal.last() == :pull and @edition.missed_sheet is not none
+}
+
+// The transfer comes first and only once, and nothing comes after the last pull but its touch-up.
 fn Rehearsal.allows(self, act: Act) -> Bool {
+  if act == :touch_up { return @can_touch_up() }
   if @is_transferred() { act != :transfer and not @is_finished() } else { act == :transfer }
 }
 
@@ -186,13 +197,17 @@ pub fn Rehearsal.perform(edit self, act: Act) {
   spec before = old @edition
 
   // A pull adds the exact mirror image of the inked block to the next sheet, on top of the inks
-  // that it has. Nothing else marks paper.
+  // that it has. A touch-up straight after it adds what the roller missed. Nothing else marks
+  // paper.
   claim every sheet: SheetIndex {
     every spot: Spot {
       inks = before.sheets[sheet].inks_at(spot)
       is_pulled = act == :pull and (old self).is_transferred() and is_next(before, sheet)
+      is_touched_up = act == :touch_up and (old @journal).last() == :pull
       if is_pulled and before.block.is_wet(mirror(spot)) {
         @edition.sheets[sheet].inks_at(spot) == inks + [before.ink]
+      } else if is_touched_up and before.missed_ink(sheet, spot) is some(missed) {
+        @edition.sheets[sheet].inks_at(spot) == inks + [missed]
       } else {
         @edition.sheets[sheet].inks_at(spot) == inks
       }
@@ -241,6 +256,7 @@ pub fn Rehearsal.perform(edit self, act: Act) {
     :roll_all => @edition.apply(:roll(List.filled_by(spot_count, spot => Spot(spot))))
     :load(ink) => if @design.inks.has(ink) { @edition.apply(:load(ink)) }
     :pull => @pull()
+    :touch_up => @edition.apply(:touch_up)
   }
 }
 

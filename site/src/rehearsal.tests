@@ -1,4 +1,8 @@
-import ./maguey_places { ground, moved, on_block, rehearsed, sky, sun, whole_stack }
+import ./hints
+import ./maguey_places {
+  ground, moved, on_block, one_sheet, rehearsed, sky, strip, sun, whole_stack,
+}
+import ./newcomer { InkChoice, Step, Subject, Track }
 
 fn carved_count(rehearsal: Rehearsal) -> Int {
   List.filled_by(spot_count, spot => rehearsal.edition.block.is_carved(spot)).count(it => it)
@@ -54,6 +58,38 @@ test "a journal plays back to the same block and sheets" (acts: List<Act>) {
   saved = json.decode<List<Act>>(json.encode(first.journal))
   expect Rehearsal(:maguey, journal: saved) == first
   expect first.strokes_before.size == first.edition.inking_count()
+}
+
+test "whatever came before, a touch-up leaves all as if the whole block had been rolled" (
+  subject: Subject,
+  steps: [Step; 4],
+  ink: InkChoice,
+  track: Track,
+) {
+  set_time_limit(120s)
+  var start = Rehearsal(subject.picture(), journal: [:transfer])
+  for step in steps { start = newcomer.after(start, step) }
+  touched = newcomer.after(start, :print_and_touch_up(ink, track))
+
+  // There's no print to touch up if the stack has had this ink, or the roller met only grooves.
+  if touched.edition.inking_count() == start.edition.inking_count() { return }
+  whole = newcomer.after(start, :print_sheet(ink))
+  expect Rehearsal { ..touched, journal: whole.journal } == whole
+  expect hints.on_last_act(touched) == hints.on_last_act(whole)
+}
+
+test "any pull can be touched up once, and the edition's last too" {
+  earlier = List.filled(each(0..6), one_sheet).flat_map(it => it)
+  touched = rehearsed(earlier + strip + [Act.pull, Act.touch_up])
+  expect touched.edition == rehearsed(earlier + one_sheet).edition
+  expect rehearsed(earlier + strip + [Act.pull]).can_touch_up() and not touched.can_touch_up()
+  expect not rehearsed(earlier + one_sheet).can_touch_up()
+}
+
+test "nothing can come between a pull and its touch-up" {
+  between = each(Act.cut(:veiner, false, sun), Act.roll(sun), Act.roll_all, Act.load(:indigo))
+  acts = strip + [Act.pull, between]
+  expect rehearsed(acts + [Act.touch_up]) == rehearsed(acts)
 }
 
 test "a block that's carved away entirely can still be taken to its debrief" {

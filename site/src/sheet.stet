@@ -9,6 +9,12 @@ pub data Impression { ink: Ink, inking: Int, contacts: List<Contact> }
 
 pub fn Impression.covers(self, spot: Spot) -> Bool { @contacts[spot] == :ink }
 
+// What it would have been if all the standing lino had been wet.
+pub fn Impression.touched_up(self) -> Impression {
+  contacts = @contacts.map(it => if it == :dry_lino { Contact.ink } else { it })
+  Impression { ink: @ink, inking: @inking, contacts }
+}
+
 pub type Sheet { pub readonly impressions: List<Impression> }
 
 pub fn Sheet.new() -> Sheet { Sheet { impressions: [] } }
@@ -24,6 +30,11 @@ pub fn Sheet.has_received(self, spot: Spot, ink: Ink) -> Bool {
 // Whether a spot was pressed on standing lino, wet or dry, when this ink was printed.
 pub fn Sheet.has_met_lino(self, spot: Spot, ink: Ink) -> Bool {
   @impressions.any(it => it.ink == ink and it.contacts[spot] != :groove)
+}
+
+// Whether some standing lino was dry in its last impression.
+pub fn Sheet.has_miss(self) -> Bool {
+  @impressions.last() is some(it) and it.contacts.has(:dry_lino)
 }
 
 // The inks that reached a spot, in the order that they did.
@@ -56,4 +67,21 @@ pub fn Sheet.print(edit self, edit block: Block, ink: Ink, inking: Int) {
   }
 
   @impressions.push(Impression { ink, inking, contacts: block.press() })
+}
+
+pub fn Sheet.touch_up(edit self) {
+  proved require not @impressions.is_empty()
+  spec pull = (old @impressions)[(old @impressions).size - 1]
+
+  // A spot gains the last pull's ink, on top, just where the roller missed it.
+  claim every spot: Spot {
+    if pull.contacts[spot] == :dry_lino {
+      @inks_at(spot) == (old self).inks_at(spot) + [pull.ink]
+    } else {
+      @inks_at(spot) == (old self).inks_at(spot)
+    }
+  }
+
+  last = @impressions.size - 1
+  @impressions[last] = @impressions[last].touched_up()
 }
