@@ -95,7 +95,7 @@ pub fn printed(tab: BrowserTab, label: Str, place: Place) -> (Int, Int, Int) {
 }
 
 pub fn hang_up(tab: BrowserTab) {
-  tab.click(css(".fresh button"))
+  tab.click("Hang it up")
   wait(1s)
 }
 

@@ -34,3 +34,8 @@ pub fn pull() {
   perform(:pull)
   screens.show_fresh(sheet)
 }
+
+// Unlike any other act, this leaves the fresh print out.
+pub fn touch_up() {
+  if screens.offers_touch_up { @current.perform(:touch_up) }
+}

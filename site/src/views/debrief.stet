@@ -43,7 +43,8 @@ pub view Debrief() {
       </tabs.Tabs>
     </header>
     <tabs.Panel id="sheets">
-      <SheetReport key={@sheet} sheet={@sheet} patches={@patches[@sheet]}/>
+      // Another tab may still touch up the last pull.
+      <SheetReport key={(@sheet, studio.current.journal.size)} sheet={@sheet} patches={@patches[@sheet]}/>
     </tabs.Panel>
   </main>
 }

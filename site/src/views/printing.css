@@ -1,7 +1,11 @@
 .ink-name { text-transform: capitalize; }
 
 .fresh { position: absolute; inset: 0; z-index: 1; perspective: 2600px; cursor: pointer; scroll-margin: 1rem; }
-.fresh button { position: absolute; bottom: -0.7rem; left: 50%; translate: -50%; box-shadow: var(--lift); }
+
+/* "Hang it up" keeps to the middle, so that it doesn't move when the other button goes. */
+.buttons { position: absolute; inset: auto 0 -0.7rem; display: grid; grid-template-columns: 1fr auto 1fr; gap: 0.5rem; }
+.buttons::before { content: ""; }
+.buttons button { justify-self: start; white-space: nowrap; box-shadow: var(--lift); }
 .turning { animation: peel 1s ease-in-out; }
 .leaving > * { opacity: 0; transition: 0.5s ease-in; }
 .leaving .turning { scale: 0.2; translate: 40% 10%; }

@@ -49,7 +49,13 @@ view InkTin(ink: Ink) {
 
 // It starts face down, and turns over like a page.
 pub view FreshPrint(sheet: SheetIndex) {
-  var print = pixels.of_sheet(studio.current.edition.sheets[sheet])
+  live paper = studio.current.edition.sheets[sheet]
+
+  fn touch_up(event: PointerEvent) {
+    event.stop_propagation()
+    studio.touch_up()
+    Window.focus("hang-up")
+  }
 
   <div
     id="fresh"
@@ -58,7 +64,17 @@ pub view FreshPrint(sheet: SheetIndex) {
     class.leaving={screens.hang_up.running}
     on.click={screens.hang_up()}
   >
-    <div class="turning"><Image pixels={@print} label="The fresh print"/></div>
-    <button class="primary" autofocus on.click={screens.hang_up()}>"Hang it up"</button>
+    <div class="turning">
+      <Image key={@paper.has_miss()} pixels={pixels.of_sheet(@paper)} label="The fresh print"/>
+    </div>
+    // Stet drops the rest of a double click on a button that has gone, but it would take the focus.
+    <div class="buttons" role="presentation" on.mousedown={event.prevent_default()}>
+      <button id="hang-up" class="primary" autofocus on.click={screens.hang_up()}>
+        "Hang it up"
+      </button>
+      if screens.offers_touch_up {
+        <button on.click={touch_up(event)}>"Touch it up"</button>
+      }
+    </div>
   </div>
 }

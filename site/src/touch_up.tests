@@ -1,0 +1,228 @@
+// Touching up a fresh print, on the four bands with marigold and indigo.
+import json
+import test_tabs { BrowserTab, css, open_tab, wait }
+import ./at_the_bench {
+  choose_file, color_in, drag_through, hang_up, indigo_over_marigold, let_maestra_cut, marigold,
+  paper, print_stack, saved_journal, transfer,
+}
+import ./maguey_places
+import ./own_pictures { bands_png }
+import ./rehearsal { Act, Place }
+
+with test_tabs
+
+const fresh = "The fresh print"
+const all_perfect: List<Text> = ["100.0% right", "100.0% right", "100.0% right"]
+
+fn start_bands() -> BrowserTab {
+  tab = open_tab("/")
+  choose_file(tab, "bands.png", bands_png)
+  tab.click("Start this block")
+  transfer(tab)
+  tab.click("Hints")
+  tab
+}
+
+fn dab_and_pull(tab: BrowserTab, sheet: Int) {
+  tab.click("Print")
+  drag_through(tab, [Place { x: 120, y: 300 }])
+  tab.click("Pull sheet {sheet}")
+  wait(2s)
+}
+
+// The first sheet is out, with just a dab of marigold on it.
+fn miss_first_pull() -> BrowserTab {
+  tab = start_bands()
+  let_maestra_cut(tab)
+  dab_and_pull(tab, 1)
+  tab
+}
+
+fn pull_two_whole_sheets(tab: BrowserTab) {
+  tab.click("Ready to print")
+  for sheet in [1, 2] {
+    for label in ["Roll the whole block", "Pull sheet {sheet}"] { tab.click(label) }
+    expect tab.texts(css(".fresh button")) == ["Hang it up"]
+    hang_up(tab)
+  }
+}
+
+fn miss_last_pull() -> BrowserTab {
+  tab = start_bands()
+  let_maestra_cut(tab)
+  print_stack(tab)
+  let_maestra_cut(tab)
+  pull_two_whole_sheets(tab)
+  dab_and_pull(tab, 3)
+  tab
+}
+
+// This goes on from the first pull.
+fn finish_properly(tab: BrowserTab) {
+  tab.click("Carve")
+  if not tab.is_visible("Nothing left to cut") { let_maestra_cut(tab) }
+  for label in ["Ready to print", "Roll and pull the rest"] { tab.click(label) }
+  hang_up(tab)
+  let_maestra_cut(tab)
+  print_stack(tab)
+}
+
+fn on(tab: BrowserTab, label: Str, x: Int, y: Int) -> (Int, Int, Int) {
+  color_in(tab, "canvas[aria-label='{label}']", Place { x, y })
+}
+
+test "a touched-up sheet is as good as one that was rolled all over" {
+  set_time_limit(180s)
+  tab = miss_first_pull()
+  expect on(tab, fresh, 480, 300) == marigold and on(tab, fresh, 100, 100) == paper
+  expect tab.texts(css(".fresh button")) == ["Hang it up", "Touch it up"]
+  tab.click("Touch it up")
+  wait(1s)
+  for label in [fresh, "Sheet 1"] {
+    expect [on(tab, label, 480, 300), on(tab, label, 100, 100), on(tab, label, 30, 100)]
+      == [marigold, marigold, paper]
+  }
+
+  expect tab.texts(css(".fresh button")) == ["Hang it up"] and tab.is_focused("Hang it up")
+  expect tab.texts(css(".option small")) == ["On 1 of 3 sheets", "On 0 of 3 sheets"]
+  expect tab.texts(css(".tally")) == ["Still dry: 360.0 cm²"] and tab.is_disabled("Pull sheet 2")
+  expect tab.has_text(css(".instruction"), "Inking 1 is on sheet 1.")
+  hang_up(tab)
+  finish_properly(tab)
+  expect tab.texts(css(".score")) == all_perfect and tab.has_text(css(".totals"), "and 6 inkings")
+}
+
+test "Enter hangs the print up untouched, and the roller is blamed" {
+  set_time_limit(180s)
+  tab = miss_first_pull()
+  tab.press("enter")
+  expect not tab.is_visible("Touch it up")
+  wait(1s)
+  expect tab.count(css(".fresh")) == 0 and not tab.is_visible("Touch it up")
+  finish_properly(tab)
+  expect tab.texts(css(".score")) == ["12.9% right", "100.0% right", "100.0% right"]
+  expect tab.texts(css("tbody tr")) == ["Inking 1 The roller missed it with the marigold 348.3 cm²"]
+}
+
+test "a touch-up also prints the lino that should have been cut" {
+  set_time_limit(180s)
+  tab = start_bands()
+  dab_and_pull(tab, 1)
+  tab.click("Touch it up")
+  expect on(tab, fresh, 30, 100) == marigold
+  hang_up(tab)
+  tab.click("Hints")
+  expect tab.texts(css(".hint")) == [
+    "40.0 cm² of sheet 1 took marigold that it shouldn't have, because that lino was still standing.",
+  ]
+  finish_properly(tab)
+  expect tab.texts(css(".score")) == ["90.0% right", "100.0% right", "100.0% right"]
+  expect tab.texts(css("tbody tr")) == ["Inking 1 Left standing, so it took marigold 40.0 cm²"]
+}
+
+test "the stack's last sheet is touched up with its own ink, and not with the next" {
+  set_time_limit(180s)
+  tab = start_bands()
+  let_maestra_cut(tab)
+  pull_two_whole_sheets(tab)
+  dab_and_pull(tab, 3)
+  tab.click("Touch it up")
+  expect on(tab, fresh, 100, 100) == marigold and on(tab, fresh, 500, 100) == marigold
+  hang_up(tab)
+  expect tab.texts(css(".tally")) == ["Left to cut: 200.0 cm²"]
+  expect tab.texts(css("[aria-current=step]")) == ["indigo"]
+}
+
+test "the edition's last pull can be touched up, and another tab's debrief follows" {
+  set_time_limit(180s)
+  tab = miss_last_pull()
+  second = open_tab("/")
+  second.click(css("[role=tab]", showing: "Sheet 3"))
+  second.click("Inking 6")
+  expect on(tab, fresh, 500, 100) == marigold and on(tab, fresh, 480, 300) == indigo_over_marigold
+  tab.click("Touch it up")
+  wait(1s)
+  for (x, y) in [(500, 100), (480, 300)] {
+    expect on(tab, fresh, x, y) == indigo_over_marigold
+    expect on(second, "Your print", x, y) == indigo_over_marigold
+  }
+
+  expect second.texts(css(".score")) == all_perfect and second.count(css("tbody tr")) == 0
+  hang_up(tab)
+  expect tab.texts(css(".score")) == all_perfect
+  tab.reload()
+  expect tab.texts(css(".score")) == all_perfect
+}
+
+test "a touched-up sheet is the same after a reload, and in tabs that open before and after" {
+  set_time_limit(180s)
+  tab = miss_first_pull()
+  earlier = open_tab("/")
+  expect on(earlier, "Sheet 1", 100, 100) == paper and not earlier.is_visible("Touch it up")
+  earlier.click("Look at sheet 1")
+  tab.click("Touch it up")
+  hang_up(tab)
+  expect color_in(earlier, "dialog canvas", Place { x: 100, y: 100 }) == marigold
+  earlier.click("Close")
+  tab.reload()
+  for it in [tab, earlier, open_tab("/")] {
+    it.click("Print")
+    expect on(it, "Sheet 1", 100, 100) == marigold and it.is_visible("Pull sheet 2")
+  }
+}
+
+test "on a phone both buttons fit, and a double click only touches the print up" {
+  set_time_limit(180s)
+  tab = start_bands()
+  tab.resize(390, 800)
+  let_maestra_cut(tab)
+  dab_and_pull(tab, 1)
+  boxes = ["Hang it up", "Touch it up"].map(label => tab.bounding_box(label))
+  for box in boxes {
+    expect 0.0 <= box.x and box.x + box.width <= 390.0
+    expect 0.0 <= box.y and box.y + box.height <= 800.0
+  }
+
+  expect not boxes[0].overlaps(boxes[1]) and not tab.overflows_horizontally(css("html"))
+  journal = saved_journal(tab)
+  tab.double_click("Touch it up")
+  wait(1s)
+  expect on(tab, fresh, 100, 100) == marigold and saved_journal(tab) == journal + [Act.touch_up]
+  expect tab.is_focused("Hang it up") and tab.bounding_box("Hang it up") == boxes[0]
+}
+
+test "however the print is put away, it can't be touched up" {
+  set_time_limit(180s)
+  tab = at_the_bench.open_bench()
+  ways: List<List<Text>> = [
+    ["Plan", "Back to the bench"],
+    ["Pictures", "Back to your Maguey"],
+    ["Hang it up"],
+    ["Carve"],
+    ["Roll the whole block"],
+  ]
+  for index, labels in ways {
+    dab_and_pull(tab, index % 3 + 1)
+    expect tab.is_visible("Touch it up")
+    for label in labels { tab.click(label) }
+    expect (labels, tab.is_visible("Touch it up")) == (labels, false)
+    wait(1s)
+  }
+}
+
+test "a reload or another tab's cut puts the print away, even if this tab hasn't heard of it" {
+  set_time_limit(180s)
+  tab = at_the_bench.open_bench()
+  dab_and_pull(tab, 1)
+  tab.reload()
+  expect not tab.is_visible("Touch it up")
+  for (sheet, is_heard) in [(2, true), (3, false)] {
+    dab_and_pull(tab, sheet)
+    theirs = saved_journal(tab) + [Act.cut(:veiner, false, Place { x: 300 + 10 * sheet, y: 500 })]
+    tab.store(:local, "rehearsal", "\{\"journal\":{json.encode(theirs)}}", is_heard: is_heard)
+    if not is_heard { tab.click("Touch it up") }
+    wait(1s)
+    expect not tab.is_visible("Touch it up") and saved_journal(tab) == theirs
+    expect at_the_bench.printed(tab, "Sheet {sheet}", maguey_places.sky) == paper
+  }
+}
