@@ -153,22 +153,40 @@ pub fn Edition.apply(edit self, move: Move) {
   }
 }
 
-// From here on, a spot is on the sheet.
+// From here on, a spot is on the sheet. This is whether a later pull could bring it an ink.
 pub fn Edition.can_receive(self, sheet: SheetIndex, spot: Spot, ink: Ink) -> Bool {
   not @block.is_carved(mirror(spot)) and not @sheets[sheet].has_printed(ink)
 }
 
-pub fn Edition.has_lost(self, sheet: SheetIndex, spot: Spot, ink: Ink) -> Bool {
-  not @can_receive(sheet, spot, ink) and not @sheets[sheet].has_received(spot, ink)
+// What the roller has just missed isn't lost until the fresh print is put away.
+pub fn Edition.has_lost(
+  self,
+  sheet: SheetIndex,
+  spot: Spot,
+  ink: Ink,
+  is_print_out: Bool = false,
+) -> Bool {
+  not @can_receive(sheet, spot, ink)
+    and not @sheets[sheet].has_received(spot, ink)
+    and not (is_print_out and @missed_ink(sheet, spot) == ink)
 }
 
 // The first ink that this spot needs and will never get, if there is one.
-pub fn Edition.lost_ink(self, design: Design, sheet: SheetIndex, spot: Spot) -> Ink? {
+pub fn Edition.lost_ink(
+  self,
+  design: Design,
+  sheet: SheetIndex,
+  spot: Spot,
+  is_print_out: Bool = false,
+) -> Ink? {
   claim if result is some(lost) {
-    design.needs(spot, lost) and @has_lost(sheet, spot, lost)
+    design.needs(spot, lost) and @has_lost(sheet, spot, lost, is_print_out: is_print_out)
   } else {
-    every needed in design.inks_at(spot) { not @has_lost(sheet, spot, needed) }
+    every needed in design.inks_at(spot) {
+      not @has_lost(sheet, spot, needed, is_print_out: is_print_out)
+    }
   }
 
-  design.inks_at(spot).first_where(needed => @has_lost(sheet, spot, needed))
+  design.inks_at(spot)
+    .first_where(needed => @has_lost(sheet, spot, needed, is_print_out: is_print_out))
 }

@@ -41,12 +41,14 @@ task put_tools_down {
   turn_to(if screens.shown is :bench | :plan { @work } else { :carving })
 }
 
-// A stroke is only saved once it has ended, so it has to end before the page does.
+// A stroke is only saved once it has ended, so it has to end before the page does. The other
+// tabs also have to hear that the fresh print has been put away.
 task stop_when_leaving {
   loop {
     await Window.wait_for(["pagehide"])
     demonstrate.stop()
     withdraw()
+    if screens.is_print_out { screens.hang_up() }
   }
 }
 

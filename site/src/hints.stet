@@ -5,13 +5,18 @@ import ./plan
 import ./rehearsal { Rehearsal }
 import ./words
 
-// A journal doesn't show whether its last pulls were made in one go, so the caller says.
-pub fn on_last_act(rehearsal: Rehearsal, pulled_together: [SheetIndex] = []) -> Text? {
+// A journal doesn't show whether its last pulls were made in one go, or whether the last print is
+// still out, so the caller says.
+pub fn on_last_act(
+  rehearsal: Rehearsal,
+  pulled_together: [SheetIndex] = [],
+  is_print_out: Bool = false,
+) -> Text? {
   match try rehearsal.journal.last_where(act => act is not :drag(_)) {
     :cut(_, _, _) => on_stroke(rehearsal)
-    :pull if pulled_together.is_empty() => on_pull(rehearsal)
+    :pull if pulled_together.is_empty() => on_pull(rehearsal, is_print_out)
     :pull => on_pulls(rehearsal, pulled_together)
-    :touch_up => on_pull(rehearsal)
+    :touch_up => on_pull(rehearsal, is_print_out)
     else => none
   }
 }
@@ -39,12 +44,18 @@ fn sheets_named(sheets: [SheetIndex]) -> Text {
   if sheets.size == 1 { "sheet {numbers}" } else { "sheets {numbers}" }
 }
 
-fn on_pull(rehearsal: Rehearsal) -> Text? {
+fn on_pull(rehearsal: Rehearsal, is_print_out: Bool) -> Text? {
   for index, sheet in rehearsal.edition.sheets {
     newest = sheet.impressions.last() else continue
     if newest.inking == rehearsal.edition.inking_count() {
       misprint = losses.of_pull(rehearsal.edition, rehearsal.design, index)
-      return on_misprint(rehearsal, misprint, [index], is_single_pull: true)
+      return on_misprint(
+        rehearsal,
+        misprint,
+        [index],
+        is_single_pull: true,
+        is_print_out: is_print_out,
+      )
     }
   }
 
@@ -67,12 +78,18 @@ fn on_misprint(
   misprint: Misprint,
   sheets: [SheetIndex],
   is_single_pull: Bool = false,
+  is_print_out: Bool = false,
 ) -> Text? {
   (ink, named) = (misprint.ink.label, sheets_named(sheets))
   var reports = List<Text>()
   if misprint.missed > 0 {
-    miss = "The roller missed {words.area(misprint.missed)} that needed {ink}. "
-      + "A sheet takes each ink once, so that area is lost on {named}."
+    outlook = if is_print_out {
+      "Only a touch-up, before {named} is hung up, can save that area."
+    } else {
+      "A sheet takes each ink once, so that area is lost on {named}."
+    }
+
+    miss = "The roller missed {words.area(misprint.missed)} that needed {ink}. {outlook}"
 
     // A miss is reported alone, unless the ink also came too soon.
     if misprint.skipped is none and misprint.ahead_of_stack == 0 { return miss }

@@ -55,6 +55,15 @@ test "the roller's miss is lost on that sheet alone" {
   expect losses.lost_spots(rehearsal.edition, rehearsal.design, 1) == []
 }
 
+test "while the print is out, only what was cut too soon is lost on it" {
+  rehearsal = rehearsed([nick(sky), :roll(Place { x: 300, y: 400 }), :pull])
+  missed = rehearsal.design.tones.count(tone => tone > 0) - 220 * 48 - 9
+  expect on_last_act(rehearsal, is_print_out: true)
+    == "The roller missed {words.area(missed)} that needed marigold. "
+      + "Only a touch-up, before sheet 1 is hung up, can save that area."
+  expect losses.lost_spots(rehearsal.edition, rehearsal.design, 0, is_print_out: true).size == 9
+}
+
 test "stray ink is pointed out, but isn't called lost" {
   bare = rehearsed([]).design.tones.count(tone => tone == 0)
   expect hint(whole_stack).starts_with("{words.area(bare)} of sheet 3 took marigold")

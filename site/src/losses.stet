@@ -5,22 +5,33 @@ import ./grid { Spot, mirror, spot_count }
 import ./ink { Ink }
 import ./sheet { Impression, Sheet }
 
-pub fn lost_spots(edition: Edition, design: Design, sheet: SheetIndex) -> List<Spot> {
+pub fn lost_spots(
+  edition: Edition,
+  design: Design,
+  sheet: SheetIndex,
+  is_print_out: Bool = false,
+) -> List<Spot> {
   claim every spot: Spot {
-    result.has(spot) == (edition.lost_ink(design, sheet, spot) is not none)
+    result.has(spot)
+      == (edition.lost_ink(design, sheet, spot, is_print_out: is_print_out) is not none)
   }
 
   // A sheet's label gives this size, so no spot counts twice.
-  claim result.size == range_list(0, spot_count)
-    .count(spot => { edition.lost_ink(design, sheet, spot) is not none })
+  claim result.size == range_list(0, spot_count).count(spot => {
+    edition.lost_ink(design, sheet, spot, is_print_out: is_print_out) is not none
+  })
 
   var spots = List<Spot>()
   for spot in 0..spot_count {
     invariant every other: Spot {
-      spots.has(other) == (other < spot and edition.lost_ink(design, sheet, other) is not none)
+      spots.has(other)
+        == (other < spot
+          and edition.lost_ink(design, sheet, other, is_print_out: is_print_out) is not none)
     }
 
-    if edition.lost_ink(design, sheet, spot) is not none { spots.push(spot) }
+    if edition.lost_ink(design, sheet, spot, is_print_out: is_print_out) is not none {
+      spots.push(spot)
+    }
   }
 
   spots
@@ -118,7 +129,8 @@ pub fn of_pull(edition: Edition, design: Design, index: SheetIndex) -> Misprint 
   spec pull = paper.impressions[paper.impressions.size - 1]
   claim result.ink == pull.ink
 
-  // The roller missed the dry spots that needed this ink, and the sheet has really lost that many.
+  // The roller missed the dry spots that needed this ink, and once the print is put away the
+  // sheet has really lost that many.
   claim result.missed == range_list(0, spot_count).count(spot => {
     design.needs(spot, pull.ink) and pull.contacts[spot] == :dry_lino
   })

@@ -13,25 +13,36 @@ fn after(take edition: Edition, move: Move) -> Edition {
 }
 
 // Nobody is told to give up on a spot that they could have saved. A lost ink isn't on the paper,
-// and it's still lost after any move, and so after any number of them.
+// and it's still lost after any move, and so after any number of them. Only a print that's out
+// can be touched up.
 pub proof fn a_lost_ink_never_arrives(
   edition: Edition,
   move: Move,
   sheet: SheetIndex,
   spot: Spot,
   ink: Ink,
+  is_print_out: Bool,
 ) {
-  require edition.has_lost(sheet, spot, ink)
+  require edition.has_lost(sheet, spot, ink, is_print_out: is_print_out)
+  require is_print_out or move != :touch_up
   claim not edition.sheets[sheet].inks_at(spot).has(ink)
-  claim after(edition, move).has_lost(sheet, spot, ink)
+  claim after(edition, move).has_lost(sheet, spot, ink, is_print_out: is_print_out)
 }
 
-// An ink that isn't lost is there already, or can be printed with three more moves.
-pub proof fn any_other_ink_can_arrive(edition: Edition, sheet: SheetIndex, spot: Spot, ink: Ink) {
-  require not edition.has_lost(sheet, spot, ink)
+// An ink that isn't lost is there already, or can be printed with three more moves, or comes with
+// a touch-up of the print that's out.
+pub proof fn any_other_ink_can_arrive(
+  edition: Edition,
+  sheet: SheetIndex,
+  spot: Spot,
+  ink: Ink,
+  is_print_out: Bool,
+) {
+  require not edition.has_lost(sheet, spot, ink, is_print_out: is_print_out)
 
   spec inked = after(after(edition, :load(ink)), :roll([mirror(spot)]))
   claim after(inked, :pull(sheet)).sheets[sheet].inks_at(spot).has(ink)
+    or (is_print_out and after(edition, :touch_up).sheets[sheet].inks_at(spot).has(ink))
 }
 
 // A groove is red if some sheet was waiting for it as it was cut. No later move changes that, so

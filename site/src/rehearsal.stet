@@ -214,11 +214,13 @@ pub fn Rehearsal.perform(edit self, act: Act) {
     }
   }
 
-  // An ink that's lost stays lost.
+  // An ink that's lost stays lost. A touch-up needs the print to be out, when its miss isn't lost.
   claim every sheet: SheetIndex {
     every spot: Spot {
       every ink: Ink {
-        if before.has_lost(sheet, spot, ink) { @edition.has_lost(sheet, spot, ink) }
+        if before.has_lost(sheet, spot, ink, is_print_out: act == :touch_up) {
+          @edition.has_lost(sheet, spot, ink)
+        }
       }
     }
   }

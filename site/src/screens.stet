@@ -12,8 +12,8 @@ var is_reading_plan = false
 pub var fresh_sheet: SheetIndex? = none
 
 // A print that's on its way to the line has been put away already.
-pub live offers_touch_up =
-  @fresh_sheet is not none and not hang_up.running and studio.current.can_touch_up()
+pub live is_print_out = @fresh_sheet is not none and not hang_up.running
+pub live offers_touch_up = @is_print_out and studio.current.can_touch_up()
 
 // If the last thing done was to pull the rest of the stack in one go, these are its sheets.
 pub var pulled_together = List<SheetIndex>()

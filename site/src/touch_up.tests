@@ -226,3 +226,39 @@ test "a reload or another tab's cut puts the print away, even if this tab hasn't
     expect at_the_bench.printed(tab, "Sheet {sheet}", maguey_places.sky) == paper
   }
 }
+
+type Ending = touch_up | hang_up | reload | close
+
+test "no tab calls a miss lost until its print has been put away untouched" {
+  set_time_limit(180s)
+  ending = each(Ending.all)
+  tab = miss_first_pull()
+  tab.click("Hints")
+  second = open_tab("/")
+  wait(1s)
+  miss = "The roller missed 348.3 cm² that needed marigold."
+  for it in [tab, second] {
+    expect it.texts(css(".lost")) == ["", "", ""]
+    expect it.texts(css(".hint"))
+      == ["{miss} Only a touch-up, before sheet 1 is hung up, can save that area."]
+  }
+
+  match ending {
+    :touch_up => tab.click("Touch it up")
+    :hang_up => tab.click("Hang it up")
+    :reload => tab.reload()
+    :close => tab.close()
+  }
+
+  wait(1s)
+  for it in if ending == :close { [second, open_tab("/")] } else { [second, tab] } {
+    if ending == :touch_up {
+      expect it.texts(css(".lost")) == ["", "", ""] and it.texts(css(".hint")) == []
+    } else {
+      wait(1s)
+      expect it.texts(css(".lost")) == ["348.3 cm² lost", "", ""]
+      expect it.texts(css(".hint"))
+        == ["{miss} A sheet takes each ink once, so that area is lost on sheet 1."]
+    }
+  }
+}

@@ -17,7 +17,6 @@ var marks = Marks { due: true, lost: true }
 
 pub view Bench() {
   var shows_red = false
-  live is_covered = screens.fresh_sheet is not none and not screens.hang_up.running
 
   <main class="bench">
     // The tools change after a stack's last pull, so they wait until that sheet is hung up.
@@ -48,7 +47,7 @@ pub view Bench() {
       // It keeps its room, so that the page doesn't move under the gouge when it appears.
       <RedKey
         class="key"
-        class.unneeded={not @shows_red or @is_covered}
+        class.unneeded={not @shows_red or screens.is_print_out}
         meaning="cut while a sheet still needed ink there."
       />
       <Coach gives_hints={@marks.lost}/>

@@ -3,16 +3,19 @@ import icons { Icon }
 import ../hand
 import ../hints
 import ../ink { layered }
+import ../open_miss
 import ../plan
 import ../screens
 import ../studio
 import ./canvas { Swatch }
 
 fn current_hint() -> Text? {
-  if hints.on_last_act(studio.current, pulled_together: screens.pulled_together) is some(hint) {
-    return hint
-  }
-
+  on_last_act = hints.on_last_act(
+    studio.current,
+    pulled_together: screens.pulled_together,
+    is_print_out: open_miss.exists,
+  )
+  if on_last_act is some(hint) { return hint }
   if hand.work == :printing { hints.before_printing(studio.current) } else { none }
 }
 

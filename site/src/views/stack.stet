@@ -5,6 +5,7 @@ import ../edition { SheetIndex, sheet_count }
 import ../grid { Spot }
 import ../hand
 import ../losses { lost_spots }
+import ../open_miss
 import ../paint/pixels
 import ../studio
 import ../words
@@ -34,11 +35,16 @@ view HungSheet(sheet: SheetIndex, shows_losses: Bool) {
   // This goes over the whole sheet, so it waits for the hand to rest.
   task find_losses {
     run while not hand.is_busy
-    restart on @act_count, shows_losses
+    restart on @act_count, shows_losses, open_miss.exists
 
     await sleep(300ms)
     @lost = if shows_losses {
-      lost_spots(studio.current.edition, studio.current.design, sheet)
+      lost_spots(
+        studio.current.edition,
+        studio.current.design,
+        sheet,
+        is_print_out: open_miss.exists,
+      )
     } else {
       []
     }
