@@ -45,6 +45,76 @@ pub proof fn any_other_ink_can_arrive(
     or (is_print_out and after(edition, :touch_up).sheets[sheet].inks_at(spot).has(ink))
 }
 
+// A touch-up leaves the block, the roller and every sheet as if the whole block had been rolled
+// for that pull, even if the roller has gone on to the next ink.
+pub proof fn a_touch_up_is_a_whole_roll(edition: Edition, sheet: SheetIndex, next: Ink) {
+  require edition.can_pull(sheet)
+
+  spec rolled = after(edition, :roll(List.filled_by(spot_count, spot => Spot(spot))))
+  spec (careless, careful) = (after(edition, :pull(sheet)), after(rolled, :pull(sheet)))
+  claim after(careless, :touch_up) == careful
+  claim after(after(careless, :load(next)), :touch_up) == after(careful, :load(next))
+
+  spec touched = after(careless, :touch_up)
+  prove every spot: Spot {
+    rolled.block.is_carved(spot) == edition.block.is_carved(spot)
+  }
+
+  prove every spot: Spot { rolled.block.is_wet(spot) != rolled.block.is_carved(spot) }
+  prove rolled.can_pull(sheet)
+  proof a_pull_leaves_one_impression(edition, sheet)
+  proof a_pull_leaves_one_impression(rolled, sheet)
+  proof a_touch_up_fills_the_last_impression(careless, sheet)
+  spec count = edition.sheets[sheet].impressions.size
+  spec (missed, whole) =
+    (careless.sheets[sheet].impressions[count], careful.sheets[sheet].impressions[count])
+  prove every spot: Spot { whole.contacts[spot] != :dry_lino }
+  prove every spot: Spot { missed.touched_up().contacts[spot] == whole.contacts[spot] }
+  prove missed.touched_up() == whole
+  prove touched.block == careful.block
+  prove touched.sheets[sheet].impressions == careful.sheets[sheet].impressions
+  prove touched.sheets == careful.sheets
+  prove touched.missed_sheet is none and careful.missed_sheet is none
+  prove touched == careful
+}
+
+proof fn a_pull_leaves_one_impression(edition: Edition, sheet: SheetIndex) {
+  require edition.can_pull(sheet)
+
+  spec pulled = after(edition, :pull(sheet))
+  spec (was, now) = (edition.sheets[sheet].impressions, pulled.sheets[sheet].impressions)
+  claim now.size == was.size + 1 and now[..was.size] == was
+  claim now[was.size].ink == edition.ink and now[was.size].inking == edition.inking_count() + 1
+  claim every spot: Spot {
+    now[was.size].contacts[spot] == edition.block.contact(mirror(spot))
+  }
+
+  claim if now[was.size].contacts.has(:dry_lino) {
+    pulled.missed_sheet == sheet
+  } else {
+    pulled.missed_sheet is none
+  }
+}
+
+proof fn a_touch_up_fills_the_last_impression(edition: Edition, sheet: SheetIndex) {
+  spec was = edition.sheets[sheet].impressions
+
+  require was.size > 0
+  require edition.missed_sheet == sheet or not edition.sheets[sheet].has_miss()
+
+  spec now = after(edition, :touch_up).sheets[sheet].impressions
+  spec last = was.size - 1
+  claim now.size == was.size and now[..last] == was[..last] and now[last] == was[last].touched_up()
+}
+
+// However often a sheet is pulled or touched up, no spot gets the same ink twice.
+pub proof fn no_ink_comes_twice(edition: Edition, sheet: SheetIndex, spot: Spot) {
+  spec inks = edition.sheets[sheet].inks_at(spot)
+  claim every later in 0..inks.size {
+    every earlier in 0..later { inks[earlier] != inks[later] }
+  }
+}
+
 // A groove is red if some sheet was waiting for it as it was cut. No later move changes that, so
 // neither the roller nor the order of the inks can turn a good cut red.
 pub proof fn only_its_cut_makes_a_groove_red(
@@ -60,6 +130,30 @@ pub proof fn only_its_cut_makes_a_groove_red(
     is_red == is_cut_early(edition, design, spot)
   } else {
     is_red == any sheet in edition.sheets { is_waiting(sheet, design, spot) }
+  }
+
+  // A touch-up turns dry lino into ink, and the paper had met lino there either way.
+  spec moved = after(edition, move)
+  if move == :touch_up {
+    prove every sheet: SheetIndex {
+      every ink: Ink {
+        moved.sheets[sheet].has_met_lino(spot, ink) == edition.sheets[sheet].has_met_lino(spot, ink)
+      }
+    }
+
+    prove edition.block.is_carved(mirror(spot))
+    prove is_red == is_cut_early(edition, design, spot)
+  } else if move is :pull(_) {
+    prove edition.block.is_carved(mirror(spot))
+    prove every sheet: SheetIndex {
+      every ink: Ink {
+        moved.sheets[sheet].has_met_lino(spot, ink) == edition.sheets[sheet].has_met_lino(spot, ink)
+      }
+    }
+
+    prove is_red == is_cut_early(edition, design, spot)
+  } else {
+    prove identical(moved.sheets, edition.sheets)
   }
 }
 

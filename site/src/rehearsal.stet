@@ -214,6 +214,20 @@ pub fn Rehearsal.perform(edit self, act: Act) {
     }
   }
 
+  // A pull can be touched up just if some standing lino was dry, and only until the next act.
+  claim if @edition.inking_count() > before.inking_count() {
+    @can_touch_up() == any spot: Spot { before.block.contact(spot) == :dry_lino }
+  }
+
+  claim if act != :pull and (old self).allows(act) { not @can_touch_up() }
+
+  // A touch-up is no new inking, and leaves the block and the roller alone.
+  claim if act == :touch_up {
+    @edition.inking_count() == before.inking_count()
+      and @edition.block == before.block
+      and @edition.ink == before.ink
+  }
+
   // An ink that's lost stays lost. A touch-up needs the print to be out, when its miss isn't lost.
   claim every sheet: SheetIndex {
     every spot: Spot {
