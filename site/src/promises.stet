@@ -132,18 +132,9 @@ pub proof fn only_its_cut_makes_a_groove_red(
     is_red == any sheet in edition.sheets { is_waiting(sheet, design, spot) }
   }
 
-  // A touch-up turns dry lino into ink, and the paper had met lino there either way.
+  // Neither a pull nor a touch-up changes whether paper has met lino where there's now a groove.
   spec moved = after(edition, move)
-  if move == :touch_up {
-    prove every sheet: SheetIndex {
-      every ink: Ink {
-        moved.sheets[sheet].has_met_lino(spot, ink) == edition.sheets[sheet].has_met_lino(spot, ink)
-      }
-    }
-
-    prove edition.block.is_carved(mirror(spot))
-    prove is_red == is_cut_early(edition, design, spot)
-  } else if move is :pull(_) {
+  if move is :pull(_) | :touch_up {
     prove edition.block.is_carved(mirror(spot))
     prove every sheet: SheetIndex {
       every ink: Ink {
