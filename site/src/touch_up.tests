@@ -189,6 +189,13 @@ test "on a phone both buttons fit, and a double click only touches the print up"
   wait(1s)
   expect on(tab, fresh, 100, 100) == marigold and saved_journal(tab) == journal + [Act.touch_up]
   expect tab.is_focused("Hang it up") and tab.bounding_box("Hang it up") == boxes[0]
+
+  // On a slow phone, the second tap may come too late to count as part of a double one.
+  row = tab.bounding_box(css(".buttons"))
+  tab.finger_down(css(".buttons"), boxes[1].x - row.x + 20.0, 10.0)
+  tab.finger_up()
+  wait(1s)
+  expect tab.is_focused("Hang it up") and saved_journal(tab) == journal + [Act.touch_up]
 }
 
 test "however the print is put away, it can't be touched up" {

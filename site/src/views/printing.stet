@@ -49,10 +49,10 @@ view InkTin(ink: Ink) {
 
 // It starts face down, and turns over like a page.
 pub view FreshPrint(sheet: SheetIndex) {
-  live paper = studio.current.edition.sheets[sheet]
+  live has_miss = studio.current.edition.sheets[sheet].has_miss()
+  live print = pixels.of_sheet(studio.current.edition.sheets[sheet])
 
-  fn touch_up(event: PointerEvent) {
-    event.stop_propagation()
+  fn touch_up() {
     studio.touch_up()
     Window.focus("hang-up")
   }
@@ -65,15 +65,21 @@ pub view FreshPrint(sheet: SheetIndex) {
     on.click={screens.hang_up()}
   >
     <div class="turning">
-      <Image key={@paper.has_miss()} pixels={pixels.of_sheet(@paper)} label="The fresh print"/>
+      <Image key={@has_miss} pixels={@print} label="The fresh print"/>
     </div>
-    // Stet drops the rest of a double click on a button that has gone, but it would take the focus.
-    <div class="buttons" role="presentation" on.mousedown={event.prevent_default()}>
+    // The rest of a double click on "Touch it up" lands here, however late it comes. It mustn't
+    // hang the print up, or take the focus.
+    <div
+      class="buttons"
+      role="presentation"
+      on.click={event.stop_propagation()}
+      on.mousedown={event.prevent_default()}
+    >
       <button id="hang-up" class="primary" autofocus on.click={screens.hang_up()}>
         "Hang it up"
       </button>
       if screens.offers_touch_up {
-        <button on.click={touch_up(event)}>"Touch it up"</button>
+        <button on.click={touch_up()}>"Touch it up"</button>
       }
     </div>
   </div>
