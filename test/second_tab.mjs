@@ -32,16 +32,22 @@ async function drag(tab, places) {
 const picture = () => document.querySelector("#block").toDataURL()
 const colorAt = ([x, y]) =>
   document.querySelector("#block").getContext("2d").getImageData(x, y, 1, 1).data.join()
+const firstSheet = () => document.querySelector(".hung canvas").toDataURL()
+const sheetColorAt = ([x, y]) =>
+  document.querySelector(".hung canvas").getContext("2d").getImageData(x, y, 1, 1).data.join()
 
-async function expectPrompt(what, worker, watcher, places) {
+// `work` returns the time at which it ended.
+async function expectChange(what, watcher, look, work) {
   await sleep(1000)
-  const end = places.at(-1)
-  const [before, busyBefore] = [await watcher.run(colorAt, end), await watcher.busyMs()]
-  const liftedAt = await drag(worker, places)
-  while (await watcher.run(colorAt, end) == before) await sleep(10)
-  const [ms, busy] = [performance.now() - liftedAt, await watcher.busyMs() - busyBefore]
+  const [before, busyBefore] = [await look(), await watcher.busyMs()]
+  const endedAt = await work()
+  while (await look() == before) await sleep(10)
+  const [ms, busy] = [performance.now() - endedAt, await watcher.busyMs() - busyBefore]
   expect(busy < limitMs, `${what} takes the other tab ${busy | 0} ms, and shows in ${ms | 0} ms`)
 }
+
+const expectPrompt = (what, worker, watcher, places) =>
+  expectChange(what, watcher, () => watcher.run(colorAt, places.at(-1)), () => drag(worker, places))
 
 try {
   const first = await openTab()
@@ -68,11 +74,22 @@ try {
   await first.run(click, "Sweep")
   await expectPrompt("a sweep after printing", first, second, [[100, 560], [200, 560]])
 
+  await first.run(click, "Ready to print")
+  await expectPrompt("a dab of the roller", first, second, [[200, 380]])
+  await first.run(click, "Pull sheet 1")
+  await second.until(() => document.querySelector(".hint")?.textContent.includes("touch-up"))
+  await expectChange("a touch-up", second, () => second.run(sheetColorAt, [20, 420]), async () => {
+    const clickedAt = performance.now()
+    await first.run(click, "Touch it up")
+    return clickedAt
+  })
+
   const reloaded = await openTab()
   await reloaded.until(isPainted)
-  const block = await reloaded.run(picture)
+  const [block, sheet] = [await reloaded.run(picture), await reloaded.run(firstSheet)]
   for (const tab of [first, second]) {
     expect(await tab.run(picture) == block, "a tab has the same block as a fresh load")
+    expect(await tab.run(firstSheet) == sheet, "a tab has the same touched-up sheet as a fresh load")
   }
 } finally {
   await close()
