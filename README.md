@@ -12,7 +12,7 @@ Carve and print one block in several colors, and learn the order of cuts in a pr
 - **With your own inks, two stacks may have the same color.** Under black and then indigo, yellow and marigold look alike. A spot is judged by its inks and not by its color, so the debrief may find a wrong patch that looks right.
 - **When two tabs overlap, an unsaved stroke may be dropped.** That happens if the other tab has finished the edition, or if the stroke is guided and would now keep to another area.
 - **A tab that still runs an older version of the page can't read a save with your own picture or a touch-up,** and would save its own block over it. Reload such a tab first.
-- **A crash can lose cuts.** A browser that's killed can lose a minute of them.
+- **A crash can lose cuts.** A browser that's killed can lose a minute of them. If it had a print out with a miss, that isn't called lost until your next move.
 - **Of two saves at the same instant, one may be lost,** since browsers don't lock their storage. That takes two tabs saving within a few milliseconds.
 
 ## How to use it
@@ -77,7 +77,7 @@ It depends on the picture alone, whatever has been carved. Each round has one pa
 A save is a journal of gestures, and an old one has to play back to the same block and sheets. So a gouge, the roller, a picture and the stop at the lines can't be changed, only added to. site/src/old_saves.tests pins them.
 
 - Your own picture's title, inks and target are saved with the block from the moment that you start it, so a reload or another tab needs no file. That takes about half a megabyte. The file itself isn't kept.
-- A touch-up is saved with the block, so the sheet is the same after a reload and in another tab.
+- A touch-up is saved with the block, so the sheet is the same after a reload and in another tab. Whether a print with a miss is still out is stored beside the save, for the other tabs' hints.
 - A stroke is saved when it ends, and so is each of the maestra's. Closing or reloading the page ends it.
 - A tab takes in the others' saves when it hears of them, when it's shown or focused, and before it saves. If it has nothing unsaved, it plays just the new acts, and a stroke shows in about a fifth of a second after ten minutes of dragging. Otherwise it plays the whole journal back, as a reload does, which takes about 3 seconds for that much.
 - If two tabs work at once, the acts of the one that saves later are played after the other's, unless they'd mean something else there. So its rolling and printing are dropped if the other has printed or changed ink, and a guided stroke is dropped if it would now keep to another area. A touch-up is dropped if the other's work came between it and its pull, since that put the print away. They're all dropped if the other has finished the edition or started a new block.
@@ -90,12 +90,13 @@ Most proofs cover only the calls that return. A panic undoes the event that it's
 **Proved of any move,** on our pictures or your own (site/src/edition.stet, promises.stet and the files that they import, with stacks.stet, losses.stet, plan.stet and paint/pixels.stet):
 
 - **Carved areas never take ink again.** A carved spot stays carved, is never wet, and never adds ink to a sheet.
-- **Every print is the exact mirror of the block.** A pull adds its ink to one sheet, just where the mirror spot was wet, and no other move marks paper. The tracing is mirrored in the same way.
+- **Every print is the exact mirror of the block.** A pull adds its ink to one sheet, just where the mirror spot was wet. A touch-up adds that ink just where it was standing and dry, and no other move marks paper. The tracing is mirrored in the same way.
+- **A pull and its touch-up leave the block, the roller and every sheet just as rolling the whole block for that pull would have.** No spot gets the same ink twice. That the hints then say the same is only tested.
 - **A spot's color comes from the ordered inks that reached it.** Each impression mixes its ink over the color that was there, by that ink's opacity. The pixels that are made for an unmarked sheet have just those colors.
 - **Inks cover only partly.** In each of our three pictures, every stack of its inks, in any order, has a color of its own. The build tries them all, and that its list of them is complete is only tested. Under three other inks, the difference may be one level in 256, which nobody could see.
-- **A spot is lost only if it needs an ink that it can no longer receive,** and every such spot is found, once. A lost ink isn't on the paper, and no move brings it. Any other ink is there already, or can still be printed.
+- **A spot is lost only if it needs an ink that it can no longer receive,** and every such spot is found, once. A lost ink isn't on the paper, and no move brings it, counting a touch-up while the print is out. Any other ink is there already, or can still be printed or touched up. That each tab knows whether the print is out, and that one which has been put away isn't touched up, are only tested.
 - **A stroke's loss is counted for each sheet,** exactly as above. It's never more than that sheet has lost, and its ink is never one that the sheet has had.
-- **A pull's miss, its first skipped ink, how far it got ahead of the stack and the lino that it found standing** are worked out exactly as above. A miss is never more than that sheet has lost, and no sheet still needs the lino that's counted as standing. Which of them the hint then says is only tested.
+- **A pull's miss, its first skipped ink, how far it got ahead of the stack and the lino that it found standing** are worked out exactly as above. A miss is never more than that sheet has lost once it's put away, and no sheet still needs the lino that's counted as standing. Which of them the hint then says is only tested.
 - **A groove counts as a slip just if a sheet was waiting for it as it was cut,** and no later move changes that. Painting it red is only tested.
 - **Cutting what's due is safe.** It never costs a sheet an ink that it needs and could have had, and any lino that isn't due needs this round's ink. That the chalk marks it, and that the maestra cuts just that, are only tested.
 - **Finishing an ink is advised just when it has been started and no lino is due.** All the lino that's standing then needs that ink. The line's words are only tested.
@@ -103,8 +104,9 @@ Most proofs cover only the calls that return. A panic undoes the event that it's
 
 **Proved of any gesture,** as the page passes it to `Rehearsal.perform` (rehearsal.stet):
 
-- **Nothing is put back.** A carved spot stays carved by the same stroke and prints nothing more, sheets keep their impressions, and the picture, its inks and its target stay the same. Any method that's added later has to prove that too. A lost ink stays lost.
-- **A pull prints the mirror image on the first sheet that hasn't had its ink,** and nothing else marks paper. Only the picture's own inks are used.
+- **Nothing is put back.** A carved spot stays carved by the same stroke and prints nothing more, sheets keep their impressions, of which only the newest can be touched up, and the picture, its inks and its target stay the same. Any method that's added later has to prove that too. A lost ink stays lost.
+- **A pull prints the mirror image on the first sheet that hasn't had its ink,** and nothing else but its touch-up marks paper. Only the picture's own inks are used.
+- **A pull can be touched up just if some standing lino was dry,** and only until the block is next worked on. That changes just the spots of that sheet which the roller missed. It's no new inking, and leaves the block and the roller alone.
 - **Only a gouge removes lino,** and what it removes belongs to the newest stroke. Each impression met the grooves of the strokes that are recorded as coming before it, and no others.
 - **Whatever changes the rehearsal is in its journal.** That playing the journal back gives the same rehearsal is only tested.
 
@@ -138,14 +140,15 @@ The compiler also checks that only choosing a picture and restoring a save call 
 - What old saves play back to, by checksums that were taken from the page's first version.
 - A saved print. Tests decode the PNG of each sheet of two editions, and compare every pixel. Of the caption, they only check that it's there, below the print.
 - All else that's drawn and said: the canvases, the hints' words, which stroke or pulls they speak of, the sizes in mm² and cm², and how the debrief shows its scores, table and pictures. Page tests read back pixels and figures.
+- The touch-up's button, its focus, and that the sheet is painted again in every tab.
 - Saving and reloading, sharing a block between tabs, which acts are kept when two tabs overlap, double clicks, touch, the keyboard and the phone layout.
-- How soon a second tab takes in a stroke. test/second_tab.mjs times that on the built site, and allows half a second of the tab's processor time.
+- How soon a second tab takes in a stroke or a touch-up. test/second_tab.mjs times that on the built site, and allows half a second of the tab's processor time.
 - How soon the maestra finishes. test/maestra.mjs times her on 5,000 small areas, on long thin ones and on a made-up photo of 12 megapixels. Each takes about 8 seconds.
 - The plan on paper. test/printed_plan.mjs prints it to a PDF on Letter and on A4, counts the pages and measures each block. It hasn't been tried on a real printer.
 
 ## The code
 
-It's in site/src. grid, block, ink, sheet, design, edition, plan, rounds, losses and faults are the rules, and promises and stacks have only proofs. photo reads a file, separation turns it into a target, and tidying clears its small areas. rehearsal turns gestures into their moves, and keeps the journal that's saved, and merging joins two tabs' journals. studio, screens, drafting, hand and keeping have the page's state, pictures/ has the targets, paint/ makes pixels, and views/ has the screens.
+It's in site/src. grid, block, ink, sheet, design, edition, plan, rounds, losses and faults are the rules, and promises and stacks have only proofs. photo reads a file, separation turns it into a target, and tidying clears its small areas. rehearsal turns gestures into their moves, and keeps the journal that's saved, and merging joins two tabs' journals. studio, screens, drafting, hand, keeping and open_miss have the page's state, pictures/ has the targets, paint/ makes pixels, and views/ has the screens.
 
 The page uses Stet's look, icons, tabs, dialog, uploads, data_table and zoomable. It leaves these parts:
 
