@@ -85,57 +85,61 @@ A save is a journal of gestures, and an old one has to play back to the same blo
 
 ## What's proved and tested
 
-Most proofs cover only the calls that return. A panic undoes the event that it's in.
+The proofs are about what a move does once it's made. That it's the move you meant is only tested, and REVIEWS.md has cases where it isn't. Most proofs also leave out code that stops with an error. The page then undoes that click or key press.
 
-**Proved of any move,** on our pictures or your own (site/src/edition.stet, promises.stet and the files that they import, with stacks.stet, losses.stet, plan.stet and paint/pixels.stet):
+**Proved of any cut, roll, change of ink, pull or touch-up,** on our pictures or your own (site/src/edition.stet, promises.stet and the files that they import, with stacks.stet, losses.stet, plan.stet and paint/pixels.stet):
 
 - **Carved areas never take ink again.** A carved spot stays carved, is never wet, and never adds ink to a sheet.
-- **Every print is the exact mirror of the block.** A pull adds its ink to one sheet, just where the mirror spot was wet. A touch-up adds that ink just where it was standing and dry, and no other move marks paper. The tracing is mirrored in the same way.
+- **Every print is the exact mirror of the block.** A pull adds its ink to one sheet, just where the lino facing it was wet. A touch-up adds that ink just where the lino was standing and dry, and no other move marks paper. The tracing is mirrored in the same way.
 - **A pull and its touch-up leave the block, the roller and every sheet just as rolling the whole block for that pull would have.** No spot gets the same ink twice. That the hints then say the same is only tested.
-- **A spot's color comes from the ordered inks that reached it.** Each impression mixes its ink over the color that was there, by that ink's opacity. The pixels that are made for an unmarked sheet have just those colors.
-- **Inks cover only partly.** In each of our three pictures, every stack of its inks, in any order, has a color of its own. The build tries them all, and that its list of them is complete is only tested. Under three other inks, the difference may be one level in 256, which nobody could see.
-- **A spot is lost only if it needs an ink that it can no longer receive,** and every such spot is found, once. A lost ink isn't on the paper, and no move brings it, counting a touch-up while the print is out. Any other ink is there already, or can still be printed or touched up. That each tab knows whether the print is out, and that one which has been put away isn't touched up, are only tested.
-- **A stroke's loss is counted for each sheet,** exactly as above. It's never more than that sheet has lost, and its ink is never one that the sheet has had.
-- **A pull's miss, its first skipped ink, how far it got ahead of the stack and the lino that it found standing** are worked out exactly as above. A miss is never more than that sheet has lost once it's put away, and no sheet still needs the lino that's counted as standing. Which of them the hint then says is only tested.
-- **A groove counts as a slip just if a sheet was waiting for it as it was cut,** and no later move changes that. Painting it red is only tested.
+- **A spot's color comes from the ordered inks that reached it.** Each pull mixes its ink over the color that was there, by that ink's opacity. The pixels that are made for the fresh print, the debrief's whole print and a saved print have just those colors. Those for the drying line, its close-ups and the target are only tested.
+- **Inks cover only partly.** In each of our three pictures, every stack of its inks, in any order, has a color of its own. That no stack was left off the list is only tested. The difference may be too small to see, and with your own inks there may be none (see Limits).
+- **A spot is lost only if it needs an ink that it can no longer receive,** and every such spot is counted once. A lost ink isn't on the paper, and nothing that you can still do will bring it. Any other ink is there already, or can still be printed or touched up. This depends on whether the fresh print is still out. That each tab knows that, and that a print can't be touched up once it's hung up, are only tested.
+- **A stroke's loss is counted for each sheet,** as the rule for a stroke's hint says. It's never more than that sheet has lost, and its ink is never one that the sheet has had.
+- **A pull's mistakes are worked out as the rule for a pull's hint says:** what the roller missed, the first ink that was skipped, the lino that other sheets still needed, and the lino that should have been cut. A miss is never more than that sheet has lost once it's put away, and no sheet still needs the lino that's blamed. Which of them the hint then says is only tested.
+- **A groove counts as cut too soon just if some sheet still needed an ink there when it was cut,** and no later move changes that. Painting it red is only tested.
 - **Cutting what's due is safe.** It never costs a sheet an ink that it needs and could have had, and any lino that isn't due needs this round's ink. That the chalk marks it, and that the maestra cuts just that, are only tested.
 - **Finishing an ink is advised just when it has been started and no lino is due.** All the lino that's standing then needs that ink. The line's words are only tested.
 - **A round is called empty just when the plan cuts nothing in it and no lino is due.**
 
-**Proved of any gesture,** as the page passes it to `Rehearsal.perform` (rehearsal.stet):
+**Proved of any gesture at the bench** (`Rehearsal.perform`, in rehearsal.stet):
 
-- **Nothing is put back.** A carved spot stays carved by the same stroke and prints nothing more, sheets keep their impressions, of which only the newest can be touched up, and the picture, its inks and its target stay the same. Any method that's added later has to prove that too. A lost ink stays lost.
+- **Nothing is put back.** A carved spot stays carved by the same stroke, and prints nothing more. Sheets keep all that was printed on them, and only the newest pull can be touched up. The picture, its inks and its target stay the same. Any method that's added later has to prove that too. A lost ink stays lost.
 - **A pull prints the mirror image on the first sheet that hasn't had its ink,** and nothing else but its touch-up marks paper. Only the picture's own inks are used.
 - **A pull can be touched up just if some standing lino was dry,** and only until the block is next worked on. That changes just the spots of that sheet which the roller missed. It's no new inking, and leaves the block and the roller alone.
-- **Only a gouge removes lino,** and what it removes belongs to the newest stroke. Each impression met the grooves of the strokes that are recorded as coming before it, and no others.
-- **Whatever changes the rehearsal is in its journal.** That playing the journal back gives the same rehearsal is only tested.
+- **Only a gouge removes lino,** and what it removes belongs to the newest stroke. The record of which strokes came before each pull matches what the paper met, so the debrief can show the block as it was.
+- **Whatever changes the block or a sheet is written in the journal.** That the journal is saved, and plays back to the same block and sheets, is only tested.
 
-The compiler also checks that only choosing a picture and restoring a save call `studio.open`, which replaces the rehearsal, and that nothing else plays a journal back. Only studio.stet can assign to the rehearsal, so the code that changes screens can't. That studio.stet never swaps in a blank one or an earlier copy is only tested. It's proved that a picture is only opened after a look at the save, and after either a yes or finding no started block. That the yes was about the block that goes is only tested.
+**Proved of throwing a block away** (app.stet):
+
+- **A block is only opened by choosing a picture or restoring a save.** The code that changes screens can't replace it. That studio.stet, which holds the block, never swaps in a blank one or an earlier copy is only tested.
+- **Choosing a picture looks at the save first, and goes on only if you say yes or it finds no started block.** That it finds one whenever there is one, and that your yes was about the block that goes, are only tested. A save that can't be read counts as no block, so it's replaced without asking.
 
 **Proved of your own picture** (separation.stet and picture.stet):
 
-- **It has two to four inks, from light to dark, and a later ink's level is never higher.** Changing the inks resets each level to the nearest to halfway. Setting one gives what you asked for, or else stops at its neighbor's, 0 or 255, and moves no other.
-- **A lightness needs just the inks whose levels it's below.** Working out each spot's lightness from the file is only tested, and so is clearing the areas that are too small.
+- **It has two to four inks, from light to dark, and a later ink's level is never higher.** Changing the inks resets each level as the rules say. Setting a level gives what you asked for, or else stops at its neighbor's, 0 or 255, and moves no other.
+- **A spot needs just the inks whose levels are above its lightness.** That's proved of one spot's lightness. Making the whole target from your file, and clearing the areas that are too small, are only tested.
 - **An ink is found to be needed nowhere just if no spot of the target needs it.** That the page names it and won't start is only tested.
-- **Its saved form reads back as the same title, inks and target,** and a rehearsal of it uses that target. That the page saves and restores it, and that it's the one in the preview, are only tested.
+- **A saved picture reads back with the same title, inks and target,** and a rehearsal of it uses that target. That the page saves and restores it, and that it's the one in the preview, are only tested.
 
 **Proved of the plan,** for any picture (rounds.stet, promises.stet and paint/pixels.stet):
 
 - **Following it prints exactly the target.** Cutting what each page marks, then rolling its ink all over for each sheet, gives every spot of every sheet just the target's inks, in order.
 - **A spot is marked for cutting once at most, and never while it still needs an ink.** What's shown as gone is just what earlier pages cut, and what stands is just what needs that round's ink.
-- **A page's area counts each spot that it marks once, and the pixels for its block show each spot's mark.** Which page they go on, the words, the key and the small sheet are only tested.
+- **A page's area counts each spot to cut once, and each spot of its block gets the gray for gone, cut or standing.** That those grays differ and match the key is only tested. So are the words, the small sheet, and that each block is on the right page.
 
-**Proved of the debrief** (faults.stet), for a sheet that has been printed with every ink. That it has is checked on every call.
+**Proved of the debrief** (faults.stet), for a sheet that has been printed with every ink, which is checked on every call. A spot is wrong if its inks, or their order, differ from the target's.
 
-- **Every wrong spot has a culprit, and no right one does.** The search never panics. It names a real inking of that sheet, whose number no other has, and a cause that fits what the paper met there. An early cut names the stroke that first removed the spot.
-- **Lino is only called left standing if every sheet already had all the inks that it needs at that pull.** A stray ink is called ahead of the stack just if only other sheets were waiting there, and the ink that's named is the plan's first that some sheet lacked.
+- **Every wrong spot has a culprit, and no right one does.** The debrief names one inking of that sheet, and a cause that fits what the paper met there. An early cut names the stroke that first removed the spot.
+- **Lino is only called left standing if no sheet still needed it at that pull.** If only other sheets did, the ink is said to have gone on before the whole stack had an earlier one. The one that's named is the plan's first that some sheet lacked.
 - **The first missing or stray ink is blamed,** or if there's none, the first that's out of its place. A sheet that was printed in the plan's order never has that order blamed.
 - **Each wrong spot is in one patch, once.** A fault has one patch, no patch is empty, and the largest comes first.
 - **The score is the share of spots that are right,** rounded down to a tenth of a percent. It's 100% just when the sheet is perfect.
 
 **Only tested:**
 
-- Which spots a drag cuts or inks, on the block or off it, that the block shows the mirrored tracing, and the three pictures with the inks that each spot needs.
+- Which spots a drag cuts or inks, on the block or off it. That includes "Stop at the lines", and that "Roll the whole block" leaves nothing dry.
+- That the block shows the mirrored tracing, and which inks each spot of our three pictures needs.
 - Reading a file: its title, scaling, turning upright, transparency and refusal. That no area is left too small and that those which passed are kept, against a separate check on noisy and patterned pictures.
 - What old saves play back to, by checksums that were taken from the page's first version.
 - A saved print. Tests decode the PNG of each sheet of two editions, and compare every pixel. Of the caption, they only check that it's there, below the print.
