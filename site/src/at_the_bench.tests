@@ -69,6 +69,16 @@ pub fn drag_through(tab: BrowserTab, places: [Place]) {
   tab.pointer_up()
 }
 
+pub fn land(tab: BrowserTab, place: Place, finger: Int = 1) {
+  (x, y) = on_screen(tab, "#block", place)
+  tab.finger_down(css("#block"), x, y, finger: finger)
+}
+
+pub fn slide(tab: BrowserTab, place: Place, finger: Int = 1) {
+  (x, y) = on_screen(tab, "#block", place)
+  tab.finger_move(css("#block"), x, y, finger: finger)
+}
+
 pub fn color_in(tab: BrowserTab, canvas: Str, place: Place) -> (Int, Int, Int) {
   (x, y) = on_screen(tab, canvas, place)
   color = tab.color_at(css(canvas), x, y)
