@@ -1,0 +1,69 @@
+// A slow phone with a touch screen, for the scripts in test/. Each touch carries the time at which
+// it happened, as a real screen's does, so a busy machine can't change what the gesture was.
+import { setTimeout as sleep } from "node:timers/promises"
+import { isPainted, openTab } from "./chromium.mjs"
+
+// These run in a tab.
+const boxOf = selector => document.querySelector(selector).getBoundingClientRect().toJSON()
+const textsOf = selector => [...document.querySelectorAll(selector)].map(it => it.textContent.trim())
+const twoFrames = () => new Promise(done => requestAnimationFrame(() => requestAnimationFrame(done)))
+const spin = ms => { for (const end = performance.now() + ms; performance.now() < end;); }
+
+export async function openPhone(width, height) {
+  const tab = await openTab()
+  await tab.send("Emulation.setDeviceMetricsOverride", { width, height, deviceScaleFactor: 1, mobile: true })
+  await tab.send("Emulation.setTouchEmulationEnabled", { enabled: true, maxTouchPoints: 5 })
+  await tab.until(() => document.querySelector(".welcome") != null)
+  const phone = {
+    ...tab,
+    slow: rate => tab.send("Emulation.setCPUThrottlingRate", { rate }),
+    texts: selector => tab.run(textsOf, selector),
+    journal: () => tab.run(() => JSON.parse(localStorage.rehearsal).journal),
+
+    // The page takes no event for this long. It's busy by the time that this returns.
+    async stall(ms) {
+      tab.run(spin, ms)
+      await sleep(100)
+    },
+    async reload() {
+      await phone.slow(1)
+      await tab.run(() => document.body.replaceChildren())
+      await tab.load()
+      await tab.until(isPainted)
+    },
+    async openMaguey(acts = []) {
+      const save = JSON.stringify({ journal: ["transfer", ...acts] })
+      await tab.run(text => localStorage.setItem("rehearsal", text), save)
+      await phone.reload()
+    },
+
+    // Returns a function from a position on the block to a point of the screen.
+    async onBlock() {
+      const box = await tab.run(boxOf, "#block")
+      return (x, y) => ({ x: box.x + x * box.width / 600, y: box.y + y * box.width / 600 })
+    },
+
+    // A step has its time in milliseconds, its type and its points. None waits for the page to take
+    // the one before. A `pace` of 0 sends them all at once, and one of 5 sends them ever later.
+    async touch(steps, pace = 1) {
+      const start = Date.now(), sent = []
+      const began = start - (pace == 0 ? steps.at(-1)[0] : 0)
+      for (const [ms, type, touchPoints = []] of steps) {
+        if (pace > 0) await sleep(start + ms * pace - Date.now())
+        sent.push(tab.send("Input.dispatchTouchEvent", { type, touchPoints, timestamp: (began + ms) / 1000 }))
+      }
+
+      await Promise.all(sent)
+      await phone.rest()
+    },
+
+    // This is long enough for a print to be hung up, and for the sheets' labels to follow.
+    async rest() {
+      await tab.run(twoFrames)
+      await tab.run(() => new Promise(done => setTimeout(done, 700)))
+      await tab.run(twoFrames)
+    },
+  }
+
+  return phone
+}
