@@ -14,6 +14,9 @@ pub table Work | label: Str {
 
 const longest_demonstration = 8s
 
+// Two fingers that land this close together are a pinch.
+pub const pinch_time = 150ms
+
 pub var work = Work.carving
 pub var gouge = Gouge.wide
 pub var is_guided = true
@@ -22,6 +25,12 @@ pub var is_guided = true
 var point: Point? = none
 pub live place = @point.map(Place.near)
 pub var is_down = false
+
+// Where a finger landed and has been since, while it may yet turn out to be half of a pinch.
+data Trail { start: Place, points: List<Point> = [] }
+
+var trail: Trail? = none
+pub live is_on_block = @is_down or @trail is not none
 
 // The spot of the block where a stroke from here would begin.
 pub live aim = @place.map(it => {
@@ -91,7 +100,27 @@ pub fn press(start: Place) {
   studio.perform(if @work == :carving { :cut(@gouge, @is_guided, start) } else { :roll(start) })
 }
 
+// No cut can be put back, so a finger does nothing until it's too late for a pinch.
+pub action land(start: Place) {
+  restart if running
+
+  @point = start.point()
+  @trail = Trail { start }
+
+  // A touch takes a moment to reach the page, and a busy page hears of it before its next frame.
+  await sleep(pinch_time + 16ms)
+  _ = await Window.next_frame()
+  follow_trail()
+}
+
+fn follow_trail() {
+  Trail { start, points } = @trail.take() else return
+  press(start)
+  for next in points { move_to(next) }
+}
+
 pub fn move_to(next: Point) {
+  if edit @trail is some(held) { held.points.push(next) }
   if @is_down and @point is some(from) {
     for place in route(from, next) { studio.perform(:drag(place)) }
   }
@@ -99,7 +128,16 @@ pub fn move_to(next: Point) {
   @point = next
 }
 
-pub fn lift() { @is_down = false }
+// A finger that leaves the block with no other beside it was a tap, however short.
+pub fn release() {
+  follow_trail()
+  lift()
+}
+
+pub fn lift() {
+  @is_down = false
+  @trail = none
+}
 
 pub fn withdraw() {
   lift()

@@ -73,6 +73,7 @@ test "two tabs that cut at the same time keep both cuts" {
   for tab in [first, second] { tab.click("Hints") }
   (x, y) = on_screen(first, "#block", sun)
   first.finger_down(css("#block"), x, y)
+  wait(200ms)
   drag_through(second, [sky])
   first.finger_up()
   wait(1s)
@@ -145,6 +146,7 @@ test "whatever is under way, a reload brings back just as much lino and ink as w
       :finger => {
         (x, y) = on_screen(tab, "#block", moved(sun, 30, 0))
         tab.finger_down(css("#block"), x, y)
+        wait(200ms)
       }
       :keys => {
         point_at(tab, moved(sun, -30, 0))

@@ -143,3 +143,36 @@ test "a tap, a mouse and the keyboard don't wait, and two quick taps both cut" {
   tab.press_in(css(".block"), "space")
   expect looks_carved(tab, maguey_places.sun)
 }
+
+test "a finger that's interrupted before its cut shows cuts nothing, and the next one works" {
+  set_time_limit(120s)
+  tab = open_phone()
+  land(tab, left)
+  if each(true, false) {
+    tab.cancel_touch()
+  } else {
+    tab.click("Print")
+    wait(1s)
+    tab.finger_up()
+  }
+
+  wait(1s)
+  expect saved_journal(tab) == [:transfer]
+  land(tab, right)
+  tab.finger_up()
+  expect saved_journal(tab).filter_map(act => act.place()) == [right]
+}
+
+test "a finger that lifts behind a dialog doesn't count as still on the block" {
+  set_time_limit(120s)
+  tab = open_phone()
+  land(tab, left)
+  tab.click("Look at sheet 1")
+  wait(1s)
+  tab.finger_up()
+  tab.press("escape")
+  wait(1s)
+  land(tab, right)
+  tab.finger_up()
+  expect saved_journal(tab).filter_map(act => act.place()) == [left, right]
+}

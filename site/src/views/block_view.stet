@@ -24,7 +24,8 @@ table direction(key: Str) -> (F64, F64)? {
 
 pub view BlockView(marks: Marks, edit shows_red: Bool) {
   // Only the pointer that began a gesture can go on with it, so a second finger cuts nothing.
-  var pointer_id: Int? = none
+  var first_press: PointerEvent? = none
+  var fingers = List<Int>()
   live space_verb = if hand.is_down {
     "lifts"
   } else if hand.place is none {
@@ -34,12 +35,43 @@ pub view BlockView(marks: Marks, edit shows_red: Bool) {
   }
 
   fn press(event: PointerEvent) {
-    if event.button != 0 or not is_heard(event) or double_press.is_second_half(event) { return }
-    @pointer_id = event.id
-    hand.press(Place.near(point_of(event)))
+    if event.touch {
+      @fingers.push(event.id)
+      if @fingers.size > 1 { return add_finger(event) }
+    }
+
+    if event.button != 0 or (hand.is_on_block and not is_first(event)) { return }
+    if double_press.is_second_half(event) { return }
+    @first_press = event
+    start = Place.near(point_of(event))
+    if event.touch { hand.land(start) } else { hand.press(start) }
   }
 
-  fn is_heard(event: PointerEvent) -> Bool { not hand.is_down or @pointer_id == event.id }
+  // This goes by when the fingers landed, since a slow phone may hear of either much later.
+  fn add_finger(event: PointerEvent) {
+    first = @first_press else return
+    if first.touch and event.time_stamp - first.time_stamp <= F64(hand.pinch_time.ms()) {
+      @first_press = none
+      hand.withdraw()
+    }
+  }
+
+  fn release(event: PointerEvent) {
+    forget(event)
+    if is_heard(event) { hand.release() }
+  }
+
+  fn cancel(event: PointerEvent) {
+    forget(event)
+    if is_heard(event) { hand.withdraw() }
+  }
+
+  fn forget(event: PointerEvent) { @fingers.retain(id => id != event.id) }
+  fn is_first(event: PointerEvent) -> Bool { @first_press?.id == event.id }
+
+  fn is_heard(event: PointerEvent) -> Bool {
+    is_first(event) or not (hand.is_on_block or event.touch)
+  }
 
   fn steer(event: KeyEvent) {
     if screens.fresh_sheet is not none or event.ctrl or event.alt or event.meta { return }
@@ -51,9 +83,9 @@ pub view BlockView(marks: Marks, edit shows_red: Bool) {
     } else if event.key == " " {
       event.prevent_default()
       if event.repeat { return }
-      @pointer_id = none
-      if hand.is_down {
-        hand.lift()
+      @first_press = none
+      if hand.is_on_block {
+        hand.release()
       } else if hand.place is none {
         hand.move_to(place.point())
       } else {
@@ -72,9 +104,9 @@ pub view BlockView(marks: Marks, edit shows_red: Bool) {
     on.blur={hand.withdraw()}
     on.pointerdown={press(event)}
     on.pointermove={if is_heard(event) { hand.move_to(point_of(event)) }}
-    on.pointerup={if is_heard(event) { hand.lift() }}
-    on.pointercancel={if is_heard(event) { hand.withdraw() }}
-    on.pointerleave={if not hand.is_down { hand.withdraw() }}
+    on.pointerup={release(event)}
+    on.pointercancel={cancel(event)}
+    on.pointerleave={if not hand.is_on_block { hand.withdraw() }}
   >
     <Lino marks={marks} shows_red={edit @shows_red}/>
     <svg viewBox="0 0 {side} {side}" aria-hidden="true">

@@ -49,12 +49,13 @@ test "the chalk marks only what's due, and can be rubbed off" {
   expect color_in(tab, "#block", sun) == bare_lino
 }
 
-test "a second finger cuts nothing, and an interrupted stroke doesn't go on" {
+test "a late second finger cuts nothing, and an interrupted stroke doesn't go on" {
   tab = open_bench()
   tab.click("Stop at the lines")
   (x, y) = on_screen(tab, "#block", sun)
   (other_x, other_y) = on_screen(tab, "#block", ground)
   tab.finger_down(css("#block"), x, y)
+  wait(200ms)
   tab.finger_down(css("#block"), other_x, other_y, finger: 2)
   tab.finger_move(css("#block"), other_x, other_y + 5.0, finger: 2)
   tab.cancel_touch()
