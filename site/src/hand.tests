@@ -1,6 +1,9 @@
 // Which tool is in the hand when the bench opens.
+import json
 import test_tabs { BrowserTab, css, open_tab, wait }
-import ./at_the_bench { drag_through, hang_up, open_bench, saved_journal }
+import ./at_the_bench { drag_through, open_bench, saved_journal }
+import ./maguey_places { one_sheet, strip, sun, sweep, whole_stack }
+import ./rehearsal { Act }
 
 with test_tabs
 
@@ -31,4 +34,57 @@ test "a half-inked block opens at Print, and goes back to Carve once the stack i
   tab.click("Roll and pull the rest")
   tab.reload()
   expect open_work(tab) == "Carve"
+}
+
+const touched_up: List<Act> = strip + [Act.pull, Act.touch_up]
+
+// Every kind of last work, with where the bench should open after it.
+const endings: List<(List<Act>, Text)> = [
+  ([], "Carve"),
+  ([:roll(dab)], "Print"),
+  (strip + [Act.cut(:wide, true, sun)], "Carve"),
+  (sweep + strip, "Print"),
+  (one_sheet + sweep, "Carve"),
+  ([:roll_all], "Print"),
+  (whole_stack + [Act.load(:marigold)], "Print"),
+  (one_sheet, "Print"),
+  (one_sheet + one_sheet, "Print"),
+  (whole_stack, "Carve"),
+  (touched_up, "Print"),
+  (one_sheet + touched_up, "Print"),
+  (one_sheet + one_sheet + touched_up, "Carve"),
+  (whole_stack + one_sheet, "Print"),
+
+  // It goes by the sheet, and not by how many pulls there have been.
+  (one_sheet + one_sheet + [Act.load(:indigo)] + one_sheet, "Print"),
+  (one_sheet + [Act.load(:indigo)] + whole_stack, "Carve"),
+]
+
+fn save_of(acts: List<Act>) -> Text { "\{\"journal\":{json.encode([Act.transfer] + acts)}}" }
+
+test "however the bench is opened, it goes by the block's last work and not by the tool I held" {
+  set_time_limit(240s)
+  tab = open_bench()
+  for index, (acts, work) in endings {
+    other = if work == "Carve" { "Print" } else { "Carve" }
+    tab.click(other)
+    tab.store(:local, "rehearsal", save_of(acts))
+    for label in ["Plan", "Back to the bench"] { tab.click(label) }
+    expect (index, open_work(tab)) == (index, other)
+    for label in ["Pictures", "Back to your Maguey"] { tab.click(label) }
+    expect (index, open_work(tab)) == (index, work)
+    tab.click(other)
+    tab.reload()
+    expect (index, open_work(tab)) == (index, work)
+  }
+}
+
+test "what another tab does while I'm at Pictures is the block's last work" {
+  set_time_limit(120s)
+  tab = open_bench()
+  for (acts, work) in [(strip, "Print"), (strip + sweep, "Carve")] {
+    tab.click("Pictures")
+    tab.store(:local, "rehearsal", save_of(acts))
+    expect open_work(tab) == work
+  }
 }
