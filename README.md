@@ -47,6 +47,7 @@ No hint may call an area lost on a sheet unless it's lost there, and no hint or 
 - **The debrief** calls lino left standing only if no sheet was waiting for it at that pull. If the sheet itself was, the ink went on too soon. If only others were, it went on before the whole stack had the plan's first ink that some sheet lacked. A sheet's advice is for the kind of fault that spoiled the most.
 - **Red on the block** marks just the spots that were cut while some sheet was still waiting for an ink that they need. They stay red after that ink is printed. The sheets' labels and close-ups show all that's lost, the roller's misses too. Whenever the block shows red, a key under it says what that means. In the debrief, red on the block is the chosen patch.
 - **The maestra** makes one stroke for each area that's due, and hurries if that would take over 8 seconds.
+- **The bench opens at Print** if the block's last work was rolling, changing the ink, or pulling or touching up sheet 1 or 2, and otherwise at Carve. That goes for a reload, a new tab and coming back from Pictures. A look at the plan keeps your tool, and so does another tab's work.
 - **On a phone,** the target is just under the block, so that both are in view.
 
 ### Touching up

@@ -78,6 +78,12 @@ pub fn Edition.new(ink: Ink) -> Edition {
 
 pub fn Edition.inking_count(self) -> Int { @sheets.sum(sheet => sheet.impressions.size) }
 
+// The sheet that took the newest inking.
+pub fn Edition.last_pulled(self) -> SheetIndex? {
+  newest = @inking_count()
+  SheetIndex.of(try @sheets.find_where(sheet => sheet.impressions.last()?.inking == newest))
+}
+
 // A sheet goes through the press once for each ink. A dry block is refused, unless there's nothing
 // left of it to ink, since the edition could then never be finished.
 pub fn Edition.can_pull(self, sheet: SheetIndex) -> Bool {

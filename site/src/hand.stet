@@ -40,14 +40,24 @@ pub live aim = @place.map(it => {
 
 pub live is_busy = @is_down or demonstrate.running
 
-// No gesture carries over to another screen or block. Another tab's save may replace the block at
-// any moment, so at the bench the roller stays in the hand, or its next pass would be a cut. It
-// stays there during a look at the plan, too.
+// No gesture carries over to another screen or block.
 task put_tools_down {
   restart on screens.shown, studio.block_number
 
   withdraw()
-  turn_to(if screens.shown is :bench | :plan { @work } else { :carving })
+  turn_to(@work)
+}
+
+// The bench opens where the block was left, or the roller's next pass would be a cut. After that,
+// neither a look at the plan nor another tab's work changes what's in the hand.
+task pick_up_tool {
+  run while screens.shown is :bench | :plan
+
+  @work = match studio.current.last_work() {
+    some(:roll(_) | :roll_all | :load(_)) => :printing
+    some(:pull | :touch_up) if studio.current.edition.last_pulled() != sheet_count - 1 => :printing
+    else => :carving
+  }
 }
 
 // A stroke is only saved once it has ended, so it has to end before the page does. The other

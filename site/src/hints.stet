@@ -12,7 +12,7 @@ pub fn on_last_act(
   pulled_together: [SheetIndex] = [],
   is_print_out: Bool = false,
 ) -> Text? {
-  match try rehearsal.journal.last_where(act => act is not :drag(_)) {
+  match try rehearsal.last_work() {
     :cut(_, _, _) => on_stroke(rehearsal)
     :pull if pulled_together.is_empty() => on_pull(rehearsal, is_print_out)
     :pull => on_pulls(rehearsal, pulled_together)
@@ -45,21 +45,9 @@ fn sheets_named(sheets: [SheetIndex]) -> Text {
 }
 
 fn on_pull(rehearsal: Rehearsal, is_print_out: Bool) -> Text? {
-  for index, sheet in rehearsal.edition.sheets {
-    newest = sheet.impressions.last() else continue
-    if newest.inking == rehearsal.edition.inking_count() {
-      misprint = losses.of_pull(rehearsal.edition, rehearsal.design, index)
-      return on_misprint(
-        rehearsal,
-        misprint,
-        [index],
-        is_single_pull: true,
-        is_print_out: is_print_out,
-      )
-    }
-  }
-
-  none
+  sheet = try rehearsal.edition.last_pulled()
+  misprint = losses.of_pull(rehearsal.edition, rehearsal.design, sheet)
+  on_misprint(rehearsal, misprint, [sheet], is_single_pull: true, is_print_out: is_print_out)
 }
 
 // They're all of one ink, so the later pulls change nothing that's said of the earlier ones.

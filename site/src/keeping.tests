@@ -162,7 +162,6 @@ test "whatever is under way, a reload brings back just as much lino and ink as w
     tab.reload()
     if worker is :mouse | :roller { tab.pointer_up() }
     if worker == :finger { tab.finger_up() }
-    if worker == :roller { tab.click("Print") }
     expect showing != before
     expect (worker, tab.texts(css(".tally"))) == (worker, showing)
   }
@@ -310,6 +309,9 @@ test "whatever another tab does, taking it in shows just what a fresh load does"
     fresh = open_blank_tab(browser: "fresh {journal.size}")
     fresh.store(:local, "rehearsal", save)
     fresh.visit("/")
+
+    // Only a fresh load takes its tool from the block's last work.
+    fresh.click("Carve")
     expect all_that_shows(tab) == all_that_shows(fresh)
     fresh.close()
   }

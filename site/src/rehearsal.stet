@@ -177,6 +177,9 @@ pub fn Rehearsal.is_finished(self) -> Bool {
   @round() == @design.inks.size
 }
 
+// A drag only goes on with the act before it.
+pub fn Rehearsal.last_work(self) -> Act? { @journal.last_where(act => act is not :drag(_)) }
+
 pub fn Rehearsal.can_touch_up(self) -> Bool {
   @journal.last() == :pull and @edition.missed_sheet is not none
 }

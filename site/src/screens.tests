@@ -51,6 +51,11 @@ test "whatever was done last, no detour changes the block, the sheets or the jou
     (before, journal) = (tab.screen(), saved_journal(tab))
     for labels in detours {
       for label in labels { tab.click(label) }
+      if labels.has("Pictures") and gesture is :roll | :change_ink {
+        expect tab.is_visible("Roll the whole block")
+        tab.click("Carve")
+      }
+
       wait(1s)
       expect (gesture, labels, tab.screen()) == (gesture, labels, before)
     }
