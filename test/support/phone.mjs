@@ -4,10 +4,13 @@ import { setTimeout as sleep } from "node:timers/promises"
 import { isPainted, openTab } from "./chromium.mjs"
 
 // These run in a tab.
-const boxOf = selector => document.querySelector(selector).getBoundingClientRect().toJSON()
+const boxOf = (selector, text = "") => [...document.querySelectorAll(selector)]
+  .find(it => it.textContent.includes(text)).getBoundingClientRect().toJSON()
 const textsOf = selector => [...document.querySelectorAll(selector)].map(it => it.textContent.trim())
 const twoFrames = () => new Promise(done => requestAnimationFrame(() => requestAnimationFrame(done)))
 const spin = ms => { for (const end = performance.now() + ms; performance.now() < end;); }
+
+export const tap = (ms, point) => [[ms, "touchStart", [point]], [ms + 40, "touchEnd"]]
 
 export async function openPhone(width, height) {
   const tab = await openTab()
@@ -43,13 +46,17 @@ export async function openPhone(width, height) {
       return (x, y) => ({ x: box.x + x * box.width / 600, y: box.y + y * box.width / 600 })
     },
 
+    async middleOf(selector, text = "") {
+      const box = await tab.run(boxOf, selector, text)
+      return { x: box.x + box.width / 2, y: box.y + box.height / 2 }
+    },
+
     // A step has its time in milliseconds, its type and its points. None waits for the page to take
-    // the one before. A `pace` of 0 sends them all at once, and one of 5 sends them ever later.
-    async touch(steps, pace = 1) {
-      const start = Date.now(), sent = []
-      const began = start - (pace == 0 ? steps.at(-1)[0] : 0)
+    // the one before. If `began` is in the past, they reach the page that much late.
+    async touch(steps, began = Date.now()) {
+      const sent = []
       for (const [ms, type, touchPoints = []] of steps) {
-        if (pace > 0) await sleep(start + ms * pace - Date.now())
+        await sleep(Math.max(0, began + ms - Date.now()))
         sent.push(tab.send("Input.dispatchTouchEvent", { type, touchPoints, timestamp: (began + ms) / 1000 }))
       }
 
