@@ -36,7 +36,7 @@ The block and each sheet are 600 spots square, which stands for 20 cm. The brief
 - The paper always lands in register, and ink is either on a spot or not. The paper's grain is only a style.
 - A gouge or the roller follows the straight line between the pointer's positions to within 1 mm, however far off the block they are. Lowering one doesn't move the page.
 - A pinch neither cuts nor inks, and counts as no stroke. A finger's work shows just after it has been alone for 150 ms, or as soon as it lifts, and starts from where it landed. If it's interrupted before then, it does nothing. A finger that lands while another is on the block never works.
-- The rest of a double click or tap that began on something else does nothing to the block.
+- The rest of a double click or tap that began on something else does nothing to the block. If it began on a button, it also does nothing to the fresh print, the bench's tools or any other button. A press is the rest of one if it's made within half a second and 32 pixels of the last, however late the page hears of it.
 
 No hint may call an area lost on a sheet unless it's lost there, and no hint or mark may blame the carving for what the roller or the order of the inks did. No hint, instruction or debrief may blame lino that some sheet still needed at that pull, or say to leave lino that's due.
 

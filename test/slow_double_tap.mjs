@@ -52,7 +52,6 @@ try {
     expect(isKept, `a double tap on "Pull sheet 1" leaves the print out${isStalled ? ", after a stall" : ""}`)
     if (!isKept) continue
     await phone.touch(tap(0, await phone.middleOf("#hang-up")))
-    await phone.rest()
     expect((await phone.texts(".fresh")).length == 0, "a later tap hangs it up")
   }
 
@@ -76,6 +75,10 @@ try {
       expect(isRight, `the rest of it does nothing on ${second.at(-1)}`)
       if (!isRight) break
     }
+
+    const [before, later] = [await phone.run(state), 190 * seconds.length + 600]
+    await phone.touch(tap(later, point), began)
+    expect(await phone.run(state) != before, "a tap there after a pause counts")
   }
 
   // Taps on two buttons that are a finger apart both count, even if they're heard together.
@@ -85,6 +88,16 @@ try {
   await phone.stall(1000)
   await phone.touch([...tap(0, roll), ...tap(300, pull)])
   expect((await phone.journal()).slice(2).join() == "roll_all,pull", "quick taps on two buttons both count")
+
+  // A notice lies outside the page's own markup.
+  await phone.openMaguey()
+  await phone.run(() => { Storage.prototype.setItem = () => { throw new Error("full") } })
+  await phone.touch(tap(0, (await phone.onBlock())(161, 156)))
+  const [dismiss, began, tally] = [await phone.middleOf("button", "Dismiss"), Date.now(), await phone.texts(".tally, .hint")]
+  await phone.touch(tap(0, dismiss), began)
+  const isUnder = await phone.run(slideUnder, dismiss, "#block")
+  await phone.touch(tap(190, dismiss), began)
+  expect(isUnder && `${await phone.texts(".tally, .hint")}` == `${tally}`, "a double tap on a notice cuts nothing")
 } finally {
   await close()
 }

@@ -7,6 +7,7 @@ import ./screens
 import ./studio
 import ./views/bench { Bench }
 import ./views/debrief { Debrief }
+import ./views/double_press
 import ./views/draft { Draft }
 import ./views/plan_pages { PlanPages }
 import ./views/top_bar { TopBar }
@@ -30,7 +31,7 @@ task start_screens_at_the_top {
 }
 
 view Page() {
-  <div id="studio" class="studio dark">
+  <div id="studio" class="studio dark" on.pointerdown={double_press.hear(event)}>
     if keeping.is_restored { <Screen key={studio.block_number}/> }
     <dialog.ConfirmDialog/>
   </div>

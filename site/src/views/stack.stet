@@ -10,6 +10,7 @@ import ../paint/pixels
 import ../studio
 import ../words
 import ./canvas { Image }
+import ./double_press
 
 pub view Stack(shows_losses: Bool) {
   <div class="drying">
@@ -76,7 +77,12 @@ view CloseUp(sheet: SheetIndex, lost: [Spot], on.close) {
   // Another tab may print this sheet, or touch it up, while it's being looked at.
   version = version_of(sheet)
 
-  <dialog.Dialog class="close-up" aria-label="Sheet {sheet + 1}" on.close={on.close()}>
+  <dialog.Dialog
+    class="close-up"
+    aria-label="Sheet {sheet + 1}"
+    on.close={on.close()}
+    on.pointerdown={double_press.hear(event)}
+  >
     <div class="stack">
       <div class="row">
         <h2>"Sheet {sheet + 1}"</h2>
