@@ -13,6 +13,7 @@ Carve and print one block in several colors, and learn the order of cuts in a pr
 - **When two tabs overlap, an unsaved stroke may be dropped.** That happens if the other tab has finished the edition, or if the stroke is guided and would now keep to another area.
 - **A tab that still runs an older version of the page can't read a save with your own picture or a touch-up,** and would save its own block over it. Reload such a tab first.
 - **A pinch is only known as one if its second finger lands on the block within 150 ms of the first.** If it's any later, the first finger cuts or inks. The block doesn't zoom.
+- **On a slow phone, a curve may still cut its corners if the site isn't served by https,** since a browser then reports just one position for each frame. Some older browsers never report more.
 - **A crash can lose cuts.** A browser that's killed can lose a minute of them. If it had a print out with a miss, that isn't called lost until your next move.
 - **Of two saves at the same instant, one may be lost,** since browsers don't lock their storage. That takes two tabs saving within a few milliseconds.
 
@@ -34,7 +35,7 @@ The block and each sheet are 600 spots square, which stands for 20 cm. The brief
 - A spot that has too much ink, or its inks out of order, is wrong but isn't called lost.
 - A patch is all the spots of a sheet that one stroke or inking spoiled in the same way, whether or not they touch. If several things went wrong at a spot, the first missing or stray ink is blamed.
 - The paper always lands in register, and ink is either on a spot or not. The paper's grain is only a style.
-- A gouge or the roller follows the straight line between the pointer's positions to within 1 mm, however far off the block they are. Lowering one doesn't move the page.
+- A gouge or the roller follows the straight line between the pointer's positions to within 1 mm, however far off the block they are. That goes for every position that the browser reports, however slow the page is, though only those that it needs for that are saved. Lowering one doesn't move the page.
 - A pinch neither cuts nor inks, and counts as no stroke. A finger's work shows just after it has been alone for 150 ms, or as soon as it lifts, and starts from where it landed. If it's interrupted before then, it does nothing. A finger that lands while another is on the block never works.
 - The rest of a double click or tap that began on something else does nothing to the block. If it began on a button, it also does nothing to the fresh print, the bench's tools or any other button. A press is the rest of one if it's made within half a second and 32 pixels of the last, however late the page hears of it.
 

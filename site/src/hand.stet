@@ -3,7 +3,7 @@ import ./demonstration
 import ./edition { SheetIndex, sheet_count }
 import ./rehearsal { Place, route }
 import ./screens
-import ./shapes { Point }
+import ./shapes { Point, corners }
 import ./studio
 import ./tools { Gouge }
 
@@ -13,6 +13,10 @@ pub table Work | label: Str {
 }
 
 const longest_demonstration = 8s
+
+// A tool may pass this many spots from a position of the pointer, which keeps a save short. With
+// the rounding to a whole spot, that's still under a millimeter.
+const slack = 2.0
 
 // Two fingers that land this close together are a pinch.
 pub const pinch_time = 150ms
@@ -126,16 +130,20 @@ pub action land(start: Place) {
 fn follow_trail() {
   Trail { start, points } = @trail.take() else return
   press(start)
-  for next in points { move_to(next) }
+  move_through(points)
 }
 
-pub fn move_to(next: Point) {
-  if edit @trail is some(held) { held.points.push(next) }
-  if @is_down and @point is some(from) {
-    for place in route(from, next) { studio.perform(:drag(place)) }
+pub fn move_through(points: [Point]) {
+  if edit @trail is some(held) { held.points.extend(points) }
+  if @is_down and @point is some(start) {
+    var from = start
+    for next in corners(start, points, slack) {
+      for place in route(from, next) { studio.perform(:drag(place)) }
+      from = next
+    }
   }
 
-  @point = next
+  if points.last() is some(last) { @point = last }
 }
 
 // A finger that leaves the block with no other beside it was a tap, however short.

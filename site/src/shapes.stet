@@ -24,6 +24,26 @@ pub fn distance_to_line(point: Point, from: Point, to: Point) -> F64 {
   (point - from - along * share.clamp(0.0, 1.0)).length()
 }
 
+// The few points of a path that a line from `start` needs, to pass within `slack` of all the rest.
+// The last is always one of them.
+pub fn corners(start: Point, points: [Point], slack: F64) -> List<Point> {
+  if points.is_empty() { return [] }
+  path = [start] + points
+  var kept = List<Point>(), from = 0, goals: List<Int> = [points.size]
+  while goals.last() is some(to) {
+    distances = path[from + 1..to].map(point => distance_to_line(point, path[from], path[to]))
+    if distances.max() is some(furthest) and furthest > slack {
+      goals.push(from + 1 + (distances.find(furthest) else panic("it came from this list")))
+    } else {
+      kept.push(path[to])
+      from = to
+      _ = goals.pop()
+    }
+  }
+
+  kept
+}
+
 pub fn middle_of(spot: Spot) -> Point {
   at(F64(grid.column_of(spot)) + 0.5, F64(grid.row_of(spot)) + 0.5)
 }

@@ -12,7 +12,17 @@ import ./canvas
 import ./double_press
 import ./held_tool { HeldTool }
 
-fn point_of(event: PointerEvent) -> Point { at(event.x, event.y) * (F64(side) / event.width) }
+fn scale_of(event: PointerEvent) -> F64 { F64(side) / event.width }
+fn point_of(event: PointerEvent) -> Point { at(event.x, event.y) * scale_of(event) }
+
+// A browser sends at most one event a frame, which holds the positions since the one before. Some
+// keep only the last.
+fn path_of(event: PointerEvent) -> List<Point> {
+  native = browser.event_of(event.handle)?.as<browser.PointerEvent>() else return [point_of(event)]
+  earlier = native.get_coalesced_events() catch _ { [] }
+  offsets = earlier.map(it => at(it.client_x - event.client_x, it.client_y - event.client_y))
+  offsets.map(offset => point_of(event) + offset * scale_of(event)) + [point_of(event)]
+}
 
 table direction(key: Str) -> (F64, F64)? {
   "ArrowLeft"  => (-1.0, 0.0)
@@ -58,7 +68,9 @@ pub view BlockView(marks: Marks, edit shows_red: Bool) {
 
   fn release(event: PointerEvent) {
     forget(event)
-    if is_heard(event) { hand.release() }
+    if not is_heard(event) { return }
+    hand.move_through([point_of(event)])
+    hand.release()
   }
 
   fn cancel(event: PointerEvent) {
@@ -79,7 +91,7 @@ pub view BlockView(marks: Marks, edit shows_red: Bool) {
     if direction(event.key) is some((x, y)) {
       event.prevent_default()
       step = at(x, y) * (if event.shift { 2.0 } else { 10.0 })
-      hand.move_to(Place.near(place.point() + step).point())
+      hand.move_through([Place.near(place.point() + step).point()])
     } else if event.key == " " {
       event.prevent_default()
       if event.repeat { return }
@@ -87,7 +99,7 @@ pub view BlockView(marks: Marks, edit shows_red: Bool) {
       if hand.is_on_block {
         hand.release()
       } else if hand.place is none {
-        hand.move_to(place.point())
+        hand.move_through([place.point()])
       } else {
         hand.press(place)
       }
@@ -103,7 +115,7 @@ pub view BlockView(marks: Marks, edit shows_red: Bool) {
     on.keydown={steer(event)}
     on.blur={hand.withdraw()}
     on.pointerdown={press(event)}
-    on.pointermove={if is_heard(event) { hand.move_to(point_of(event)) }}
+    on.pointermove={if is_heard(event) { hand.move_through(path_of(event)) }}
     on.pointerup={release(event)}
     on.pointercancel={cancel(event)}
     on.pointerleave={if not hand.is_on_block { hand.withdraw() }}
