@@ -269,3 +269,65 @@ test "no tab calls a miss lost until its print has been put away untouched" {
     }
   }
 }
+
+// Sheet 1 is out with a dab of indigo, after its marigold was dabbed too, or else rolled all over.
+fn miss_indigo(place: Place, has_missed_marigold: Bool = true) -> BrowserTab {
+  tab = start_bands()
+  let_maestra_cut(tab)
+  if has_missed_marigold {
+    dab_and_pull(tab, 1)
+    hang_up(tab)
+    tab.click("Roll and pull the rest")
+    hang_up(tab)
+  } else {
+    print_stack(tab)
+  }
+
+  let_maestra_cut(tab)
+  for label in ["Hints", "Print"] { tab.click(label) }
+  drag_through(tab, [place])
+  tab.click("Pull sheet 1")
+  wait(2s)
+  tab
+}
+
+const indigo_miss = "The roller missed 148.3 cm² that needed indigo."
+
+test "a miss that was all lost in an earlier round isn't offered as one to save" {
+  set_time_limit(180s)
+  tab = miss_indigo(Place { x: 120, y: 300 })
+  expect tab.texts(css(".hint")) == ["{indigo_miss} That area is already lost on sheet 1."]
+  expect tab.texts(css(".lost")) == ["348.3 cm² lost", "", ""]
+  tab.click("Touch it up")
+  wait(1s)
+  expect tab.texts(css(".lost")) == ["348.3 cm² lost", "", ""]
+}
+
+test "a miss that's partly lost is told how much a touch-up can save, in every tab" {
+  set_time_limit(180s)
+  tab = miss_indigo(Place { x: 120, y: 100 })
+  for it in [tab, open_tab("/")] {
+    expect it.texts(css(".hint")) == [
+      "{indigo_miss} Only a touch-up, before sheet 1 is hung up, can save 11.8 cm² of it. "
+        + "The rest is already lost.",
+    ]
+  }
+
+  if each(true, false) {
+    tab.click("Touch it up")
+    wait(1s)
+    expect tab.texts(css(".lost")) == ["348.3 cm² lost", "", ""]
+  } else {
+    hang_up(tab)
+    expect tab.texts(css(".lost")) == ["360.0 cm² lost", "", ""]
+    expect tab.texts(css(".hint"))
+      == ["{indigo_miss} A sheet takes each ink once, so that area is lost on sheet 1."]
+  }
+}
+
+test "a miss in a later round that has lost nothing can all be saved" {
+  set_time_limit(180s)
+  tab = miss_indigo(Place { x: 120, y: 300 }, has_missed_marigold: false)
+  expect tab.texts(css(".hint"))
+    == ["{indigo_miss} Only a touch-up, before sheet 1 is hung up, can save that area."]
+}
