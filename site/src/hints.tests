@@ -198,6 +198,45 @@ fn expect_fair_hint(rehearsal: Rehearsal, sheet: SheetIndex, ink: Ink) {
   expect (on_last_act(rehearsal) else "") == expected.map(sentence => "{sentence}.").join(" ")
 }
 
+test "whatever came before, a touch-up is said to save just what hanging up untouched would lose" (
+  subject: Subject,
+  steps: [newcomer.Step; 4],
+  choice: newcomer.InkChoice,
+  track: newcomer.Track,
+) {
+  set_time_limit(120s)
+  var before = Rehearsal(subject.picture(), journal: [:transfer])
+  for step in steps { before = newcomer.after(before, step) }
+  design = before.design
+  ink = design.inks[choice % design.inks.size]
+  sheet = plan.next_sheet(before.edition, ink) else return
+  untouched = newcomer.after(before, :print_strip(choice, track))
+  touched = newcomer.after(before, :print_and_touch_up(choice, track))
+  missed = List
+    .filled_by(spot_count, spot => {
+      design.needs(spot, ink)
+        and touched.edition.sheets[sheet].has_received(spot, ink)
+        and not untouched.edition.sheets[sheet].has_received(spot, ink)
+    })
+    .count(it => it)
+  if missed == 0 { return }
+
+  saved = losses.lost_spots(untouched.edition, design, sheet).size
+    - losses.lost_spots(touched.edition, design, sheet).size
+  offer = "Only a touch-up, before sheet {sheet + 1} is hung up, can save"
+  outlook = if saved == missed {
+    "{offer} that area."
+  } else if saved == 0 {
+    "That area is already lost on sheet {sheet + 1}."
+  } else {
+    "{offer} {words.area(saved)} of it. The rest is already lost."
+  }
+
+  expect (on_last_act(untouched, is_print_out: true) else "").starts_with(
+    "The roller missed {words.area(missed)} that needed {ink.label}. {outlook}"
+  )
+}
+
 table Group | words: Str       | sheets: List<SheetIndex> {
   every_one | "every sheet"    | [0, 1, 2]
   first_two | "sheets 1 and 2" | [0, 1]
