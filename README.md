@@ -57,7 +57,8 @@ No hint may call an area lost on a sheet unless it's lost there, and no hint or 
 - **It gives that sheet the pull's ink wherever the roller missed,** whether or not the target wants it there. It changes no other spot or sheet, and no spot gets an ink twice. From then on, all is as if the whole block had been rolled for that pull, which is still one inking with the same number.
 - **The print stays out,** even after a double click, and "Hang it up" has the focus again.
 - **A print that has been put away can't be touched up.** Hanging it up puts it away, and so do a reload, leaving the bench or the page, turning to carve or print, and any other work on the block, in any tab. Only the tab that pulled it has it out.
-- **A miss isn't called lost while it can be touched up,** in any tab. Until the print is put away, the hint says that it can be, and the sheet's label and close-up leave it out.
+- **A miss isn't called lost while it can be touched up,** in any tab. Until the print is put away, the sheet's label and close-up leave out all that a touch-up would save.
+- **What the hint says a touch-up can save is just what that sheet would lose by being hung up untouched.** That's the whole miss, unless some of it has already lost another ink. Then the hint gives the size that can still be saved, or says that the area is already lost.
 
 ### Your own picture
 
@@ -101,6 +102,7 @@ The proofs are about what a move does once it's made. That it's the move you mea
 - **A spot is lost only if it needs an ink that it can no longer receive,** and every such spot is counted once. A lost ink isn't on the paper, and nothing that you can still do will bring it. Any other ink is there already, or can still be printed or touched up. This depends on whether the fresh print is still out. That each tab knows that, and that a print can't be touched up once it's hung up, are only tested.
 - **A stroke's loss is counted for each sheet,** as the rule for a stroke's hint says. It's never more than that sheet has lost, and its ink is never one that the sheet has had.
 - **A pull's mistakes are worked out as the rule for a pull's hint says:** what the roller missed, the first ink that was skipped, the lino that other sheets still needed, and the lino that should have been cut. A miss is never more than that sheet has lost once it's put away, and no sheet still needs the lino that's blamed. Which of them the hint then says is only tested.
+- **What a touch-up can save is counted as just what the sheet's loss grows by if it's hung up untouched.** That the hint gives that size, and picks the right sentence for it, is only tested.
 - **A groove counts as cut too soon just if some sheet still needed an ink there when it was cut,** and no later move changes that. Painting it red is only tested.
 - **Cutting what's due is safe.** It never costs a sheet an ink that it needs and could have had, and any lino that isn't due needs this round's ink. That the chalk marks it, and that the maestra cuts just that, are only tested.
 - **Finishing an ink is advised just when it has been started and no lino is due.** All the lino that's standing then needs that ink. The line's words are only tested.

@@ -47,7 +47,13 @@ fn sheets_named(sheets: [SheetIndex]) -> Text {
 fn on_pull(rehearsal: Rehearsal, is_print_out: Bool) -> Text? {
   sheet = try rehearsal.edition.last_pulled()
   misprint = losses.of_pull(rehearsal.edition, rehearsal.design, sheet)
-  on_misprint(rehearsal, misprint, [sheet], is_single_pull: true, is_print_out: is_print_out)
+  savable: Int? = if is_print_out {
+    losses.savable(rehearsal.edition, rehearsal.design, sheet)
+  } else {
+    none
+  }
+
+  on_misprint(rehearsal, misprint, [sheet], is_single_pull: true, savable: savable)
 }
 
 // They're all of one ink, so the later pulls change nothing that's said of the earlier ones.
@@ -61,20 +67,23 @@ fn on_pulls(rehearsal: Rehearsal, sheets: [SheetIndex]) -> Text? {
   if reports.is_empty() { none } else { reports.join(" ") }
 }
 
+// `savable` is how much of the miss a touch-up would save, while the print is out.
 fn on_misprint(
   rehearsal: Rehearsal,
   misprint: Misprint,
   sheets: [SheetIndex],
   is_single_pull: Bool = false,
-  is_print_out: Bool = false,
+  savable: Int? = none,
 ) -> Text? {
   (ink, named) = (misprint.ink.label, sheets_named(sheets))
   var reports = List<Text>()
   if misprint.missed > 0 {
-    outlook = if is_print_out {
-      "Only a touch-up, before {named} is hung up, can save that area."
-    } else {
-      "A sheet takes each ink once, so that area is lost on {named}."
+    offer = "Only a touch-up, before {named} is hung up, can save"
+    outlook = match savable {
+      none => "A sheet takes each ink once, so that area is lost on {named}."
+      some(0) => "That area is already lost on {named}."
+      some(size) if size == misprint.missed => "{offer} that area."
+      some(size) => "{offer} {words.area(size)} of it. The rest is already lost."
     }
 
     miss = "The roller missed {words.area(misprint.missed)} that needed {ink}. {outlook}"

@@ -37,6 +37,29 @@ pub fn lost_spots(
   spots
 }
 
+// How many spots of a sheet a touch-up would save: those that it brings an ink they need, and that
+// haven't lost another.
+pub fn savable(edition: Edition, design: Design, sheet: SheetIndex) -> Int {
+  // That's just what the sheet's loss grows by if it's hung up untouched.
+  claim range_list(0, spot_count).count(spot => edition.lost_ink(design, sheet, spot) is not none)
+    == result + range_list(0, spot_count).count(spot => {
+      edition.lost_ink(design, sheet, spot, is_print_out: true) is not none
+    })
+
+  var size = 0
+  for spot in 0..spot_count {
+    invariant range_list(0, spot).count(done => edition.lost_ink(design, sheet, done) is not none)
+      == size + range_list(0, spot).count(done => {
+        edition.lost_ink(design, sheet, done, is_print_out: true) is not none
+      })
+
+    is_needed = edition.missed_ink(sheet, spot) is some(ink) and design.needs(spot, ink)
+    if is_needed and edition.lost_ink(design, sheet, spot, is_print_out: true) is none { size += 1 }
+  }
+
+  size
+}
+
 // Whether a spot was cut while some sheet was waiting for an ink that it needs. Such a sheet never
 // met that lino standing when it took the ink, as it would have if the roller had only missed.
 pub fn is_cut_early(edition: Edition, design: Design, spot: Spot) -> Bool {
