@@ -1,9 +1,11 @@
+import json
 import test_tabs { BrowserTab, css, wait }
 import ../at_the_bench {
   bare_lino, color_in, drag_through, looks_carved, on_screen, open_bench, point_at, saved_journal,
   saved_strokes,
 }
 import ../maguey_places { ground, moved, sky, sun }
+import ../own_pictures { drawn }
 
 with test_tabs
 
@@ -199,4 +201,22 @@ test "a flick off the block rolls straight" {
   // At this column, the roller's ends pass 68 spots above and below the line.
   inked = [344, 352, 480, 488].map(y => color_in(tab, "#block", Place { x: 590, y }) != bare_lino)
   expect inked == [false, true, true, false]
+}
+
+// If its height changed, a page that's scrolled to the bottom would slide under the gouge.
+test "in any window, the page keeps its height whichever area the tool is over" {
+  set_time_limit(180s)
+
+  // These inks have the longest names, and the five bands need from none of them to all.
+  picture = drawn("bands", [:yellow, :marigold, :turquoise, :indigo], (x, _) => x / 120)
+  tab = at_the_bench.open_save("\{\"picture\":{json.encode(picture)},\"journal\":[\"transfer\"]}")
+  for width in [320, 390, 680, 683, 715, 801, 1050, 1280] {
+    tab.resize(width, 650)
+    tab.hover("Small U")
+    height = tab.bounding_box(css(".bench")).height
+    for x in 60..600 by 120 {
+      point_at(tab, Place { x, y: 300 })
+      expect (width, x, tab.bounding_box(css(".bench")).height) == (width, x, height)
+    }
+  }
 }
