@@ -35,7 +35,7 @@ The block and each sheet are 600 spots square, which stands for 20 cm. The brief
 - A spot that has too much ink, or its inks out of order, is wrong but isn't called lost.
 - A patch is all the spots of a sheet that one stroke or inking spoiled in the same way, whether or not they touch. If several things went wrong at a spot, the first missing or stray ink is blamed.
 - The paper always lands in register, and ink is either on a spot or not. The paper's grain is only a style.
-- A gouge or the roller follows the straight line between the pointer's positions to within 1 mm, however far off the block they are. That goes for every position that the browser reports, however slow the page is, though only those that it needs for that are saved. Lowering one doesn't move the page.
+- A gouge or the roller follows the straight line between the pointer's positions to within 1 mm, however far off the block they are. That goes for every position that the browser reports, however slow the page is, though only those that it needs for that are saved. Neither lowering one nor taking it over another area moves the page.
 - A pinch neither cuts nor inks, and counts as no stroke. A finger's work shows just after it has been alone for 150 ms, or as soon as it lifts, and starts from where it landed. If it's interrupted before then, it does nothing. A finger that lands while another is on the block never works.
 - The rest of a double click or tap that began on something else does nothing to the block. If it began on a button, it also does nothing to the fresh print, the bench's tools or any other button. A press is the rest of one if it's made within half a second and 32 pixels of the last, however late the page hears of it.
 
