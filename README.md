@@ -152,6 +152,8 @@ The proofs are about what a move does once it's made. That it's the move you mea
 - All else that's drawn and said: the canvases, the hints' words, which stroke or pulls they speak of, the sizes in mm² and cm², and how the debrief shows its scores, table and pictures. Page tests read back pixels and figures.
 - The touch-up's button, its focus, and that the sheet is painted again in every tab.
 - Saving and reloading, sharing a block between tabs, which acts are kept when two tabs overlap, double clicks, touch, the keyboard and the phone layout.
+- Which tool the bench opens with, after each kind of last work.
+- A pinch, a double tap and a curve on a slow phone. test/slow_pinch.mjs, slow_double_tap.mjs and slow_curve.mjs slow or stall the built site in Chromium, and send it touches that carry their own times. The last also checks that a mouse which reports every millisecond is saved at about one place a frame. None of it has been tried on a real phone.
 - How soon a second tab takes in a stroke or a touch-up. test/second_tab.mjs times that on the built site, and allows half a second of the tab's processor time.
 - How soon the maestra finishes. test/maestra.mjs times her on 5,000 small areas, on long thin ones and on a made-up photo of 12 megapixels. Each takes about 8 seconds.
 - The plan on paper. test/printed_plan.mjs prints it to a PDF on Letter and on A4, counts the pages and measures each block. It hasn't been tried on a real printer.

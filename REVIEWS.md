@@ -1,5 +1,7 @@
 # Reviews
 
+Bugs 1, 2, 3, 5 and 7 have since been mended, and so have the pinch and the tool after a reload. The rest stands.
+
 ## 2027-01-08, of 79786bf
 
 I drove the built site in headless Chromium, with mouse, touch and key events.
