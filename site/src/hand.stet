@@ -18,7 +18,7 @@ const longest_demonstration = 8s
 // the rounding to a whole spot, that's still under a millimeter.
 const slack = 2.0
 
-// Two fingers that land this close together are a pinch.
+// Two fingers that land within this time of each other are a pinch.
 pub const pinch_time = 150ms
 
 pub var work = Work.carving
