@@ -163,7 +163,7 @@ test "a finger that's interrupted before its cut shows cuts nothing, and the nex
   expect saved_journal(tab).filter_map(act => act.place()) == [right]
 }
 
-test "a finger that lifts behind a dialog doesn't count as still on the block" {
+test "a finger that lifts behind a dialog, after the page has scrolled, cuts no more and is gone" {
   set_time_limit(120s)
   tab = open_phone()
   land(tab, left)

@@ -14,13 +14,14 @@ import ./held_tool { HeldTool }
 
 fn scale_of(event: PointerEvent) -> F64 { F64(side) / event.width }
 fn point_of(event: PointerEvent) -> Point { at(event.x, event.y) * scale_of(event) }
+fn in_window(event: PointerEvent) -> Point { at(event.client_x, event.client_y) }
 
 // A browser sends at most one event a frame, which holds the positions since the one before. Some
 // keep only the last.
 fn path_of(event: PointerEvent) -> List<Point> {
   native = browser.event_of(event.handle)?.as<browser.PointerEvent>() else return [point_of(event)]
   earlier = native.get_coalesced_events() catch _ { [] }
-  offsets = earlier.map(it => at(it.client_x - event.client_x, it.client_y - event.client_y))
+  offsets = earlier.map(it => at(it.client_x, it.client_y) - in_window(event))
   offsets.map(offset => point_of(event) + offset * scale_of(event)) + [point_of(event)]
 }
 
@@ -36,6 +37,7 @@ pub view BlockView(marks: Marks, edit shows_red: Bool) {
   // Only the pointer that began a gesture can go on with it, so a second finger cuts nothing.
   var first_press: PointerEvent? = none
   var fingers = List<Int>()
+  var last_in_window: Point? = none
   live space_verb = if hand.is_down {
     "lifts"
   } else if hand.place is none {
@@ -53,6 +55,7 @@ pub view BlockView(marks: Marks, edit shows_red: Bool) {
     if event.button != 0 or (hand.is_on_block and not is_first(event)) { return }
     if double_press.is_second_half(event) { return }
     @first_press = event
+    @last_in_window = in_window(event)
     start = Place.near(point_of(event))
     if event.touch { hand.land(start) } else { hand.press(start) }
   }
@@ -66,10 +69,18 @@ pub view BlockView(marks: Marks, edit shows_red: Bool) {
     }
   }
 
+  fn move(event: PointerEvent) {
+    if not is_heard(event) { return }
+    @last_in_window = in_window(event)
+    hand.move_through(path_of(event))
+  }
+
   fn release(event: PointerEvent) {
     forget(event)
     if not is_heard(event) { return }
-    hand.move_through([point_of(event)])
+
+    // It may have gone further since its last move. If only the page has, that's no part of its path.
+    if @last_in_window != in_window(event) { move(event) }
     hand.release()
   }
 
@@ -115,7 +126,7 @@ pub view BlockView(marks: Marks, edit shows_red: Bool) {
     on.keydown={steer(event)}
     on.blur={hand.withdraw()}
     on.pointerdown={press(event)}
-    on.pointermove={if is_heard(event) { hand.move_through(path_of(event)) }}
+    on.pointermove={move(event)}
     on.pointerup={release(event)}
     on.pointercancel={cancel(event)}
     on.pointerleave={if not hand.is_on_block { hand.withdraw() }}
