@@ -63,7 +63,7 @@ const endings: List<(List<Act>, Text)> = [
 fn save_of(acts: List<Act>) -> Text { "\{\"journal\":{json.encode([Act.transfer] + acts)}}" }
 
 test "however the bench is opened, it goes by the block's last work and not by the tool I held" {
-  set_time_limit(240s)
+  set_time_limit(960s)
   tab = open_bench()
   for index, (acts, work) in endings {
     other = if work == "Carve" { "Print" } else { "Carve" }

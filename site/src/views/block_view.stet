@@ -79,7 +79,8 @@ pub view BlockView(marks: Marks, edit shows_red: Bool) {
     forget(event)
     if not is_heard(event) { return }
 
-    // It may have gone further since its last move. If only the page has, that's no part of its path.
+    // It may have gone further since its last move. If only the page has, that's no part of its
+    // path.
     if @last_in_window != in_window(event) { move(event) }
     hand.release()
   }
