@@ -1,6 +1,6 @@
 # Reduction Linocut Rehearsal
 
-Carve and print one block in several colors, and learn the order of cuts in a process where nothing can be put back. It's a web page with no server, written in Stet. Stet's pages are experimental, and this one has only been tried in Chromium.
+Carve and print one block in several colors, and learn the order of cuts in a process where nothing can be put back. It's a web page with no server, written in Stet. Stet's pages are experimental, and this one has only been tried in Chromium, with no real phone, printer or screen reader.
 
     stet run --watch    # serves it at http://127.0.0.1:8080
     stet release        # writes the site to site/dist
@@ -9,13 +9,23 @@ Carve and print one block in several colors, and learn the order of cuts in a pr
 ## Limits
 
 - **An ink may not be visible.** Under the Calavera's three other inks, yellow may change a color by one level in 256. Real black hides yellow too.
-- **With your own inks, two stacks may have the same color.** Under black and then indigo, yellow and marigold look alike. A spot is judged by its inks and not by its color, so the debrief may find a wrong patch that looks right.
+- **With your own inks, two stacks may have the same color.** Under black and then indigo, yellow and marigold look alike. A spot is judged by its inks and not by its color, so the debrief may find a wrong patch that looks right, and a sheet that looks perfect can score 0.0%.
 - **When two tabs overlap, an unsaved stroke may be dropped.** That happens if the other tab has finished the edition, or if the stroke is guided and would now keep to another area.
-- **A tab that still runs an older version of the page can't read a save with your own picture or a touch-up,** and would save its own block over it. Reload such a tab first.
+- **A tab that still runs an older version of the page can't read a save with your own picture or a touch-up,** and would save its own block over it without asking. Reload such a tab first.
+- **A save that can't be read counts as no block,** so it's replaced without asking. A copy stays in storage as `rehearsal.unread`, but the page doesn't offer it.
 - **A pinch is only known as one if its second finger lands on the block within 150 ms of the first.** If it's any later, the first finger cuts or inks. The block doesn't zoom.
 - **On a slow phone, a curve may still cut its corners if the site isn't served by https,** since a browser then reports just one position for each frame. Some older browsers never report more.
 - **A crash can lose cuts.** A browser that's killed can lose a minute of them. If it had a print out with a miss, that isn't called lost until your next move.
-- **Of two saves at the same instant, one may be lost,** since browsers don't lock their storage. That takes two tabs saving within a few milliseconds.
+- **Of two saves at the same instant, one may be lost,** since browsers don't lock their storage. On a new block, that takes two tabs saving within a few milliseconds. After ten minutes of carving, it has happened 100 ms apart.
+- **Full storage stops the saving.** The page says so, and a reload then puts lino back. That takes about 50 minutes of dragging on one block.
+- **A second tab calls a fresh miss lost for a moment.** Its hint does so for under a tenth of a second, but a screen reader may say it.
+- **Another tab's work closes the Pictures screen.** If you were choosing a file there, it's dropped without a word.
+- **The maestra stops if another tab cuts while she works,** and has to be asked again.
+- **High contrast hides the swatches,** both in the top bar and in the line under the block. In its light theme, the chosen gouge's name can hardly be read.
+- **On a small phone held sideways, the block fills the screen, and a swipe to scroll cuts it.**
+- **A mouse goes on cutting while only its right button is down,** if that went down during the drag. If the page never hears the release, the gouge cuts wherever the mouse then goes.
+- **Large text can shrink the block to 125 pixels,** as a font size of 24 does in a window of 1100 by 700.
+- **"Save this print" may give no file if the title is very long.** It gave none for titles of 240 and 250 bytes.
 
 ## How to use it
 
@@ -39,9 +49,9 @@ The block and each sheet are 600 spots square, which stands for 20 cm. The brief
 - A pinch neither cuts nor inks, and counts as no stroke. A finger's work shows just after it has been alone for 150 ms, or as soon as it lifts, and starts from where it landed. If it's interrupted before then, it does nothing. A finger that lands while another is on the block never works.
 - The rest of a double click or tap that began on something else does nothing to the block. If it began on a button, it also does nothing to the fresh print, the bench's tools or any other button. A press is the rest of one if it's made within half a second and 32 pixels of the last, however late the page hears of it.
 
-No hint may call an area lost on a sheet unless it's lost there, and no hint or mark may blame the carving for what the roller or the order of the inks did. No hint, instruction or debrief may blame lino that some sheet still needed at that pull, or say to leave lino that's due.
+No hint may call an area lost on a sheet unless it's lost there, apart from a second tab's moment under Limits, and no hint or mark may blame the carving for what the roller or the order of the inks did. No hint, instruction or debrief may blame lino that some sheet still needed at that pull, or say to leave lino that's due.
 
-- **The line under the block** tells a carver to cut whenever any lino is due, and shows the color that stays. It says to finish an ink first only if that ink has been started and nothing is due. If a round of the plan has nothing to cut, and nothing is left over from an earlier one, it says so.
+- **The line under the block** tells a carver to cut whenever any lino is due, and shows the color that stays, except in high contrast. It says to finish an ink first only if that ink has been started and nothing is due. If a round of the plan has nothing to cut, and nothing is left over from an earlier one, it says so.
 - **A stroke's hint** gives each sheet its own loss: the spots that this stroke was first to remove, and that need an ink which that sheet hasn't been printed with. It names the first such ink. Sheets are named together if both the size and the ink are the same.
 - **A pull's hint** says that its ink went on too soon if it reached spots that need an earlier ink which that sheet hasn't been printed with, and names the first that was skipped. It blames standing lino only where a spot took an ink that it doesn't need, and no sheet was waiting for any other there. Where only other sheets were, it says that the ink went on before the whole stack had theirs, and that the lino has to stand. A roller's miss is reported alone, unless the ink also came too soon in either way, and then all that went wrong is said.
 - **After the whole stack or the rest of it is pulled in one go,** the hint gives what each pull would have said, and names its sheet. Sheets with the same report are named together. After a reload, and in other tabs, it speaks of the last pull alone.
@@ -49,7 +59,7 @@ No hint may call an area lost on a sheet unless it's lost there, and no hint or 
 - **Red on the block** marks just the spots that were cut while some sheet was still waiting for an ink that they need. They stay red after that ink is printed. The sheets' labels and close-ups show all that's lost, the roller's misses too. Whenever the block shows red, a key under it says what that means. In the debrief, red on the block is the chosen patch.
 - **The maestra** makes one stroke for each area that's due, and hurries if that would take over 8 seconds.
 - **The bench opens at Print** if the block's last work was rolling, changing the ink, or pulling or touching up sheet 1 or 2, and otherwise at Carve. That goes for a reload, a new tab and coming back from Pictures. A look at the plan keeps your tool, and so does another tab's work.
-- **On a phone,** the target is just under the block, so that both are in view.
+- **On an upright phone,** the target is just under the block, so that both are in view.
 
 ### Touching up
 
@@ -57,7 +67,7 @@ No hint may call an area lost on a sheet unless it's lost there, and no hint or 
 - **It gives that sheet the pull's ink wherever the roller missed,** whether or not the target wants it there. It changes no other spot or sheet, and no spot gets an ink twice. From then on, all is as if the whole block had been rolled for that pull, which is still one inking with the same number.
 - **The print stays out,** even after a double click, and "Hang it up" has the focus again.
 - **A print that has been put away can't be touched up.** Hanging it up puts it away, and so do a reload, leaving the bench or the page, turning to carve or print, and any other work on the block, in any tab. Only the tab that pulled it has it out.
-- **A miss isn't called lost while it can be touched up,** in any tab. Until the print is put away, the sheet's label and close-up leave out all that a touch-up would save.
+- **A miss isn't called lost while it can be touched up,** though a second tab takes a moment to learn that the print is out. Until the print is put away, the sheet's label and close-up leave out all that a touch-up would save.
 - **What the hint says a touch-up can save is just what that sheet would lose by being hung up untouched.** That's the whole miss, unless some of it has already lost another ink. Then the hint gives the size that can still be saved, or says that the area is already lost.
 
 ### Your own picture
@@ -68,7 +78,7 @@ No hint may call an area lost on a sheet unless it's lost there, and no hint or 
 - **A spot needs an ink** if its lightness, (299 red + 587 green + 114 blue) / 1000, is below that ink's level, which is a whole number from 0 to 255. A level stops at its neighbors', so a later ink's is never higher. Whenever the inks change, each level resets to halfway between the lightness of the print's color before and after that ink, rounded to the nearest.
 - **Nothing is too small to cut.** An area is spots of one color that join by their sides. It must have 36 spots and hold a square of 3 by 3. Any other takes the color that it has the most border with, until none is left. An area that passed at first keeps all its spots.
 - **The preview is the exact target.** You can't start while an ink is needed nowhere in it, and the page names each such ink.
-- **Your present block is untouched until you start,** and the page then asks if that block has had its transfer. Another tab's work doesn't interrupt you. Going back or reloading drops a picture that you haven't started.
+- **Your present block is untouched until you start,** and the page then asks if that block has had its transfer. Once the preview shows, another tab's work doesn't interrupt you. Going back or reloading drops a picture that you haven't started.
 - **Once a block is started, its target and inks never change,** in any tab or after a reload. The rules about carved lino, the mirror, colors and lost areas are the same as for our pictures.
 
 ### The plan
@@ -90,7 +100,7 @@ A save is a journal of gestures, and an old one has to play back to the same blo
 
 ## What's proved and tested
 
-The proofs are about what a move does once it's made. That it's the move you meant is only tested, and REVIEWS.md has cases where it isn't. Most proofs also leave out code that stops with an error. The page then undoes that click or key press.
+The proofs are about what a move does once it's made. That it's the move you meant is only tested, and Limits has cases where it isn't. Most proofs also leave out code that stops with an error. The page then undoes that click or key press.
 
 **Proved of any cut, roll, change of ink, pull or touch-up,** on our pictures or your own (site/src/edition.stet, promises.stet and the files that they import, with stacks.stet, losses.stet, plan.stet and paint/pixels.stet):
 
@@ -119,7 +129,7 @@ The proofs are about what a move does once it's made. That it's the move you mea
 **Proved of throwing a block away** (app.stet):
 
 - **A block is only opened by choosing a picture or restoring a save.** The code that changes screens can't replace it. That studio.stet, which holds the block, never swaps in a blank one or an earlier copy is only tested.
-- **Choosing a picture looks at the save first, and goes on only if you say yes or it finds no started block.** That it finds one whenever there is one, and that your yes was about the block that goes, are only tested. A save that can't be read counts as no block, so it's replaced without asking.
+- **Choosing a picture looks at the save first, and goes on only if you say yes or it finds no started block.** That it finds one whenever there is one, and that your yes was about the block that goes, are only tested.
 
 **Proved of your own picture** (separation.stet and picture.stet):
 
