@@ -1,6 +1,6 @@
 import test_tabs { TestColor, css, open_tab, role, wait }
-import ./at_the_bench { drag_through, hang_up, print_stack }
-import ./maguey_places { sky }
+import ./support/at_the_bench { drag_through, hang_up, print_stack }
+import ./support/maguey_places { sky }
 
 with test_tabs
 

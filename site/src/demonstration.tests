@@ -1,7 +1,7 @@
-import ./maguey_places { whole_stack }
-import ./own_pictures
 import ./paint/pixels
 import ./picture { Picture, ours }
+import ./support/maguey_places { whole_stack }
+import ./support/own_pictures
 
 test "following the plan prints every picture perfectly" {
   var rehearsal =

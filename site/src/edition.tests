@@ -1,4 +1,4 @@
-import ./helpers { cutting, played, printing, three_spots }
+import ./support/three_spots { cutting, played, printing, three_spots }
 
 fn losses(moves: [Move], sheet: SheetIndex = 0) -> List<Ink?> {
   edition = played(moves)

@@ -1,5 +1,5 @@
 import ./edition { Move }
-import ./helpers { cutting, played, printing, three_spots }
+import ./support/three_spots { cutting, played, printing, three_spots }
 
 fn debrief(moves: [Move]) -> List<Patch> { patches(played(moves), three_spots(), 0) }
 

@@ -1,9 +1,9 @@
 import ./demonstration { finish_round }
 import ./edition { SheetIndex }
 import ./ink { Ink }
-import ./maguey_places
 import ./picture { Picture }
 import ./rehearsal { Act, Rehearsal }
+import ./support/maguey_places
 import ./words
 
 // A pull is rolled all over, and goes to the first sheet that hasn't had its ink.

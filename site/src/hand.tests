@@ -1,9 +1,9 @@
 // Which tool is in the hand when the bench opens.
 import json
 import test_tabs { BrowserTab, css, open_tab, wait }
-import ./at_the_bench { drag_through, open_bench, saved_journal }
-import ./maguey_places { one_sheet, strip, sun, sweep, whole_stack }
 import ./rehearsal { Act }
+import ./support/at_the_bench { drag_through, open_bench, saved_journal }
+import ./support/maguey_places { one_sheet, strip, sun, sweep, whole_stack }
 
 with test_tabs
 

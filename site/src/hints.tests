@@ -1,10 +1,10 @@
 import ./grid { mirror, spot_count }
 import ./ink { Ink }
-import ./maguey_places {
+import ./rehearsal { Act, Place }
+import ./support/maguey_places {
   first_round, ground, one_sheet, rehearsed, sky, strip, sun, sweep, whole_stack,
 }
-import ./newcomer { Steps, awaited, Subject }
-import ./rehearsal { Act, Place }
+import ./support/newcomer { Steps, awaited, Subject }
 
 // One touch of the V-gouge takes three spots by three, which is 1 mm².
 fn nick(place: Place) -> Act { :cut(:veiner, false, place) }

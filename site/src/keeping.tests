@@ -1,12 +1,12 @@
 import test_tabs { BrowserTab, css, open_blank_tab, open_tab, wait }
-import ./at_the_bench {
+import ./old_saves
+import ./rehearsal { Place }
+import ./support/at_the_bench {
   color_in, drag_through, looks_carved, marigold, on_screen, open_bench, paper, point_at,
   print_stack, printed, saved_journal, saved_strokes, target_bands, three_ink_bands,
 }
-import ./maguey_places { ground, moved, sky, sun }
-import ./old_saves
-import ./own_pictures { bands, drawn }
-import ./rehearsal { Place }
+import ./support/maguey_places { ground, moved, sky, sun }
+import ./support/own_pictures { bands, drawn }
 
 with test_tabs
 

@@ -1,7 +1,7 @@
 import ./edition { sheet_count }
 import ./grid { spot_count }
-import ./maguey_places { first_round, moved, one_sheet, rehearsed, sky, strip, sun }
-import ./newcomer { Step, Subject }
+import ./support/maguey_places { first_round, moved, one_sheet, rehearsed, sky, strip, sun }
+import ./support/newcomer { Step, Subject }
 
 fn merged(mine: Rehearsal, theirs: Rehearsal, shared_count: Int) -> Rehearsal {
   var both = copy theirs

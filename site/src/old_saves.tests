@@ -10,8 +10,8 @@ import ./grid { side, spot_count }
 import ./picture { Picture }
 import ./rehearsal { Act, Place, Rehearsal }
 import ./sheet { Sheet }
+import ./support/maguey_places
 import ./tools { Gouge }
-import ./maguey_places
 
 // Between them, these use every gouge with and without the guide, go off the block, roll in every
 // direction, and print out of order. The hummingbird is left half done, with wet ink on its block.

@@ -1,12 +1,12 @@
 // A picture of one's own, from its file to its debrief.
 import test_tabs { BrowserTab, becomes_true, css, open_tab, wait }
-import ./at_the_bench {
-  choose_file, drag_through, let_maestra_cut, print_stack, target_bands, three_ink_bands, transfer,
-}
-import ./own_pictures { bands_png, black_png }
 import ./rehearsal { Place }
 import ./rounds { Fate }
-import ./views/plan_pages { on_small_sheet, shown_fate }
+import ./support/at_the_bench {
+  choose_file, drag_through, let_maestra_cut, print_stack, target_bands, three_ink_bands, transfer,
+}
+import ./support/at_the_plan { on_small_sheet, shown_fate }
+import ./support/own_pictures { bands_png, black_png }
 
 with test_tabs
 

@@ -1,8 +1,8 @@
 // Several fingers on the block, on a phone.
 import test_tabs { BrowserTab, css, wait }
-import ./at_the_bench { land, looks_carved, open_bench, saved_journal, slide }
-import ./maguey_places
 import ./rehearsal { Act, Place }
+import ./support/at_the_bench { land, looks_carved, open_bench, saved_journal, slide }
+import ./support/maguey_places
 
 with test_tabs
 

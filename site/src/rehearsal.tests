@@ -1,8 +1,8 @@
 import ./hints
-import ./maguey_places {
+import ./support/maguey_places {
   ground, moved, on_block, one_sheet, rehearsed, sky, strip, sun, whole_stack,
 }
-import ./newcomer { InkChoice, Step, Subject, Track }
+import ./support/newcomer { InkChoice, Step, Subject, Track }
 
 fn carved_count(rehearsal: Rehearsal) -> Int {
   List.filled_by(spot_count, spot => rehearsal.edition.block.is_carved(spot)).count(it => it)

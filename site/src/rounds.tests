@@ -1,5 +1,5 @@
-import ./helpers { three_spots }
 import ./picture { Picture }
+import ./support/three_spots { three_spots }
 import ./words
 
 test "each page marks the block, which is the mirror image of the paper" {

@@ -1,8 +1,8 @@
 import test_tabs { BrowserTab, wait }
-import ./at_the_bench { drag_through, hang_up, looks_carved, open_bench, saved_journal }
-import ./maguey_places { ground, moved, sky, sun }
 import ./old_saves
 import ./rehearsal { Act }
+import ./support/at_the_bench { drag_through, hang_up, looks_carved, open_bench, saved_journal }
+import ./support/maguey_places { ground, moved, sky, sun }
 
 with test_tabs
 

@@ -1,13 +1,13 @@
 // Touching up a fresh print, on the four bands with marigold and indigo.
 import json
 import test_tabs { BrowserTab, css, open_tab, wait }
-import ./at_the_bench {
+import ./rehearsal { Act, Place }
+import ./support/at_the_bench {
   choose_file, color_in, drag_through, hang_up, indigo_over_marigold, let_maestra_cut, marigold,
   paper, print_stack, saved_journal, transfer,
 }
-import ./maguey_places
-import ./own_pictures { bands_png }
-import ./rehearsal { Act, Place }
+import ./support/maguey_places
+import ./support/own_pictures { bands_png }
 
 with test_tabs
 

@@ -1,6 +1,6 @@
 import ../faults { patches }
-import ../maguey_places { ground, rehearsed, sky, whole_stack }
 import ../rehearsal { Act }
+import ../support/maguey_places { ground, rehearsed, sky, whole_stack }
 
 test "the block at an inking has the cuts that came before it, and not the one just after" {
   rehearsal = rehearsed(

@@ -1,9 +1,9 @@
 import ../demonstration { finish_round }
 import ../edition { sheet_count }
 import ../grid { column_of, row_of, spot_count }
-import ../maguey_places { first_round, one_sheet, rehearsed, strip, sweep }
-import ../newcomer { Steps, awaited, Subject }
 import ../rehearsal { Place }
+import ../support/maguey_places { first_round, one_sheet, rehearsed, strip, sweep }
+import ../support/newcomer { Steps, awaited, Subject }
 import ../words
 
 test "repainting the changed region is as good as repainting everything" {

@@ -1,6 +1,6 @@
 import test_tabs { BrowserTab, css, open_tab, wait }
-import ../at_the_bench { drag_through, open_bench, point_at, print_stack }
-import ../maguey_places { sky, sun }
+import ../support/at_the_bench { drag_through, open_bench, point_at, print_stack }
+import ../support/maguey_places { sky, sun }
 
 with test_tabs
 

@@ -1,11 +1,11 @@
 import json
 import test_tabs { BrowserTab, css, wait }
-import ../at_the_bench {
+import ../support/at_the_bench {
   bare_lino, color_in, drag_through, looks_carved, on_screen, open_bench, point_at, saved_journal,
   saved_strokes,
 }
-import ../maguey_places { ground, moved, sky, sun }
-import ../own_pictures { drawn }
+import ../support/maguey_places { ground, moved, sky, sun }
+import ../support/own_pictures { drawn }
 
 with test_tabs
 

@@ -1,9 +1,9 @@
 import json
 import test_tabs { css, wait }
-import ../at_the_bench { drag_through, let_maestra_cut, open_bench }
-import ../maguey_places { sun }
-import ../own_pictures
 import ../picture { Picture }
+import ../support/at_the_bench { drag_through, let_maestra_cut, open_bench }
+import ../support/maguey_places { sun }
+import ../support/own_pictures
 
 with test_tabs
 

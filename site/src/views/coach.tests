@@ -1,9 +1,9 @@
 import test_tabs { BrowserTab, css, wait }
-import ../at_the_bench {
+import ../rehearsal { Place }
+import ../support/at_the_bench {
   color_in, drag_through, hang_up, let_maestra_cut, looks_carved, open_bench, paper,
 }
-import ../maguey_places { ground, sky, sun }
-import ../rehearsal { Place }
+import ../support/maguey_places { ground, sky, sun }
 
 with test_tabs
 

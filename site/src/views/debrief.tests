@@ -1,15 +1,15 @@
 import json
 import test_tabs { BrowserTab, becomes_true, css }
-import ../at_the_bench {
-  bare_lino, color_in, drag_through, hang_up, indigo_over_marigold, let_maestra_cut, looks_carved,
-  marigold, open_bench, paper, print_stack, printed,
-}
 import ../demonstration { finish_round }
 import ../ink { Ink }
-import ../maguey_places { ground, moved, sky, sun, one_sheet, whole_stack }
 import ../old_saves
 import ../picture { Picture }
 import ../rehearsal { Act, Rehearsal }
+import ../support/at_the_bench {
+  bare_lino, color_in, drag_through, hang_up, indigo_over_marigold, let_maestra_cut, looks_carved,
+  marigold, open_bench, paper, print_stack, printed,
+}
+import ../support/maguey_places { ground, moved, sky, sun, one_sheet, whole_stack }
 import ../words
 
 with test_tabs

@@ -1,10 +1,10 @@
 import test_tabs { BrowserTab, css, open_tab, role, wait }
-import ../at_the_bench {
+import ../support/at_the_bench {
   choose_file, drag_through, in_target, indigo_over_marigold, looks_carved, marigold, open_bench,
   paper, target_bands, three_ink_bands,
 }
-import ../maguey_places { sun }
-import ../own_pictures { bands_png, black_png, rectangles_png, sideways_jpg }
+import ../support/maguey_places { sun }
+import ../support/own_pictures { bands_png, black_png, rectangles_png, sideways_jpg }
 
 with test_tabs
 

@@ -1,11 +1,11 @@
 import test_tabs { BrowserTab, TestFile, becomes_true, css }
-import ../at_the_bench { marigold, open_save }
 import ../grid { spot_at }
-import ../maguey_places { ground, moved, sky, sun }
 import ../old_saves { played_back }
-import ../png_file { Png }
 import ../rehearsal { Place }
 import ../sheet { Sheet }
+import ../support/at_the_bench { marigold, open_save }
+import ../support/maguey_places { ground, moved, sky, sun }
+import ../support/png_file { Png }
 
 with test_tabs
 

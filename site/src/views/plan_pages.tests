@@ -1,21 +1,11 @@
 import test_tabs { BrowserTab, css, wait }
-import ../at_the_bench { color_in, drag_through, looks_carved, open_bench, open_save, print_stack }
-import ../maguey_places { ground, sky, sun }
 import ../old_saves
 import ../rehearsal { Place }
+import ../support/at_the_bench { drag_through, looks_carved, open_bench, open_save, print_stack }
+import ../support/at_the_plan { on_small_sheet, shown_fate }
+import ../support/maguey_places { ground, sky, sun }
 
 with test_tabs
-
-// What a round's page shows at a place on the block, going by its gray.
-pub fn shown_fate(tab: BrowserTab, round: Int, place: Place) -> Fate {
-  (red, green, blue) = color_in(tab, "canvas[aria-label='The block in round {round}']", place)
-  expect red == green and green == blue
-  if red > 240 { :gone } else if red > 160 { :standing } else { :cut }
-}
-
-pub fn on_small_sheet(tab: BrowserTab, round: Int, place: Place) -> (Int, Int, Int) {
-  color_in(tab, "canvas[aria-label='The sheet after round {round}']", place)
-}
 
 test "the calavera's plan has four pages, each with its area, its ink and a key" {
   set_time_limit(120s)

@@ -1,7 +1,9 @@
 import test_tabs { css, role, wait }
-import ../at_the_bench { drag_through, hang_up, marigold, open_bench, paper, print_stack, printed }
-import ../maguey_places { ground, moved, sky, sun }
 import ../rehearsal { Place }
+import ../support/at_the_bench {
+  drag_through, hang_up, marigold, open_bench, paper, print_stack, printed,
+}
+import ../support/maguey_places { ground, moved, sky, sun }
 
 with test_tabs
 

@@ -1,8 +1,8 @@
 // Places on the maguey's block, for tests. On paper the sun is at the right, so here it's at the
 // left.
-import ./demonstration { finish_round }
-import ./grid { Spot, spot_at }
-import ./rehearsal { Act, Place, Rehearsal }
+import ../demonstration { finish_round }
+import ../grid { Spot, spot_at }
+import ../rehearsal { Act, Place, Rehearsal }
 
 // The sun's disc is bare paper, and has a radius of 48 spots. The sky is marigold, and the ground
 // takes both inks.

@@ -1,7 +1,7 @@
 // Steps and questions that the page's tests share.
 import json { Json }
 import test_tabs { BrowserTab, becomes_true, css, open_blank_tab, open_tab, wait }
-import ./rehearsal { Act, Place }
+import ../rehearsal { Act, Place }
 
 pub fn open_bench(picture: Str = "Maguey") -> BrowserTab {
   tab = open_tab("/")

@@ -1,8 +1,8 @@
 // Pictures of one's own, for tests.
-import ./design { Design }
-import ./grid { column_of, row_of, spot_count }
-import ./ink { Ink }
-import ./picture { OwnPicture, Picture }
+import ../design { Design }
+import ../grid { column_of, row_of, spot_count }
+import ../ink { Ink }
+import ../picture { OwnPicture, Picture }
 
 // 600 pixels square, with upright bands as in `bands`, whose grays are 255, 200, 130 and 0.
 pub const bands_png: [u8] = embed "own_pictures/bands.png"

@@ -1,12 +1,12 @@
 // A newcomer for generated tests, who cuts anywhere, rolls carelessly and prints in any order.
-import ./demonstration { finish_round }
-import ./edition { SheetIndex }
-import ./grid { Spot }
-import ./ink { Ink }
+import ../demonstration { finish_round }
+import ../edition { SheetIndex }
+import ../grid { Spot }
+import ../ink { Ink }
+import ../picture { Picture }
+import ../rehearsal { Act, Place, Rehearsal }
 import ./maguey_places
 import ./own_pictures
-import ./picture { Picture }
-import ./rehearsal { Act, Place, Rehearsal }
 
 pub type Subject = maguey | hummingbird | calavera | tiles
 

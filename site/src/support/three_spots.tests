@@ -1,8 +1,8 @@
 // A tiny picture for the tests of the rules.
-import ./design { Design }
-import ./edition { Edition, Move, SheetIndex }
-import ./grid { Spot, spot_count }
-import ./ink { Ink }
+import ../design { Design }
+import ../edition { Edition, Move, SheetIndex }
+import ../grid { Spot, spot_count }
+import ../ink { Ink }
 
 // On paper, spot 0 stays bare, spot 1 needs yellow, and spot 2 needs yellow and then indigo. On the
 // block, they're spots 599, 598 and 597.
