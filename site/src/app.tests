@@ -1,5 +1,5 @@
 import test_tabs { TestColor, css, open_tab, role, wait }
-import ./support/at_the_bench { drag_through, hang_up, print_stack }
+import ./support/at_the_bench { drag_through, hang_up, open_bench, print_stack }
 import ./support/maguey_places { sky }
 
 with test_tabs
@@ -54,7 +54,7 @@ test "every screen fits a phone, and the block is in view when it's needed" {
 
 test "random clicks, keys and reloads at the bench break nothing" {
   set_time_limit(180s)
-  at_the_bench.open_bench().run_random_steps(60)
+  open_bench().run_random_steps(60)
 }
 
 test "a rub that began with the pencil on top transfers nothing" {

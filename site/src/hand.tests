@@ -1,9 +1,9 @@
 // Which tool is in the hand when the bench opens.
-import json
 import test_tabs { BrowserTab, css, open_tab, wait }
 import ./rehearsal { Act }
-import ./support/at_the_bench { drag_through, open_bench, saved_journal }
+import ./support/at_the_bench { drag_through, open_bench }
 import ./support/maguey_places { one_sheet, strip, sun, sweep, whole_stack }
+import ./support/saves { save_of, saved_journal, store_save }
 
 with test_tabs
 
@@ -60,15 +60,13 @@ const endings: List<(List<Act>, Text)> = [
   (one_sheet + [Act.load(:indigo)] + whole_stack, "Carve"),
 ]
 
-fn save_of(acts: List<Act>) -> Text { "\{\"journal\":{json.encode([Act.transfer] + acts)}}" }
-
 test "however the bench is opened, it goes by the block's last work and not by the tool I held" {
   set_time_limit(960s)
   tab = open_bench()
   for index, (acts, work) in endings {
     other = if work == "Carve" { "Print" } else { "Carve" }
     tab.click(other)
-    tab.store(:local, "rehearsal", save_of(acts))
+    store_save(tab, save_of([Act.transfer] + acts))
     for label in ["Plan", "Back to the bench"] { tab.click(label) }
     expect (index, open_work(tab)) == (index, other)
     for label in ["Pictures", "Back to your Maguey"] { tab.click(label) }
@@ -84,7 +82,7 @@ test "what another tab does while I'm at Pictures is the block's last work" {
   tab = open_bench()
   for (acts, work) in [(strip, "Print"), (strip + sweep, "Carve")] {
     tab.click("Pictures")
-    tab.store(:local, "rehearsal", save_of(acts))
+    store_save(tab, save_of([Act.transfer] + acts))
     expect open_work(tab) == work
   }
 }

@@ -1,12 +1,13 @@
-import test_tabs { BrowserTab, css, open_blank_tab, open_tab, wait }
+import test_tabs { BrowserTab, css, open_tab, wait }
 import ./old_saves
 import ./rehearsal { Place }
 import ./support/at_the_bench {
   color_in, drag_through, looks_carved, marigold, on_screen, open_bench, paper, point_at,
-  print_stack, printed, saved_journal, saved_strokes, target_bands, three_ink_bands,
+  print_stack, printed, target_bands, three_ink_bands,
 }
 import ./support/maguey_places { ground, moved, sky, sun }
 import ./support/own_pictures { bands, drawn }
+import ./support/saves { open_save, save_of, saved_journal, saved_strokes, store_save, stored_save }
 
 with test_tabs
 
@@ -49,18 +50,15 @@ test "an unfinished block is only thrown away after asking" {
 }
 
 test "a damaged save leads to the first screen" {
-  tab = open_blank_tab()
-  tab.store(:local, "rehearsal", `{"journal":["transfer",{"roll":{"x":99999,"y":0}}]}`)
-  tab.visit("/")
+  tab = open_save(`{"journal":["transfer",{"roll":{"x":99999,"y":0}}]}`)
   expect tab.is_visible("Print Maguey")
 }
 
-// A tab that's frozen, or in the back/forward cache, doesn't hear what the others save.
 test "a tab that missed another's cut doesn't save over it" {
   set_time_limit(120s)
   tab = open_bench()
-  theirs = Saved { journal: [:transfer, :cut(:wide, true, sun)] }
-  tab.store(:local, "rehearsal", json.encode(theirs), is_heard: false)
+  theirs = save_of([:transfer, :cut(:wide, true, sun)])
+  store_save(tab, theirs, is_heard: false)
   tab.click("Hints")
   drag_through(tab, [sky])
   expect looks_carved(tab, sun) and looks_carved(tab, sky) and saved_strokes(tab) == 2
@@ -94,8 +92,8 @@ test "a reload keeps the strokes that the maestra has finished" {
 test "a tab that missed the start of a new block doesn't cut that one" {
   set_time_limit(120s)
   tab = open_bench()
-  theirs = Saved { picture: :calavera, journal: [:transfer] }
-  tab.store(:local, "rehearsal", json.encode(theirs), is_heard: false)
+  theirs = save_of([:transfer], picture: :calavera)
+  store_save(tab, theirs, is_heard: false)
   drag_through(tab, [sun])
   expect tab.texts(css("h1")) == ["Calavera"] and saved_strokes(tab) == 0
 }
@@ -110,14 +108,14 @@ test "cuts outlast storage that's full or cleared, and are then saved once each"
   tab.set_storage_full(false)
   drag_through(tab, [ground])
   expect saved_strokes(tab) == 3
-  tab.store(:local, "rehearsal", none, is_heard: false)
+  store_save(tab, none, is_heard: false)
   drag_through(tab, [ground])
   expect [sun, sky, ground].all(place => looks_carved(tab, place)) and saved_strokes(tab) == 4
 }
 
 test "a save with acts that play back as nothing doesn't hide the next cut" {
   set_time_limit(120s)
-  tab = at_the_bench.open_save(`{"journal":["transfer","transfer","transfer"]}`)
+  tab = open_save(`{"journal":["transfer","transfer","transfer"]}`)
   drag_through(tab, [sun])
   expect saved_strokes(tab) == 1
 }
@@ -192,7 +190,7 @@ test "however two tabs take turns, and whichever saves fail or go unheard, each 
           drag_through(tab, [moved(ground, -10 * count, 0)])
           tab.set_storage_full(false)
           theirs = saved_journal(tab) + [Act.cut(:veiner, false, moved(sky, -10 * count, 0))]
-          tab.store(:local, "rehearsal", json.encode(Saved { journal: theirs }), is_heard: is_heard)
+          store_save(tab, save_of(theirs), is_heard: is_heard)
           count += 1
         }
 
@@ -211,35 +209,35 @@ test "a tab that missed another's printing doesn't print the next ink in its pla
   set_time_limit(120s)
   tab = open_bench()
   tab.click("Ready to print")
-  theirs = Saved { journal: [Act.transfer] + maguey_places.whole_stack }
-  tab.store(:local, "rehearsal", json.encode(theirs), is_heard: false)
+  theirs = [Act.transfer] + maguey_places.whole_stack
+  store_save(tab, save_of(theirs), is_heard: false)
   tab.click("Roll and pull the whole stack")
-  expect saved_journal(tab) == theirs.journal
+  expect saved_journal(tab) == theirs
 }
 
 test "another tab's cut doesn't turn the roller into a gouge" {
   set_time_limit(120s)
   tab = open_bench()
   tab.click("Ready to print")
-  theirs = Saved { journal: [:transfer, :cut(:wide, true, sun)] }
-  tab.store(:local, "rehearsal", json.encode(theirs), is_heard: false)
+  theirs: List<Act> = [:transfer, :cut(:wide, true, sun)]
+  store_save(tab, save_of(theirs), is_heard: false)
   for place in [sky, ground] { drag_through(tab, [place]) }
-  expect saved_journal(tab) == theirs.journal + [:roll(sky), :roll(ground)]
+  expect saved_journal(tab) == theirs + [:roll(sky), :roll(ground)]
 }
 
 test "a tab shows what it missed as soon as it's looked at again" {
   set_time_limit(120s)
   tab = open_bench()
   tab.hide()
-  theirs = Saved { picture: :calavera, journal: [:transfer] }
-  tab.store(:local, "rehearsal", json.encode(theirs), is_heard: false)
+  theirs = save_of([:transfer], picture: :calavera)
+  store_save(tab, theirs, is_heard: false)
   tab.show()
   expect tab.texts(css("h1")) == ["Calavera"]
 }
 
 test "a finished edition is only thrown away after asking" {
   set_time_limit(120s)
-  tab = at_the_bench.open_save(old_saves.maguey)
+  tab = open_save(old_saves.maguey)
   tab.click("Pictures")
   tab.click("Print Maguey")
   expect tab.has_text(css("dialog"), "Your finished Maguey and its sheets will be thrown away.")
@@ -251,8 +249,8 @@ test "a finished edition is only thrown away after asking" {
 test "a tab that missed the start of a block asks before it throws that away" {
   set_time_limit(120s)
   tab = open_tab("/")
-  theirs = Saved { journal: [:transfer, :cut(:wide, true, sun)] }
-  tab.store(:local, "rehearsal", json.encode(theirs), is_heard: false)
+  theirs = save_of([:transfer, :cut(:wide, true, sun)])
+  store_save(tab, theirs, is_heard: false)
   tab.click("Print Calavera")
   expect tab.has_text(css("dialog"), "Your unfinished Maguey") and saved_strokes(tab) == 1
 }
@@ -262,8 +260,8 @@ test "agreeing to throw one block away doesn't throw away another that has repla
   tab = open_bench()
   tab.click("Pictures")
   tab.click("Print Colibrí")
-  theirs = Saved { picture: :calavera, journal: [:transfer, :cut(:wide, true, sun)] }
-  tab.store(:local, "rehearsal", json.encode(theirs), is_heard: each(true, false))
+  theirs = save_of([:transfer, :cut(:wide, true, sun)], picture: :calavera)
+  store_save(tab, theirs, is_heard: each(true, false))
   tab.click("Throw it away")
   expect tab.has_text(css("dialog"), "Your unfinished Calavera") and saved_strokes(tab) == 1
   wait(1s)
@@ -275,10 +273,10 @@ test "a stack's hint still speaks of every sheet when it's played after another 
   set_time_limit(120s)
   tab = open_bench()
   tab.click("Ready to print")
-  theirs = Saved { journal: [:transfer, :cut(:wide, true, sky)] }
-  tab.store(:local, "rehearsal", json.encode(theirs), is_heard: false)
+  theirs: List<Act> = [:transfer, :cut(:wide, true, sky)]
+  store_save(tab, save_of(theirs), is_heard: false)
   tab.click("Roll and pull the whole stack")
-  expect saved_journal(tab) == theirs.journal + maguey_places.whole_stack
+  expect saved_journal(tab) == theirs + maguey_places.whole_stack
   expect tab.has_text(css(".hint"), "53.8 cm² of every sheet took marigold")
 }
 
@@ -304,11 +302,9 @@ test "whatever another tab does, taking it in shows just what a fresh load does"
   var journal: List<Act> = [:transfer]
   for acts in news {
     journal += acts
-    save = json.encode(Saved { journal })
-    tab.store(:local, "rehearsal", save)
-    fresh = open_blank_tab(browser: "fresh {journal.size}")
-    fresh.store(:local, "rehearsal", save)
-    fresh.visit("/")
+    save = save_of(journal)
+    store_save(tab, save)
+    fresh = open_save(save, browser: "fresh {journal.size}")
 
     // Only a fresh load takes its tool from the block's last work.
     fresh.click("Carve")
@@ -320,8 +316,8 @@ test "whatever another tab does, taking it in shows just what a fresh load does"
 test "a tab that opened before the transfer follows it onto the right picture" {
   set_time_limit(120s)
   picture = each(Picture.maguey, Picture.calavera)
-  tab = at_the_bench.open_save(json.encode(Saved { picture }))
-  tab.store(:local, "rehearsal", json.encode(Saved { picture, journal: [:transfer] }))
+  tab = open_save(save_of([], picture: picture))
+  store_save(tab, save_of([:transfer], picture: picture))
   expect tab.texts(css("h1")) == ["{picture.title()}"] and tab.is_visible("Ready to print")
 }
 
@@ -329,8 +325,8 @@ test "a close-up shows the ink that another tab has just printed" {
   set_time_limit(120s)
   tab = open_bench()
   tab.click("Look at sheet 1")
-  theirs = Saved { journal: [Act.transfer] + maguey_places.one_sheet }
-  tab.store(:local, "rehearsal", json.encode(theirs))
+  theirs = save_of([Act.transfer] + maguey_places.one_sheet)
+  store_save(tab, theirs)
   expect color_in(tab, "dialog canvas", sky) == marigold
 }
 
@@ -338,15 +334,15 @@ test "agreeing to throw a block away doesn't throw away what another tab has cut
   set_time_limit(120s)
   tab = open_bench()
   for label in ["Pictures", "Print Colibrí"] { tab.click(label) }
-  theirs = Saved { journal: [:transfer, :cut(:wide, true, sun)] }
-  tab.store(:local, "rehearsal", json.encode(theirs), is_heard: each(true, false))
+  theirs = save_of([:transfer, :cut(:wide, true, sun)])
+  store_save(tab, theirs, is_heard: each(true, false))
   tab.click("Throw it away")
   expect tab.has_text(css("dialog"), "Your unfinished Maguey") and saved_strokes(tab) == 1
 }
 
 test "my picture comes back after a reload and in another tab, even before its transfer" {
   set_time_limit(120s)
-  first = at_the_bench.open_save(json.encode(Saved { picture: bands() }))
+  first = open_save(save_of([], picture: bands()))
   expect first.is_visible("Transfer the picture") and target_bands(first) == three_ink_bands
   for label in ["Pictures", "Back to your bands", "Flip the tracing", "Rub it down"] {
     first.click(label)
@@ -364,12 +360,12 @@ test "my picture comes back after a reload and in another tab, even before its t
 
 test "a tab that missed the start of another picture with the same title doesn't cut that one" {
   set_time_limit(120s)
-  tab = at_the_bench.open_save(json.encode(Saved { picture: bands(), journal: [:transfer] }))
+  tab = open_save(save_of([:transfer], picture: bands()))
   picture = drawn("bands", [:marigold, :turquoise, :indigo], (_, _) => 3)
-  theirs = json.encode(Saved { picture, journal: [:transfer] })
-  tab.store(:local, "rehearsal", theirs, is_heard: false)
+  theirs = save_of([:transfer], picture: picture)
+  store_save(tab, theirs, is_heard: false)
   drag_through(tab, [sky])
-  expect tab.stored(:local, "rehearsal") == theirs and target_bands(tab)[0] == (10, 36, 78)
+  expect stored_save(tab) == theirs and target_bands(tab)[0] == (10, 36, 78)
 }
 
 test "a saved target that needs more inks than it has can't be read" {

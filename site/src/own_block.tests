@@ -3,7 +3,8 @@ import test_tabs { BrowserTab, becomes_true, css, open_tab, wait }
 import ./rehearsal { Place }
 import ./rounds { Fate }
 import ./support/at_the_bench {
-  choose_file, drag_through, let_maestra_cut, print_stack, target_bands, three_ink_bands, transfer,
+  choose_file, color_in, drag_through, let_maestra_cut, print_stack, target_bands, three_ink_bands,
+  transfer,
 }
 import ./support/at_the_plan { on_small_sheet, shown_fate }
 import ./support/own_pictures { bands_png, black_png }
@@ -70,14 +71,14 @@ test "a slip on my picture is hinted at, kept and blamed, and doesn't change the
   hint = first.texts(css(".hint"))[0]
   expect hint.starts_with("Stroke 1 lost 1.2 cm² on every sheet. That area still needed marigold")
 
-  cut_color = at_the_bench.color_in(first, "#block", slip)
+  cut_color = color_in(first, "#block", slip)
   first.reload()
   second = open_tab("/")
   for tab in [first, second] {
     expect target_bands(tab) == three_ink_bands and tab.texts(css(".hint")) == [hint]
     expect tab.texts(css(".red-key")) == ["Red: cut while a sheet still needed ink there."]
     expect tab.texts(css("ol .name")) == ["marigold", "turquoise", "indigo"]
-    expect at_the_bench.color_in(tab, "#block", slip) == cut_color
+    expect color_in(tab, "#block", slip) == cut_color
   }
 
   expect_the_plan_of_bands(second)

@@ -1,8 +1,9 @@
 // Several fingers on the block, on a phone.
 import test_tabs { BrowserTab, css, wait }
 import ./rehearsal { Act, Place }
-import ./support/at_the_bench { land, looks_carved, open_bench, saved_journal, slide }
+import ./support/at_the_bench { land, looks_carved, open_bench, point_at, slide }
 import ./support/maguey_places
+import ./support/saves { saved_journal }
 
 with test_tabs
 
@@ -132,14 +133,14 @@ test "a tap, a mouse and the keyboard don't wait, and two quick taps both cut" {
   }
 
   // Fingers that land while the mouse is down don't stop its stroke.
-  at_the_bench.point_at(tab, far_left)
+  point_at(tab, far_left)
   tab.pointer_down()
   expect looks_carved(tab, far_left)
   pinch(tab, 0ms)
-  at_the_bench.point_at(tab, far_right)
+  point_at(tab, far_right)
   tab.pointer_up()
   expect saved_journal(tab)[3..] == [:cut(:wide, true, far_left), :drag(far_right)]
-  at_the_bench.point_at(tab, maguey_places.sun)
+  point_at(tab, maguey_places.sun)
   tab.press_in(css(".block"), "space")
   expect looks_carved(tab, maguey_places.sun)
 }

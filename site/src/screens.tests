@@ -1,8 +1,9 @@
 import test_tabs { BrowserTab, wait }
 import ./old_saves
 import ./rehearsal { Act }
-import ./support/at_the_bench { drag_through, hang_up, looks_carved, open_bench, saved_journal }
+import ./support/at_the_bench { drag_through, hang_up, let_maestra_cut, looks_carved, open_bench }
 import ./support/maguey_places { ground, moved, sky, sun }
+import ./support/saves { open_save, saved_journal }
 
 with test_tabs
 
@@ -29,7 +30,7 @@ fn make(tab: BrowserTab, gesture: Gesture) {
   match gesture {
     :dab => drag_through(tab, [sky])
     :stroke => drag_through(tab, [moved(sun, -30, 0), sun, moved(sun, 30, 0)])
-    :maestra => at_the_bench.let_maestra_cut(tab)
+    :maestra => let_maestra_cut(tab)
     :roll => drag_through(tab, [sky, ground])
     :change_ink => tab.click("indigo ink")
     :pull => {
@@ -67,7 +68,7 @@ test "whatever was done last, no detour changes the block, the sheets or the jou
 
 test "a finished edition is the same after a look at the pictures" {
   set_time_limit(120s)
-  tab = at_the_bench.open_save(old_saves.maguey)
+  tab = open_save(old_saves.maguey)
   before = tab.screen()
   for label in [each("Pictures", "Start a new block"), "Back to your Maguey"] { tab.click(label) }
   expect tab.screen() == before

@@ -1,13 +1,13 @@
 // Touching up a fresh print, on the four bands with marigold and indigo.
-import json
 import test_tabs { BrowserTab, css, open_tab, wait }
 import ./rehearsal { Act, Place }
 import ./support/at_the_bench {
   choose_file, color_in, drag_through, hang_up, indigo_over_marigold, let_maestra_cut, marigold,
-  paper, print_stack, saved_journal, transfer,
+  open_bench, paper, print_stack, printed, transfer,
 }
 import ./support/maguey_places
 import ./support/own_pictures { bands_png }
+import ./support/saves { save_of, saved_journal, store_save }
 
 with test_tabs
 
@@ -200,7 +200,7 @@ test "on a phone both buttons fit, and a double click only touches the print up"
 
 test "however the print is put away, it can't be touched up" {
   set_time_limit(180s)
-  tab = at_the_bench.open_bench()
+  tab = open_bench()
   ways: List<List<Text>> = [
     ["Plan", "Back to the bench"],
     ["Pictures", "Back to your Maguey"],
@@ -219,18 +219,18 @@ test "however the print is put away, it can't be touched up" {
 
 test "a reload or another tab's cut puts the print away, even if this tab hasn't heard of it" {
   set_time_limit(180s)
-  tab = at_the_bench.open_bench()
+  tab = open_bench()
   dab_and_pull(tab, 1)
   tab.reload()
   expect not tab.is_visible("Touch it up")
   for (sheet, is_heard) in [(2, true), (3, false)] {
     dab_and_pull(tab, sheet)
     theirs = saved_journal(tab) + [Act.cut(:veiner, false, Place { x: 300 + 10 * sheet, y: 500 })]
-    tab.store(:local, "rehearsal", "\{\"journal\":{json.encode(theirs)}}", is_heard: is_heard)
+    store_save(tab, save_of(theirs), is_heard: is_heard)
     if not is_heard { tab.click("Touch it up") }
     wait(1s)
     expect not tab.is_visible("Touch it up") and saved_journal(tab) == theirs
-    expect at_the_bench.printed(tab, "Sheet {sheet}", maguey_places.sky) == paper
+    expect printed(tab, "Sheet {sheet}", maguey_places.sky) == paper
   }
 }
 

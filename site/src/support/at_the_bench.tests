@@ -1,7 +1,6 @@
 // Steps and questions that the page's tests share.
-import json { Json }
-import test_tabs { BrowserTab, becomes_true, css, open_blank_tab, open_tab, wait }
-import ../rehearsal { Act, Place }
+import test_tabs { BrowserTab, becomes_true, css, open_tab, wait }
+import ../rehearsal { Place }
 
 pub fn open_bench(picture: Str = "Maguey") -> BrowserTab {
   tab = open_tab("/")
@@ -32,23 +31,6 @@ pub fn in_target(tab: BrowserTab, x: Int, y: Int) -> (Int, Int, Int) {
 // The target's color in each of the four bands of `own_pictures`, from the left.
 pub fn target_bands(tab: BrowserTab) -> List<(Int, Int, Int)> {
   [30, 120, 270, 480].map(x => in_target(tab, x, 300))
-}
-
-pub fn open_save(save: Str) -> BrowserTab {
-  tab = open_blank_tab()
-  tab.store(:local, "rehearsal", save)
-  tab.visit("/")
-  tab
-}
-
-data Save is Json { journal: List<Act> }
-
-pub fn saved_journal(tab: BrowserTab) -> List<Act> {
-  json.decode<Save>(tab.stored(:local, "rehearsal") else "").journal
-}
-
-pub fn saved_strokes(tab: BrowserTab) -> Int {
-  saved_journal(tab).count(act => act is :cut(_, _, _))
 }
 
 // Where a place is in a canvas, as it's drawn on the screen.

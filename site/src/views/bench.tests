@@ -1,5 +1,5 @@
 import test_tabs { BrowserTab, css, open_tab, wait }
-import ../support/at_the_bench { drag_through, open_bench, point_at, print_stack }
+import ../support/at_the_bench { drag_through, open_bench, point_at, print_stack, transfer }
 import ../support/maguey_places { sky, sun }
 
 with test_tabs
@@ -34,7 +34,7 @@ test "the key shows just while the block has red on it, and moves nothing" {
   }
 
   for label in ["Pictures", "Print Maguey", "Throw it away"] { tab.click(label) }
-  at_the_bench.transfer(tab)
+  transfer(tab)
   expect not has_key(tab)
 }
 

@@ -1,11 +1,10 @@
-import json
 import test_tabs { BrowserTab, css, wait }
 import ../support/at_the_bench {
-  bare_lino, color_in, drag_through, looks_carved, on_screen, open_bench, point_at, saved_journal,
-  saved_strokes,
+  bare_lino, color_in, drag_through, looks_carved, on_screen, open_bench, point_at,
 }
 import ../support/maguey_places { ground, moved, sky, sun }
 import ../support/own_pictures { drawn }
+import ../support/saves { open_save, save_of, saved_journal, saved_strokes }
 
 with test_tabs
 
@@ -209,7 +208,7 @@ test "in any window, the page keeps its height whichever area the tool is over" 
 
   // These inks have the longest names, and the five bands need from none of them to all.
   picture = drawn("bands", [:yellow, :marigold, :turquoise, :indigo], (x, _) => x / 120)
-  tab = at_the_bench.open_save("\{\"picture\":{json.encode(picture)},\"journal\":[\"transfer\"]}")
+  tab = open_save(save_of([:transfer], picture: picture))
   for width in [320, 390, 680, 683, 715, 801, 1050, 1280] {
     tab.resize(width, 650)
     tab.hover("Small U")

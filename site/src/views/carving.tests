@@ -1,9 +1,9 @@
-import json
 import test_tabs { css, wait }
 import ../picture { Picture }
 import ../support/at_the_bench { drag_through, let_maestra_cut, open_bench }
 import ../support/maguey_places { sun }
 import ../support/own_pictures
+import ../support/saves { open_save, save_of, saved_strokes }
 
 with test_tabs
 
@@ -31,8 +31,8 @@ test "the maestra stops when the roller is picked up" {
 test "the maestra finishes a round of 450 areas within 30 seconds, and saves every stroke" {
   set_time_limit(180s)
   picture = own_pictures.drawn("checks", [:yellow, :black], (x, y) => 2 * ((x / 20 + y / 20) % 2))
-  tab = at_the_bench.open_save("\{\"picture\":{json.encode(picture)},\"journal\":[\"transfer\"]}")
+  tab = open_save(save_of([:transfer], picture: picture))
   let_maestra_cut(tab)
   wait(1s)
-  expect at_the_bench.saved_strokes(tab) == 450 and tab.texts(css(".lost")) == ["", "", ""]
+  expect saved_strokes(tab) == 450 and tab.texts(css(".lost")) == ["", "", ""]
 }

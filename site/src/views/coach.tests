@@ -1,9 +1,11 @@
 import test_tabs { BrowserTab, css, wait }
 import ../rehearsal { Place }
 import ../support/at_the_bench {
-  color_in, drag_through, hang_up, let_maestra_cut, looks_carved, open_bench, paper,
+  color_in, drag_through, hang_up, let_maestra_cut, looks_carved, on_screen, open_bench, paper,
+  point_at, print_stack,
 }
 import ../support/maguey_places { ground, sky, sun }
+import ../support/saves { saved_journal }
 
 with test_tabs
 
@@ -88,7 +90,7 @@ test "printing too soon, or with the wrong ink, gets a warning first" {
 
 test "the next round's instruction shows the color to keep, and names the ink to come" {
   tab = open_bench()
-  at_the_bench.print_stack(tab)
+  print_stack(tab)
   expect tab.has_text(css(".instruction"), "will print indigo.")
   style = tab.attribute(css(".instruction .swatch"), "style") else ""
   expect style.contains("rgb(250, 165, 54)")
@@ -119,7 +121,7 @@ test "once the stack has caught up on an ink, its lino is cut before the next in
 test "pulling the whole stack says once what happened to every sheet" {
   set_time_limit(120s)
   tab = open_bench()
-  at_the_bench.print_stack(tab)
+  print_stack(tab)
   expect tab.texts(css(".hint")) == [
     "53.8 cm² of every sheet took marigold that it shouldn't have, because that lino was still standing.",
   ]
@@ -170,14 +172,14 @@ test "a press cuts only where it's made, after scrolling down to read a long hin
   tab.scroll_by(css(".instruction"), 0, 500)
   wait(1s)
   top = tab.bounding_box(css("#block")).y
-  (x, y) = at_the_bench.on_screen(tab, "#block", sky)
+  (x, y) = on_screen(tab, "#block", sky)
   tab.point_at(css("#block"), x, y)
   tab.pointer_down()
 
   // The hand trembles by a pixel, wherever the block is now.
   tab.point_at(css("#block"), x + 1.0, y + top - tab.bounding_box(css("#block")).y)
   tab.pointer_up()
-  expect at_the_bench.saved_journal(tab).last()?.place()?.y == sky.y
+  expect saved_journal(tab).last()?.place()?.y == sky.y
 }
 
 // However far a page is scrolled, it can only slide under the hand if its height changes.
@@ -198,7 +200,7 @@ test "in any window, lowering a tool hides the hint but keeps the page's height"
       tab.click(work)
       before = tab.bounding_box(css(".bench")).height
       expect tab.texts(css(".hint")).size == 1
-      at_the_bench.point_at(tab, ground)
+      point_at(tab, ground)
       tab.pointer_down()
       expect (width, work, tab.bounding_box(css(".bench")).height) == (width, work, before)
       expect tab.texts(css(".hint")) == []

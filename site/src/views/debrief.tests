@@ -1,4 +1,3 @@
-import json
 import test_tabs { BrowserTab, becomes_true, css }
 import ../demonstration { finish_round }
 import ../ink { Ink }
@@ -10,6 +9,7 @@ import ../support/at_the_bench {
   marigold, open_bench, paper, print_stack, printed,
 }
 import ../support/maguey_places { ground, moved, sky, sun, one_sheet, whole_stack }
+import ../support/saves { open_save, save_of }
 import ../words
 
 with test_tabs
@@ -85,7 +85,7 @@ test "choosing a patch shows it on the sheet, and shows the block as it was then
 
 test "a debrief gives way to a new block, and doesn't look for faults on its bare sheets" {
   set_time_limit(120s)
-  first = at_the_bench.open_save(old_saves.maguey)
+  first = open_save(old_saves.maguey)
   second = test_tabs.open_tab("/")
   expect first.is_visible("Your edition")
   second.click("Start a new block")
@@ -122,7 +122,7 @@ test "what happened has the table's spare width, so the longest cause takes thre
   for act in finish_round(rehearsal) + whole_stack { rehearsal.perform(act) }
   inks: List<Ink> = [:marigold, :black, :marigold, :marigold, :pink, :pink, :pink, :black, :black]
   journal = rehearsal.journal + inks.flat_map(ink => [Act.load(ink)] + one_sheet)
-  tab = at_the_bench.open_save("\{\"picture\":\"calavera\",\"journal\":{json.encode(journal)}}")
+  tab = open_save(save_of(journal, picture: :calavera))
   tab.resize(1280, 800)
   cause =
     tab.bounding_box(css(".what", text: "The black went on before the whole stack had marigold"))

@@ -1,10 +1,12 @@
 import test_tabs { BrowserTab, css, open_tab, role, wait }
+import ../picture { Picture }
 import ../support/at_the_bench {
   choose_file, drag_through, in_target, indigo_over_marigold, looks_carved, marigold, open_bench,
-  paper, target_bands, three_ink_bands,
+  paper, target_bands, three_ink_bands, transfer,
 }
 import ../support/maguey_places { sun }
 import ../support/own_pictures { bands_png, black_png, rectangles_png, sideways_jpg }
+import ../support/saves { save_of, store_save, stored_save }
 
 with test_tabs
 
@@ -84,7 +86,7 @@ test "what's transparent is bare paper, and so is what's too small to cut" {
   expect [(53, 53), (152, 53), (301, 300), (450, 300)].map(((x, y)) => in_target(tab, x, y))
     == [dark, paper, dark, paper]
   tab.click("Start this block")
-  at_the_bench.transfer(tab)
+  transfer(tab)
   expect tab.texts(css(".tally strong")) == ["399.0 cm²"]
 }
 
@@ -98,7 +100,7 @@ test "my block is untouched until I start, and then the page asks" {
   set_time_limit(120s)
   tab = open_bench()
   drag_through(tab, [sun])
-  save = tab.stored(:local, "rehearsal")
+  save = stored_save(tab)
   tab.click("Pictures")
   for (name, bytes) in [("notes.png", "Cut the sun.".bytes), ("torn.png", bands_png[..40])] {
     choose_file(tab, name, bytes)
@@ -110,14 +112,14 @@ test "my block is untouched until I start, and then the page asks" {
   for label in ["pink", "Pictures", "Back to your Maguey"] { tab.click(label) }
   expect looks_carved(tab, sun)
   tab.reload()
-  expect looks_carved(tab, sun) and tab.stored(:local, "rehearsal") == save
+  expect looks_carved(tab, sun) and stored_save(tab) == save
 
   tab.click("Pictures")
   choose_file(tab, "bands.png", bands_png)
   tab.click("Start this block")
   expect tab.has_text(role(:dialog), "Your unfinished Maguey and its sheets will be thrown away.")
   tab.click("Cancel")
-  expect tab.stored(:local, "rehearsal") == save
+  expect stored_save(tab) == save
   wait(1s)
   for label in ["Start this block", "Throw it away"] { tab.click(label) }
   expect tab.texts(css("h1")) == ["bands"] and tab.is_visible("Transfer the picture")
@@ -127,8 +129,8 @@ test "another tab's work doesn't interrupt my choice of inks" {
   set_time_limit(120s)
   tab = drafted("bands.png", bands_png)
   set_level(tab, "marigold", 222)
-  for picture in ["maguey", "calavera"] {
-    tab.store(:local, "rehearsal", "\{\"picture\":\"{picture}\",\"journal\":[\"transfer\"]}")
+  for picture in [Picture.maguey, Picture.calavera] {
+    store_save(tab, save_of([:transfer], picture: picture))
     expect levels(tab) == ["marigold 222", "indigo 109"]
   }
 

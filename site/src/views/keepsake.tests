@@ -3,9 +3,10 @@ import ../grid { spot_at }
 import ../old_saves { played_back }
 import ../rehearsal { Place }
 import ../sheet { Sheet }
-import ../support/at_the_bench { marigold, open_save }
+import ../support/at_the_bench { marigold }
 import ../support/maguey_places { ground, moved, sky, sun }
 import ../support/png_file { Png }
+import ../support/saves { open_save }
 
 with test_tabs
 

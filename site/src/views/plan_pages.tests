@@ -1,9 +1,10 @@
 import test_tabs { BrowserTab, css, wait }
 import ../old_saves
 import ../rehearsal { Place }
-import ../support/at_the_bench { drag_through, looks_carved, open_bench, open_save, print_stack }
+import ../support/at_the_bench { drag_through, looks_carved, open_bench, print_stack }
 import ../support/at_the_plan { on_small_sheet, shown_fate }
 import ../support/maguey_places { ground, sky, sun }
+import ../support/saves { open_save, save_of, store_save }
 
 with test_tabs
 
@@ -58,7 +59,7 @@ test "the plan stays open while another tab cuts, and the roller stays in the ha
   set_time_limit(120s)
   tab = open_bench()
   for label in ["Ready to print", "Plan"] { tab.click(label) }
-  tab.store(:local, "rehearsal", `{"journal":["transfer",{"cut":["wide",true,{"x":9,"y":9}]}]}`)
+  store_save(tab, save_of([:transfer, :cut(:wide, true, Place { x: 9, y: 9 })]))
   tab.click("Back to the bench")
   expect tab.is_visible("Roll the whole block")
 }

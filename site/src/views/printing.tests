@@ -1,7 +1,7 @@
 import test_tabs { css, role, wait }
 import ../rehearsal { Place }
 import ../support/at_the_bench {
-  drag_through, hang_up, marigold, open_bench, paper, print_stack, printed,
+  color_in, drag_through, hang_up, looks_carved, marigold, open_bench, paper, print_stack, printed,
 }
 import ../support/maguey_places { ground, moved, sky, sun }
 
@@ -15,8 +15,8 @@ test "a pull prints the block's mirror image on one sheet" {
   expect tab.texts(css(".tally")) == ["Still dry: 398.9 cm²"]
   tab.click("Roll the whole block")
   expect tab.texts(css(".tally")) == ["Inked all over"]
-  expect at_the_bench.color_in(tab, "#block", sky) == (221, 136, 28)
-  expect at_the_bench.looks_carved(tab, sun)
+  expect color_in(tab, "#block", sky) == (221, 136, 28)
+  expect looks_carved(tab, sun)
   tab.click("Pull sheet 1")
   wait(2s)
   expect printed(tab, "The fresh print", sun) == paper
@@ -60,7 +60,7 @@ test "a sheet can be taken down and put back" {
   tab = open_bench()
   print_stack(tab)
   tab.click("Look at sheet 3")
-  expect at_the_bench.color_in(tab, "dialog canvas", sky) == marigold
+  expect color_in(tab, "dialog canvas", sky) == marigold
   tab.press("escape")
   expect tab.count(role(:dialog)) == 0
 }
