@@ -1,13 +1,11 @@
 // Which tool is in the hand when the bench opens.
 import test_tabs { BrowserTab, css, open_tab, wait }
 import ./rehearsal { Act }
-import ./support/at_the_bench { drag_through, open_bench }
+import ./support/at_the_bench { dab, drag_through, open_bench, roll_and_pull }
 import ./support/maguey_places { one_sheet, strip, sun, sweep, whole_stack }
 import ./support/saves { save_of, saved_journal, store_save }
 
 with test_tabs
-
-const dab = Place { x: 120, y: 300 }
 
 fn open_work(tab: BrowserTab) -> Text { tab.texts(css("[role=tab][aria-selected=true]"))[0] }
 
@@ -28,7 +26,7 @@ test "a half-inked block opens at Print, and goes back to Carve once the stack i
   second.close()
   for label in ["Pictures", "Back to your Maguey"] { tab.click(label) }
   expect open_work(tab) == "Print"
-  for label in ["Roll the whole block", "Pull sheet 1"] { tab.click(label) }
+  roll_and_pull(tab, 1)
   tab.reload()
   expect open_work(tab) == "Print"
   tab.click("Roll and pull the rest")

@@ -2,8 +2,8 @@ import test_tabs { BrowserTab, css, open_tab, wait }
 import ./old_saves
 import ./rehearsal { Place }
 import ./support/at_the_bench {
-  color_in, drag_through, looks_carved, marigold, on_screen, open_bench, paper, point_at,
-  print_stack, printed, target_bands, three_ink_bands,
+  color_in, drag_through, land, looks_carved, marigold, open_bench, paper, point_at, print_stack,
+  printed, target_bands, three_ink_bands,
 }
 import ./support/maguey_places { ground, moved, sky, sun }
 import ./support/own_pictures { bands, drawn }
@@ -69,8 +69,7 @@ test "two tabs that cut at the same time keep both cuts" {
   first = open_bench()
   second = open_tab("/")
   for tab in [first, second] { tab.click("Hints") }
-  (x, y) = on_screen(first, "#block", sun)
-  first.finger_down(css("#block"), x, y)
+  land(first, sun)
   wait(200ms)
   drag_through(second, [sky])
   first.finger_up()
@@ -142,8 +141,7 @@ test "whatever is under way, a reload brings back just as much lino and ink as w
         tab.pointer_down()
       }
       :finger => {
-        (x, y) = on_screen(tab, "#block", moved(sun, 30, 0))
-        tab.finger_down(css("#block"), x, y)
+        land(tab, moved(sun, 30, 0))
         wait(200ms)
       }
       :keys => {

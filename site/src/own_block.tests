@@ -3,20 +3,16 @@ import test_tabs { BrowserTab, becomes_true, css, open_tab, wait }
 import ./rehearsal { Place }
 import ./rounds { Fate }
 import ./support/at_the_bench {
-  choose_file, color_in, drag_through, let_maestra_cut, print_stack, target_bands, three_ink_bands,
-  transfer,
+  choose_file, color_in, drag_through, let_maestra_cut, open_own_bench, print_stack, target_bands,
+  three_ink_bands, transfer,
 }
 import ./support/at_the_plan { on_small_sheet, shown_fate }
 import ./support/own_pictures { bands_png, black_png }
 
 with test_tabs
 
-fn start_bands() -> BrowserTab {
-  tab = open_tab("/")
-  choose_file(tab, "bands.png", bands_png)
-  for label in ["turquoise", "Start this block"] { tab.click(label) }
-  transfer(tab)
-  tab
+fn open_bands_in_three_inks() -> BrowserTab {
+  open_own_bench("bands.png", bands_png, more_inks: ["turquoise"])
 }
 
 fn expect_the_plan_of_bands(tab: BrowserTab) {
@@ -44,7 +40,7 @@ fn expect_the_plan_of_bands(tab: BrowserTab) {
   tab.click("Back to the bench")
 }
 
-fn finish_properly(tab: BrowserTab) {
+fn follow_the_plan(tab: BrowserTab) {
   for _ in 0..3 {
     let_maestra_cut(tab)
     print_stack(tab)
@@ -53,10 +49,10 @@ fn finish_properly(tab: BrowserTab) {
 
 test "following the plan for my picture scores 100% on every sheet" {
   set_time_limit(180s)
-  tab = start_bands()
+  tab = open_bands_in_three_inks()
   expect target_bands(tab) == three_ink_bands
   expect_the_plan_of_bands(tab)
-  finish_properly(tab)
+  follow_the_plan(tab)
   expect tab.texts(css(".score")) == List.filled(3, "100.0% right")
   tab.click("Save this print")
   expect becomes_true(10s, () => tab.downloads().map(it => it.name) == ["bands-1.png"])
@@ -64,7 +60,7 @@ test "following the plan for my picture scores 100% on every sheet" {
 
 test "a slip on my picture is hinted at, kept and blamed, and doesn't change the plan" {
   set_time_limit(180s)
-  first = start_bands()
+  first = open_bands_in_three_inks()
   first.click("Stop at the lines")
   slip = Place { x: 100, y: 300 }
   drag_through(first, [slip])
@@ -83,7 +79,7 @@ test "a slip on my picture is hinted at, kept and blamed, and doesn't change the
 
   expect_the_plan_of_bands(second)
   first.close()
-  finish_properly(second)
+  follow_the_plan(second)
   expect second.texts(css(".score")) == List.filled(3, "99.7% right")
   for sheet in 1..=3 {
     second.click(css("[role=tab]", showing: "Sheet {sheet}"))
@@ -111,10 +107,7 @@ test "a round may have nothing to cut" {
 
 test "lino that's left over is still to be cut in a round that has none of its own" {
   set_time_limit(120s)
-  tab = open_tab("/")
-  choose_file(tab, "black.png", black_png)
-  tab.click("Start this block")
-  transfer(tab)
+  tab = open_own_bench("black.png", black_png)
   print_stack(tab)
   expect tab.has_text(css(".instruction"), "Cut away all that stays this color")
 }

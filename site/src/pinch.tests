@@ -7,7 +7,7 @@ import ./support/saves { saved_journal }
 
 with test_tabs
 
-// The ticket's finger was on the edge between columns 259 and 260, and fell in the first.
+// The 82 mm² below is for a finger in column 259. One in column 260 would lose 84 mm².
 const left = Place { x: 259, y: 300 }
 const right = Place { x: 340, y: 300 }
 const far_left = Place { x: 140, y: 300 }

@@ -2,8 +2,8 @@
 import test_tabs { BrowserTab, css, open_tab, wait }
 import ./rehearsal { Act, Place }
 import ./support/at_the_bench {
-  choose_file, color_in, drag_through, hang_up, indigo_over_marigold, let_maestra_cut, marigold,
-  open_bench, paper, print_stack, printed, transfer,
+  color_in, dab_and_pull, hang_up, indigo_over_marigold, let_maestra_cut, marigold, open_bench,
+  open_own_bench, paper, print_stack, print_the_rest, printed, roll_and_pull,
 }
 import ./support/maguey_places
 import ./support/own_pictures { bands_png }
@@ -14,25 +14,15 @@ with test_tabs
 const fresh = "The fresh print"
 const all_perfect: List<Text> = ["100.0% right", "100.0% right", "100.0% right"]
 
-fn start_bands() -> BrowserTab {
-  tab = open_tab("/")
-  choose_file(tab, "bands.png", bands_png)
-  tab.click("Start this block")
-  transfer(tab)
+fn open_bands_without_hints() -> BrowserTab {
+  tab = open_own_bench("bands.png", bands_png)
   tab.click("Hints")
   tab
 }
 
-fn dab_and_pull(tab: BrowserTab, sheet: Int) {
-  tab.click("Print")
-  drag_through(tab, [Place { x: 120, y: 300 }])
-  tab.click("Pull sheet {sheet}")
-  wait(2s)
-}
-
 // The first sheet is out, with just a dab of marigold on it.
 fn miss_first_pull() -> BrowserTab {
-  tab = start_bands()
+  tab = open_bands_without_hints()
   let_maestra_cut(tab)
   dab_and_pull(tab, 1)
   tab
@@ -41,14 +31,14 @@ fn miss_first_pull() -> BrowserTab {
 fn pull_two_whole_sheets(tab: BrowserTab) {
   tab.click("Ready to print")
   for sheet in [1, 2] {
-    for label in ["Roll the whole block", "Pull sheet {sheet}"] { tab.click(label) }
+    roll_and_pull(tab, sheet)
     expect tab.texts(css(".fresh button")) == ["Hang it up"]
     hang_up(tab)
   }
 }
 
 fn miss_last_pull() -> BrowserTab {
-  tab = start_bands()
+  tab = open_bands_without_hints()
   let_maestra_cut(tab)
   print_stack(tab)
   let_maestra_cut(tab)
@@ -57,12 +47,11 @@ fn miss_last_pull() -> BrowserTab {
   tab
 }
 
-// This goes on from the first pull.
-fn finish_properly(tab: BrowserTab) {
+fn finish_after_first_pull(tab: BrowserTab) {
   tab.click("Carve")
   if not tab.is_visible("Nothing left to cut") { let_maestra_cut(tab) }
-  for label in ["Ready to print", "Roll and pull the rest"] { tab.click(label) }
-  hang_up(tab)
+  tab.click("Ready to print")
+  print_the_rest(tab)
   let_maestra_cut(tab)
   print_stack(tab)
 }
@@ -88,7 +77,7 @@ test "a touched-up sheet is as good as one that was rolled all over" {
   expect tab.texts(css(".tally")) == ["Still dry: 360.0 cm²"] and tab.is_disabled("Pull sheet 2")
   expect tab.has_text(css(".instruction"), "Inking 1 is on sheet 1.")
   hang_up(tab)
-  finish_properly(tab)
+  finish_after_first_pull(tab)
   expect tab.texts(css(".score")) == all_perfect and tab.has_text(css(".totals"), "and 6 inkings")
 }
 
@@ -99,14 +88,14 @@ test "Enter hangs the print up untouched, and the roller is blamed" {
   expect not tab.is_visible("Touch it up")
   wait(1s)
   expect tab.count(css(".fresh")) == 0 and not tab.is_visible("Touch it up")
-  finish_properly(tab)
+  finish_after_first_pull(tab)
   expect tab.texts(css(".score")) == ["12.9% right", "100.0% right", "100.0% right"]
   expect tab.texts(css("tbody tr")) == ["Inking 1 The roller missed it with the marigold 348.3 cm²"]
 }
 
 test "a touch-up also prints the lino that should have been cut" {
   set_time_limit(180s)
-  tab = start_bands()
+  tab = open_bands_without_hints()
   dab_and_pull(tab, 1)
   tab.click("Touch it up")
   expect on(tab, fresh, 30, 100) == marigold
@@ -115,14 +104,14 @@ test "a touch-up also prints the lino that should have been cut" {
   expect tab.texts(css(".hint")) == [
     "40.0 cm² of sheet 1 took marigold that it shouldn't have, because that lino was still standing.",
   ]
-  finish_properly(tab)
+  finish_after_first_pull(tab)
   expect tab.texts(css(".score")) == ["90.0% right", "100.0% right", "100.0% right"]
   expect tab.texts(css("tbody tr")) == ["Inking 1 Left standing, so it took marigold 40.0 cm²"]
 }
 
 test "the stack's last sheet is touched up with its own ink, and not with the next" {
   set_time_limit(180s)
-  tab = start_bands()
+  tab = open_bands_without_hints()
   let_maestra_cut(tab)
   pull_two_whole_sheets(tab)
   dab_and_pull(tab, 3)
@@ -173,7 +162,7 @@ test "a touched-up sheet is the same after a reload, and in tabs that open befor
 
 test "on a phone both buttons fit, and a double click only touches the print up" {
   set_time_limit(180s)
-  tab = start_bands()
+  tab = open_bands_without_hints()
   tab.resize(390, 800)
   let_maestra_cut(tab)
   dab_and_pull(tab, 1)
@@ -272,22 +261,19 @@ test "no tab calls a miss lost until its print has been put away untouched" {
 
 // Sheet 1 is out with a dab of indigo, after its marigold was dabbed too, or else rolled all over.
 fn miss_indigo(place: Place, has_missed_marigold: Bool = true) -> BrowserTab {
-  tab = start_bands()
+  tab = open_bands_without_hints()
   let_maestra_cut(tab)
   if has_missed_marigold {
     dab_and_pull(tab, 1)
     hang_up(tab)
-    tab.click("Roll and pull the rest")
-    hang_up(tab)
+    print_the_rest(tab)
   } else {
     print_stack(tab)
   }
 
   let_maestra_cut(tab)
-  for label in ["Hints", "Print"] { tab.click(label) }
-  drag_through(tab, [place])
-  tab.click("Pull sheet 1")
-  wait(2s)
+  tab.click("Hints")
+  dab_and_pull(tab, 1, place: place)
   tab
 }
 

@@ -9,6 +9,16 @@ pub fn open_bench(picture: Str = "Maguey") -> BrowserTab {
   tab
 }
 
+// The file starts from marigold and indigo, and these inks are added to them.
+pub fn open_own_bench(name: Str, bytes: [u8], more_inks: [Str] = []) -> BrowserTab {
+  tab = open_tab("/")
+  choose_file(tab, name, bytes)
+  for ink in more_inks { tab.click(ink) }
+  tab.click("Start this block")
+  transfer(tab)
+  tab
+}
+
 pub fn transfer(tab: BrowserTab) {
   tab.click("Flip the tracing")
   tab.click("Rub it down")
@@ -89,6 +99,33 @@ pub fn printed(tab: BrowserTab, label: Str, place: Place) -> (Int, Int, Int) {
 pub fn hang_up(tab: BrowserTab) {
   tab.click("Hang it up")
   wait(1s)
+}
+
+// This leaves the print out.
+pub fn roll_and_pull(tab: BrowserTab, sheet: Int) {
+  tab.click("Roll the whole block")
+  tab.click("Pull sheet {sheet}")
+}
+
+pub const dab = Place { x: 120, y: 300 }
+
+// This leaves the print out, with a miss everywhere but under one press of the roller.
+pub fn dab_and_pull(tab: BrowserTab, sheet: Int, place: Place = dab) {
+  tab.click("Print")
+  drag_through(tab, [place])
+  tab.click("Pull sheet {sheet}")
+  wait(2s)
+}
+
+// These three hang up what they print.
+pub fn print_sheet(tab: BrowserTab, sheet: Int) {
+  roll_and_pull(tab, sheet)
+  hang_up(tab)
+}
+
+pub fn print_the_rest(tab: BrowserTab) {
+  tab.click("Roll and pull the rest")
+  hang_up(tab)
 }
 
 pub fn print_stack(tab: BrowserTab) {

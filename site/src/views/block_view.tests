@@ -1,6 +1,6 @@
 import test_tabs { BrowserTab, css, wait }
 import ../support/at_the_bench {
-  bare_lino, color_in, drag_through, looks_carved, on_screen, open_bench, point_at,
+  bare_lino, color_in, drag_through, land, looks_carved, open_bench, point_at, slide,
 }
 import ../support/maguey_places { ground, moved, sky, sun }
 import ../support/own_pictures { drawn }
@@ -53,12 +53,10 @@ test "the chalk marks only what's due, and can be rubbed off" {
 test "a late second finger cuts nothing, and an interrupted stroke doesn't go on" {
   tab = open_bench()
   tab.click("Stop at the lines")
-  (x, y) = on_screen(tab, "#block", sun)
-  (other_x, other_y) = on_screen(tab, "#block", ground)
-  tab.finger_down(css("#block"), x, y)
+  land(tab, sun)
   wait(200ms)
-  tab.finger_down(css("#block"), other_x, other_y, finger: 2)
-  tab.finger_move(css("#block"), other_x, other_y + 5.0, finger: 2)
+  land(tab, ground, finger: 2)
+  slide(tab, moved(ground, 0, 5), finger: 2)
   tab.cancel_touch()
   point_at(tab, ground)
   expect looks_carved(tab, sun) and color_in(tab, "#block", ground) == bare_lino

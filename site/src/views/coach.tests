@@ -2,7 +2,7 @@ import test_tabs { BrowserTab, css, wait }
 import ../rehearsal { Place }
 import ../support/at_the_bench {
   color_in, drag_through, hang_up, let_maestra_cut, looks_carved, on_screen, open_bench, paper,
-  point_at, print_stack,
+  point_at, print_sheet, print_stack, print_the_rest, roll_and_pull,
 }
 import ../support/maguey_places { ground, sky, sun }
 import ../support/saves { saved_journal }
@@ -18,9 +18,7 @@ fn looks_red(tab: BrowserTab, place: Place) -> Bool {
 test "cutting ahead of the stack is reported for just the sheets that it costs" {
   tab = open_bench()
   tab.click("Ready to print")
-  tab.click("Roll the whole block")
-  tab.click("Pull sheet 1")
-  hang_up(tab)
+  print_sheet(tab, 1)
   tab.click("Carve")
   expect tab.has_text(css(".instruction"), "cut away all that stays bare paper")
   drag_through(tab, [sky])
@@ -52,8 +50,7 @@ test "the roller's miss shows on its sheet, and only a slip is red on the block"
   drag_through(tab, [Place { x: 100, y: 20 }, Place { x: 100, y: 580 }])
   tab.click("Pull sheet 1")
   hang_up(tab)
-  tab.click("Roll and pull the rest")
-  hang_up(tab)
+  print_the_rest(tab)
   let_maestra_cut(tab)
   wait(2s)
   expect looks_carved(tab, sky) and tab.texts(css(".lost")) == ["233.7 cm² lost", "", ""]
@@ -66,16 +63,16 @@ test "a stroke's hint agrees with each sheet's label, and its red outlasts the i
   set_time_limit(120s)
   tab = open_bench()
   let_maestra_cut(tab)
-  for label in ["Ready to print", "Roll the whole block", "Pull sheet 1"] { tab.click(label) }
-  hang_up(tab)
+  tab.click("Ready to print")
+  print_sheet(tab, 1)
   for label in ["Carve", "Sweep"] { tab.click(label) }
   drag_through(tab, [Place { x: 530, y: 160 }, Place { x: 530, y: 260 }])
   wait(1s)
   expect tab.has_text(css(".hint"), "lost 40 mm² on sheet 1. That area still needed indigo.")
   expect tab.has_text(css(".hint"), "lost 12.7 cm² on sheets 2 and 3.")
   expect tab.texts(css(".lost")) == ["40 mm² lost", "12.7 cm² lost", "12.7 cm² lost"]
-  for label in ["Ready to print", "Roll and pull the rest"] { tab.click(label) }
-  hang_up(tab)
+  tab.click("Ready to print")
+  print_the_rest(tab)
   tab.reload()
   expect looks_red(tab, sky) and looks_carved(tab, sun)
 }
@@ -102,12 +99,12 @@ test "once the stack has caught up on an ink, its lino is cut before the next in
   let_maestra_cut(tab)
   tab.click("Ready to print")
   for ink in ["marigold", "indigo"] {
-    for label in ["{ink} ink", "Roll the whole block", "Pull sheet 1"] { tab.click(label) }
-    hang_up(tab)
+    tab.click("{ink} ink")
+    print_sheet(tab, 1)
   }
 
-  for label in ["marigold ink", "Roll and pull the rest"] { tab.click(label) }
-  hang_up(tab)
+  tab.click("marigold ink")
+  print_the_rest(tab)
   expect tab.texts(css(".tally")) == ["Left to cut: 177.2 cm²"]
   expect tab.texts(css(".instruction"))
     == ["Cut away all that stays this color: What's left standing will print indigo."]
@@ -131,8 +128,8 @@ test "pulling the whole stack gives each sheet its own report" {
   set_time_limit(120s)
   tab = open_bench()
   let_maestra_cut(tab)
-  for label in ["Ready to print", "Roll the whole block", "Pull sheet 1"] { tab.click(label) }
-  hang_up(tab)
+  tab.click("Ready to print")
+  print_sheet(tab, 1)
   for label in ["indigo ink", "Roll and pull the whole stack"] { tab.click(label) }
   expect tab.texts(css(".hint")) == [
     "The indigo went on before the whole stack had marigold, "
@@ -145,10 +142,7 @@ test "the rest of the stack is named even if it's one sheet, and the next pull s
   set_time_limit(120s)
   tab = open_bench()
   for label in ["Ready to print", "indigo ink"] { tab.click(label) }
-  for sheet in 1..=2 {
-    for label in ["Roll the whole block", "Pull sheet {sheet}"] { tab.click(label) }
-    hang_up(tab)
-  }
+  for sheet in 1..=2 { print_sheet(tab, sheet) }
 
   tab.click("Roll and pull the rest")
   expect tab.texts(css(".hint")) == [
@@ -156,7 +150,8 @@ test "the rest of the stack is named even if it's one sheet, and the next pull s
       + "53.8 cm² of sheet 3 took indigo that it shouldn't have, because that lino was still standing.",
   ]
   hang_up(tab)
-  for label in ["Ready to print", "Roll the whole block", "Pull sheet 1"] { tab.click(label) }
+  tab.click("Ready to print")
+  roll_and_pull(tab, 1)
   expect tab.texts(css(".hint")) == [
     "53.8 cm² of sheet 1 took marigold that it shouldn't have, because that lino was still standing.",
   ]
@@ -165,8 +160,8 @@ test "the rest of the stack is named even if it's one sheet, and the next pull s
 test "a press cuts only where it's made, after scrolling down to read a long hint" {
   set_time_limit(120s)
   tab = open_bench()
-  for label in ["Ready to print", "Roll the whole block", "Pull sheet 1"] { tab.click(label) }
-  hang_up(tab)
+  tab.click("Ready to print")
+  print_sheet(tab, 1)
   for label in ["indigo ink", "Roll and pull the whole stack"] { tab.click(label) }
   hang_up(tab)
   tab.scroll_by(css(".instruction"), 0, 500)
@@ -186,8 +181,8 @@ test "a press cuts only where it's made, after scrolling down to read a long hin
 test "in any window, lowering a tool hides the hint but keeps the page's height" {
   set_time_limit(180s)
   tab = open_bench()
-  for label in ["Ready to print", "Roll the whole block", "Pull sheet 1"] { tab.click(label) }
-  hang_up(tab)
+  tab.click("Ready to print")
+  print_sheet(tab, 1)
   for label in ["Carve", "Sweep"] { tab.click(label) }
   for index, (width, height) in [(1280, 800), (900, 700), (360, 640)] {
     tab.resize(width, height)

@@ -5,8 +5,8 @@ import ../old_saves
 import ../picture { Picture }
 import ../rehearsal { Act, Rehearsal }
 import ../support/at_the_bench {
-  bare_lino, color_in, drag_through, hang_up, indigo_over_marigold, let_maestra_cut, looks_carved,
-  marigold, open_bench, paper, print_stack, printed,
+  bare_lino, color_in, drag_through, indigo_over_marigold, let_maestra_cut, looks_carved, marigold,
+  open_bench, paper, print_sheet, print_stack, print_the_rest, printed,
 }
 import ../support/maguey_places { ground, moved, sky, sun, one_sheet, whole_stack }
 import ../support/saves { open_save, save_of }
@@ -25,15 +25,12 @@ test "a clean sheet is perfect, and the next ones' patch is tied to the stroke b
   print_stack(tab)
   let_maestra_cut(tab)
   tab.click("Ready to print")
-  tab.click("Roll the whole block")
-  tab.click("Pull sheet 1")
-  hang_up(tab)
+  print_sheet(tab, 1)
   tab.click("Carve")
   drag_through(tab, [ground])
   stroke = tab.texts(css(".hint"))[0].cut_text(" lost").0
   tab.click("Print")
-  tab.click("Roll and pull the rest")
-  hang_up(tab)
+  print_the_rest(tab)
 
   expect tab.texts(css(".score")) == ["100.0% right", "99.7% right", "99.7% right"]
   expect tab.has_text(css(".lesson"), "Bien hecho") and rows(tab) == []
@@ -100,15 +97,15 @@ test "a sheet whose indigo got ahead of the stack is told so, and how to keep in
   let_maestra_cut(tab)
   tab.click("Ready to print")
   for ink in ["marigold", "indigo"] {
-    for label in ["{ink} ink", "Roll the whole block", "Pull sheet 1"] { tab.click(label) }
-    hang_up(tab)
+    tab.click("{ink} ink")
+    print_sheet(tab, 1)
   }
 
-  for label in ["marigold ink", "Roll and pull the rest"] { tab.click(label) }
-  hang_up(tab)
+  tab.click("marigold ink")
+  print_the_rest(tab)
   let_maestra_cut(tab)
-  for label in ["Ready to print", "Roll and pull the rest"] { tab.click(label) }
-  hang_up(tab)
+  tab.click("Ready to print")
+  print_the_rest(tab)
 
   expect tab.texts(css(".score")) == ["55.7% right", "100.0% right", "100.0% right"]
   expect rows(tab) == ["Inking 2 The indigo went on before the whole stack had marigold 177.2 cm²"]
