@@ -1,13 +1,11 @@
 // Which tool is in the hand when the bench opens.
 import test_tabs { BrowserTab, css, open_tab, wait }
 import ./rehearsal { Act }
-import ./support/at_the_bench { dab, drag_through, open_bench, roll_and_pull }
+import ./support/at_the_bench { dab, drag_through, open_bench, open_work, roll_and_pull }
 import ./support/maguey_places { one_sheet, strip, sun, sweep, whole_stack }
 import ./support/saves { save_of, saved_journal, store_save }
 
 with test_tabs
-
-fn open_work(tab: BrowserTab) -> Text { tab.texts(css("[role=tab][aria-selected=true]"))[0] }
 
 test "a half-inked block opens at Print, and goes back to Carve once the stack is pulled" {
   set_time_limit(120s)

@@ -96,6 +96,9 @@ pub fn printed(tab: BrowserTab, label: Str, place: Place) -> (Int, Int, Int) {
   color_in(tab, "canvas[aria-label='{label}']", Place { x: 599 - place.x, y: place.y })
 }
 
+// Whether the bench is at "Carve" or "Print".
+pub fn open_work(tab: BrowserTab) -> Text { tab.texts(css("[role=tab][aria-selected=true]"))[0] }
+
 pub fn hang_up(tab: BrowserTab) {
   tab.click("Hang it up")
   wait(1s)

@@ -56,3 +56,23 @@ test "on a phone, the whole block and the target are in view together while I ca
   expect not boxes[0].overlaps(boxes[1]) and boxes[0].width > 350.0 and boxes[1].width > 120.0
   expect tab.bounding_box(css(".bench")).height == height
 }
+
+const aids: List<Text> = ["Stop at the lines", "Chalk what to cut", "Hints"]
+
+fn is_in_hand(tab: BrowserTab, gouge: Str) -> Bool {
+  tab.attribute(gouge, "aria-pressed") == "true"
+}
+
+test "the aids and the gouge outlast a block, but not a reload" {
+  set_time_limit(120s)
+  tab = open_bench()
+  tab.click("Sweep")
+  expect not tab.is_checked("Stop at the lines") and tab.is_disabled("Stop at the lines")
+  tab.click("V-gouge")
+  expect tab.is_checked("Stop at the lines") and tab.is_enabled("Stop at the lines")
+  for label in aids + ["Pictures", "Print Calavera", "Throw it away"] { tab.click(label) }
+  transfer(tab)
+  expect aids.filter(aid => tab.is_checked(aid)) == [] and is_in_hand(tab, "V-gouge")
+  tab.reload()
+  expect aids.all(aid => tab.is_checked(aid)) and is_in_hand(tab, "Wide U")
+}

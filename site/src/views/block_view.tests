@@ -1,6 +1,7 @@
 import test_tabs { BrowserTab, css, wait }
 import ../support/at_the_bench {
-  bare_lino, color_in, drag_through, land, looks_carved, open_bench, point_at, slide,
+  bare_lino, color_in, dab, dab_and_pull, drag_through, land, looks_carved, open_bench, point_at,
+  slide,
 }
 import ../support/maguey_places { ground, moved, sky, sun }
 import ../support/own_pictures { drawn }
@@ -71,6 +72,28 @@ test "the keyboard carves while the tool is down, and losing the focus lifts it"
   tab.focus("Small U")
   for key in ["down", "down"] { tab.press_in(css(".block"), key) }
   expect not looks_carved(tab, moved(middle, 0, 20))
+}
+
+test "Shift makes the arrows fine, and two Spaces make one stroke" {
+  set_time_limit(120s)
+  tab = open_bench()
+  tab.click("V-gouge")
+  for key in ["up", "shift+left", "shift+left", "shift+left", "space", "right", "space"] {
+    tab.press_in(css(".block"), key)
+  }
+
+  (from, to) = (Place { x: 294, y: 290 }, Place { x: 304, y: 290 })
+  expect saved_journal(tab) == [:transfer, :cut(:veiner, true, from), :drag(to)]
+  expect tab.texts(css(".hint"))[0].starts_with("Stroke 1 lost 5 mm² on every sheet.")
+}
+
+test "the keys do nothing to the block while the fresh print lies over it" {
+  set_time_limit(120s)
+  tab = open_bench()
+  dab_and_pull(tab, 1)
+  for key in ["up", "space", "space", "space"] { tab.press_in(css(".block"), key) }
+  wait(1s)
+  expect saved_journal(tab) == [:transfer, :roll(dab), :pull] and tab.is_visible("Touch it up")
 }
 
 test "a double click on a close-up's Close doesn't cut the block behind it" {

@@ -80,6 +80,21 @@ test "choosing a patch shows it on the sheet, and shows the block as it was then
   expect printed(tab, "Your print", ground) == indigo_over_marigold
 }
 
+test "an edition with no cuts has a patch of standing lino for each ink" {
+  set_time_limit(180s)
+  tab = open_bench(picture: "Colibrí")
+  for _ in 0..3 { print_stack(tab) }
+  expect tab.texts(css(".totals"))[0].starts_with("0 strokes and 9 inkings")
+  expect tab.texts(css(".score")) == List.filled(3, "50.3% right")
+  expect rows(tab) == [
+    "Inking 4 Left standing, so it took turquoise 113.5 cm²",
+    "Inking 7 Left standing, so it took indigo 43.4 cm²",
+    "Inking 1 Left standing, so it took yellow 41.8 cm²",
+  ]
+  tab.click("Save this print")
+  expect becomes_true(10s, () => tab.downloads().map(it => it.name) == ["hummingbird-1.png"])
+}
+
 test "a debrief gives way to a new block, and doesn't look for faults on its bare sheets" {
   set_time_limit(120s)
   first = open_save(old_saves.maguey)
