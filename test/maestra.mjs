@@ -2,7 +2,8 @@
 // Times the maestra on the pictures that give her the most work, while a second tab follows her. A
 // page test's clock is simulated, so this drives the built site in Chromium.
 import { setTimeout as sleep } from "node:timers/promises"
-import { click, close, expect, isPainted, openTab } from "./support/chromium.mjs"
+import { close, expect } from "./support/chromium.mjs"
+import { openStudio } from "./support/studio.mjs"
 
 const limitMs = 30_000
 
@@ -33,11 +34,10 @@ async function choose(name, width, height, source) {
 }
 
 const shows = text => document.body?.textContent.includes(text)
-const savedStrokes = () => localStorage.rehearsal.split('"cut"').length - 1
 
 async function press(tab, label) {
   await tab.until(shows, label)
-  await tab.run(click, label)
+  await tab.click(label)
 }
 
 async function timed(work) {
@@ -47,7 +47,7 @@ async function timed(work) {
 }
 
 try {
-  const [tab, second] = [await openTab(), await openTab()]
+  const [tab, second] = [await openStudio(), await openStudio()]
   for (const [name, [width, height, grayAt]] of Object.entries(pictures)) {
     await tab.until(shows, "Choose my picture")
     await tab.run(choose, name, width, height, `${grayAt}`)
@@ -56,7 +56,7 @@ try {
     await press(tab, "Flip the tracing")
     await sleep(600)
     await press(tab, "Rub it down")
-    await tab.until(isPainted)
+    await tab.untilPainted()
 
     const ms = await timed(async () => {
       await press(tab, "Let the maestra cut the rest")
@@ -64,13 +64,9 @@ try {
     })
 
     await sleep(500)
-    expect(ms < limitMs, `${name} takes the maestra ${ms} ms, for ${await tab.run(savedStrokes)} strokes`)
-    const reloadMs = await timed(async () => {
-      await tab.run(() => document.body.replaceChildren())
-      await tab.load()
-      await tab.until(isPainted)
-    })
-
+    const strokes = (await tab.journal()).filter(act => act.cut).length
+    expect(ms < limitMs, `${name} takes the maestra ${ms} ms, for ${strokes} strokes`)
+    const reloadMs = await timed(() => tab.reload())
     expect(await tab.run(shows, "Nothing left to cut"), `a reload has them all, in ${reloadMs} ms`)
     await press(tab, "Pictures")
   }

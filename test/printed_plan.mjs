@@ -2,7 +2,8 @@
 // Prints the Calavera's plan on Letter and on A4. A page test has print's styles, but it isn't split
 // into sheets or shrunk to fit them, so this measures the PDF that Chromium makes.
 import { inflateSync } from "node:zlib"
-import { click, close, expect, isPainted, openTab } from "./support/chromium.mjs"
+import { close, expect } from "./support/chromium.mjs"
+import { openStudio } from "./support/studio.mjs"
 
 const inches = { Letter: [8.5, 11], A4: [8.27, 11.69] }
 
@@ -26,12 +27,9 @@ function widestPictures(pdf) {
 }
 
 try {
-  const tab = await openTab()
-  await tab.until(() => document.querySelector(".welcome") != null)
-  await tab.run(() => { localStorage.rehearsal = `{"picture":"calavera","journal":["transfer"]}` })
-  await tab.load()
-  await tab.until(isPainted)
-  await tab.run(click, "Plan")
+  const tab = await openStudio()
+  await tab.openBench([], "calavera")
+  await tab.click("Plan")
   await tab.until(() => document.querySelectorAll(".page").length == 4)
   for (const [paper, [paperWidth, paperHeight]] of Object.entries(inches)) {
     const { data } = await tab.send("Page.printToPDF", { paperWidth, paperHeight })

@@ -3,38 +3,29 @@
 // this drives the built site in Chromium. The limit is on the tab's own processor time, which a busy
 // machine doesn't stretch, and the time by the clock is printed beside it.
 import { setTimeout as sleep } from "node:timers/promises"
-import { click, close, expect, isPainted, openTab } from "./support/chromium.mjs"
+import { close, expect } from "./support/chromium.mjs"
+import { openStudio } from "./support/studio.mjs"
 
 const limitMs = 500
+const firstSheet = ".hung canvas"
 
 // 300 strokes of 120 short moves each, which leave the lower part of the block standing.
-const journal = ["transfer"]
+const carving = []
 for (let stroke = 0; stroke < 300; stroke++) {
   const place = move => ({ x: 60 + 4 * move, y: 40 + stroke + (move % 2) })
-  journal.push({ cut: ["wide", false, place(0)] })
-  for (let move = 1; move <= 120; move++) journal.push({ drag: place(move) })
+  carving.push({ cut: ["wide", false, place(0)] })
+  for (let move = 1; move <= 120; move++) carving.push({ drag: place(move) })
 }
 
 async function drag(tab, places) {
-  const box = await tab.run(() => document.querySelector("#block").getBoundingClientRect().toJSON())
-  const mouse = (type, [x, y]) => tab.send("Input.dispatchMouseEvent", {
-    type, button: "left", x: box.x + x * box.width / 600, y: box.y + y * box.width / 600,
-  })
-
+  const at = await tab.onBlock()
+  const mouse = (type, place) => tab.mouse(type, at(...place))
   await mouse("mousePressed", places[0])
   for (const place of places.slice(1)) await mouse("mouseMoved", place)
   const liftedAt = performance.now()
   await mouse("mouseReleased", places.at(-1))
   return liftedAt
 }
-
-// These run in a tab.
-const picture = () => document.querySelector("#block").toDataURL()
-const colorAt = ([x, y]) =>
-  document.querySelector("#block").getContext("2d").getImageData(x, y, 1, 1).data.join()
-const firstSheet = () => document.querySelector(".hung canvas").toDataURL()
-const sheetColorAt = ([x, y]) =>
-  document.querySelector(".hung canvas").getContext("2d").getImageData(x, y, 1, 1).data.join()
 
 // `work` returns the time at which it ended.
 async function expectChange(what, watcher, look, work) {
@@ -47,17 +38,14 @@ async function expectChange(what, watcher, look, work) {
 }
 
 const expectPrompt = (what, worker, watcher, places) =>
-  expectChange(what, watcher, () => watcher.run(colorAt, places.at(-1)), () => drag(worker, places))
+  expectChange(what, watcher, () => watcher.colorAt(places.at(-1)), () => drag(worker, places))
 
 try {
-  const first = await openTab()
-  await first.until(() => document.querySelector(".welcome") != null)
-  await first.run(save => localStorage.setItem("rehearsal", save), JSON.stringify({ journal }))
-  await first.load()
-  await first.until(isPainted)
-  const second = await openTab()
-  await second.until(isPainted)
-  await first.run(click, "Stop at the lines")
+  const first = await openStudio()
+  await first.openBench(carving)
+  const second = await openStudio()
+  await second.untilPainted()
+  await first.click("Stop at the lines")
 
   for (let stroke = 0; stroke < 10; stroke++) {
     const x = 60 + 50 * stroke
@@ -65,31 +53,31 @@ try {
   }
 
   // It's the same for every tool, in either direction, and with printed sheets on the line.
-  await first.run(click, "Ready to print")
+  await first.click("Ready to print")
   await expectPrompt("a pass of the roller", first, second, [[200, 380], [300, 380]])
-  await first.run(click, "Roll and pull the whole stack")
+  await first.click("Roll and pull the whole stack")
   await second.until(() => document.querySelector("[aria-current=step]").textContent == "indigo")
-  await first.run(click, "Hang it up")
+  await first.click("Hang it up")
   await expectPrompt("a guided stroke after printing", second, first, [[300, 585], [320, 585]])
-  await first.run(click, "Sweep")
+  await first.click("Sweep")
   await expectPrompt("a sweep after printing", first, second, [[100, 560], [200, 560]])
 
-  await first.run(click, "Ready to print")
+  await first.click("Ready to print")
   await expectPrompt("a dab of the roller", first, second, [[200, 380]])
-  await first.run(click, "Pull sheet 1")
+  await first.click("Pull sheet 1")
   await second.until(() => document.querySelector(".hint")?.textContent.includes("touch-up"))
-  await expectChange("a touch-up", second, () => second.run(sheetColorAt, [20, 420]), async () => {
+  await expectChange("a touch-up", second, () => second.colorAt([20, 420], firstSheet), async () => {
     const clickedAt = performance.now()
-    await first.run(click, "Touch it up")
+    await first.click("Touch it up")
     return clickedAt
   })
 
-  const reloaded = await openTab()
-  await reloaded.until(isPainted)
-  const [block, sheet] = [await reloaded.run(picture), await reloaded.run(firstSheet)]
+  const reloaded = await openStudio()
+  await reloaded.untilPainted()
+  const [block, sheet] = [await reloaded.picture(), await reloaded.picture(firstSheet)]
   for (const tab of [first, second]) {
-    expect(await tab.run(picture) == block, "a tab has the same block as a fresh load")
-    expect(await tab.run(firstSheet) == sheet, "a tab has the same touched-up sheet as a fresh load")
+    expect(await tab.picture() == block, "a tab has the same block as a fresh load")
+    expect(await tab.picture(firstSheet) == sheet, "a tab has the same touched-up sheet as a fresh load")
   }
 } finally {
   await close()

@@ -1,7 +1,7 @@
 #!/usr/bin/env node
 // A busy page gets many of a pointer's positions in one event, and a tool has to follow them all.
 import { setTimeout as sleep } from "node:timers/promises"
-import { click, close, expect } from "./support/chromium.mjs"
+import { close, expect } from "./support/chromium.mjs"
 import { openPhone } from "./support/phone.mjs"
 
 const circle = Array.from({ length: 61 }, (_, step) =>
@@ -14,8 +14,7 @@ const paths = {
   "off the edge": [[500, 100], [615, 150], [500, 200], [615, 250], [500, 300]],
 }
 
-// These run in a tab.
-const picture = () => document.querySelector("#block").toDataURL()
+// This runs in a tab.
 const countMoves = () => {
   window.moves = 0
   document.addEventListener("pointermove", () => window.moves++)
@@ -54,7 +53,7 @@ async function dragMouse(phone, path, pause = () => {}) {
   const [at, sent] = [await phone.onBlock(), []]
   for (const [index, position] of path.entries()) {
     const type = index == 0 ? "mousePressed" : index < path.length - 1 ? "mouseMoved" : "mouseReleased"
-    sent.push(phone.send("Input.dispatchMouseEvent", { type, button: "left", ...at(...position) }))
+    sent.push(phone.mouse(type, at(...position)))
     await pause()
   }
 
@@ -74,27 +73,27 @@ async function drag(phone, path, isStalled) {
 try {
   const phone = await openPhone(390, 800)
   for (const isStalled of [false, true]) {
-    await phone.openMaguey()
-    for (const label of ["Small U", "Stop at the lines"]) await phone.run(click, label)
+    await phone.openBench()
+    for (const label of ["Small U", "Stop at the lines"]) await phone.click(label)
     await phone.run(() => scrollTo(0, 0))
     await phone.slow(6)
     await drag(phone, circle, isStalled)
-    const [block, lost] = [await phone.run(picture), (await phone.texts(".lost, .hint")).join("")]
+    const [block, lost] = [await phone.picture(), (await phone.texts(".lost, .hint")).join("")]
     const count = (await phone.journal()).length - 1
     expect(count > 8 && lost == "", `a circle of ${count} places in the sun loses nothing ${lost}`)
     await phone.reload()
-    expect(await phone.run(picture) == block, "the block is the same after a reload")
+    expect(await phone.picture() == block, "the block is the same after a reload")
   }
 
   for (const work of ["Carve", "Print"]) {
-    await phone.run(click, work)
+    await phone.click(work)
     for (const [name, path] of Object.entries(paths)) {
       await drag(phone, path, true)
       await expectFollowed(phone, `at ${work}, a finger's ${name}`, path)
     }
   }
 
-  await phone.openMaguey()
+  await phone.openBench()
   await phone.stall(700)
   await dragMouse(phone, paths["there and back"])
   await expectFollowed(phone, "a mouse's there and back", paths["there and back"])

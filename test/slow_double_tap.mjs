@@ -1,7 +1,7 @@
 #!/usr/bin/env node
 // The rest of a double tap on a button does nothing, however late a slow phone hears of it.
 import { setTimeout as sleep } from "node:timers/promises"
-import { click, close, expect } from "./support/chromium.mjs"
+import { close, expect } from "./support/chromium.mjs"
 import { openPhone, tap } from "./support/phone.mjs"
 
 const dab = [{ roll: { x: 120, y: 300 } }]
@@ -24,10 +24,10 @@ const doubles = [
   [allCarved, ["Print"], "Pull sheet 1", ["button", "Pull sheet 2"]],
 ]
 
-// These run in a tab.
-const state = () => [localStorage.rehearsal, document.querySelector(".fresh")?.textContent].join()
-function slideUnder(point, selector, text = "") {
-  const target = [...document.querySelectorAll(selector)].find(it => it.textContent.includes(text))
+const state = async phone => [await phone.save(), await phone.texts(".fresh")].join()
+
+// This runs in a tab.
+function slideUnder(target, point) {
   const moved = target.closest("dialog") ?? document.querySelector("#studio")
   document.body.style.overflow = "clip"
   document.documentElement.style.overflow = "hidden"
@@ -40,7 +40,7 @@ function slideUnder(point, selector, text = "") {
 try {
   const phone = await openPhone(390, 667)
   for (const isStalled of [false, true]) {
-    await phone.openMaguey(dab)
+    await phone.openBench(dab)
     await phone.run(() => scrollTo(0, document.body.scrollHeight))
     await phone.rest()
     await phone.slow(6)
@@ -56,10 +56,9 @@ try {
   }
 
   for (const [acts, labels, first, ...seconds] of doubles) {
-    await phone.openMaguey(acts)
-    for (const label of labels) await phone.run(click, label)
-    await phone.run(label => [...document.querySelectorAll("button")]
-      .find(it => it.textContent.includes(label)).scrollIntoView({ block: "center" }), first)
+    await phone.openBench(acts)
+    for (const label of labels) await phone.click(label)
+    await phone.runOn("button", first, it => it.scrollIntoView({ block: "center" }))
     await phone.rest()
     const [point, began] = [await phone.middleOf("button", first), Date.now()]
     const untapped = await phone.run(() => document.body.innerText)
@@ -68,21 +67,21 @@ try {
 
     // By their own times, these all follow in one quick run of taps.
     for (const [index, second] of seconds.entries()) {
-      const before = await phone.run(state)
-      const isUnder = await phone.run(slideUnder, point, ...second)
+      const before = await state(phone)
+      const isUnder = await phone.runOn(second[0], second[1] ?? "", slideUnder, point)
       await phone.touch(tap(190 * (index + 1), point), began)
-      const isRight = isUnder && await phone.run(state) == before
+      const isRight = isUnder && await state(phone) == before
       expect(isRight, `the rest of it does nothing on ${second.at(-1)}`)
       if (!isRight) break
     }
 
-    const [before, later] = [await phone.run(state), 190 * seconds.length + 600]
+    const [before, later] = [await state(phone), 190 * seconds.length + 600]
     await phone.touch(tap(later, point), began)
-    expect(await phone.run(state) != before, "a tap there after a pause counts")
+    expect(await state(phone) != before, "a tap there after a pause counts")
   }
 
   // Taps on two buttons that are a finger apart both count, even if they're heard together.
-  await phone.openMaguey(dab)
+  await phone.openBench(dab)
   await phone.run(() => scrollTo(0, document.body.scrollHeight))
   const [roll, pull] = [await phone.middleOf("button", "Roll the whole"), await phone.middleOf("button", "Pull sheet")]
   await phone.stall(1000)
@@ -90,12 +89,12 @@ try {
   expect((await phone.journal()).slice(2).join() == "roll_all,pull", "quick taps on two buttons both count")
 
   // A notice lies outside the page's own markup.
-  await phone.openMaguey()
+  await phone.openBench()
   await phone.run(() => { Storage.prototype.setItem = () => { throw new Error("full") } })
   await phone.touch(tap(0, (await phone.onBlock())(161, 156)))
   const [dismiss, began, tally] = [await phone.middleOf("button", "Dismiss"), Date.now(), await phone.texts(".tally, .hint")]
   await phone.touch(tap(0, dismiss), began)
-  const isUnder = await phone.run(slideUnder, dismiss, "#block")
+  const isUnder = await phone.runOn("#block", "", slideUnder, dismiss)
   await phone.touch(tap(190, dismiss), began)
   expect(isUnder && `${await phone.texts(".tally, .hint")}` == `${tally}`, "a double tap on a notice cuts nothing")
 } finally {

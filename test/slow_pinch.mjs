@@ -12,7 +12,7 @@ try {
   const phone = await openPhone(390, 800)
   for (const gap of [80, 400]) {
     for (const stall of ["before", "after"]) {
-      await phone.openMaguey()
+      await phone.openBench()
       await phone.slow(6)
       const at = await phone.onBlock()
       const fingers = spread => [{ id: 1, ...at(260.5 - spread, 300.5) }, { id: 2, ...at(340 + spread, 300) }]

@@ -4,7 +4,7 @@ import { once } from "node:events"
 import { mkdtempSync, readFileSync, rmSync } from "node:fs"
 import { createServer } from "node:http"
 import { tmpdir } from "node:os"
-import { extname, join } from "node:path"
+import { basename, extname, join } from "node:path"
 import { setTimeout as sleep } from "node:timers/promises"
 
 const types = { ".html": "text/html", ".js": "text/javascript", ".css": "text/css" }
@@ -19,7 +19,7 @@ const server = createServer((request, response) => {
 }).listen(0, "127.0.0.1")
 await once(server, "listening")
 
-const profile = mkdtempSync(join(tmpdir(), "second-tab-"))
+const profile = mkdtempSync(join(tmpdir(), `${basename(process.argv[1], ".mjs")}-`))
 const chromium = spawn(
   process.env.CHROME_PATH ?? "chromium",
   ["--headless", "--no-sandbox", "--remote-debugging-pipe", `--user-data-dir=${profile}`],
@@ -78,12 +78,6 @@ export async function close() {
   server.close()
   rmSync(profile, { recursive: true, force: true, maxRetries: 10 })
 }
-
-// These run in a tab.
-export const isPainted = () =>
-  document.querySelector("#block")?.getContext("2d").getImageData(0, 0, 1, 1).data[3] == 255
-export const click = label =>
-  [...document.querySelectorAll("button, label")].find(it => it.textContent.includes(label)).click()
 
 export function expect(isRight, what) {
   console.log(`${isRight ? "ok" : "FAILED"}: ${what}`)

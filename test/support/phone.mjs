@@ -1,27 +1,21 @@
 // A slow phone with a touch screen, for the scripts in test/. Each touch carries the time at which
 // it happened, as a real screen's does, so a busy machine can't change what the gesture was.
 import { setTimeout as sleep } from "node:timers/promises"
-import { isPainted, openTab } from "./chromium.mjs"
+import { openStudio } from "./studio.mjs"
 
 // These run in a tab.
-const boxOf = (selector, text = "") => [...document.querySelectorAll(selector)]
-  .find(it => it.textContent.includes(text)).getBoundingClientRect().toJSON()
-const textsOf = selector => [...document.querySelectorAll(selector)].map(it => it.textContent.trim())
 const twoFrames = () => new Promise(done => requestAnimationFrame(() => requestAnimationFrame(done)))
 const spin = ms => { for (const end = performance.now() + ms; performance.now() < end;); }
 
 export const tap = (ms, point) => [[ms, "touchStart", [point]], [ms + 40, "touchEnd"]]
 
 export async function openPhone(width, height) {
-  const tab = await openTab()
+  const tab = await openStudio()
   await tab.send("Emulation.setDeviceMetricsOverride", { width, height, deviceScaleFactor: 1, mobile: true })
   await tab.send("Emulation.setTouchEmulationEnabled", { enabled: true, maxTouchPoints: 5 })
-  await tab.until(() => document.querySelector(".welcome") != null)
   const phone = {
     ...tab,
     slow: rate => tab.send("Emulation.setCPUThrottlingRate", { rate }),
-    texts: selector => tab.run(textsOf, selector),
-    journal: () => tab.run(() => JSON.parse(localStorage.rehearsal).journal),
 
     // The page takes no event for this long. It's busy by the time that this returns.
     async stall(ms) {
@@ -30,25 +24,7 @@ export async function openPhone(width, height) {
     },
     async reload() {
       await phone.slow(1)
-      await tab.run(() => document.body.replaceChildren())
-      await tab.load()
-      await tab.until(isPainted)
-    },
-    async openMaguey(acts = []) {
-      const save = JSON.stringify({ journal: ["transfer", ...acts] })
-      await tab.run(text => localStorage.setItem("rehearsal", text), save)
-      await phone.reload()
-    },
-
-    // Returns a function from a position on the block to a point of the screen.
-    async onBlock() {
-      const box = await tab.run(boxOf, "#block")
-      return (x, y) => ({ x: box.x + x * box.width / 600, y: box.y + y * box.width / 600 })
-    },
-
-    async middleOf(selector, text = "") {
-      const box = await tab.run(boxOf, selector, text)
-      return { x: box.x + box.width / 2, y: box.y + box.height / 2 }
+      await tab.reload()
     },
 
     // A step has its time in milliseconds, its type and its points. None waits for the page to take
