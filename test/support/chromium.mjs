@@ -1,7 +1,8 @@
 // Serves the built site, and drives it in Chromium, for the scripts in test/.
 import { spawn } from "node:child_process"
 import { once } from "node:events"
-import { mkdtempSync, readFileSync, rmSync } from "node:fs"
+import { mkdtempSync, readFileSync } from "node:fs"
+import { rm } from "node:fs/promises"
 import { createServer } from "node:http"
 import { tmpdir } from "node:os"
 import { basename, extname, join } from "node:path"
@@ -76,7 +77,9 @@ export async function close() {
   chromium.kill()
   await ended
   server.close()
-  rmSync(profile, { recursive: true, force: true, maxRetries: 10 })
+
+  // Chromium's helpers may still be writing there. Unlike rmSync, this looks for new files each try.
+  await rm(profile, { recursive: true, force: true, maxRetries: 10 })
 }
 
 export function expect(isRight, what) {
