@@ -6,6 +6,18 @@ import { openStudio } from "./studio.mjs"
 // These run in a tab.
 const twoFrames = () => new Promise(done => requestAnimationFrame(() => requestAnimationFrame(done)))
 const spin = ms => { for (const end = performance.now() + ms; performance.now() < end;); }
+function moveTo(target, point) {
+  const moved = target.closest("dialog") ?? document.querySelector("#studio")
+  document.body.style.overflow = "clip"
+  document.documentElement.style.overflow = "hidden"
+  moved.style.translate = ""
+  const box = target.getBoundingClientRect()
+  moved.style.translate = `${point.x - box.x - box.width / 2}px ${point.y - box.y - box.height / 2}px`
+  return target.contains(document.elementFromPoint(point.x, point.y))
+}
+
+// One press of the roller, which leaves most of the block dry.
+export const dab = [{ roll: { x: 120, y: 300 } }]
 
 export const tap = (ms, point) => [[ms, "touchStart", [point]], [ms + 40, "touchEnd"]]
 
@@ -26,6 +38,9 @@ export async function openPhone(width, height) {
       await phone.slow(1)
       await tab.reload()
     },
+
+    // Shifts the page so that this element is at the point, and returns whether it's on top there.
+    slideUnder: (point, selector, text = "") => tab.runOn(selector, text, moveTo, point),
 
     // A step has its time in milliseconds, its type and its points. None waits for the page to take
     // the one before. If `began` is in the past, they reach the page that much late.
