@@ -102,7 +102,7 @@ A save is a journal of gestures, and an old one has to play back to the same blo
 
 The proofs are about what a move does once it's made. That it's the move you meant is only tested, and Limits has cases where it isn't. Most proofs also leave out code that stops with an error. The page then undoes that click or key press.
 
-**Proved of any cut, roll, change of ink, pull or touch-up,** on our pictures or your own (site/src/edition.stet, promises.stet and the files that they import, with stacks.stet, losses.stet, plan.stet and paint/pixels.stet):
+**Proved of any cut, roll, change of ink, pull or touch-up,** on our pictures or your own (site/src/edition.stet, promises.stet and the files that they import, with stacks.stet, losses.stet, advice.stet and paint/pixels.stet):
 
 - **Carved areas never take ink again.** A carved spot stays carved, is never wet, and never adds ink to a sheet.
 - **Every print is the exact mirror of the block.** A pull adds its ink to one sheet, just where the lino facing it was wet. A touch-up adds that ink just where the lino was standing and dry, and no other move marks paper. The tracing is mirrored in the same way.
@@ -170,7 +170,7 @@ The proofs are about what a move does once it's made. That it's the move you mea
 
 ## The code
 
-It's in site/src. grid, block, ink, sheet, design, edition, plan, rounds, losses and faults are the rules, and promises and stacks have only proofs. photo reads a file, separation turns it into a target, and tidying clears its small areas. rehearsal turns gestures into their moves, and keeps the journal that's saved, and merging joins two tabs' journals. studio, screens, drafting, hand, keeping and open_miss have the page's state, pictures/ has the targets, paint/ makes pixels, and views/ has the screens.
+It's in site/src. grid, block, ink, sheet, design, edition, advice, rounds, losses and faults are the rules, and promises and stacks have only proofs. photo reads a file, separation turns it into a target, and tidying clears its small areas. rehearsal turns gestures into their moves, and keeps the journal that's saved, and merging joins two tabs' journals. studio, screens, drafting, hand, keeping and open_miss have the page's state, pictures/ has the targets, paint/ makes pixels, and views/ has the screens.
 
 The page uses Stet's look, icons, tabs, dialog, uploads, data_table and zoomable. It leaves these parts:
 

@@ -1,6 +1,6 @@
 // The maestra's own carving. It's made of ordinary strokes, under the same rules as anyone's.
+import ./advice
 import ./grid { Spot, column_of, row_of }
-import ./plan
 import ./rehearsal { Act, Place, Rehearsal }
 
 // Two of these steps are less than the wide gouge's width, so a zigzag leaves no ridges.
@@ -8,7 +8,7 @@ const step_down = 13
 
 // One stroke for each area that's due.
 pub fn finish_round(rehearsal: Rehearsal) -> List<Act> {
-  due = plan.due_spots(rehearsal.edition, rehearsal.design)
+  due = advice.due_spots(rehearsal.edition, rehearsal.design)
   due.group_by(spot => rehearsal.areas[spot]).values().flat_map(spots => zigzag(spots))
 }
 

@@ -1,7 +1,7 @@
 // What the maestra says about the last thing that was done.
+import ./advice
 import ./edition { SheetIndex, sheet_count }
 import ./losses { Loss, Misprint }
-import ./plan
 import ./rehearsal { Rehearsal }
 import ./words
 
@@ -126,7 +126,7 @@ pub fn before_printing(rehearsal: Rehearsal) -> Text? {
       + "Inks only partly cover each other, so a light one can't hide a dark one."
   }
 
-  due = plan.due_spots(rehearsal.edition, rehearsal.design).size
+  due = advice.due_spots(rehearsal.edition, rehearsal.design).size
   if due == 0 { return none }
   "{words.area(due)} is still waiting to be cut. If you ink it now, it will print {loaded.label}."
 }

@@ -209,7 +209,7 @@ test "whatever came before, a touch-up is said to save just what hanging up unto
   for step in steps { before = newcomer.after(before, step) }
   design = before.design
   ink = design.inks[choice % design.inks.size]
-  sheet = plan.next_sheet(before.edition, ink) else return
+  sheet = advice.next_sheet(before.edition, ink) else return
   untouched = newcomer.after(before, :print_strip(choice, track))
   touched = newcomer.after(before, :print_and_touch_up(choice, track))
   missed = List
@@ -268,7 +268,7 @@ test "whatever came before, sheets that are pulled together are each told what t
   var rehearsal = Rehearsal(subject.picture(), journal: [:transfer])
   for step in steps { rehearsal = newcomer.after(rehearsal, step) }
   ink = rehearsal.design.inks[choice % rehearsal.design.inks.size]
-  first = plan.next_sheet(rehearsal.edition, ink) else return
+  first = advice.next_sheet(rehearsal.edition, ink) else return
   var pulled = List<SheetIndex>(), alone = List.filled(sheet_count, List<Text>())
   for sheet in first..sheet_count {
     rehearsal = newcomer.after(rehearsal, :print_sheet(choice))

@@ -1,6 +1,7 @@
 // One attempt at a picture. It turns what a hand does into the edition's moves, and keeps a journal
 // from which the whole attempt can be played again.
 import json { Json }
+import ./advice
 import ./areas { number_areas }
 import ./block { Block }
 import ./design { Design }
@@ -8,7 +9,6 @@ import ./edition { Edition, SheetIndex }
 import ./grid { Spot, mirror, side, spot_count }
 import ./ink { Ink }
 import ./picture { Picture }
-import ./plan
 import ./shapes { Point, at, distance_to_line, middle_of, swept }
 import ./sheet { Impression }
 import ./tools { Gouge, roller_track }
@@ -169,7 +169,7 @@ pub fn Rehearsal.new(picture: Picture, journal: [Act] = []) -> Rehearsal {
 }
 
 pub fn Rehearsal.is_transferred(self) -> Bool { not @journal.is_empty() }
-pub fn Rehearsal.round(self) -> Int { plan.round(@edition, @design) }
+pub fn Rehearsal.round(self) -> Int { advice.round(@edition, @design) }
 
 pub fn Rehearsal.is_finished(self) -> Bool {
   claim result == every sheet in @edition.sheets { sheet.has_printed_all(@design.inks) }
@@ -283,7 +283,7 @@ pub fn Rehearsal.perform(edit self, act: Act) {
 pub fn Rehearsal.aim(self, point: Point) -> Spot {
   round = @round()
   nearby = swept(point, point, 2.0 * guide_reach)
-  due = nearby.filter(spot => plan.is_due(@edition, @design, round, spot))
+  due = nearby.filter(spot => advice.is_due(@edition, @design, round, spot))
   due.min_by(spot => (middle_of(spot) - point).length()) else point.nearest_spot()
 }
 
@@ -317,11 +317,11 @@ fn Rehearsal.roll(edit self, from: Point, to: Point) {
 fn Rehearsal.pull(edit self) {
   proved require @hand is :idle
 
-  sheet = plan.next_sheet(@edition, @edition.ink) else return
+  sheet = advice.next_sheet(@edition, @edition.ink) else return
   if not @edition.can_pull(sheet) { return }
   @edition.apply(:pull(sheet))
   @strokes_before.push(@strokes.size)
-  if plan.next_sheet(@edition, @edition.ink) is none and not @is_finished() {
+  if advice.next_sheet(@edition, @edition.ink) is none and not @is_finished() {
     @edition.apply(:load(@design.inks[@round()]))
   }
 }

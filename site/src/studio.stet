@@ -1,8 +1,8 @@
 // The rehearsal that's under way. Only a var's own file can change it, so the rest of the page can
 // play an act on it or open another, and nothing else. Any other assignment here could put lino
 // back.
+import ./advice
 import ./picture { Picture }
-import ./plan
 import ./rehearsal { Act, Rehearsal }
 import ./screens
 
@@ -11,7 +11,7 @@ pub var current = blank()
 // This goes up whenever `current` is replaced, so that all that was drawn from it starts over.
 pub var block_number = 0
 
-pub live next_sheet = plan.next_sheet(@current.edition, @current.edition.ink)
+pub live next_sheet = advice.next_sheet(@current.edition, @current.edition.ink)
 
 fn blank() -> Rehearsal { Rehearsal(:maguey) }
 

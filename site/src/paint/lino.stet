@@ -1,9 +1,9 @@
 // Paints the block, lit from the top left.
+import ../advice
 import ../areas { is_on_line }
 import ../grid { Spot, is_inland, mirror, side, spot_at }
 import ../ink { Color }
 import ../losses { is_cut_early }
-import ../plan
 import ../rehearsal { Act, Rehearsal }
 import ../shapes { coordinate }
 import ../tools { Gouge, roller_width }
@@ -28,7 +28,7 @@ pub fn of_block(rehearsal: Rehearsal, marks: Marks, region: Region) -> Pixels {
 
     color = traced_surface(rehearsal, spot)
     if rehearsal.edition.block.is_wet(spot) { return rehearsal.edition.ink.over(color) }
-    if marks.due and plan.is_due(rehearsal.edition, rehearsal.design, round, spot) {
+    if marks.due and advice.is_due(rehearsal.edition, rehearsal.design, round, spot) {
       return hatched(color, chalk, spot)
     }
 

@@ -1,12 +1,12 @@
 // The gouges, and what's left to cut.
+import ../advice
 import ../hand
-import ../plan
 import ../studio
 import ../tools { Gouge }
 import ../words
 
 pub view CarvingTools() {
-  live due = plan.due_spots(studio.current.edition, studio.current.design).size
+  live due = advice.due_spots(studio.current.edition, studio.current.design).size
 
   <div class="options" role="group" aria-label="Gouges">
     for gouge in Gouge.all {

@@ -1,10 +1,10 @@
 // The words under the block: a hint if there's one to give, and otherwise what to do next.
 import icons { Icon }
+import ../advice
 import ../hand
 import ../hints
 import ../ink { layered }
 import ../open_miss
-import ../plan
 import ../screens
 import ../studio
 import ./canvas { Swatch }
@@ -48,9 +48,9 @@ view Instruction() {
     "Inking {studio.current.edition.inking_count()} is on sheet {sheet + 1}. Look it over, and hang it up to dry."
   } else if hand.work == :printing {
     "Drag the roller over the block, then pull a sheet. Each sheet needs fresh ink."
-  } else if plan.should_finish_ink(studio.current.edition, studio.current.design) {
+  } else if advice.should_finish_ink(studio.current.edition, studio.current.design) {
     "Tidy up if you need to, but finish the {inks[round].label} before you cut any further."
-  } else if plan.is_empty_round(studio.current.edition, studio.current.design) {
+  } else if advice.is_empty_round(studio.current.edition, studio.current.design) {
     "There's nothing to cut in this round. All that's standing will print {inks[round].label}."
   } else if round == 0 {
     "Drag to cut away all that stays bare paper. The rest will print {inks[0].label}."
