@@ -138,7 +138,7 @@ The proofs are about what a move does once it's made. That it's the move you mea
 - **An ink is found to be needed nowhere just if no spot of the target needs it.** That the page names it and won't start is only tested.
 - **A saved picture reads back with the same title, inks and target,** and a rehearsal of it uses that target. That the page saves and restores it, and that it's the one in the preview, are only tested.
 
-**Proved of the plan,** for any picture (rounds.stet, promises.stet and paint/pixels.stet):
+**Proved of the plan,** for any picture (plan.stet, promises.stet and paint/pixels.stet):
 
 - **Following it prints exactly the target.** Cutting what each page marks, then rolling its ink all over for each sheet, gives every spot of every sheet just the target's inks, in order.
 - **A spot is marked for cutting once at most, and never while it still needs an ink.** What's shown as gone is just what earlier pages cut, and what stands is just what needs that round's ink.
@@ -170,7 +170,7 @@ The proofs are about what a move does once it's made. That it's the move you mea
 
 ## The code
 
-It's in site/src. grid, block, ink, sheet, design, edition, advice, rounds, losses and faults are the rules, and promises and stacks have only proofs. photo reads a file, separation turns it into a target, and tidying clears its small areas. rehearsal turns gestures into their moves, and keeps the journal that's saved, and merging joins two tabs' journals. studio, screens, drafting, hand, keeping and open_miss have the page's state, pictures/ has the targets, paint/ makes pixels, and views/ has the screens.
+It's in site/src. grid, block, ink, sheet, design, edition, advice, plan, losses and faults are the rules, and promises and stacks have only proofs. photo reads a file, separation turns it into a target, and tidying clears its small areas. rehearsal turns gestures into their moves, and keeps the journal that's saved, and merging joins two tabs' journals. studio, screens, drafting, hand, keeping and open_miss have the page's state, pictures/ has the targets, paint/ makes pixels, and views/ has the screens.
 
 The page uses Stet's look, icons, tabs, dialog, uploads, data_table and zoomable. It leaves these parts:
 

@@ -1,7 +1,7 @@
 // A picture of one's own, from its file to its debrief.
 import test_tabs { BrowserTab, becomes_true, css, open_tab, wait }
+import ./plan { Fate }
 import ./rehearsal { Place }
-import ./rounds { Fate }
 import ./support/at_the_bench {
   choose_file, color_in, drag_through, let_maestra_cut, open_own_bench, print_stack, target_bands,
   three_ink_bands, transfer,

@@ -5,7 +5,7 @@ import ./edition { Edition, Move, SheetIndex, sheet_count }
 import ./grid { Spot, mirror, spot_count }
 import ./ink { Ink }
 import ./losses { is_cut_early, is_waiting }
-import ./rounds { fate_of, spots_to_cut }
+import ./plan { fate_of, spots_to_cut }
 
 fn after(take edition: Edition, move: Move) -> Edition {
   edition.apply(move)

@@ -3,7 +3,7 @@ import ../areas { is_on_line, number_areas }
 import ../design { Design }
 import ../grid { Coordinate, Spot, column_of, row_of, side, spot_at, spot_count }
 import ../ink { Color, Level, layered, paper }
-import ../rounds { Fate, fate_of }
+import ../plan { Fate, fate_of }
 import ../sheet { Sheet }
 
 pub const graphite = Color { red: 44, green: 42, blue: 46 }

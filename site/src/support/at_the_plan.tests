@@ -1,7 +1,7 @@
 // Questions about the plan's pages.
 import test_tabs { BrowserTab }
+import ../plan { Fate }
 import ../rehearsal { Place }
-import ../rounds { Fate }
 import ./at_the_bench { color_in }
 
 // What a round's page shows at a place on the block, going by its gray.

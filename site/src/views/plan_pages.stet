@@ -4,7 +4,7 @@ import icons { Icon }
 import ../design { Design }
 import ../ink { layered }
 import ../paint/pixels { Region, paint }
-import ../rounds { Fate }
+import ../plan { Fate }
 import ../screens
 import ../studio
 import ../words
@@ -38,7 +38,7 @@ pub view PlanPages() {
 
 view RoundPage(title: Str, design: Design, round: Int) {
   ink = design.inks[round]
-  size = rounds.spots_to_cut(design, round).size
+  size = plan.spots_to_cut(design, round).size
 
   <article class="page light">
     <header>
