@@ -1,4 +1,5 @@
 // Finds the areas that hints speak of. Whatever is called lost here is lost by `Edition.has_lost`.
+import ./advice
 import ./design { Design }
 import ./edition { Edition, SheetIndex }
 import ./grid { Spot, mirror, spot_count }
@@ -90,13 +91,13 @@ spec fn is_any_waiting(edition: Edition, design: Design, spot: Spot) -> Bool {
   any sheet in edition.sheets { is_waiting(sheet, design, spot) }
 }
 
-// The first ink that some sheet hasn't had.
+// The first ink that some sheet hasn't had, which is the present round's.
 pub fn next_ink_of_stack(edition: Edition, design: Design) -> Ink? {
   claim every spot: Spot {
     is_any_waiting(edition, design, spot) == (result is some(ink) and design.needs(spot, ink))
   }
 
-  design.inks.first_where(ink => edition.sheets.any(sheet => not sheet.has_printed(ink)))
+  design.inks.get(advice.round(edition, design))
 }
 
 // `ink` is the first that these spots were waiting for.
