@@ -15,8 +15,9 @@ const shadow = Color { red: 58, green: 40, blue: 24 }
 const light = Color { red: 255, green: 250, blue: 236 }
 const chalk = Color { red: 170, green: 205, blue: 255 }
 
-// Which of the teacher's marks are on the block.
-pub data Marks { due: Bool = false, lost: Bool = false }
+// Which of the teacher's marks are on the block: chalk on what's due, and red on what was cut while
+// a sheet still needed ink there.
+pub data Marks { due: Bool = false, cut_early: Bool = false }
 
 pub fn of_block(rehearsal: Rehearsal, marks: Marks, region: Region) -> Pixels {
   round = rehearsal.round()
@@ -37,7 +38,7 @@ pub fn of_block(rehearsal: Rehearsal, marks: Marks, region: Region) -> Pixels {
 }
 
 fn is_red(rehearsal: Rehearsal, marks: Marks, spot: Spot) -> Bool {
-  marks.lost and is_cut_early(rehearsal.edition, rehearsal.design, mirror(spot))
+  marks.cut_early and is_cut_early(rehearsal.edition, rehearsal.design, mirror(spot))
 }
 
 pub fn has_red(rehearsal: Rehearsal, marks: Marks, region: Region) -> Bool {

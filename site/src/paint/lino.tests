@@ -27,7 +27,7 @@ fn spots_where(is_wanted: fn(Spot) -> Bool) -> List<Spot> {
 // Switching the hints on takes green out of just the pixels that it turns red.
 fn red_spots(rehearsal: Rehearsal) -> List<Spot> {
   plain = of_block(rehearsal, Marks {}, everywhere).bytes
-  marked = of_block(rehearsal, Marks { lost: true }, everywhere).bytes
+  marked = of_block(rehearsal, Marks { cut_early: true }, everywhere).bytes
   spots_where(spot => marked[4 * spot + 1] < plain[4 * spot + 1])
 }
 

@@ -13,9 +13,12 @@ import ./red_key { RedKey }
 import ./stack { Stack }
 import ./target { Target }
 
-var marks = Marks { due: true, lost: true }
+// These two switches are outside the view, so that they outlast a block.
+var shows_chalk = true
+var gives_hints = true
 
 pub view Bench() {
+  live marks = Marks { due: @shows_chalk, cut_early: @gives_hints }
   var shows_red = false
 
   <main class="bench">
@@ -50,17 +53,17 @@ pub view Bench() {
         class.unneeded={not @shows_red or screens.is_print_out}
         meaning="cut while a sheet still needed ink there."
       />
-      <Coach gives_hints={@marks.lost}/>
+      <Coach gives_hints={@gives_hints}/>
     </section>
     <section class="paper" aria-label="Paper">
       <Target/>
-      <Stack shows_losses={@marks.lost}/>
+      <Stack shows_losses={@gives_hints}/>
       <div class="aids">
         <p class="eyebrow">"Help from the maestra"</p>
         <label>
-          <input type="checkbox" role="switch" checked={edit @marks.due}/>"Chalk what to cut"
+          <input type="checkbox" role="switch" checked={edit @shows_chalk}/>"Chalk what to cut"
         </label>
-        <label><input type="checkbox" role="switch" checked={edit @marks.lost}/>"Hints"</label>
+        <label><input type="checkbox" role="switch" checked={edit @gives_hints}/>"Hints"</label>
       </div>
     </section>
   </main>

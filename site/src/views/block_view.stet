@@ -158,7 +158,7 @@ view Lino(marks: Marks, edit shows_red: Bool) {
     canvas.put(document.element("canvas#block"), lino.of_block(studio.current, marks, region))
 
     // A red groove stays red, so only what has just been painted needs a look.
-    @shows_red = (@shows_red and marks.lost) or lino.has_red(studio.current, marks, region)
+    @shows_red = (@shows_red and marks.cut_early) or lino.has_red(studio.current, marks, region)
     @painted_marks = marks
     @painted_acts = @act_count
   }
