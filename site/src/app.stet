@@ -2,6 +2,7 @@
 import widgets/dialog
 import ./drafting
 import ./keeping
+import ./new_block
 import ./rehearsal
 import ./screens
 import ./studio
@@ -16,12 +17,13 @@ import ./views/welcome { Welcome }
 
 // A new block is the one way to get lino back. The page only takes one when a picture is chosen, or
 // to play back what's saved.
-claim never uses studio.open except [welcome.take_new_block, keeping.restore]
+claim never uses studio.open except [new_block.start, keeping.restore]
 claim never uses rehearsal.Rehearsal.new except [studio.open, studio.blank]
 
 // A block that has been started, in any tab, is only thrown away if the person says so.
-claim before welcome.take_new_block(_) {
-  keeping.catch_up returned _ and (welcome.has_work returned false or dialog.confirm returned true)
+claim before new_block.start(_) {
+  keeping.catch_up returned _
+    and (new_block.has_work returned false or dialog.confirm returned true)
 }
 
 task start_screens_at_the_top {

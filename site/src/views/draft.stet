@@ -2,6 +2,7 @@
 import icons { Icon }
 import ../drafting
 import ../ink { Ink, Level, layered }
+import ../new_block
 import ../paint/pixels
 import ../photo { Photo }
 import ../picture { OwnPicture }
@@ -9,7 +10,6 @@ import ../screens
 import ../separation { light_to_dark, unneeded_inks }
 import ../words
 import ./canvas { Image, Swatch }
-import ./welcome
 
 pub view Draft(source: Photo) {
   live target = drafting.choice.target(source.lightnesses)
@@ -18,7 +18,7 @@ pub view Draft(source: Photo) {
   // Leaving a level's field may have changed the target since the button was drawn.
   fn start() {
     if not @unneeded.is_empty() { return }
-    welcome.choose(:own(OwnPicture { title: source.title, design: @target }))
+    new_block.choose(:own(OwnPicture { title: source.title, design: @target }))
   }
 
   <main class="draft">

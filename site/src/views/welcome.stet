@@ -1,46 +1,15 @@
 // The first screen, which explains the idea and offers the pictures.
 import icons { Icon }
 import uploads
-import widgets/dialog
 import ../drafting
 import ../ink { layered }
-import ../keeping
+import ../new_block
 import ../paint/pixels
 import ../photo
 import ../picture { Picture, ours }
 import ../screens
 import ../studio
 import ./canvas { Image, Swatch }
-
-pub action choose(picture: Picture) {
-  skip if running
-
-  // Another tab may change the block while the question is open, and then it's asked again.
-  keeping.catch_up()
-  while has_work() {
-    asked_about = version()
-    progress = if studio.current.is_finished() { "finished" } else { "unfinished" }
-    is_sure = await dialog.confirm(
-      "Start a new block?",
-      detail: "Your {progress} {studio.current.picture.title()} and its sheets will be thrown away.",
-      accept: "Throw it away",
-      is_destructive: true,
-    )
-    if not is_sure { return }
-    keeping.catch_up()
-    if version() == asked_about { break }
-  }
-
-  take_new_block(picture)
-}
-
-fn version() -> (Int, Int) { (studio.block_number, studio.current.journal.size) }
-fn has_work() -> Bool { studio.current.is_transferred() }
-
-fn take_new_block(picture: Picture) {
-  drafting.discard()
-  studio.open(picture, [])
-}
 
 pub view Welcome() {
   <main class="welcome">
@@ -65,7 +34,7 @@ pub view Welcome() {
     </div>
     <div class="choices">
       for index, picture in ours key index {
-        <Choice picture={picture} on.choose={choose(picture)}/>
+        <Choice picture={picture} on.choose={new_block.choose(picture)}/>
       }
       <OwnChoice/>
     </div>
