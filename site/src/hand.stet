@@ -1,6 +1,7 @@
 // What the person is holding, and where.
 import ./demonstration
-import ./edition { SheetIndex, sheet_count }
+import ./edition { sheet_count }
+import ./fresh_print
 import ./rehearsal { Place, route }
 import ./screens
 import ./shapes { Point, corners }
@@ -71,7 +72,7 @@ task stop_when_leaving {
     await Window.wait_for(["pagehide"])
     demonstrate.stop()
     withdraw()
-    if screens.is_print_out { screens.hang_up() }
+    if fresh_print.is_out { fresh_print.hang_up() }
   }
 }
 
@@ -94,8 +95,11 @@ pub fn turn_to(chosen: Work) {
   demonstrate.stop()
   lift()
   @work = chosen
-  if screens.fresh_sheet is not none { screens.hang_up() }
+  if fresh_print.sheet is not none { fresh_print.hang_up() }
 }
+
+// Unlike turning to carve, this leaves the fresh print out.
+pub fn put_roller_down() { @work = :carving }
 
 pub fn take_gouge(chosen: Gouge) {
   turn_to(:carving)
@@ -160,21 +164,4 @@ pub fn lift() {
 pub fn withdraw() {
   lift()
   @point = none
-}
-
-// After the last sheet of the stack, it's time to carve again.
-pub fn pull() {
-  withdraw()
-  studio.pull()
-  if screens.fresh_sheet == sheet_count - 1 { @work = :carving }
-}
-
-pub fn print_the_rest() {
-  first = studio.next_sheet else return
-  for _ in first..sheet_count {
-    studio.perform(:roll_all)
-    pull()
-  }
-
-  screens.group_pulls(List.filled_by(sheet_count - first, index => SheetIndex(first + index)))
 }

@@ -60,12 +60,11 @@ fn follow(save: Saved) {
 fn restore(save: Saved) {
   can_merge = @has_unsaved and save.continues(@known.save.picture, @known.save.journal)
   mine: Rehearsal? = if can_merge { studio.current } else { none }
-  (shared_count, pulled_together) = (@known.act_count, copy screens.pulled_together)
+  (shared_count, pulled_together) = (@known.act_count, copy studio.pulled_together)
   studio.open(save.picture, save.journal)
   remember(save, studio.current.journal.size)
   acts = carried_over(mine else return, studio.current, shared_count)
-  for act in acts { studio.perform(act) }
-  if acts.last() == :pull { screens.group_pulls(pulled_together) }
+  studio.perform_all(acts, pulled_together: if acts.last() == :pull { pulled_together } else { [] })
 }
 
 fn remember(save: Saved, act_count: Int) {

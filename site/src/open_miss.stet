@@ -1,7 +1,7 @@
-// Whether the roller's last miss can still be touched up, in this tab or another. No tab may call
-// it lost until then, and the journal doesn't show when a print is put away.
+// A miss is open while it can still be touched up, which is until its print is put away. No tab may
+// call it lost until then, and the journal doesn't show when that happens.
 import storage
-import ./screens
+import ./fresh_print
 import ./studio
 
 // The number of the inking that some tab has out with a miss, or 0.
@@ -12,13 +12,14 @@ var mine: Int? = none
 
 live inking = studio.current.edition.inking_count()
 
-pub live exists =
-  screens.offers_touch_up or (studio.current.can_touch_up() and @shared.value == @inking)
+// Only the tab that has the print out offers a touch-up.
+pub live is_here = fresh_print.is_out and studio.current.can_touch_up()
+pub live is_in_any_tab = @is_here or (studio.current.can_touch_up() and @shared.value == @inking)
 
 task tell_other_tabs {
-  restart on screens.is_print_out, @inking
+  restart on fresh_print.is_out, @inking
 
-  if screens.offers_touch_up {
+  if @is_here {
     @mine = @inking
     @shared.set(@inking)
   } else if @mine.take() == @shared.value {

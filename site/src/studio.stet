@@ -2,6 +2,9 @@
 // play an act on it or open another, and nothing else. Any other assignment here could put lino
 // back.
 import ./advice
+import ./edition { SheetIndex }
+import ./fresh_print
+import ./open_miss
 import ./picture { Picture }
 import ./rehearsal { Act, Rehearsal }
 import ./screens
@@ -11,6 +14,10 @@ pub var current = blank()
 // This goes up whenever `current` is replaced, so that all that was drawn from it starts over.
 pub var block_number = 0
 
+// If the last thing done was to pull the rest of the stack in one go, these are its sheets. The
+// journal doesn't show that.
+pub var pulled_together = List<SheetIndex>()
+
 pub live next_sheet = advice.next_sheet(@current.edition, @current.edition.ink)
 
 fn blank() -> Rehearsal { Rehearsal(:maguey) }
@@ -18,24 +25,21 @@ fn blank() -> Rehearsal { Rehearsal(:maguey) }
 pub fn open(picture: Picture, journal: [Act]) {
   @current = Rehearsal(picture, journal: journal)
   @block_number += 1
-  screens.forget_pulls()
+  @pulled_together = []
+  fresh_print.clear()
   screens.close_plan()
   screens.resume()
 }
 
-pub fn perform(act: Act) {
-  screens.forget_pulls()
-  @current.perform(act)
-}
+pub fn perform(act: Act) { perform_all([act]) }
 
-pub fn pull() {
-  sheet = @next_sheet else return
-  if not @current.edition.can_pull(sheet) { return }
-  perform(:pull)
-  screens.show_fresh(sheet)
+pub fn perform_all(acts: [Act], pulled_together: [SheetIndex] = []) {
+  fresh_print.clear()
+  for act in acts { @current.perform(act) }
+  @pulled_together = pulled_together
 }
 
 // Unlike any other act, this leaves the fresh print out.
 pub fn touch_up() {
-  if screens.offers_touch_up { @current.perform(:touch_up) }
+  if open_miss.is_here { @current.perform(:touch_up) }
 }

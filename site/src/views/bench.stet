@@ -1,9 +1,8 @@
 // The main screen, with the tools on one side of the block and the paper on the other.
 import widgets/tabs
-import ../edition { sheet_count }
+import ../fresh_print
 import ../hand { Work }
 import ../paint/lino { Marks }
-import ../screens
 import ../studio
 import ./block_view { BlockView }
 import ./carving { CarvingTools }
@@ -23,7 +22,7 @@ pub view Bench() {
 
   <main class="bench">
     // The tools change after a stack's last pull, so they wait until that sheet is hung up.
-    <section class="tools" aria-label="Tools" inert={screens.fresh_sheet == sheet_count - 1}>
+    <section class="tools" aria-label="Tools" inert={fresh_print.ends_stack}>
       <tabs.Tabs
         id="work"
         aria-label="Work"
@@ -43,14 +42,14 @@ pub view Bench() {
     <section class="work" aria-label="Block">
       <div class="bed">
         <BlockView marks={@marks} shows_red={edit @shows_red}/>
-        if screens.fresh_sheet is some(sheet) {
+        if fresh_print.sheet is some(sheet) {
           <FreshPrint key={studio.current.edition.inking_count()} sheet={sheet}/>
         }
       </div>
       // It keeps its room, so that the page doesn't move under the gouge when it appears.
       <RedKey
         class="key"
-        class.unneeded={not @shows_red or screens.is_print_out}
+        class.unneeded={not @shows_red or fresh_print.is_out}
         meaning="cut while a sheet still needed ink there."
       />
       <Coach gives_hints={@gives_hints}/>

@@ -1,11 +1,11 @@
 // The block on the bench, which takes the pointer.
 import browser
+import ../fresh_print
 import ../grid { side }
 import ../hand
 import ../paint/lino { Marks }
 import ../paint/pixels { everywhere }
 import ../rehearsal { Place }
-import ../screens
 import ../shapes { Point, at }
 import ../studio
 import ./canvas
@@ -98,7 +98,7 @@ pub view BlockView(marks: Marks, edit shows_red: Bool) {
   }
 
   fn steer(event: KeyEvent) {
-    if screens.fresh_sheet is not none or event.ctrl or event.alt or event.meta { return }
+    if fresh_print.sheet is not none or event.ctrl or event.alt or event.meta { return }
     place = hand.place else Place { x: side / 2, y: side / 2 }
     if direction(event.key) is some((x, y)) {
       event.prevent_default()

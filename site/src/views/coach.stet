@@ -1,19 +1,19 @@
 // The words under the block: a hint if there's one to give, and otherwise what to do next.
 import icons { Icon }
 import ../advice
+import ../fresh_print
 import ../hand
 import ../hints
 import ../ink { layered }
 import ../open_miss
-import ../screens
 import ../studio
 import ./canvas { Swatch }
 
 fn current_hint() -> Text? {
   on_last_act = hints.on_last_act(
     studio.current,
-    pulled_together: screens.pulled_together,
-    is_print_out: open_miss.exists,
+    pulled_together: studio.pulled_together,
+    is_print_out: open_miss.is_in_any_tab,
   )
   if on_last_act is some(hint) { return hint }
   if hand.work == :printing { hints.before_printing(studio.current) } else { none }
@@ -44,7 +44,7 @@ view Instruction() {
 
   if round == inks.size {
     "That was the last pull. Hang it up, and see how the edition came out."
-  } else if screens.fresh_sheet is some(sheet) {
+  } else if fresh_print.sheet is some(sheet) {
     "Inking {studio.current.edition.inking_count()} is on sheet {sheet + 1}. Look it over, and hang it up to dry."
   } else if hand.work == :printing {
     "Drag the roller over the block, then pull a sheet. Each sheet needs fresh ink."

@@ -1,9 +1,9 @@
 // The inks, the press, and the sheet that has just come off it.
 import ../edition { SheetIndex, sheet_count }
-import ../hand
+import ../fresh_print
 import ../ink { Ink, layered }
+import ../open_miss
 import ../paint/pixels
-import ../screens
 import ../studio
 import ../words
 import ./canvas { Image, Swatch }
@@ -20,10 +20,10 @@ pub view PrintingTools() {
       if @dry == 0 { "Inked all over" } else { "Still dry: " <strong>{words.area(@dry)}</strong> }
     </p>
     <button on.click={studio.perform(:roll_all)}>"Roll the whole block"</button>
-    <button class="primary" disabled={not is_inked} on.click={hand.pull()}>
+    <button class="primary" disabled={not is_inked} on.click={fresh_print.pull()}>
       "Pull sheet {sheet + 1}"
     </button>
-    <button class="ghost" on.click={hand.print_the_rest()}>
+    <button class="ghost" on.click={fresh_print.pull_the_rest()}>
       if sheet == 0 { "Roll and pull the whole stack" } else { "Roll and pull the rest" }
     </button>
   }
@@ -61,8 +61,8 @@ pub view FreshPrint(sheet: SheetIndex) {
     id="fresh"
     on.mount={Window.scroll_into_view("fresh")}
     class="fresh"
-    class.leaving={screens.hang_up.running}
-    on.click={screens.hang_up()}
+    class.leaving={fresh_print.hang_up.running}
+    on.click={fresh_print.hang_up()}
   >
     <div class="turning">
       <Image key={@has_miss} pixels={@print} label="The fresh print"/>
@@ -75,10 +75,10 @@ pub view FreshPrint(sheet: SheetIndex) {
       on.click={event.stop_propagation()}
       on.mousedown={event.prevent_default()}
     >
-      <button id="hang-up" class="primary" autofocus on.click={screens.hang_up()}>
+      <button id="hang-up" class="primary" autofocus on.click={fresh_print.hang_up()}>
         "Hang it up"
       </button>
-      if screens.offers_touch_up {
+      if open_miss.is_here {
         <button on.click={touch_up()}>"Touch it up"</button>
       }
     </div>

@@ -36,7 +36,7 @@ view HungSheet(sheet: SheetIndex, shows_losses: Bool) {
   // This goes over the whole sheet, so it waits for the hand to rest.
   task find_losses {
     run while not hand.is_busy
-    restart on @act_count, shows_losses, open_miss.exists
+    restart on @act_count, shows_losses, open_miss.is_in_any_tab
 
     await sleep(300ms)
     @lost = if shows_losses {
@@ -44,7 +44,7 @@ view HungSheet(sheet: SheetIndex, shows_losses: Bool) {
         studio.current.edition,
         studio.current.design,
         sheet,
-        is_print_out: open_miss.exists,
+        is_print_out: open_miss.is_in_any_tab,
       )
     } else {
       []
