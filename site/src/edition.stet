@@ -164,17 +164,18 @@ pub fn Edition.can_receive(self, sheet: SheetIndex, spot: Spot, ink: Ink) -> Boo
   not @block.is_carved(mirror(spot)) and not @sheets[sheet].has_printed(ink)
 }
 
-// What the roller has just missed isn't lost until the fresh print is put away.
+// What the roller has just missed isn't lost while that miss is open, which is while some tab could
+// still touch it up.
 pub fn Edition.has_lost(
   self,
   sheet: SheetIndex,
   spot: Spot,
   ink: Ink,
-  is_print_out: Bool = false,
+  is_miss_open: Bool = false,
 ) -> Bool {
   not @can_receive(sheet, spot, ink)
     and not @sheets[sheet].has_received(spot, ink)
-    and not (is_print_out and @missed_ink(sheet, spot) == ink)
+    and not (is_miss_open and @missed_ink(sheet, spot) == ink)
 }
 
 // The first ink that this spot needs and will never get, if there is one.
@@ -183,16 +184,16 @@ pub fn Edition.lost_ink(
   design: Design,
   sheet: SheetIndex,
   spot: Spot,
-  is_print_out: Bool = false,
+  is_miss_open: Bool = false,
 ) -> Ink? {
   claim if result is some(lost) {
-    design.needs(spot, lost) and @has_lost(sheet, spot, lost, is_print_out: is_print_out)
+    design.needs(spot, lost) and @has_lost(sheet, spot, lost, is_miss_open: is_miss_open)
   } else {
     every needed in design.inks_at(spot) {
-      not @has_lost(sheet, spot, needed, is_print_out: is_print_out)
+      not @has_lost(sheet, spot, needed, is_miss_open: is_miss_open)
     }
   }
 
   design.inks_at(spot)
-    .first_where(needed => @has_lost(sheet, spot, needed, is_print_out: is_print_out))
+    .first_where(needed => @has_lost(sheet, spot, needed, is_miss_open: is_miss_open))
 }

@@ -5,18 +5,18 @@ import ./losses { Loss, Misprint }
 import ./rehearsal { Rehearsal }
 import ./words
 
-// A journal doesn't show whether its last pulls were made in one go, or whether the last print is
-// still out, so the caller says.
+// A journal doesn't show whether its last pulls were made in one go, or whether its last miss is
+// still open, so the caller says.
 pub fn on_last_act(
   rehearsal: Rehearsal,
   pulled_together: [SheetIndex] = [],
-  is_print_out: Bool = false,
+  is_miss_open: Bool = false,
 ) -> Text? {
   match try rehearsal.last_work() {
     :cut(_, _, _) => on_stroke(rehearsal)
-    :pull if pulled_together.is_empty() => on_pull(rehearsal, is_print_out)
+    :pull if pulled_together.is_empty() => on_pull(rehearsal, is_miss_open)
     :pull => on_pulls(rehearsal, pulled_together)
-    :touch_up => on_pull(rehearsal, is_print_out)
+    :touch_up => on_pull(rehearsal, is_miss_open)
     else => none
   }
 }
@@ -44,10 +44,10 @@ fn sheets_named(sheets: [SheetIndex]) -> Text {
   if sheets.size == 1 { "sheet {numbers}" } else { "sheets {numbers}" }
 }
 
-fn on_pull(rehearsal: Rehearsal, is_print_out: Bool) -> Text? {
+fn on_pull(rehearsal: Rehearsal, is_miss_open: Bool) -> Text? {
   sheet = try rehearsal.edition.last_pulled()
   misprint = losses.of_pull(rehearsal.edition, rehearsal.design, sheet)
-  savable: Int? = if is_print_out {
+  savable: Int? = if is_miss_open {
     losses.savable(rehearsal.edition, rehearsal.design, sheet)
   } else {
     none

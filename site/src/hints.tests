@@ -58,10 +58,10 @@ test "the roller's miss is lost on that sheet alone" {
 test "while the print is out, only what was cut too soon is lost on it" {
   rehearsal = rehearsed([nick(sky), :roll(Place { x: 300, y: 400 }), :pull])
   missed = rehearsal.design.tones.count(tone => tone > 0) - 220 * 48 - 9
-  expect on_last_act(rehearsal, is_print_out: true)
+  expect on_last_act(rehearsal, is_miss_open: true)
     == "The roller missed {words.area(missed)} that needed marigold. "
       + "Only a touch-up, before sheet 1 is hung up, can save that area."
-  expect losses.lost_spots(rehearsal.edition, rehearsal.design, 0, is_print_out: true).size == 9
+  expect losses.lost_spots(rehearsal.edition, rehearsal.design, 0, is_miss_open: true).size == 9
 }
 
 test "stray ink is pointed out, but isn't called lost" {
@@ -232,7 +232,7 @@ test "whatever came before, a touch-up is said to save just what hanging up unto
     "{offer} {words.area(saved)} of it. The rest is already lost."
   }
 
-  expect (on_last_act(untouched, is_print_out: true) else "").starts_with(
+  expect (on_last_act(untouched, is_miss_open: true) else "").starts_with(
     "The roller missed {words.area(missed)} that needed {ink.label}. {outlook}"
   )
 }

@@ -10,16 +10,16 @@ pub fn lost_spots(
   edition: Edition,
   design: Design,
   sheet: SheetIndex,
-  is_print_out: Bool = false,
+  is_miss_open: Bool = false,
 ) -> List<Spot> {
   claim every spot: Spot {
     result.has(spot)
-      == (edition.lost_ink(design, sheet, spot, is_print_out: is_print_out) is not none)
+      == (edition.lost_ink(design, sheet, spot, is_miss_open: is_miss_open) is not none)
   }
 
   // A sheet's label gives this size, so no spot counts twice.
   claim result.size == range_list(0, spot_count).count(spot => {
-    edition.lost_ink(design, sheet, spot, is_print_out: is_print_out) is not none
+    edition.lost_ink(design, sheet, spot, is_miss_open: is_miss_open) is not none
   })
 
   var spots = List<Spot>()
@@ -27,10 +27,10 @@ pub fn lost_spots(
     invariant every other: Spot {
       spots.has(other)
         == (other < spot
-          and edition.lost_ink(design, sheet, other, is_print_out: is_print_out) is not none)
+          and edition.lost_ink(design, sheet, other, is_miss_open: is_miss_open) is not none)
     }
 
-    if edition.lost_ink(design, sheet, spot, is_print_out: is_print_out) is not none {
+    if edition.lost_ink(design, sheet, spot, is_miss_open: is_miss_open) is not none {
       spots.push(spot)
     }
   }
@@ -44,18 +44,18 @@ pub fn savable(edition: Edition, design: Design, sheet: SheetIndex) -> Int {
   // That's just what the sheet's loss grows by if it's hung up untouched.
   claim range_list(0, spot_count).count(spot => edition.lost_ink(design, sheet, spot) is not none)
     == result + range_list(0, spot_count).count(spot => {
-      edition.lost_ink(design, sheet, spot, is_print_out: true) is not none
+      edition.lost_ink(design, sheet, spot, is_miss_open: true) is not none
     })
 
   var size = 0
   for spot in 0..spot_count {
     invariant range_list(0, spot).count(done => edition.lost_ink(design, sheet, done) is not none)
       == size + range_list(0, spot).count(done => {
-        edition.lost_ink(design, sheet, done, is_print_out: true) is not none
+        edition.lost_ink(design, sheet, done, is_miss_open: true) is not none
       })
 
     is_needed = edition.missed_ink(sheet, spot) is some(ink) and design.needs(spot, ink)
-    if is_needed and edition.lost_ink(design, sheet, spot, is_print_out: true) is none { size += 1 }
+    if is_needed and edition.lost_ink(design, sheet, spot, is_miss_open: true) is none { size += 1 }
   }
 
   size

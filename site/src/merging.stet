@@ -19,7 +19,7 @@ pub fn carried_over(mine: Rehearsal, take theirs: Rehearsal, shared_count: Int) 
       :transfer | :roll(_) | :roll_all | :load(_) | :pull => is_kept = not have_they_printed
 
       // If they've printed, the fresh print is theirs. Any other act of theirs has put mine away.
-      :touch_up => is_kept = not have_they_printed and theirs.can_touch_up()
+      :touch_up => is_kept = not have_they_printed and theirs.ends_in_miss()
     }
 
     if is_kept {

@@ -1,5 +1,6 @@
-// A miss is open while it can still be touched up, which is until its print is put away. No tab may
-// call it lost until then, and the journal doesn't show when that happens.
+// A miss is standing lino that was dry at a pull. It's open while it can still be touched up, and
+// no tab may call it lost until then. That takes two things: the journal ends in that pull, and
+// some tab still has the print out, which the journal doesn't show.
 import storage
 import ./fresh_print
 import ./studio
@@ -13,8 +14,8 @@ var mine: Int? = none
 live inking = studio.current.edition.inking_count()
 
 // Only the tab that has the print out offers a touch-up.
-pub live is_here = fresh_print.is_out and studio.current.can_touch_up()
-pub live is_in_any_tab = @is_here or (studio.current.can_touch_up() and @shared.value == @inking)
+pub live is_here = fresh_print.is_out and studio.current.ends_in_miss()
+pub live is_in_any_tab = @is_here or (studio.current.ends_in_miss() and @shared.value == @inking)
 
 task tell_other_tabs {
   restart on fresh_print.is_out, @inking

@@ -13,36 +13,36 @@ fn after(take edition: Edition, move: Move) -> Edition {
 }
 
 // Nobody is told to give up on a spot that they could have saved. A lost ink isn't on the paper,
-// and it's still lost after any move, and so after any number of them. Only a print that's out
-// can be touched up.
+// and it's still lost after any move, and so after any number of them. Only an open miss can be
+// touched up.
 pub proof fn a_lost_ink_never_arrives(
   edition: Edition,
   move: Move,
   sheet: SheetIndex,
   spot: Spot,
   ink: Ink,
-  is_print_out: Bool,
+  is_miss_open: Bool,
 ) {
-  require edition.has_lost(sheet, spot, ink, is_print_out: is_print_out)
-  require is_print_out or move != :touch_up
+  require edition.has_lost(sheet, spot, ink, is_miss_open: is_miss_open)
+  require is_miss_open or move != :touch_up
   claim not edition.sheets[sheet].inks_at(spot).has(ink)
-  claim after(edition, move).has_lost(sheet, spot, ink, is_print_out: is_print_out)
+  claim after(edition, move).has_lost(sheet, spot, ink, is_miss_open: is_miss_open)
 }
 
 // An ink that isn't lost is there already, or can be printed with three more moves, or comes with
-// a touch-up of the print that's out.
+// a touch-up of an open miss.
 pub proof fn any_other_ink_can_arrive(
   edition: Edition,
   sheet: SheetIndex,
   spot: Spot,
   ink: Ink,
-  is_print_out: Bool,
+  is_miss_open: Bool,
 ) {
-  require not edition.has_lost(sheet, spot, ink, is_print_out: is_print_out)
+  require not edition.has_lost(sheet, spot, ink, is_miss_open: is_miss_open)
 
   spec inked = after(after(edition, :load(ink)), :roll([mirror(spot)]))
   claim after(inked, :pull(sheet)).sheets[sheet].inks_at(spot).has(ink)
-    or (is_print_out and after(edition, :touch_up).sheets[sheet].inks_at(spot).has(ink))
+    or (is_miss_open and after(edition, :touch_up).sheets[sheet].inks_at(spot).has(ink))
 }
 
 // A touch-up leaves the block, the roller and every sheet as if the whole block had been rolled

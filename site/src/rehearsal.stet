@@ -180,13 +180,15 @@ pub fn Rehearsal.is_finished(self) -> Bool {
 // A drag only goes on with the act before it.
 pub fn Rehearsal.last_work(self) -> Act? { @journal.last_where(act => act is not :drag(_)) }
 
-pub fn Rehearsal.can_touch_up(self) -> Bool {
+// Whether the last act was a pull with a miss, which a touch-up may follow. The page only offers
+// one while that miss is open, too.
+pub fn Rehearsal.ends_in_miss(self) -> Bool {
   @journal.last() == :pull and @edition.missed_sheet is not none
 }
 
 // The transfer comes first and only once, and nothing comes after the last pull but its touch-up.
 fn Rehearsal.allows(self, act: Act) -> Bool {
-  if act == :touch_up { return @can_touch_up() }
+  if act == :touch_up { return @ends_in_miss() }
   if @is_transferred() { act != :transfer and not @is_finished() } else { act == :transfer }
 }
 
@@ -219,10 +221,10 @@ pub fn Rehearsal.perform(edit self, act: Act) {
 
   // A pull can be touched up just if some standing lino was dry, and only until the next act.
   claim if @edition.inking_count() > before.inking_count() {
-    @can_touch_up() == any spot: Spot { before.block.contact(spot) == :dry_lino }
+    @ends_in_miss() == any spot: Spot { before.block.contact(spot) == :dry_lino }
   }
 
-  claim if act != :pull and (old self).allows(act) { not @can_touch_up() }
+  claim if act != :pull and (old self).allows(act) { not @ends_in_miss() }
 
   // A touch-up is no new inking, and leaves the block and the roller alone.
   claim if act == :touch_up {
@@ -231,11 +233,11 @@ pub fn Rehearsal.perform(edit self, act: Act) {
       and @edition.ink == before.ink
   }
 
-  // An ink that's lost stays lost. A touch-up needs the print to be out, when its miss isn't lost.
+  // An ink that's lost stays lost. A touch-up needs an open miss, which isn't lost.
   claim every sheet: SheetIndex {
     every spot: Spot {
       every ink: Ink {
-        if before.has_lost(sheet, spot, ink, is_print_out: act == :touch_up) {
+        if before.has_lost(sheet, spot, ink, is_miss_open: act == :touch_up) {
           @edition.has_lost(sheet, spot, ink)
         }
       }

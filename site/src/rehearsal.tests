@@ -82,8 +82,8 @@ test "any pull can be touched up once, and the edition's last too" {
   earlier = List.filled(each(0..6), one_sheet).flat_map(it => it)
   touched = rehearsed(earlier + strip + [Act.pull, Act.touch_up])
   expect touched.edition == rehearsed(earlier + one_sheet).edition
-  expect rehearsed(earlier + strip + [Act.pull]).can_touch_up() and not touched.can_touch_up()
-  expect not rehearsed(earlier + one_sheet).can_touch_up()
+  expect rehearsed(earlier + strip + [Act.pull]).ends_in_miss() and not touched.ends_in_miss()
+  expect not rehearsed(earlier + one_sheet).ends_in_miss()
 }
 
 test "nothing can come between a pull and its touch-up" {

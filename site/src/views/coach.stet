@@ -13,7 +13,7 @@ fn current_hint() -> Text? {
   on_last_act = hints.on_last_act(
     studio.current,
     pulled_together: studio.pulled_together,
-    is_print_out: open_miss.is_in_any_tab,
+    is_miss_open: open_miss.is_in_any_tab,
   )
   if on_last_act is some(hint) { return hint }
   if hand.work == :printing { hints.before_printing(studio.current) } else { none }

@@ -44,7 +44,7 @@ view HungSheet(sheet: SheetIndex, shows_losses: Bool) {
         studio.current.edition,
         studio.current.design,
         sheet,
-        is_print_out: open_miss.is_in_any_tab,
+        is_miss_open: open_miss.is_in_any_tab,
       )
     } else {
       []
