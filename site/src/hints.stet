@@ -44,16 +44,19 @@ fn sheets_named(sheets: [SheetIndex]) -> Text {
   if sheets.size == 1 { "sheet {numbers}" } else { "sheets {numbers}" }
 }
 
+// What a report of a misprint is about. `savable` is how much of the miss a touch-up would save.
+type Occasion = open_miss(savable: Int) | settled_pull | pulls_together
+
 fn on_pull(rehearsal: Rehearsal, is_miss_open: Bool) -> Text? {
   sheet = try rehearsal.edition.last_pulled()
   misprint = losses.of_pull(rehearsal.edition, rehearsal.design, sheet)
-  savable: Int? = if is_miss_open {
-    losses.savable(rehearsal.edition, rehearsal.design, sheet)
+  occasion: Occasion = if is_miss_open {
+    :open_miss(losses.savable(rehearsal.edition, rehearsal.design, sheet))
   } else {
-    none
+    :settled_pull
   }
 
-  on_misprint(rehearsal, misprint, [sheet], is_single_pull: true, savable: savable)
+  on_misprint(rehearsal, misprint, [sheet], occasion)
 }
 
 // They're all of one ink, so the later pulls change nothing that's said of the earlier ones.
@@ -61,32 +64,35 @@ fn on_pulls(rehearsal: Rehearsal, sheets: [SheetIndex]) -> Text? {
   groups = sheets.group_by(sheet => losses.of_pull(rehearsal.edition, rehearsal.design, sheet))
   var reports = List<Text>()
   for misprint, alike in groups {
-    reports.push(on_misprint(rehearsal, misprint, alike) else continue)
+    reports.push(on_misprint(rehearsal, misprint, alike, :pulls_together) else continue)
   }
 
   if reports.is_empty() { none } else { reports.join(" ") }
 }
 
-// `savable` is how much of the miss a touch-up would save, while the print is out.
+fn on_miss(misprint: Misprint, named: Str, occasion: Occasion) -> Text {
+  offer = "Only a touch-up, before {named} is hung up, can save"
+  outlook = match occasion {
+    :open_miss(0) => "That area is already lost on {named}."
+    :open_miss(size) if size == misprint.missed => "{offer} that area."
+    :open_miss(size) => "{offer} {words.area(size)} of it. The rest is already lost."
+    :settled_pull | :pulls_together =>
+      "A sheet takes each ink once, so that area is lost on {named}."
+  }
+
+  "The roller missed {words.area(misprint.missed)} that needed {misprint.ink.label}. {outlook}"
+}
+
 fn on_misprint(
   rehearsal: Rehearsal,
   misprint: Misprint,
   sheets: [SheetIndex],
-  is_single_pull: Bool = false,
-  savable: Int? = none,
+  occasion: Occasion,
 ) -> Text? {
   (ink, named) = (misprint.ink.label, sheets_named(sheets))
   var reports = List<Text>()
   if misprint.missed > 0 {
-    offer = "Only a touch-up, before {named} is hung up, can save"
-    outlook = match savable {
-      none => "A sheet takes each ink once, so that area is lost on {named}."
-      some(0) => "That area is already lost on {named}."
-      some(size) if size == misprint.missed => "{offer} that area."
-      some(size) => "{offer} {words.area(size)} of it. The rest is already lost."
-    }
-
-    miss = "The roller missed {words.area(misprint.missed)} that needed {ink}. {outlook}"
+    miss = on_miss(misprint, named, occasion)
 
     // A miss is reported alone, unless the ink also came too soon.
     if misprint.skipped is none and misprint.ahead_of_stack == 0 { return miss }
@@ -94,7 +100,7 @@ fn on_misprint(
   }
 
   if misprint.skipped is some(skipped) {
-    opening = if is_single_pull { "The" } else { "On {named}, the" }
+    opening = if occasion == :pulls_together { "On {named}, the" } else { "The" }
     reports.push("{opening} {ink} went on too soon, before the {skipped.label}.")
   }
 
