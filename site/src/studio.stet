@@ -18,6 +18,10 @@ pub var block_number = 0
 // journal doesn't show that.
 pub var pulled_together = List<SheetIndex>()
 
+// A sheet's version changes whenever the sheet does, by a pull or a touch-up in any tab. It's the
+// key of each view that's painted from that sheet.
+pub live sheet_versions = @current.edition.sheets.map(it => (it.impressions.size, it.has_miss()))
+
 pub live next_sheet = advice.next_sheet(@current.edition, @current.edition.ink)
 
 fn blank() -> Rehearsal { Rehearsal(:maguey) }

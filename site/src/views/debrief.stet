@@ -44,11 +44,7 @@ pub view Debrief() {
     </header>
     <tabs.Panel id="sheets">
       // Another tab may still touch up the last pull.
-      <SheetReport
-        key={(@sheet, studio.current.journal.size)}
-        sheet={@sheet}
-        patches={@patches[@sheet]}
-      />
+      <SheetReport key={(@sheet, studio.sheet_versions)} sheet={@sheet} patches={@patches[@sheet]}/>
     </tabs.Panel>
   </main>
 }

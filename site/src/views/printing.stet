@@ -49,7 +49,6 @@ view InkTin(ink: Ink) {
 
 // It starts face down, and turns over like a page.
 pub view FreshPrint(sheet: SheetIndex) {
-  live has_miss = studio.current.edition.sheets[sheet].has_miss()
   live print = pixels.of_sheet(studio.current.edition.sheets[sheet])
 
   fn touch_up() {
@@ -65,7 +64,7 @@ pub view FreshPrint(sheet: SheetIndex) {
     on.click={fresh_print.hang_up()}
   >
     <div class="turning">
-      <Image key={@has_miss} pixels={@print} label="The fresh print"/>
+      <Image key={studio.sheet_versions[sheet]} pixels={@print} label="The fresh print"/>
     </div>
     // The rest of a double click on "Touch it up" lands here, however late it comes. It mustn't
     // hang the print up, or take the focus.

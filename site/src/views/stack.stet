@@ -21,15 +21,8 @@ pub view Stack(shows_losses: Bool) {
   </div>
 }
 
-// This changes whenever the sheet does, by a pull or a touch-up.
-fn version_of(sheet: SheetIndex) -> (Int, Bool) {
-  paper = studio.current.edition.sheets[sheet]
-  (paper.impressions.size, paper.has_miss())
-}
-
 view HungSheet(sheet: SheetIndex, shows_losses: Bool) {
   var is_taken_down = false
-  live version = version_of(sheet)
   live act_count = studio.current.journal.size
   var lost = List<Spot>()
 
@@ -56,7 +49,7 @@ view HungSheet(sheet: SheetIndex, shows_losses: Bool) {
     aria-label="Look at sheet {sheet + 1}"
     on.click={@is_taken_down = true}
   >
-    <Print key={@version} sheet={sheet}/>
+    <Print key={studio.sheet_versions[sheet]} sheet={sheet}/>
     <small class="lost">
       if not @lost.is_empty() { "{words.area(@lost.size)} lost" }
     </small>
@@ -74,9 +67,6 @@ view Print(sheet: SheetIndex, marked: [Spot] = []) {
 }
 
 view CloseUp(sheet: SheetIndex, lost: [Spot], on.close) {
-  // Another tab may print this sheet, or touch it up, while it's being looked at.
-  version = version_of(sheet)
-
   <dialog.Dialog
     class="close-up"
     aria-label="Sheet {sheet + 1}"
@@ -89,7 +79,7 @@ view CloseUp(sheet: SheetIndex, lost: [Spot], on.close) {
         <button class="end" on.click={on.close()}>"Close"</button>
       </div>
       <Zoomable label="Close-up">
-        <Print key={(version, lost.size)} sheet={sheet} marked={lost}/>
+        <Print key={(studio.sheet_versions[sheet], lost.size)} sheet={sheet} marked={lost}/>
       </Zoomable>
       if not lost.is_empty() {
         <small>"What's hatched needs an ink that it can no longer get."</small>
