@@ -1,7 +1,7 @@
 // What the person is holding, and where.
-import ./demonstration
 import ./edition { sheet_count }
 import ./fresh_print
+import ./maestra
 import ./rehearsal { Place, route }
 import ./screens
 import ./shapes { Point, corners }
@@ -12,8 +12,6 @@ pub table Work | label: Str {
   carving      | "Carve"
   printing     | "Print"
 }
-
-const longest_demonstration = 8s
 
 // A tool may pass this many spots from a position of the pointer, which keeps a save short. With
 // the rounding to a whole spot, that's still under a millimeter.
@@ -43,7 +41,7 @@ pub live aim = @place.map(it => {
   if is_helped { studio.current.aim(it.point()) } else { it.point().nearest_spot() }
 })
 
-pub live is_busy = @is_down or demonstrate.running
+pub live is_busy = @is_down or maestra.demonstrate.running
 
 // No gesture carries over to another screen or block.
 task put_tools_down {
@@ -70,29 +68,14 @@ task pick_up_tool {
 task stop_when_leaving {
   loop {
     await Window.wait_for(["pagehide"])
-    demonstrate.stop()
+    maestra.demonstrate.stop()
     withdraw()
     if fresh_print.is_out { fresh_print.hang_up() }
   }
 }
 
-pub action demonstrate() {
-  skip if running
-
-  lift()
-  start = Clock.monotonic()
-  acts = demonstration.finish_round(studio.current)
-  for done, act in acts {
-    studio.perform(act)
-
-    // A photo can take thousands of strokes, so she only pauses while she's ahead of time.
-    is_ahead = (Clock.monotonic() - start) * acts.size <= longest_demonstration * (done + 1)
-    if is_ahead { await sleep(16ms) }
-  }
-}
-
 pub fn turn_to(chosen: Work) {
-  demonstrate.stop()
+  maestra.demonstrate.stop()
   lift()
   @work = chosen
   if fresh_print.sheet is not none { fresh_print.hang_up() }
@@ -112,7 +95,7 @@ pub fn set_guided(is_on: Bool) {
 }
 
 pub fn press(start: Place) {
-  demonstrate.stop()
+  maestra.demonstrate.stop()
   @point = start.point()
   @is_down = true
   studio.perform(if @work == :carving { :cut(@gouge, @is_guided, start) } else { :roll(start) })

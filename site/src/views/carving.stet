@@ -1,6 +1,7 @@
 // The gouges, and what's left to cut.
 import ../advice
 import ../hand
+import ../maestra
 import ../studio
 import ../tools { Gouge }
 import ../words
@@ -41,8 +42,8 @@ pub view CarvingTools() {
   <button class.primary={@due == 0} on.click={hand.turn_to(:printing)}>"Ready to print"</button>
   <button
     class="ghost"
-    disabled={@due == 0 or hand.demonstrate.running}
-    on.click={hand.demonstrate()}
+    disabled={@due == 0 or maestra.demonstrate.running}
+    on.click={maestra.demonstrate()}
   >
     "Let the maestra cut the rest"
   </button>
