@@ -1,6 +1,7 @@
 // The sheet that has just come off the press in this tab, from its pull until it's put away. Other
 // tabs only hear of it through open_miss.stet.
 import ./edition { SheetIndex, sheet_count }
+import ./gesture
 import ./hand
 import ./rehearsal { Act }
 import ./studio
@@ -13,7 +14,7 @@ pub live is_out = @sheet is not none and not hang_up.running
 pub live ends_stack = @sheet == sheet_count - 1
 
 pub fn pull() {
-  hand.withdraw()
+  gesture.interrupt_and_hide()
   next = studio.next_sheet else return
   if not studio.current.edition.can_pull(next) { return }
   studio.perform(:pull)
@@ -21,7 +22,7 @@ pub fn pull() {
 }
 
 pub fn pull_the_rest() {
-  hand.withdraw()
+  gesture.interrupt_and_hide()
   first = studio.next_sheet else return
   sheets = List.filled_by(sheet_count - first, index => SheetIndex(first + index))
   studio.perform_all(sheets.flat_map(_ => [Act.roll_all, Act.pull]), pulled_together: sheets)

@@ -1,10 +1,10 @@
-// What the person is holding, and where.
+// Which tool the person is holding.
 import ./edition { sheet_count }
 import ./fresh_print
+import ./gesture
 import ./maestra
-import ./rehearsal { Place, route }
+import ./rehearsal { Act, Place }
 import ./screens
-import ./shapes { Point, corners }
 import ./studio
 import ./tools { Gouge }
 
@@ -13,41 +13,22 @@ pub table Work | label: Str {
   printing     | "Print"
 }
 
-// A tool may pass this many spots from a position of the pointer, which keeps a save short. With
-// the rounding to a whole spot, that's still under a millimeter.
-const slack = 2.0
-
-// Two fingers that land within this time of each other are a pinch.
-pub const pinch_time = 150ms
-
 pub var work = Work.carving
 pub var gouge = Gouge.wide
 pub var is_guided = true
 
-// This is none while the hand is away from the block. During a drag, it may be any distance off.
-var point: Point? = none
-pub live place = @point.map(Place.near)
-pub var is_down = false
-
-// Where a finger landed and has been since, while it may yet turn out to be half of a pinch.
-data Trail { start: Place, points: List<Point> = [] }
-
-var trail: Trail? = none
-pub live is_on_block = @is_down or @trail is not none
-
 // The spot of the block where a stroke from here would begin.
-pub live aim = @place.map(it => {
-  is_helped = @work == :carving and @is_guided and @gouge.can_be_guided and not @is_down
+pub live aim = gesture.place.map(it => {
+  is_helped = @work == :carving and @is_guided and @gouge.can_be_guided and not gesture.is_down
   if is_helped { studio.current.aim(it.point()) } else { it.point().nearest_spot() }
 })
 
-pub live is_busy = @is_down or maestra.demonstrate.running
+pub live is_busy = gesture.is_down or maestra.demonstrate.running
 
-// No gesture carries over to another screen or block.
-task put_tools_down {
+// Neither the maestra's work nor the fresh print carries over to another screen or block.
+task leave_screen {
   restart on screens.shown, studio.block_number
 
-  withdraw()
   turn_to(@work)
 }
 
@@ -69,14 +50,14 @@ task stop_when_leaving {
   loop {
     await Window.wait_for(["pagehide"])
     maestra.demonstrate.stop()
-    withdraw()
+    gesture.interrupt_and_hide()
     if fresh_print.is_out { fresh_print.hang_up() }
   }
 }
 
 pub fn turn_to(chosen: Work) {
   maestra.demonstrate.stop()
-  lift()
+  gesture.interrupt()
   @work = chosen
   if fresh_print.sheet is not none { fresh_print.hang_up() }
 }
@@ -90,61 +71,11 @@ pub fn take_gouge(chosen: Gouge) {
 }
 
 pub fn set_guided(is_on: Bool) {
-  lift()
+  gesture.interrupt()
   @is_guided = is_on
 }
 
-pub fn press(start: Place) {
-  maestra.demonstrate.stop()
-  @point = start.point()
-  @is_down = true
-  studio.perform(if @work == :carving { :cut(@gouge, @is_guided, start) } else { :roll(start) })
-}
-
-// No cut can be put back, so a finger does nothing until it's too late for a pinch.
-pub action land(start: Place) {
-  restart if running
-
-  @point = start.point()
-  @trail = Trail { start }
-
-  // A touch takes a moment to reach the page, and a busy page hears of it before its next frame.
-  await sleep(pinch_time + 16ms)
-  _ = await Window.next_frame()
-  follow_trail()
-}
-
-fn follow_trail() {
-  Trail { start, points } = @trail.take() else return
-  press(start)
-  move_through(points)
-}
-
-pub fn move_through(points: [Point]) {
-  if edit @trail is some(held) { held.points.extend(points) }
-  if @is_down and @point is some(start) {
-    var from = start
-    for next in corners(start, points, slack) {
-      for place in route(from, next) { studio.perform(:drag(place)) }
-      from = next
-    }
-  }
-
-  if points.last() is some(last) { @point = last }
-}
-
-// A finger that leaves the block with no other beside it was a tap, however short.
-pub fn release() {
-  follow_trail()
-  lift()
-}
-
-pub fn lift() {
-  @is_down = false
-  @trail = none
-}
-
-pub fn withdraw() {
-  lift()
-  @point = none
+// What lowering the tool here does.
+pub fn act_at(place: Place) -> Act {
+  if @work == :carving { :cut(@gouge, @is_guided, place) } else { :roll(place) }
 }

@@ -1,6 +1,6 @@
 // Plays the maestra's strokes on the block, slowly enough to be watched.
 import ./demonstration
-import ./hand
+import ./gesture
 import ./studio
 
 const longest_demonstration = 8s
@@ -8,7 +8,7 @@ const longest_demonstration = 8s
 pub action demonstrate() {
   skip if running
 
-  hand.lift()
+  gesture.interrupt()
   start = Clock.monotonic()
   acts = demonstration.finish_round(studio.current)
   for done, act in acts {

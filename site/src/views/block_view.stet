@@ -1,11 +1,10 @@
-// The block on the bench, which takes the pointer.
+// The block on the bench, which passes the pointer and the keys on to gesture.stet.
 import browser
 import ../fresh_print
+import ../gesture { Pointer }
 import ../grid { side }
-import ../hand
 import ../paint/lino { Marks }
 import ../paint/pixels { everywhere }
-import ../rehearsal { Place }
 import ../shapes { Point, at }
 import ../studio
 import ./canvas
@@ -13,16 +12,29 @@ import ./double_press
 import ./held_tool { HeldTool }
 
 fn scale_of(event: PointerEvent) -> F64 { F64(side) / event.width }
-fn point_of(event: PointerEvent) -> Point { at(event.x, event.y) * scale_of(event) }
-fn in_window(event: PointerEvent) -> Point { at(event.client_x, event.client_y) }
+
+fn pointer_of(event: PointerEvent) -> Pointer {
+  Pointer {
+    id: event.id,
+    is_finger: event.touch,
+    time_ms: event.time_stamp,
+    on_block: at(event.x, event.y) * scale_of(event),
+    in_window: at(event.client_x, event.client_y),
+  }
+}
 
 // A browser sends at most one event a frame, which holds the positions since the one before. Some
 // keep only the last.
 fn path_of(event: PointerEvent) -> List<Point> {
-  native = browser.event_of(event.handle)?.as<browser.PointerEvent>() else return [point_of(event)]
+  last = pointer_of(event)
+  native = browser.event_of(event.handle)?.as<browser.PointerEvent>() else return [last.on_block]
   earlier = native.get_coalesced_events() catch _ { [] }
-  offsets = earlier.map(it => at(it.client_x, it.client_y) - in_window(event))
-  offsets.map(offset => point_of(event) + offset * scale_of(event)) + [point_of(event)]
+  offsets = earlier.map(it => at(it.client_x, it.client_y) - last.in_window)
+  offsets.map(offset => last.on_block + offset * scale_of(event)) + [last.on_block]
+}
+
+fn can_start(event: PointerEvent) -> Bool {
+  event.button == 0 and not double_press.is_second_half(event)
 }
 
 table direction(key: Str) -> (F64, F64)? {
@@ -34,87 +46,22 @@ table direction(key: Str) -> (F64, F64)? {
 }
 
 pub view BlockView(marks: Marks, edit shows_red: Bool) {
-  // Only the pointer that began a gesture can go on with it, so a second finger cuts nothing.
-  var first_press: PointerEvent? = none
-  var fingers = List<Int>()
-  var last_in_window: Point? = none
-  live space_verb = if hand.is_down {
+  live space_verb = if gesture.is_down {
     "lifts"
-  } else if hand.place is none {
+  } else if gesture.place is none {
     "shows"
   } else {
     "lowers"
   }
 
-  fn press(event: PointerEvent) {
-    if event.touch {
-      @fingers.push(event.id)
-      if @fingers.size > 1 { return add_finger(event) }
-    }
-
-    if event.button != 0 or (hand.is_on_block and not is_first(event)) { return }
-    if double_press.is_second_half(event) { return }
-    @first_press = event
-    @last_in_window = in_window(event)
-    start = Place.near(point_of(event))
-    if event.touch { hand.land(start) } else { hand.press(start) }
-  }
-
-  // This goes by when the fingers landed, since a slow phone may hear of either much later.
-  fn add_finger(event: PointerEvent) {
-    first = @first_press else return
-    if first.touch and event.time_stamp - first.time_stamp <= F64(hand.pinch_time.ms()) {
-      @first_press = none
-      hand.withdraw()
-    }
-  }
-
-  fn move(event: PointerEvent) {
-    if not is_heard(event) { return }
-    @last_in_window = in_window(event)
-    hand.move_through(path_of(event))
-  }
-
-  fn release(event: PointerEvent) {
-    forget(event)
-    if not is_heard(event) { return }
-
-    // It may have gone further since its last move. If only the page has, that's no part of its
-    // path.
-    if @last_in_window != in_window(event) { move(event) }
-    hand.release()
-  }
-
-  fn cancel(event: PointerEvent) {
-    forget(event)
-    if is_heard(event) { hand.withdraw() }
-  }
-
-  fn forget(event: PointerEvent) { @fingers.retain(id => id != event.id) }
-  fn is_first(event: PointerEvent) -> Bool { @first_press?.id == event.id }
-
-  fn is_heard(event: PointerEvent) -> Bool {
-    is_first(event) or not (hand.is_on_block or event.touch)
-  }
-
   fn steer(event: KeyEvent) {
     if fresh_print.sheet is not none or event.ctrl or event.alt or event.meta { return }
-    place = hand.place else Place { x: side / 2, y: side / 2 }
     if direction(event.key) is some((x, y)) {
       event.prevent_default()
-      step = at(x, y) * (if event.shift { 2.0 } else { 10.0 })
-      hand.move_through([Place.near(place.point() + step).point()])
+      gesture.press_arrow(at(x, y) * (if event.shift { 2.0 } else { 10.0 }))
     } else if event.key == " " {
       event.prevent_default()
-      if event.repeat { return }
-      @first_press = none
-      if hand.is_on_block {
-        hand.release()
-      } else if hand.place is none {
-        hand.move_through([place.point()])
-      } else {
-        hand.press(place)
-      }
+      if not event.repeat { gesture.press_space() }
     }
   }
 
@@ -125,16 +72,16 @@ pub view BlockView(marks: Marks, edit shows_red: Bool) {
     aria-describedby="block-keys"
     tabindex="0"
     on.keydown={steer(event)}
-    on.blur={hand.withdraw()}
-    on.pointerdown={press(event)}
-    on.pointermove={move(event)}
-    on.pointerup={release(event)}
-    on.pointercancel={cancel(event)}
-    on.pointerleave={if not hand.is_on_block { hand.withdraw() }}
+    on.blur={gesture.interrupt_and_hide()}
+    on.pointerdown={gesture.pointer_down(pointer_of(event), can_start(event))}
+    on.pointermove={gesture.pointer_move(pointer_of(event), path_of(event))}
+    on.pointerup={gesture.pointer_up(pointer_of(event))}
+    on.pointercancel={gesture.pointer_cancel(pointer_of(event))}
+    on.pointerleave={gesture.pointer_leave()}
   >
     <Lino marks={marks} shows_red={edit @shows_red}/>
     <svg viewBox="0 0 {side} {side}" aria-hidden="true">
-      if hand.place is some(place) { <HeldTool point={place.point()}/> }
+      if gesture.place is some(place) { <HeldTool point={place.point()}/> }
     </svg>
     <p id="block-keys">"Arrows move, finely with Shift. Space {@space_verb} the tool."</p>
   </div>

@@ -1,4 +1,5 @@
 import test_tabs { BrowserTab, css, wait }
+import ../rehearsal { Place }
 import ../support/at_the_bench {
   bare_lino, color_in, dab, dab_and_pull, drag_through, land, looks_carved, open_bench, point_at,
   slide,

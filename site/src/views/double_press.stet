@@ -32,7 +32,7 @@ task hear_notices {
   document.on_pointerdown(event => {
     if around(event, "#studio") is none {
       note(Press {
-        point: point_of(event),
+        point: in_window(event),
         time: event.time_stamp,
         is_tap: event.pointer_type != "mouse",
       })
@@ -56,7 +56,7 @@ task drop_second_clicks {
     if is_second_click(event) {
       drop(event)
     } else if event.detail > 0 and around(event, "button") is some(button) {
-      @first_click = Click { point: point_of(event), button }
+      @first_click = Click { point: in_window(event), button }
     }
   }, capture: true)
 }
@@ -69,7 +69,7 @@ fn is_second_click(event: MouseEvent) -> Bool {
 
   // Quick presses on one button all count, unless it's among the bench's tools.
   is_meant = around(event, "button") == first.button and around(event, ".tools") is none
-  is_repeat and not is_meant and are_near(point_of(event), first.point)
+  is_repeat and not is_meant and are_near(in_window(event), first.point)
 }
 
 fn drop(event: Event) {
@@ -82,6 +82,6 @@ fn press_of(event: PointerEvent) -> Press {
   Press { point, time: event.time_stamp, is_tap: event.touch or event.pen }
 }
 
-fn point_of(event: MouseEvent) -> Point { at(event.client_x, event.client_y) }
+fn in_window(event: MouseEvent) -> Point { at(event.client_x, event.client_y) }
 fn are_near(one: Point, other: Point) -> Bool { (one - other).length() <= reach }
 fn around(event: Event, selector: Str) -> Element? { event.target_element?.closest(selector) }

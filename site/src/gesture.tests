@@ -1,4 +1,4 @@
-// Several fingers on the block, on a phone.
+// Several fingers on the block, on a phone. views/block_view.tests has the mouse and the keyboard.
 import test_tabs { BrowserTab, css, wait }
 import ./rehearsal { Act, Place }
 import ./support/at_the_bench { land, looks_carved, open_bench, point_at, slide }
