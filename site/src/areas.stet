@@ -1,5 +1,5 @@
 // An area is a connected stretch of one tone, which is what the traced lines enclose.
-import ./grid { Spot, column_of, side, spot_count }
+import ./grid { Spot, side, spot_count, visit_neighbors }
 
 // Numbers the areas from 1, in reading order, and gives each spot its area's number.
 pub fn number_areas(tones: [u8]) -> List<u32> {
@@ -19,10 +19,7 @@ fn flood(edit areas: [u32], tones: [u8], start: Spot, number: u32) {
   while waiting.pop() is some(spot) {
     if areas[spot] != 0 or tones[spot] != tones[start] { continue }
     areas[spot] = number
-    if spot >= side { waiting.push(spot - side) }
-    if spot < spot_count - side { waiting.push(spot + side) }
-    if column_of(spot) > 0 { waiting.push(spot - 1) }
-    if column_of(spot) < side - 1 { waiting.push(spot + 1) }
+    visit_neighbors(spot, other => waiting.push(other))
   }
 }
 

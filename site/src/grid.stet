@@ -16,6 +16,14 @@ pub fn is_inland(spot: Spot) -> Bool {
   0 < column_of(spot) < side - 1 and side <= spot < spot_count - side
 }
 
+// A spot's neighbors are those that share a side with it.
+pub fn visit_neighbors(spot: Spot, visit: fn(Spot)) {
+  if spot >= side { visit(spot - side) }
+  if spot < spot_count - side { visit(spot + side) }
+  if column_of(spot) > 0 { visit(spot - 1) }
+  if column_of(spot) < side - 1 { visit(spot + 1) }
+}
+
 // The spot that touches this one when a sheet lies face down on the block.
 pub fn mirror(spot: Spot) -> Spot {
   claim row_of(result) == row_of(spot)

@@ -30,7 +30,7 @@ live is_new_block = studio.block_number != @known.block_number
 
 // This leaves out a stroke that's still under way.
 live ended_count = if hand.is_busy {
-  studio.current.journal.find_last_where(act => act is not :drag(_)) else 0
+  studio.current.last_work_index() else 0
 } else {
   studio.current.journal.size
 }

@@ -177,8 +177,12 @@ pub fn Rehearsal.is_finished(self) -> Bool {
   @round() == @design.inks.size
 }
 
-// A drag only goes on with the act before it.
-pub fn Rehearsal.last_work(self) -> Act? { @journal.last_where(act => act is not :drag(_)) }
+// Where the last work starts in the journal. A drag only goes on with the act before it.
+pub fn Rehearsal.last_work_index(self) -> Int? {
+  @journal.find_last_where(act => act is not :drag(_))
+}
+
+pub fn Rehearsal.last_work(self) -> Act? { @journal[try @last_work_index()] }
 
 // Whether the last act was a pull with a miss, which a touch-up may follow. The page only offers
 // one while that miss is open, too.

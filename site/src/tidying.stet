@@ -1,6 +1,6 @@
 // Clears a picture of the areas that are too small to cut. Our own pictures keep `remove_specks`,
 // since old saves depend on what it does.
-import ./grid { Spot, column_of, is_inland, side, spot_count }
+import ./grid { Spot, is_inland, side, spot_count, visit_neighbors }
 
 const smallest_area = 36
 
@@ -50,13 +50,6 @@ fn gather(edit progress: [Progress], tones: [u8], start: Spot, tone_count: Int) 
   }
 
   Stretch { spots, border }
-}
-
-fn visit_neighbors(spot: Spot, visit: fn(Spot)) {
-  if spot >= side { visit(spot - side) }
-  if spot < spot_count - side { visit(spot + side) }
-  if column_of(spot) > 0 { visit(spot - 1) }
-  if column_of(spot) < side - 1 { visit(spot + 1) }
 }
 
 fn can_be_cut(area: [Spot], tones: [u8]) -> Bool {

@@ -1,6 +1,6 @@
 import random
 import ./areas { number_areas, sizes }
-import ./grid { row_of, spot_at }
+import ./grid { column_of, row_of, spot_at }
 
 data Box { x: Int, y: Int, width: Int, height: Int, tone: u8 = 2 }
 

@@ -52,8 +52,10 @@ pub fn paint(region: Region, color_at: fn(Spot) -> Color) -> Pixels {
   Pixels { region, bytes }
 }
 
+fn is_on_hatch_line(spot: Spot) -> Bool { (column_of(spot) + row_of(spot)) % 8 < 3 }
+
 pub fn hatched(under: Color, mark: Color, spot: Spot) -> Color {
-  under.covered_by(mark, if (column_of(spot) + row_of(spot)) % 8 < 3 { 90 } else { 25 })
+  under.covered_by(mark, if is_on_hatch_line(spot) { 90 } else { 25 })
 }
 
 pub fn of_design(design: Design) -> Pixels {
@@ -81,7 +83,7 @@ pub fn shade(fate: Fate, spot: Spot) -> Color {
   level: Level = match fate {
     :gone => 255
     :standing => 200
-    :cut => if (column_of(spot) + row_of(spot)) % 8 < 3 { 0 } else { 110 }
+    :cut => if is_on_hatch_line(spot) { 0 } else { 110 }
   }
 
   Color { red: level, green: level, blue: level }

@@ -1,5 +1,6 @@
-// Puts pixels on the screen.
+// Puts pixels and colors on the screen.
 import browser
+import colors
 import ../grid { side }
 import ../ink { Color }
 import ../paint/pixels { Pixels }
@@ -23,6 +24,11 @@ pub view Image(pixels: Pixels, label: Str, ...span) {
   </span>
 }
 
+// A style can't take just any text, so this is Stet's own kind of color, which prints as CSS.
+pub fn css_of(color: Color) -> colors.Color {
+  colors.rgb(u8(color.red), u8(color.green), u8(color.blue))
+}
+
 pub view Swatch(color: Color) {
-  <span class="swatch" style.background-color="rgb({color.red} {color.green} {color.blue})"></span>
+  <span class="swatch" style.background-color="{css_of(color)}"></span>
 }

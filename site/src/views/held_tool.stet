@@ -3,6 +3,7 @@ import ../hand
 import ../shapes { Point }
 import ../studio
 import ../tools { roller_height, roller_width }
+import ./canvas { css_of }
 
 pub view HeldTool(point: Point) {
   <g class="tool" transform="translate({point.x} {point.y})">
@@ -27,7 +28,6 @@ view Gouge(radius: F64) {
 
 view Roller() {
   (left, top) = (-roller_width / 2.0, -roller_height / 2.0)
-  color = studio.current.edition.ink.pigment
 
   <path class="frame" d="M {left} 0 h -9 v 38 H {9.0 - left} V 0 h -9 M 0 38 V 70"/>
   <rect class="wood" x="-12" y="62" width="24" height="90" rx="11"/>
@@ -38,7 +38,7 @@ view Roller() {
     height={roller_height}
     rx="5"
     stroke="white"
-    fill="rgb({color.red} {color.green} {color.blue})"
+    fill="{css_of(studio.current.edition.ink.pigment)}"
   />
   <rect class="shine" x={left + 6.0} y={top + 9.0} width={roller_width - 12.0} height="6" rx="3"/>
 }

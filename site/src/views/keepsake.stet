@@ -5,6 +5,7 @@ import ../grid { side }
 import ../ink { paper }
 import ../paint/pixels
 import ../studio
+import ./canvas { css_of }
 
 const margin = 48
 const sheet_side = side + 2 * margin
@@ -15,7 +16,7 @@ pub action download(sheet: SheetIndex) {
   picture = studio.current.picture
   canvas = OffscreenCanvas(sheet_side, sheet_side)
   pen = canvas.get_context("2d") else panic("a new canvas has a 2D context")
-  pen.fill_style = "rgb({paper.red} {paper.green} {paper.blue})"
+  pen.fill_style = "{css_of(paper)}"
   pen.fill_rect(0, 0, sheet_side, sheet_side)
 
   print = pixels.of_sheet(studio.current.edition.sheets[sheet])
