@@ -35,7 +35,9 @@ fn show(pulled: SheetIndex) {
   if @ends_stack { hand.put_roller_down() }
 }
 
-// The sheet shields the block as it goes, so that a double click on it doesn't become a cut.
+// The wait is the print's way to the line, in views/printing.css. Until it's over, the print still
+// shields the block from the keys, and from a hasty press that's too far from the last one for
+// views/double_press.stet to drop.
 pub action hang_up() {
   skip if running
 

@@ -1,6 +1,11 @@
 // The first half of a double click or tap may put the block, the fresh print or another button
 // under the second. Stet only guards controls, and only while the page keeps up. So this goes by
 // when the presses were made, which on a slow phone is long before they're heard.
+//
+// Three kinds of second press get past this, and are caught where they land:
+// - one that's too far off, by the print on its way to the line (`fresh_print.hang_up`)
+// - one that's too late, by the row where "Touch it up" was (`FreshPrint`)
+// - one on the same button, by an action that skips while it's running (`rub`, in `Transfer`)
 import browser
 import ../shapes { Point, at }
 

@@ -66,8 +66,8 @@ pub view FreshPrint(sheet: SheetIndex) {
     <div class="turning">
       <Image key={studio.sheet_versions[sheet]} pixels={@print} label="The fresh print"/>
     </div>
-    // The rest of a double click on "Touch it up" lands here, however late it comes. It mustn't
-    // hang the print up, or take the focus.
+    // "Touch it up" goes once it's pressed, so a second press that's too late for double_press.stet
+    // to drop lands on this row. It mustn't hang the print up, or take the focus.
     <div
       class="buttons"
       role="presentation"

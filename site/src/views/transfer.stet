@@ -17,7 +17,8 @@ pub view Transfer() {
     @was_rubbed_face_up = false
   }
 
-  // Rubbing takes a moment, which also keeps a double click from landing on the block as a cut.
+  // The wait lets the rubbing be seen. double_press.stet lets quick presses on one button through,
+  // so it's the `skip` that makes a double click one rub.
   action rub() {
     skip if running
 
